@@ -1,0 +1,31 @@
+// A shorthand for queues and trays, which the tests share.
+import ./samples { Level, Sample }
+import ./sequence { Cup }
+
+// Makes the samples S1, S2 and so on, from a letter for each: f is faint, o ordinary and r rich.
+pub fn soils(levels: Str) -> List<Sample> {
+  var queue = List<Sample>()
+  for at, letter in levels.bytes {
+    level: Level = match letter {
+      'f' => :faint
+      'r' => :rich
+      else => :ordinary
+    }
+
+    queue.push(Sample { batch: 1, customer: "Ash Farm", name: "S{at + 1}", level })
+  }
+
+  queue
+}
+
+// Writes a letter for each cup: C is a check, B a blank and d a duplicate.
+pub fn sketch(cups: [Cup]) -> Text {
+  cups
+    .map(cup => match cup {
+      :check => "C"
+      :blank => "B"
+      :sample(sample) => sample.level.name.first_bytes(1)
+      :duplicate(_) => "d"
+    })
+    .join("")
+}

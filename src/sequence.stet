@@ -1,0 +1,123 @@
+// Turns a queue of samples into the sequence of cups that the instrument measures.
+import ./rules { Count, Rules }
+import ./samples { Level, Sample }
+
+pub type Cup = check | blank | sample(Sample) | duplicate(Sample)
+
+// Returns the sample that's in the cup, whether or not this is its duplicate.
+pub fn Cup.soil(self) -> read Sample? {
+  match self {
+    :sample(sample) | :duplicate(sample) => sample
+    :check | :blank => none
+  }
+}
+
+pub fn Cup.title(self) -> Text {
+  match self {
+    :check => "Check"
+    :blank => "Blank"
+    :sample(sample) => sample.name
+    :duplicate(sample) => "{sample.name} (dup)"
+  }
+}
+
+// Returns the samples in their order, without their duplicates.
+pub fn samples_in(cups: [Cup]) -> List<Sample> {
+  cups.filter_map(cup => if cup is :sample(sample) { sample } else { none })
+}
+
+spec fn holds_soil(cup: Cup) -> Bool { cup is :sample(_) | :duplicate(_) }
+
+spec fn is_expected(cup: Cup, level: Level) -> Bool {
+  match cup {
+    :sample(sample) | :duplicate(sample) => sample.level == level
+    :check | :blank => false
+  }
+}
+
+spec fn has_no_check(cups: [Cup], start: Int, end: Int) -> Bool {
+  every at in start..end { cups[at] is not :check }
+}
+
+// Wherever there's no check, there are at most `limit` samples, counting duplicates.
+spec fn stretches_fit(cups: [Cup], limit: Int) -> Bool {
+  every end in 0..=cups.size {
+    every start in 0..=end {
+      if has_no_check(cups, start, end) { cups[start..end].count(cup => holds_soil(cup)) <= limit }
+    }
+  }
+}
+
+// Neither a faint sample nor a check comes directly after a rich sample.
+spec fn is_washed(cups: [Cup]) -> Bool {
+  every at in 1..cups.size {
+    if is_expected(cups[at - 1], :rich) {
+      not is_expected(cups[at], :faint) and cups[at] is not :check
+    }
+  }
+}
+
+// Every change to the queue lays the whole run out again, so no control is ever left out of place.
+pub fn lay_out(queue: [Sample], rules: Rules) -> List<Cup> {
+  claim samples_in(result) == queue
+  claim stretches_fit(result, rules.samples_between_checks)
+  claim is_washed(result)
+  claim if queue.size > 0 { result.first() == :check and result.last() == :check }
+
+  if queue.is_empty() { return [] }
+
+  var draft = Draft { cups: [:check, :blank], limit: rules.samples_between_checks }
+  for at, sample in queue {
+    invariant samples_in(draft.cups) == queue[..at]
+    invariant draft.limit == rules.samples_between_checks
+
+    draft.add_soil(:sample(sample))
+    if at % rules.duplicate_every == 0 { draft.add_soil(:duplicate(sample)) }
+  }
+
+  draft.add_check()
+  draft.cups
+}
+
+// A sequence that's being laid out.
+type Draft { cups: List<Cup>, limit: Count, since_check: Size = 0 }
+  claim @cups.first() == :check and @since_check <= @limit
+  claim is_washed(@cups)
+  claim stretches_fit(@cups, @limit)
+  claim every start in 0..=@cups.size {
+    if has_no_check(@cups, start, @cups.size) {
+      @cups[start..].count(cup => holds_soil(cup)) <= @since_check
+    }
+  }
+
+fn Draft.add_soil(edit self, take cup: Cup) {
+  proved require holds_soil(cup)
+  claim samples_in(@cups) == samples_in(old @cups) + samples_in([cup])
+
+  if @since_check == @limit {
+    @add_check()
+    @add_blank()  // This shows the baseline, and washes out the check's own trace.
+  }
+
+  if cup.soil()?.level == :faint and @ends_rich() { @add_blank() }
+  @cups.push(cup)
+  @since_check += 1
+}
+
+fn Draft.add_check(edit self) {
+  claim samples_in(@cups) == samples_in(old @cups)
+  claim @cups.last() == :check and @since_check == 0
+
+  // A trace of a rich sample could fail a good check, or hide a downward drift.
+  if @ends_rich() { @add_blank() }
+  @cups.push(:check)
+  @since_check = 0
+}
+
+fn Draft.add_blank(edit self) {
+  claim @cups == old @cups + [:blank]
+
+  @cups.push(:blank)
+}
+
+fn Draft.ends_rich(self) -> Bool { @cups.last()?.soil()?.level == :rich }
