@@ -1,23 +1,18 @@
-// What the screen shows, and what each key does.
+// The frame around the screens. This runs again after every key, so the state may only change in a
+// handler.
 import extra/term_ui as ui
 import ./app { App }
+import ./look
+import ./queue_view
 
-const columns = [
-  ui.TableColumn { title: "Cup", width: :fixed(6) },
-  ui.TableColumn { title: "Contents" },
-]
-
-pub fn show(edit app: App) {
-  cups = app.next_run()
-  if cups.is_empty() {
-    ui.text("Nothing is waiting.")
-    ui.spacer()
-  } else {
-    app.cursor = ui.table_list("queue", columns, cups.size, app.cursor, (row, column) => {
-      ui.label(if column == 0 { "{row + 1}" } else { cups[row].title() })
-    })
-  }
-
+pub fn show(edit state: App) {
+  queue_view.show(edit state)
+  look.notice_line(if state.dialog is none { state.notice } else { none })
   if ui.is_pressed(:char('q'), help: "quit") { ui.quit() }
   ui.key_help()
+
+  match copy state.dialog {
+    some(:new_batch(form)) => queue_view.batch_dialog(edit state, form)
+    none => {}
+  }
 }

@@ -1,0 +1,40 @@
+// The colors and small widgets that the screens share.
+import extra/term_ui as ui
+import extra/tui { Style }
+import ./app { Notice }
+import ./sequence { Cup }
+
+pub const muted = Style { dim: true }
+pub const good = Style { color: :green }
+pub const bad = Style { color: :red, bold: true }
+
+pub fn cup_style(cup: Cup) -> Style {
+  match cup {
+    :check => Style { color: :cyan, bold: true }
+    :blank | :duplicate(_) => muted
+    :sample(sample) => match sample.level {
+      :faint => Style { color: :blue }
+      :ordinary => Style {}
+      :rich => Style { color: :yellow }
+    }
+  }
+}
+
+pub fn notice_line(notice: Notice?) {
+  match notice {
+    some(:done(message)) => ui.text(message, style: good)
+    some(:refused(message)) => ui.text(message, style: bad)
+    none => ui.label("")
+  }
+}
+
+// A titled text input, which returns true at Enter.
+pub fn field(title: Str, edit value: Text, placeholder: Str = "") -> Bool {
+  var is_entered = false
+  ui.row(() => {
+    ui.label(title, width: :fixed(10))
+    is_entered = ui.text_input(title, edit value, placeholder: placeholder)
+  })
+
+  is_entered
+}
