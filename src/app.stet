@@ -2,12 +2,15 @@
 import unicode
 import ./lab { Lab }
 import ./names
-import ./samples { Level }
+import ./queue { Direction, Queue }
+import ./samples { Level, Sample }
 
 pub data App {
   lab: Lab = Lab.new(),
   // The selected cup of the next run.
   cursor: Size = 0,
+  // The queue as it was before each change, the latest last.
+  past_queues: List<Frozen<Queue>> = [],
   dialog: Dialog? = none,
   notice: Notice? = none,
 }
@@ -24,6 +27,15 @@ pub data BatchForm {
 // What came of the last action.
 pub type Notice = done(Text) | refused(Text)
 
+// A change to the selected sample, or to its batch.
+pub type Edit =
+  | move_sample(Direction)
+  | move_batch(Direction)
+  | toggle_rush
+  | set_level(Level)
+  | remove_sample
+  | remove_batch
+
 pub fn App.open(edit self, take dialog: Dialog) { (@dialog, @notice) = (dialog, none) }
 pub fn App.close_dialog(edit self) { (@dialog, @notice) = (none, none) }
 
@@ -32,10 +44,61 @@ pub fn App.add_batch(edit self, form: BatchForm) {
   if customer.is_empty() { return @refuse("Name the customer.") }
   sample_names = names.parse(form.names) catch problem { return @refuse(problem.message()) }
 
+  @past_queues.push(Frozen.of(@lab.queue))
   @lab.add_batch(customer, sample_names, form.level, form.is_rush)
   @dialog = none
   @notice = :done("Added {sample_names.size.with_noun("sample", "samples")} for {customer}.")
   @select(@lab.last_batch, sample_names[0])
+}
+
+pub fn App.edit_selected(edit self, change: Edit) {
+  (at, sample) =
+    @selected_sample() else return @refuse("Select a sample. Checks and blanks are placed for you.")
+
+  var changed = copy @lab.queue
+  apply(change, edit changed, at) catch blocked {
+    return @refuse(match blocked {
+      :at_end => "It can't go any further."
+      :rush_goes_first => "Rush jobs go first. Press ! to change whether this is one."
+    })
+  }
+
+  @notice = match change {
+    :remove_sample => :done("Removed {sample.name}. Press u to undo.")
+    :remove_batch => :done("Removed batch #{sample.batch}. Press u to undo.")
+    :move_sample(_) | :move_batch(_) | :toggle_rush | :set_level(_) => none
+  }
+
+  if changed == @lab.queue { return }
+  @past_queues.push(Frozen.of(@lab.queue))
+  @lab.queue = changed
+  @select(sample.batch, sample.name)
+}
+
+pub fn App.undo(edit self) {
+  previous = @past_queues.pop() else return @refuse("There's nothing to undo.")
+  @lab.queue = previous
+  @notice = :done("Undone.")
+}
+
+fn apply(change: Edit, edit waiting: Queue, at: Size) {
+  sample = waiting.samples[at]
+  match change {
+    :move_sample(direction) => waiting.move_sample(at, direction)
+    :move_batch(direction) => waiting.move_group(at, direction)
+    :toggle_rush => waiting.set_rush(sample.batch, not sample.is_rush)
+    :set_level(level) => waiting.set_level(at, level)
+    :remove_sample => waiting.remove_sample(at)
+    :remove_batch => waiting.remove_batch(sample.batch)
+  }
+}
+
+// Returns the sample under the cursor and its place in the queue. A duplicate stands for its
+// sample.
+fn App.selected_sample(self) -> (Size, Sample)? {
+  cups = @lab.next_run()
+  sample = try cups.get(@cursor)?.soil()
+  (cups[..@cursor + 1].count(cup => cup is :sample(_)) - 1, sample)
 }
 
 // Puts the cursor on this sample, if it's in the next run.

@@ -1,6 +1,6 @@
 // The colors and small widgets that the screens share.
 import extra/term_ui as ui
-import extra/tui { Style }
+import extra/tui { Run, Style }
 import ./app { Notice }
 import ./sequence { Cup }
 
@@ -26,6 +26,18 @@ pub fn notice_line(notice: Notice?) {
     some(:refused(message)) => ui.text(message, style: bad)
     none => ui.label("")
   }
+}
+
+// Two spaces separate the hints, and the first word of each is its key.
+pub fn key_hint(line: Str) {
+  var runs = List<Run>()
+  for hint in line.split_text("  ") {
+    (key, action) = hint.cut(' ')
+    runs.push(Run { text: key, style: Style { bold: true } })
+    runs.push(Run { text: " {action else ""}  ", style: muted })
+  }
+
+  ui.styled_text(runs, wraps: false)
 }
 
 // A titled text input, which returns true at Enter.

@@ -22,3 +22,36 @@ test "a rush job goes behind other rush jobs, and ahead of the rest" {
   queue.add(parse_samples("D1 D2"))
   expect queue.order() == "B1 D1 D2 a1 a2 c1"
 }
+
+test "a sample can be moved into another batch, but not past the rush jobs or the ends" {
+  var queue = queue_of("C1 a1 a2 b1")
+  queue.move_sample(3, :earlier)
+  expect queue.order() == "C1 a1 b1 a2"
+  expect queue.move_sample(1, :earlier) fails :rush_goes_first
+  expect queue.move_sample(0, :later) fails :rush_goes_first
+  expect queue.move_sample(0, :earlier) fails :at_end
+  expect queue.move_sample(3, :later) fails :at_end
+  expect queue.order() == "C1 a1 b1 a2"
+}
+
+test "a batch moves as a whole, past the whole of its neighbor" {
+  var queue = queue_of("D1 a1 a2 b1 b2 b3 c1")
+  queue.move_group(1, :later)
+  expect queue.order() == "D1 b1 b2 b3 a1 a2 c1"
+  queue.move_group(6, :earlier)
+  expect queue.order() == "D1 b1 b2 b3 c1 a1 a2"
+  expect queue.move_group(2, :earlier) fails :rush_goes_first
+  expect queue.move_group(5, :later) fails :at_end
+}
+
+test "rushing or removing a batch reaches all of it, even if it has been split" {
+  var queue = queue_of("C1 a1 b1 a2 b2")
+  queue.set_rush(2, true)
+  expect queue.order() == "C1 b1 b2 a1 a2"
+  queue.set_rush(3, false)
+  expect queue.order() == "b1 b2 C1 a1 a2"
+
+  queue = queue_of("a1 b1 a2 b2")
+  queue.remove_batch(1)
+  expect queue.order() == "b1 b2"
+}

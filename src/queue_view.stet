@@ -1,6 +1,6 @@
 // The screen on which the next run is arranged.
 import extra/term_ui as ui
-import ./app { App, BatchForm }
+import ./app { App, BatchForm, Edit }
 import ./look
 import ./samples { Level }
 import ./sequence { Cup }
@@ -10,6 +10,24 @@ const columns = [
   ui.TableColumn { title: "Contents" },
   ui.TableColumn { title: "Batch" },
   ui.TableColumn { title: "Notes", width: :fixed(16) },
+]
+
+const edit_keys: List<(Char, Edit)> = [
+  ('K', :move_sample(:earlier)),
+  ('J', :move_sample(:later)),
+  ('[', :move_batch(:earlier)),
+  (']', :move_batch(:later)),
+  ('!', :toggle_rush),
+  ('f', :set_level(:faint)),
+  ('o', :set_level(:ordinary)),
+  ('r', :set_level(:rich)),
+  ('x', :remove_sample),
+  ('X', :remove_batch),
+]
+
+pub const key_hints: List<Text> = [
+  "a add  A add rush  K/J move sample  [/] move batch  ! rush on/off  u undo",
+  "f/o/r faint/ordinary/rich  x/X remove sample/batch  q quit",
 ]
 
 pub fn show(edit state: App) {
@@ -25,9 +43,11 @@ pub fn show(edit state: App) {
     })
   }
 
-  if ui.is_pressed(:char('a'), help: "add") { state.open(:new_batch(BatchForm { is_rush: false })) }
-  if ui.is_pressed(:char('A'), help: "add rush") {
-    state.open(:new_batch(BatchForm { is_rush: true }))
+  if ui.is_pressed(:char('a')) { state.open(:new_batch(BatchForm { is_rush: false })) }
+  if ui.is_pressed(:char('A')) { state.open(:new_batch(BatchForm { is_rush: true })) }
+  if ui.is_pressed(:char('u')) { state.undo() }
+  for (key, change) in edit_keys {
+    if ui.is_pressed(:char(key)) { state.edit_selected(change) }
   }
 }
 
@@ -51,7 +71,7 @@ pub fn batch_dialog(edit state: App, take form: BatchForm) {
     })
 
     look.notice_line(state.notice)
-    ui.label("Tab next field  Enter add  Esc cancel", style: look.muted)
+    look.key_hint("Tab next field  Enter add  Esc cancel")
     if ui.is_pressed(:enter) { is_submitted = true }
     is_canceled = ui.is_pressed(:escape)
   })

@@ -1,7 +1,10 @@
 // These tests type into the whole interface, with no terminal.
 import extra/tui { Frame }
+import ./helpers { sketch }
 
 const escape = "\x1b"
+const up = "\x1b[A"
+const home = "\x1b[H"
 const right = "\x1b[C"
 
 type Bench { state: App, session: ui.Session }
@@ -46,4 +49,35 @@ test "a mistake keeps the form open, and Escape adds nothing" {
   _ = bench.press(escape)
   expect bench.press("aAsh\rN1,N1\r").contains("N1 is listed twice.")
   expect bench.press(escape).contains("Nothing is waiting.")
+}
+
+test "the cursor follows a sample, and the blank follows the need for it" {
+  var bench = Bench.new()
+  _ = bench.press("aAsh\rN1..3\rr")
+  _ = bench.press("aBirch\rX\rf")
+  expect sketch(bench.state.lab.next_run()) == "CBrdoofC"
+  _ = bench.press("KK")
+  expect bench.order() == "N1 X N2 N3" and sketch(bench.state.lab.next_run()) == "CBrdBfooC"
+  _ = bench.press("]")
+  expect bench.order() == "N1 N2 N3 X" and sketch(bench.state.lab.next_run()) == "CBrdoofC"
+  _ = bench.press("!")
+  expect bench.order() == "X N1 N2 N3"
+  expect bench.press("J").contains("Rush jobs go first.")
+}
+
+test "a duplicate stands for its sample, and a check can't be edited" {
+  var bench = Bench.new()
+  expect bench.press("aAsh\rN1\raBirch\rX\r{up}x").contains("Removed N1.")
+  expect bench.press("{home}x").contains("Select a sample.") and bench.order() == "X"
+}
+
+test "changes are undone one at a time" {
+  var bench = Bench.new()
+  _ = bench.press("aAsh\rN1..3\rJoX")
+  expect bench.order() == ""
+  for expected in ["N2 N1 N3", "N1 N2 N3", ""] {
+    expect bench.press("u").contains("Undone.") and bench.order() == expected
+  }
+
+  expect bench.press("u").contains("nothing to undo")
 }
