@@ -1,12 +1,15 @@
 // The state of the interface, and what the technician can do to it.
 import unicode
+import ./folder
 import ./lab { Lab }
 import ./names
 import ./queue { Direction, Queue }
 import ./samples { Level, Sample }
 
 pub data App {
-  lab: Lab = Lab.new(),
+  root: Path,
+  // This only changes in `commit`, so it's always what has been saved.
+  lab: Lab,
   // The selected cup of the next run.
   cursor: Size = 0,
   // The queue as it was before each change, the latest last.
@@ -44,8 +47,9 @@ pub fn App.add_batch(edit self, form: BatchForm) {
   if customer.is_empty() { return @refuse("Name the customer.") }
   sample_names = names.parse(form.names) catch problem { return @refuse(problem.message()) }
 
-  @past_queues.push(Frozen.of(@lab.queue))
-  @lab.add_batch(customer, sample_names, form.level, form.is_rush)
+  var changed = copy @lab
+  changed.add_batch(customer, sample_names, form.level, form.is_rush)
+  if not @commit_with_undo(changed) { return }
   @dialog = none
   @notice = :done("Added {sample_names.size.with_noun("sample", "samples")} for {customer}.")
   @select(@lab.last_batch, sample_names[0])
@@ -55,29 +59,29 @@ pub fn App.edit_selected(edit self, change: Edit) {
   (at, sample) =
     @selected_sample() else return @refuse("Select a sample. Checks and blanks are placed for you.")
 
-  var changed = copy @lab.queue
-  apply(change, edit changed, at) catch blocked {
+  var changed = copy @lab
+  apply(change, edit changed.queue, at) catch blocked {
     return @refuse(match blocked {
       :at_end => "It can't go any further."
       :rush_goes_first => "Rush jobs go first. Press ! to change whether this is one."
     })
   }
 
+  if changed.queue != @lab.queue and not @commit_with_undo(changed) { return }
   @notice = match change {
     :remove_sample => :done("Removed {sample.name}. Press u to undo.")
     :remove_batch => :done("Removed batch #{sample.batch}. Press u to undo.")
     :move_sample(_) | :move_batch(_) | :toggle_rush | :set_level(_) => none
   }
 
-  if changed == @lab.queue { return }
-  @past_queues.push(Frozen.of(@lab.queue))
-  @lab.queue = changed
   @select(sample.batch, sample.name)
 }
 
 pub fn App.undo(edit self) {
-  previous = @past_queues.pop() else return @refuse("There's nothing to undo.")
-  @lab.queue = previous
+  var changed = copy @lab
+  changed.queue = @past_queues.last() else return @refuse("There's nothing to undo.")
+  if not @commit(changed) { return }
+  _ = @past_queues.pop()
   @notice = :done("Undone.")
 }
 
@@ -108,6 +112,26 @@ fn App.select(edit self, batch: Int, name: Str) {
   })
 
   if found is some(at) { @cursor = at }
+}
+
+// Saves the changed lab, and only then shows it. Returns false if it couldn't be saved.
+fn App.commit(edit self, take changed: Lab) -> Bool {
+  claim if result { folder.save returned _ } else { identical(@lab, old @lab) }
+
+  folder.save(@root, changed) catch e {
+    @refuse("That change wasn't made, because it couldn't be saved: {e}")
+    return false
+  }
+
+  @lab = changed
+  true
+}
+
+fn App.commit_with_undo(edit self, take changed: Lab) -> Bool {
+  before = Frozen.of(@lab.queue)
+  if not @commit(changed) { return false }
+  @past_queues.push(before)
+  true
 }
 
 fn App.refuse(edit self, take reason: Text) { @notice = :refused(reason) }

@@ -1,4 +1,5 @@
 // Everything that the lab keeps, and the ways in which it can change.
+import json { Json }
 import ./queue { Queue }
 import ./rules { Rules }
 import ./samples { Level, Sample }
@@ -9,6 +10,8 @@ pub type Lab {
   pub queue: Queue = Queue.new(),
   pub readonly last_batch: Size = 0,
 }
+
+pub Lab is Json { is_saved = true }
 
 pub fn Lab.new() -> Lab { Lab {} }
 

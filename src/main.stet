@@ -1,16 +1,22 @@
-// runorder
+// runorder FOLDER
 //
-// Arranges a soil lab's runs on the terminal.
+// Arranges a soil lab's runs on the terminal, and keeps them in FOLDER.
 import cli
 import io
+import json
 import screen_io { ScreenIo }
 import terminal
 import extra/term_ui as ui
 import ./app { App }
+import ./folder
 import ./view
 
 // Arranges a soil lab's runs, and works out what must be rerun.
-data Options is cli.Cli {}
+data Options {
+  folder: cli.File,  // where the lab's work is kept, which is created if it's missing
+}
+
+Options is cli.Cli { folder as "FOLDER" }
 
 // How long the program has to finish after a signal such as SIGTERM.
 const time_to_stop = 5s
@@ -29,8 +35,24 @@ fn run_on_screen(edit app: App) -> ui.Ending {
 }
 
 fn main() -> u8 {
-  _ = cli.read<Options>("runorder") catch e { return cli.report(e) }
-  var app = App {}
+  options = cli.read<Options>("runorder") catch e { return cli.report(e) }
+  root = options.folder.path()
+  _lock = folder.open(root) catch e {
+    if e.reason is :busy {
+      return io.report(1, "runorder: another copy is using that folder")
+    }
+
+    return io.report(1, "runorder: {e}")
+  }
+
+  lab = folder.load(root) catch e {
+    return match e {
+      io.Error(problem) => io.report(1, "runorder: {problem}")
+      json.Error(problem) => io.report(1, "runorder: lab.json is damaged: {problem}")
+    }
+  }
+
+  var app = App { root, lab }
   ending = run_on_screen(edit app) catch e {
     return io.report(1, "runorder: can't use the terminal: {e}")
   }

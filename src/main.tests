@@ -1,37 +1,84 @@
-// These tests run the real main on a fake terminal. Time is simulated, so waiting takes no time.
-import sockets { FakeSignals }
-import system { FakeEnv, FakeLog, FakeStdin, FakeStdout }
-import unix { FakeTerminal }
-
-with Env = FakeEnv.new(),
-  Log = FakeLog.new(),
-  Signals = FakeSignals.new(),
-  Stdin = FakeStdin { input: [], stays_open: true },
-  Stdout, Console = FakeStdout.new(),
-  Terminal = FakeTerminal.new()
-
-test "q quits, and the terminal is put back" {
-  // If the q were lost, the program would rightly keep running.
-  run_as_written()
-  Stdin.after(2s, "q")
-  expect main() == 0 and Terminal.mode is :normal
-  expect Stdout.out.contains("Nothing")
+// These tests run the real main on a simulated machine.
+import extra/tui
+import server/scenarios {
+  HostProcess, becomes_true, read_file, run_command, start_command, write_file,
 }
 
-test "Ctrl-C isn't a success" {
-  run_as_written()
-  Stdin.after(1s, "\x03")
-  expect main() == 130
+fn screen(program: HostProcess) -> Text {
+  var pane = tui.Pane.new(80, 24, 0)
+  _ = pane.push(program.terminal_output().bytes)
+  pane.frame(0).text()
 }
 
-test "the terminal is put back after SIGTERM" {
-  run_as_written()  // If the signal were lost, the program would rightly keep running.
-  Signals.after(1s, :term)
-  _ = main()
-  expect Terminal.mode is :normal and Signals.exit_signal == :term
+// Types the keys, and waits for the screen to show the text.
+fn press(program: HostProcess, keys: Str, expected: Str) {
+  program.type_text(keys)
+  expect becomes_true(5s, () => screen(program).contains(expected))
 }
 
-test "it says so if there's no terminal" {
-  Terminal.attached = false
-  expect main() == 1 and Log.lines.any(line => line.contains("can't use the terminal"))
+fn start() -> HostProcess {
+  program = start_command("lab", has_terminal: true)
+  press(program, "", "quit")
+  program
+}
+
+fn quit(program: HostProcess) {
+  program.type_text("q")
+  expect program.wait_for_exit(5s) == 0
+}
+
+test "what was on the screen is still there after a kill" with scenarios {
+  scenarios.run(main, autostart: false, () => {
+    first = start()
+    press(first, "aAsh\rN1..3\r", "N3")
+    first.signal(:kill)
+    _ = first.wait_for_exit(5s)
+
+    second = start()
+    press(second, "", "N3")
+    quit(second)
+  })
+}
+
+test "a second copy is kept out of the folder" with scenarios {
+  scenarios.run(main, autostart: false, () => {
+    first = start()
+    second = start_command("lab", has_terminal: true)
+    expect second.wait_for_exit(5s) == 1 and screen(second).contains("another copy")
+    quit(first)
+    quit(start())
+  })
+}
+
+test "a damaged file is left alone" with scenarios {
+  scenarios.run(main, autostart: false, () => {
+    write_file("lab/lab.json", "shopping list")
+    result = run_command("lab")
+    expect result.exit_code == 1 and result.stderr.contains("lab.json is damaged")
+    expect read_file("lab/lab.json") == "shopping list"
+  })
+}
+
+test "Ctrl-C isn't a success" with scenarios {
+  scenarios.run(main, autostart: false, () => {
+    program = start()
+    program.type_text("\x03")
+    expect program.wait_for_exit(5s) == 130
+  })
+}
+
+test "the terminal is put back after SIGTERM" with scenarios {
+  scenarios.run(main, autostart: false, () => {
+    program = start()
+    program.signal(:term)
+    expect program.wait_for_exit(10s) == 143
+    expect program.terminal_output().contains("\x1b[?1049l")
+  })
+}
+
+test "it says so if there's no terminal" with scenarios {
+  scenarios.run(main, autostart: false, () => {
+    result = run_command("lab")
+    expect result.exit_code == 1 and result.stderr.contains("can't use the terminal")
+  })
 }

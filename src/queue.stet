@@ -1,4 +1,5 @@
 // The samples that are waiting for the next run, in the technician's order.
+import json { Json }
 import ./samples { Level, Sample }
 
 pub type Queue { pub readonly samples: List<Sample> = [] }
@@ -6,6 +7,8 @@ pub type Queue { pub readonly samples: List<Sample> = [] }
   claim every at in 1..@samples.size {
     if @samples[at].is_rush { @samples[at - 1].is_rush }
   }
+
+pub Queue is Json
 
 pub type Direction = earlier | later
 

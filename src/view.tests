@@ -1,6 +1,10 @@
 // These tests type into the whole interface, with no terminal.
+import system { FakeDisk }
 import extra/tui { Frame }
+import ./folder
 import ./helpers { sketch }
+
+with Fs, Disk, FileInfo, FileControl = FakeDisk.new()
 
 const escape = "\x1b"
 const up = "\x1b[A"
@@ -9,7 +13,10 @@ const right = "\x1b[C"
 
 type Bench { state: App, session: ui.Session }
 
-fn Bench.new() -> Bench { Bench { state: App {}, session: ui.Session.new((80, 24)) } }
+fn Bench.new() -> Bench {
+  _ = folder.open("lab")
+  Bench { state: App { root: "lab", lab: folder.load("lab") }, session: ui.Session.new((80, 24)) }
+}
 
 fn Bench.frame(edit self) -> Frame {
   @session.render((edit provider) => with ui.View = edit provider { show(edit @state) })
@@ -80,4 +87,12 @@ test "changes are undone one at a time" {
   }
 
   expect bench.press("u").contains("nothing to undo")
+}
+
+test "a change that can't be saved isn't made" {
+  var bench = Bench.new()
+  _ = bench.press("aAsh\rN1..2\r")
+  Fs.free_bytes = 0
+  expect bench.press(each("J", "x", "u", "aBirch\rX\r")).contains("That change wasn't made")
+  expect bench.order() == "N1 N2" and Bench.new().order() == "N1 N2"
 }
