@@ -1,9 +1,57 @@
-// The lab's rules for laying out a run.
+// The lab's rules for laying out a run and for judging its controls.
 
+// A concentration, in whatever unit the lab uses. The range keeps the arithmetic below exact.
+pub type Number = Decimal(6)
+pub type Amount = Number where -1_000_000_000 <= it <= 1_000_000_000
+pub type Limit = Number where 0 < it <= 1_000_000_000
+
+pub type Tenths = Decimal(1)
+pub type Percent = Tenths where 0 <= it <= 100
 pub type Count = Int where it >= 1
+
+// A hundred percent, in a Percent's units.
+const whole = 1000
 
 pub data Rules {
   samples_between_checks: Count = 10,
   // One sample in this many is measured twice.
   duplicate_every: Count = 10,
+  check_value: Limit = 50,
+  check_tolerance: Percent = 10,
+  blank_limit: Limit = 0.5,
+  duplicate_tolerance: Percent = 20,
+  rich_from: Limit = 100,
+  faint_up_to: Limit = 5,
+}
+
+pub fn Rules.passes_check(self, reading: Amount) -> Bool {
+  (reading.units - @check_value.units).abs() * whole <= @check_value.units * @check_tolerance.units
+}
+
+// A blank far below zero shows a drifting baseline, so it fails too.
+pub fn Rules.passes_blank(self, reading: Amount) -> Bool {
+  reading.units.abs() <= @blank_limit.units
+}
+
+// The tolerance is a share of the pair's mean. Near zero that would be less than the instrument's
+// noise, so a difference within the blank limit passes too.
+pub fn Rules.passes_duplicate(self, first: Amount, second: Amount) -> Bool {
+  difference = (first.units - second.units).abs()
+  difference <= @blank_limit.units
+    or 2 * difference * whole <= (first.units + second.units).abs() * @duplicate_tolerance.units
+}
+
+test "a control that's exactly at its limit passes" {
+  rules = Rules {}
+  expect rules.passes_check(45) and not rules.passes_check(44.999999)
+  expect rules.passes_check(55) and not rules.passes_check(55.000001)
+  expect rules.passes_blank(0.5) and not rules.passes_blank(0.500001)
+  expect rules.passes_blank(-0.5) and not rules.passes_blank(-0.500001)
+  expect rules.passes_duplicate(90, 110) and not rules.passes_duplicate(110.000001, 90)
+  expect rules.passes_duplicate(0.1, 0.6) and not rules.passes_duplicate(0.1, 0.600001)
+}
+
+test "no reading is too large to judge" (rules: Rules, first: Amount, second: Amount) {
+  _ = (rules.passes_check(first), rules.passes_blank(first))
+  expect rules.passes_duplicate(first, second) == rules.passes_duplicate(second, first)
 }

@@ -1,0 +1,133 @@
+// Decides which results of a run can be trusted.
+import ./rules { Amount, Rules }
+import ./sequence { Cup }
+
+// A cup and what the instrument read in it, if anything.
+pub data Measured { cup: Cup, reading: Amount? }
+
+// Why a sample has to be rerun.
+pub table Doubt    | reason: Str {
+  check_failed     | "check failed"
+  no_reading       | "no reading"
+  blank_failed     | "blank failed"
+  carry_over       | "carry-over"
+  duplicate_failed | "duplicate failed"
+}
+
+// A control passes or fails, and a sample is accepted or rerun.
+pub type Verdict = passed | failed | accepted | rerun(Doubt)
+
+// The positions of two checks that have no other between them.
+pub data Stretch { opening: Size, closing: Size }
+
+spec fn is_good_check(measured: Measured, rules: Rules) -> Bool {
+  known = rules.check_value.units
+  tolerance = rules.check_tolerance.units  // in thousandths
+  measured.cup is :check
+    and measured.reading is some(reading)
+    and known * (1000 - tolerance) <= reading.units * 1000 <= known * (1000 + tolerance)
+}
+
+// The nearest check on each side exists, was read, and is within the tolerance.
+pub spec fn is_between_good_checks(run: [Measured], at: Int, rules: Rules) -> Bool {
+  (any before in 0..at {
+    is_good_check(run[before], rules) and every i in before + 1..at { run[i].cup is not :check }
+  })
+    and (any after in at + 1..run.size {
+      is_good_check(run[after], rules) and every i in at + 1..after { run[i].cup is not :check }
+    })
+}
+
+pub fn verdict(run: [Measured], at: Size, rules: Rules) -> Verdict {
+  require at < run.size
+  claim (result is :accepted | :rerun(_)) == (run[at].cup is :sample(_))
+  claim if result is :accepted { run[at].reading is not none }
+  claim if run[at].cup is :sample(_) {
+    (result == :rerun(:check_failed)) == not is_between_good_checks(run, at, rules)
+  }
+
+  if run[at].cup is :sample(sample) {
+    reason = doubt(run, at, sample.level is :faint, rules) else return :accepted
+    return :rerun(reason)
+  }
+
+  if control_passed(run, at, rules) { :passed } else { :failed }
+}
+
+// Returns each stretch that has a failed check at either end.
+pub fn untrusted_stretches(run: [Measured], rules: Rules) -> List<Stretch> {
+  var stretches = List<Stretch>(), last_check: Size? = none
+  for at, measured in run {
+    if measured.cup is not :check { continue }
+    if last_check is some(opening)
+        and not (control_passed(run, opening, rules) and control_passed(run, at, rules)) {
+      stretches.push(Stretch { opening, closing: at })
+    }
+
+    last_check = at
+  }
+
+  stretches
+}
+
+fn doubt(run: [Measured], at: Size, is_expected_faint: Bool, rules: Rules) -> Doubt? {
+  require at < run.size
+
+  if not checks_passed(run, at, rules) { return :check_failed }
+  reading = run[at].reading else return :no_reading
+
+  if run[..at].find_last_where(other => other.cup is :blank) is some(blank)
+      and not control_passed(run, blank, rules) {
+    return :blank_failed
+  }
+
+  is_faint = is_expected_faint or reading <= rules.faint_up_to
+  if is_faint and at > 0 and may_leave_trace(run[at - 1], rules) { return :carry_over }
+
+  if next_soil(run, at) is some(next)
+      and run[next].cup is :duplicate(_)
+      and not control_passed(run, next, rules) {
+    return :duplicate_failed
+  }
+
+  none
+}
+
+fn checks_passed(run: [Measured], at: Size, rules: Rules) -> Bool {
+  require at < run.size
+  claim result == is_between_good_checks(run, at, rules)
+
+  opening = run[..at].find_last_where(other => other.cup is :check) else return false
+  distance = run[at + 1..].find_where(other => other.cup is :check) else return false
+  control_passed(run, opening, rules) and control_passed(run, at + 1 + distance, rules)
+}
+
+// A control that wasn't read hasn't passed.
+fn control_passed(run: [Measured], at: Size, rules: Rules) -> Bool {
+  require at < run.size
+
+  reading = run[at].reading else return false
+  match run[at].cup {
+    :check => rules.passes_check(reading)
+    :blank => rules.passes_blank(reading)
+    :duplicate(_) => {
+      original = run[..at].last_where(other => other.cup is :sample(_))?.reading else return false
+      rules.passes_duplicate(original, reading)
+    }
+    :sample(_) => panic("a sample isn't a control")
+  }
+}
+
+// Soil with no reading may have been over the instrument's range, so it counts as rich.
+fn may_leave_trace(measured: Measured, rules: Rules) -> Bool {
+  if measured.cup.soil() is none { return false }
+  reading = measured.reading else return true
+  reading >= rules.rich_from
+}
+
+// A check and a blank may stand between a sample and its duplicate.
+fn next_soil(run: [Measured], at: Size) -> Size? {
+  require at < run.size
+
+  at + 1 + try run[at + 1..].find_where(other => other.cup.soil() is not none)
+}

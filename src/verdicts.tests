@@ -1,0 +1,90 @@
+import ./helpers { soils }
+import ./rules { Number }
+
+// Each word is a cup's letter, as in `helpers.sketch`, and then its reading if it has one.
+fn measured(words: Str) -> List<Measured> {
+  words.words().map(word => {
+    sample = soils(word[..1])[0]
+    cup: Cup = match word[0] {
+      'C' => :check
+      'B' => :blank
+      'd' => :duplicate(sample)
+      else => :sample(sample)
+    }
+
+    Measured {
+      cup,
+      reading: if Number.read(word[1..]) is some(number) { Amount(number) } else { none },
+    }
+  })
+}
+
+// Returns each sample's verdict, under the default rules.
+fn judged(words: Str) -> Text {
+  run = measured(words)
+  List
+    .filled_by(run.size, at => verdict(run, at, Rules {}))
+    .filter_map(each_verdict => {
+      match each_verdict {
+        :accepted => "ok"
+        :rerun(reason) => reason.name
+        :passed | :failed => none
+      }
+    })
+    .join(" ")
+}
+
+test "a failed check spoils the stretch on each side of it, and no other" {
+  run = "C50 B0 o9 C51 B0 o9 C56 B0 o9 C49 B0 o9 C50"
+  expect judged(run) == "ok check_failed check_failed ok"
+  expect untrusted_stretches(measured(run), Rules {})
+    == [Stretch { opening: 3, closing: 6 }, Stretch { opening: 6, closing: 9 }]
+}
+
+test "a check that's missing or unread hasn't passed" {
+  expect judged(each("C B0 o9 C50", "C50 B0 o9 C", "B0 o9 C50", "C50 B0 o9", "o9"))
+    == "check_failed"
+}
+
+test "a sample with no reading is rerun" { expect judged("C50 B0 o o9 C50") == "no_reading ok" }
+
+test "a failed blank spoils the samples after it, up to the next blank" {
+  expect judged("C50 B2 o9 r200 B0 f1 C50") == "blank_failed blank_failed ok"
+  expect judged("C50 B0 r200 B2 f1 o9 C50 B0 o9 C50") == "ok blank_failed blank_failed ok"
+  expect judged("C50 B o9 C50") == "blank_failed"
+}
+
+test "a faint sample is rerun if the one before it turned out rich" {
+  expect judged("C50 B0 o100 f9 C50") == "ok carry_over"
+  expect judged("C50 B0 o100 o5 C50") == "ok carry_over"
+  expect judged("C50 B0 o99 d101 f1 C50") == "ok carry_over"
+  expect judged("C50 B0 o f1 C50") == "no_reading carry_over"
+  expect judged(each("C50 B0 o99.9 f1 C50", "C50 B0 o100 o5.1 C50", "C50 B0 o100 B0 f1 C50"))
+    == "ok ok"
+}
+
+test "a duplicate that disagrees or wasn't read spoils only its own sample" {
+  expect judged("C50 B0 o9 o20 d30 o9 d9 C50") == "ok duplicate_failed ok"
+  expect judged("C50 B0 o20 d C50") == "duplicate_failed"
+  expect judged("C50 B0 o20 C50 B0 d30 o9 C50") == "duplicate_failed ok"
+}
+
+test "the untrusted stretches hold just the samples whose checks failed" (
+  cups: List<(Bool, Bool)>,
+) {
+  words = cups.map(((is_check, is_good)) => if not is_check {
+    "o9"
+  } else if is_good {
+    "C50"
+  } else {
+    "C9"
+  })
+
+  run = measured("C50 {words.join(" ")} C50")
+  stretches = untrusted_stretches(run, Rules {})
+  for at, one in run {
+    if one.cup is :check { continue }
+    is_inside = stretches.any(stretch => stretch.opening < at < stretch.closing)
+    expect verdict(run, at, Rules {}) == if is_inside { :rerun(:check_failed) } else { :accepted }
+  }
+}
