@@ -4,12 +4,15 @@ import ./folder
 import ./lab { Lab }
 import ./names
 import ./queue { Direction, Queue }
+import ./rule_form { Rule }
 import ./samples { Level, Sample }
 
 pub data App {
   root: Path,
   // This only changes in `commit`, so it's always what has been saved.
   lab: Lab,
+  screen: Screen = :next_run,
+  rule_cursor: Size = 0,
   // The selected cup of the next run.
   cursor: Size = 0,
   // The queue as it was before each change, the latest last.
@@ -18,7 +21,12 @@ pub data App {
   notice: Notice? = none,
 }
 
-pub type Dialog = new_batch(BatchForm)
+pub table Screen | key: Char | title: Str {
+  next_run       | '1'       | "Next run"
+  rules          | '2'       | "Rules"
+}
+
+pub type Dialog = new_batch(BatchForm) | set_rule(Rule, typed: Text)
 
 pub data BatchForm {
   is_rush: Bool,
@@ -39,6 +47,7 @@ pub type Edit =
   | remove_sample
   | remove_batch
 
+pub fn App.go_to(edit self, screen: Screen) { (@screen, @notice) = (screen, none) }
 pub fn App.open(edit self, take dialog: Dialog) { (@dialog, @notice) = (dialog, none) }
 pub fn App.close_dialog(edit self) { (@dialog, @notice) = (none, none) }
 
@@ -83,6 +92,12 @@ pub fn App.undo(edit self) {
   if not @commit(changed) { return }
   _ = @past_queues.pop()
   @notice = :done("Undone.")
+}
+
+pub fn App.set_rule(edit self, rule: Rule, typed: Str) {
+  var changed = copy @lab
+  rule_form.set(edit changed.rules, rule, typed) catch invalid { return @refuse(invalid.message) }
+  if @commit(changed) { @close_dialog() }
 }
 
 fn apply(change: Edit, edit waiting: Queue, at: Size) {

@@ -27,7 +27,7 @@ const edit_keys: List<(Char, Edit)> = [
 
 pub const key_hints: List<Text> = [
   "a add  A add rush  K/J move sample  [/] move batch  ! rush on/off  u undo",
-  "f/o/r faint/ordinary/rich  x/X remove sample/batch  q quit",
+  "f/o/r faint/ordinary/rich  x/X remove sample/batch",
 ]
 
 pub fn show(edit state: App) {

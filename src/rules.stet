@@ -8,6 +8,7 @@ pub type Limit = Number where 0 < it <= 1_000_000_000
 pub type Tenths = Decimal(1)
 pub type Percent = Tenths where 0 <= it <= 100
 pub type Count = Int where it >= 1
+pub type TraySide = Int where 1 <= it <= 26  // Each row has a letter.
 
 // A hundred percent, in a Percent's units.
 const whole = 1000
@@ -22,6 +23,8 @@ pub data Rules {
   duplicate_tolerance: Percent = 20,
   rich_from: Limit = 100,
   faint_up_to: Limit = 5,
+  tray_rows: TraySide = 6,
+  tray_columns: TraySide = 10,
 }
 
 pub fn Rules.passes_check(self, reading: Amount) -> Bool {

@@ -96,3 +96,10 @@ test "a change that can't be saved isn't made" {
   expect bench.press(each("J", "x", "u", "aBirch\rX\r")).contains("That change wasn't made")
   expect bench.order() == "N1 N2" and Bench.new().order() == "N1 N2"
 }
+
+test "a new rule is checked, saved and applied to the next run" {
+  var bench = Bench.new()
+  expect bench.press("aAsh\rN1..3\r2\r0\r").contains("Type a whole number")
+  expect bench.press("\x7f2\r").contains("Samples between checks 2 ")
+  expect sketch(Bench.new().state.lab.next_run()) == "CBodCBooC"
+}

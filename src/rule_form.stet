@@ -1,0 +1,88 @@
+// The lab's rules as a person reads and types them.
+import unicode
+import ./rules { Count, Limit, Number, Percent, Rules, Tenths, TraySide }
+
+pub table Rule           | title: Str               | meaning: Str {
+  samples_between_checks | "Samples between checks" | "The most in one stretch, counting duplicates"
+  duplicate_every        | "Duplicate every"        | "One sample in this many is measured twice"
+  check_value            | "Check value"            | "The check's known concentration"
+  check_tolerance        | "Check tolerance %"      | "How far from that a check may read"
+  blank_limit            | "Blank limit"            | "How far from zero a blank may read"
+  duplicate_tolerance    | "Duplicate tolerance %"  | "How far apart a pair may be, of its mean"
+  rich_from              | "Rich from"              | "A reading this high may leave a trace"
+  faint_up_to            | "Faint up to"            | "A reading this low is spoiled by a trace"
+  tray_rows              | "Tray rows"              | "Lettered from A"
+  tray_columns           | "Tray columns"           | "Numbered from 1"
+}
+
+pub data Invalid { message: Text }
+
+pub fn value(current: Rules, rule: Rule) -> Text {
+  match rule {
+    :samples_between_checks => "{current.samples_between_checks}"
+    :duplicate_every => "{current.duplicate_every}"
+    :check_value => current.check_value.text().without_trailing_zeros()
+    :check_tolerance => current.check_tolerance.text().without_trailing_zeros()
+    :blank_limit => current.blank_limit.text().without_trailing_zeros()
+    :duplicate_tolerance => current.duplicate_tolerance.text().without_trailing_zeros()
+    :rich_from => current.rich_from.text().without_trailing_zeros()
+    :faint_up_to => current.faint_up_to.text().without_trailing_zeros()
+    :tray_rows => "{current.tray_rows}"
+    :tray_columns => "{current.tray_columns}"
+  }
+}
+
+pub fn set(edit current: Rules, rule: Rule, typed: Str) {
+  text = unicode.trim(typed)
+  match rule {
+    :samples_between_checks => current.samples_between_checks = parse_count(text)
+    :duplicate_every => current.duplicate_every = parse_count(text)
+    :check_value => current.check_value = parse_limit(text)
+    :check_tolerance => current.check_tolerance = parse_percent(text)
+    :blank_limit => current.blank_limit = parse_limit(text)
+    :duplicate_tolerance => current.duplicate_tolerance = parse_percent(text)
+    :rich_from => current.rich_from = parse_limit(text)
+    :faint_up_to => current.faint_up_to = parse_limit(text)
+    :tray_rows => current.tray_rows = parse_side(text)
+    :tray_columns => current.tray_columns = parse_side(text)
+  }
+}
+
+fn parse_count(text: Str) -> Count {
+  if text.to_int() is some(number) and Count.of(number) is some(count) { return count }
+  fail Invalid { message: "Type a whole number, 1 or more." }
+}
+
+fn parse_side(text: Str) -> TraySide {
+  if text.to_int() is some(number) and TraySide.of(number) is some(side) { return side }
+  fail Invalid { message: "Type a whole number from 1 to 26." }
+}
+
+fn parse_limit(text: Str) -> Limit {
+  if Number.read(text) is some(number) and Limit.of(number) is some(limit) { return limit }
+  fail Invalid { message: "Type a number above 0, up to a billion, with at most 6 decimals." }
+}
+
+fn parse_percent(text: Str) -> Percent {
+  if Tenths.read(text) is some(number) and Percent.of(number) is some(percent) { return percent }
+  fail Invalid { message: "Type a number from 0 to 100, with at most 1 decimal." }
+}
+
+test "each rule sets its own value, and no other" {
+  rule = each(Rule.all)
+  var changed = Rules {}
+  set(edit changed, rule, " 7 ")
+  for other in Rule.all {
+    expect value(changed, other) == if other == rule { "7" } else { value(Rules {}, other) }
+  }
+}
+
+test "a value that's out of range is refused" {
+  var changed = Rules {}
+  expect set(edit changed, each(Rule.all), each("", "-1", "ten", "0.0000001")) fails Invalid { .. }
+  expect set(edit changed, :samples_between_checks, "0") fails Invalid { .. }
+  expect set(edit changed, :check_value, "0") fails Invalid { .. }
+  expect set(edit changed, :check_tolerance, "100.1") fails Invalid { .. }
+  expect set(edit changed, :tray_rows, "27") fails Invalid { .. }
+  expect changed == Rules {}
+}

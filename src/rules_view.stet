@@ -1,0 +1,48 @@
+// The screen on which the lab's rules are set.
+import extra/term_ui as ui
+import ./app { App }
+import ./look
+import ./rule_form { Rule }
+
+const columns = [
+  ui.TableColumn { title: "Rule", width: :fixed(22) },
+  ui.TableColumn { title: "Value", width: :fixed(9) },
+  ui.TableColumn { title: "" },
+]
+
+pub const key_hints: List<Text> = ["Enter change"]
+
+pub fn show(edit state: App) {
+  ui.label("These are for the next run. A run that has started keeps the rules that it had.")
+  state.rule_cursor = ui.table_list(
+    "rules",
+    columns,
+    Rule.all.size,
+    state.rule_cursor,
+    (row, column) => {
+      rule = Rule.all[row]
+      match column {
+        0 => ui.label(rule.title)
+        1 => ui.label(rule_form.value(state.lab.rules, rule))
+        else => ui.label(rule.meaning, style: look.muted)
+      }
+    },
+  )
+
+  if ui.is_pressed(:enter) { state.open(:set_rule(Rule.all[state.rule_cursor], "")) }
+}
+
+pub fn rule_dialog(edit state: App, rule: Rule, take typed: Text) {
+  var is_submitted = false, is_canceled = false
+  ui.dialog("rule", rule.title, width: :fixed(60), () => {
+    ui.text("{rule.meaning}. It's now {rule_form.value(state.lab.rules, rule)}.")
+    is_submitted = look.field("New value", edit typed)
+    look.notice_line(state.notice)
+    look.key_hint("Enter set  Esc cancel")
+    is_canceled = ui.is_pressed(:escape)
+  })
+
+  state.dialog = :set_rule(rule, typed)
+  if is_submitted { state.set_rule(rule, typed) }
+  if is_canceled { state.close_dialog() }
+}
