@@ -2,14 +2,17 @@
 import extra/term_ui as ui
 import ./app { App, BatchForm, Edit }
 import ./look
+import ./rules { Rules }
 import ./samples { Level }
 import ./sequence { Cup }
+import ./tray
+import ./tray_view
 
 const columns = [
-  ui.TableColumn { title: "Cup", width: :fixed(6) },
+  ui.TableColumn { title: "Cup", width: :fit },
   ui.TableColumn { title: "Contents" },
   ui.TableColumn { title: "Batch" },
-  ui.TableColumn { title: "Notes", width: :fixed(16) },
+  ui.TableColumn { title: "Notes", width: :fit },
 ]
 
 const edit_keys: List<(Char, Edit)> = [
@@ -36,11 +39,8 @@ pub fn show(edit state: App) {
     ui.text("Nothing is waiting. Press a to add a customer's batch.")
     ui.spacer()
   } else {
-    state.cursor = ui.table_list("queue", columns, cups.size, state.cursor, (row, column) => {
-      cup = cups[row]
-      text = if column == 0 { "{row + 1}" } else { cell(cup, column) }
-      ui.label(text, style: look.cup_style(cup))
-    })
+    ui.label(sequence.summary(cups))
+    state.cursor = cup_list(cups, state.lab.rules, state.cursor)
   }
 
   if ui.is_pressed(:char('a')) { state.open(:new_batch(BatchForm { is_rush: false })) }
@@ -49,6 +49,25 @@ pub fn show(edit state: App) {
   for (key, change) in edit_keys {
     if ui.is_pressed(:char(key)) { state.edit_selected(change) }
   }
+}
+
+// Shows cups that have no readings, and returns the one that's now selected.
+pub fn cup_list(cups: [Cup], rules: Rules, cursor: Size) -> Size {
+  var selected = cursor
+  tray_view.beside(
+    cups,
+    rules,
+    cursor,
+    at => look.cup_style(cups[at]),
+    () => {
+      selected = ui.table_list("cups", columns, cups.size, cursor, (row, column) => {
+        cup = cups[row]
+        text = if column == 0 { tray.label(row, rules) } else { cell(cup, column) }
+        ui.label(text, style: look.cup_style(cup))
+      })
+    },
+  )
+  selected
 }
 
 fn cell(cup: Cup, column: Size) -> Text {

@@ -26,6 +26,15 @@ pub fn samples_in(cups: [Cup]) -> List<Sample> {
   cups.filter_map(cup => if cup is :sample(sample) { sample } else { none })
 }
 
+pub fn summary(cups: [Cup]) -> Text {
+  [
+    cups.count(cup => cup is :sample(_)).with_noun("sample", "samples"),
+    cups.count(cup => cup is :check).with_noun("check", "checks"),
+    cups.count(cup => cup is :blank).with_noun("blank", "blanks"),
+    cups.count(cup => cup is :duplicate(_)).with_noun("duplicate", "duplicates"),
+  ].join(", ")
+}
+
 spec fn holds_soil(cup: Cup) -> Bool { cup is :sample(_) | :duplicate(_) }
 
 spec fn is_expected(cup: Cup, level: Level) -> Bool {

@@ -103,3 +103,11 @@ test "a new rule is checked, saved and applied to the next run" {
   expect bench.press("\x7f2\r").contains("Samples between checks 2 ")
   expect sketch(Bench.new().state.lab.next_run()) == "CBodCBooC"
 }
+
+test "the picture shows the tray that the cursor is on" {
+  var bench = Bench.new()
+  screen = bench.press("aAsh\rN1..60\rr")
+  expect screen.contains("60 samples, 8 checks, 7 blanks, 6 duplicates")
+  expect screen.contains("Tray 1 of 2") and screen.contains("A C B r d o o o o o o")
+  expect bench.press("\x1b[F").contains("Tray 2 of 2")
+}
