@@ -5,6 +5,7 @@ import ./lab { Lab }
 import ./names
 import ./queue { Direction, Queue }
 import ./rule_form { Rule }
+import ./runs { Run }
 import ./samples { Level, Sample }
 
 pub data App {
@@ -15,6 +16,9 @@ pub data App {
   rule_cursor: Size = 0,
   // The selected cup of the next run.
   cursor: Size = 0,
+  // The run that's shown on the Runs screen, and its selected row.
+  run_at: Size = 0,
+  run_cursor: Size = 0,
   // The queue as it was before each change, the latest last.
   past_queues: List<Frozen<Queue>> = [],
   dialog: Dialog? = none,
@@ -23,10 +27,11 @@ pub data App {
 
 pub table Screen | key: Char | title: Str {
   next_run       | '1'       | "Next run"
-  rules          | '2'       | "Rules"
+  runs           | '2'       | "Runs"
+  rules          | '3'       | "Rules"
 }
 
-pub type Dialog = new_batch(BatchForm) | set_rule(Rule, typed: Text)
+pub type Dialog = new_batch(BatchForm) | set_rule(Rule, typed: Text) | start_run | withdraw_run
 
 pub data BatchForm {
   is_rush: Bool,
@@ -46,6 +51,10 @@ pub type Edit =
   | set_level(Level)
   | remove_sample
   | remove_batch
+
+pub fn App.new(root: Path, take lab: Lab) -> App {
+  App { root, run_at: max(lab.runs.size - 1, 0), lab }
+}
 
 pub fn App.go_to(edit self, screen: Screen) { (@screen, @notice) = (screen, none) }
 pub fn App.open(edit self, take dialog: Dialog) { (@dialog, @notice) = (dialog, none) }
@@ -100,6 +109,42 @@ pub fn App.set_rule(edit self, rule: Rule, typed: Str) {
   if @commit(changed) { @close_dialog() }
 }
 
+pub fn App.shown_run(self) -> Frozen<Run>? { @lab.runs.get(@run_at) }
+
+pub fn App.show_run(edit self, at: Size) {
+  (@run_at, @run_cursor) = (at, 0)
+  @go_to(:runs)
+}
+
+pub fn App.ask_to_start(edit self) {
+  if @lab.queue.samples.is_empty() { return @refuse("There are no samples to run.") }
+  @open(:start_run)
+}
+
+pub fn App.start_run(edit self, now: Moment) {
+  var changed = copy @lab
+  changed.start_run(now)
+  if not @commit_run(changed) { return }
+  @cursor = 0
+  @show_run(@lab.runs.size - 1)
+  @notice = :done("Started run {@lab.runs.size}.")
+}
+
+pub fn App.ask_to_withdraw(edit self) {
+  if not @is_run_waiting() { return @refuse("This run isn't waiting for readings.") }
+  @open(:withdraw_run)
+}
+
+pub fn App.withdraw_run(edit self) {
+  var changed = copy @lab
+  changed.withdraw_run(@run_at)
+  if not @commit_run(changed) { return }
+  @go_to(:next_run)
+  @notice = :done("Withdrew run {@run_at + 1}. Its samples are back in the queue.")
+}
+
+fn App.is_run_waiting(self) -> Bool { @shown_run() is some(run) and run.status is :waiting }
+
 fn apply(change: Edit, edit waiting: Queue, at: Size) {
   sample = waiting.samples[at]
   match change {
@@ -146,6 +191,15 @@ fn App.commit_with_undo(edit self, take changed: Lab) -> Bool {
   before = Frozen.of(@lab.queue)
   if not @commit(changed) { return false }
   @past_queues.push(before)
+  true
+}
+
+// Samples have moved between the queue and a run, so going back to an earlier queue would now lose
+// them or repeat them.
+fn App.commit_run(edit self, take changed: Lab) -> Bool {
+  if not @commit(changed) { return false }
+  @past_queues.clear()
+  @close_dialog()
   true
 }
 

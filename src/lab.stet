@@ -2,6 +2,7 @@
 import json { Json }
 import ./queue { Queue }
 import ./rules { Rules }
+import ./runs { Run }
 import ./samples { Level, Sample }
 import ./sequence { Cup }
 
@@ -9,7 +10,15 @@ pub type Lab {
   pub rules: Rules = Rules {},
   pub queue: Queue = Queue.new(),
   pub readonly last_batch: Size = 0,
+  // These are shared between copies of the lab, since the interface copies it at each key.
+  pub readonly runs: List<Frozen<Run>> = [],
 }
+  claim every at, run in @runs { run.number == at + 1 }
+  // A run that has started is never dropped, and its tray and its rules never change.
+  claim every method {
+    (old @runs).size <= @runs.size
+      and every at, was in old @runs { @runs[at].cups == was.cups and @runs[at].rules == was.rules }
+  }
 
 pub Lab is Json { is_saved = true }
 
@@ -20,4 +29,23 @@ pub fn Lab.next_run(self) -> List<Cup> { sequence.lay_out(@queue.samples, @rules
 pub fn Lab.add_batch(edit self, customer: Str, names: [Text], level: Level, is_rush: Bool) {
   @last_batch += 1
   @queue.add(names.map(name => Sample { batch: @last_batch, customer, name, level, is_rush }))
+}
+
+// Moves the whole queue into a new run.
+pub fn Lab.start_run(edit self, now: Moment) {
+  require @queue.samples.size > 0
+  claim @queue.samples.is_empty() and @runs.size == (old @runs).size + 1
+  claim @runs.last() is some(run) and run.cups == (old self).next_run() and run.rules == old @rules
+
+  @runs.push(Frozen.of(Run.new(@runs.size + 1, now, @rules, @next_run())))
+  @queue = Queue.new()
+}
+
+// The run stays on record, so that its number and its cups' ids are never used again.
+pub fn Lab.withdraw_run(edit self, at: Size) {
+  require at < @runs.size and @runs[at].status is :waiting
+  claim is_permutation(@queue.samples, sequence.samples_in(@runs[at].cups) + old @queue.samples)
+
+  @runs[at].edit_value(run => run.withdraw())
+  @queue.put_back(sequence.samples_in(@runs[at].cups))
 }

@@ -4,6 +4,7 @@ import extra/tui { Run, Style }
 import ./app { Notice }
 import ./sequence { Cup }
 
+pub const heading = Style { bold: true }
 pub const muted = Style { dim: true }
 pub const good = Style { color: :green }
 pub const bad = Style { color: :red, bold: true }
@@ -49,4 +50,18 @@ pub fn field(title: Str, edit value: Text, placeholder: Str = "") -> Bool {
   })
 
   is_entered
+}
+
+// Asks a question in a dialog. Returns none until it has been answered.
+pub fn confirm(title: Str, question: Str, notice: Notice?) -> Bool? {
+  var answer: Bool? = none
+  ui.dialog(title, title, width: :fixed(60), () => {
+    ui.text(question)
+    notice_line(notice)
+    key_hint("y yes  n no")
+    if ui.is_pressed(:char('y')) { answer = true }
+    if ui.is_pressed(:char('n')) or ui.is_pressed(:escape) { answer = false }
+  })
+
+  answer
 }

@@ -52,7 +52,7 @@ fn main() -> u8 {
     }
   }
 
-  var app = App { root, lab }
+  var app = App.new(root, lab)
   ending = run_on_screen(edit app) catch e {
     return io.report(1, "runorder: can't use the terminal: {e}")
   }

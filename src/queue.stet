@@ -24,6 +24,13 @@ pub fn Queue.add(edit self, added: [Sample]) {
   @samples = rush_first(@samples + added)
 }
 
+// Samples that come back from a run have waited longest, so only rush jobs stay ahead of them.
+pub fn Queue.put_back(edit self, returned: [Sample]) {
+  claim is_permutation(@samples, returned + old @samples)
+
+  @samples = rush_first(returned + @samples)
+}
+
 // Swaps a sample with its neighbor, which may be from another batch.
 pub fn Queue.move_sample(edit self, at: Size, direction: Direction) {
   require at < @samples.size

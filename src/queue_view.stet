@@ -2,6 +2,7 @@
 import extra/term_ui as ui
 import ./app { App, BatchForm, Edit }
 import ./look
+import ./rule_form
 import ./rules { Rules }
 import ./samples { Level }
 import ./sequence { Cup }
@@ -30,7 +31,7 @@ const edit_keys: List<(Char, Edit)> = [
 
 pub const key_hints: List<Text> = [
   "a add  A add rush  K/J move sample  [/] move batch  ! rush on/off  u undo",
-  "f/o/r faint/ordinary/rich  x/X remove sample/batch",
+  "f/o/r faint/ordinary/rich  x/X remove sample/batch  s start the run",
 ]
 
 pub fn show(edit state: App) {
@@ -45,6 +46,7 @@ pub fn show(edit state: App) {
 
   if ui.is_pressed(:char('a')) { state.open(:new_batch(BatchForm { is_rush: false })) }
   if ui.is_pressed(:char('A')) { state.open(:new_batch(BatchForm { is_rush: true })) }
+  if ui.is_pressed(:char('s')) { state.ask_to_start() }
   if ui.is_pressed(:char('u')) { state.undo() }
   for (key, change) in edit_keys {
     if ui.is_pressed(:char(key)) { state.edit_selected(change) }
@@ -98,4 +100,17 @@ pub fn batch_dialog(edit state: App, take form: BatchForm) {
   state.dialog = :new_batch(form)
   if is_submitted { state.add_batch(form) }
   if is_canceled { state.close_dialog() }
+}
+
+pub fn start_dialog(edit state: App) {
+  question = """
+    {sequence.summary(state.lab.next_run())}.
+    {rule_form.check_summary(state.lab.rules)}
+    The tray and the rules can't change once it has started.
+    """
+  match look.confirm("Start run {state.lab.runs.size + 1}?", question, state.notice) {
+    some(true) => state.start_run(Clock.now())
+    some(false) => state.close_dialog()
+    none => {}
+  }
 }

@@ -32,6 +32,10 @@ pub fn value(current: Rules, rule: Rule) -> Text {
   }
 }
 
+pub fn check_summary(current: Rules) -> Text {
+  "Checks must read {value(current, :check_value)} ± {value(current, :check_tolerance)}%."
+}
+
 pub fn set(edit current: Rules, rule: Rule, typed: Str) {
   text = unicode.trim(typed)
   match rule {

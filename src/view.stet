@@ -6,18 +6,21 @@ import ./app { App, Screen }
 import ./look
 import ./queue_view
 import ./rules_view
+import ./run_view
 
 pub fn show(edit state: App) {
   title_bar(edit state)
   ui.separator()
   match state.screen {
     :next_run => queue_view.show(edit state)
+    :runs => run_view.show(edit state)
     :rules => rules_view.show(edit state)
   }
 
   look.notice_line(if state.dialog is none { state.notice } else { none })
   hints = match state.screen {
     :next_run => queue_view.key_hints
+    :runs => run_view.key_hints
     :rules => rules_view.key_hints
   }
 
@@ -26,6 +29,8 @@ pub fn show(edit state: App) {
   match copy state.dialog {
     some(:new_batch(form)) => queue_view.batch_dialog(edit state, form)
     some(:set_rule(rule, typed)) => rules_view.rule_dialog(edit state, rule, typed)
+    some(:start_run) => queue_view.start_dialog(edit state)
+    some(:withdraw_run) => run_view.withdraw_dialog(edit state)
     none => {}
   }
 }

@@ -9,13 +9,14 @@ with Fs, Disk, FileInfo, FileControl = FakeDisk.new()
 const escape = "\x1b"
 const up = "\x1b[A"
 const home = "\x1b[H"
+const left = "\x1b[D"
 const right = "\x1b[C"
 
 type Bench { state: App, session: ui.Session }
 
 fn Bench.new() -> Bench {
   _ = folder.open("lab")
-  Bench { state: App { root: "lab", lab: folder.load("lab") }, session: ui.Session.new((80, 24)) }
+  Bench { state: App.new("lab", folder.load("lab")), session: ui.Session.new((80, 24)) }
 }
 
 fn Bench.frame(edit self) -> Frame {
@@ -99,7 +100,7 @@ test "a change that can't be saved isn't made" {
 
 test "a new rule is checked, saved and applied to the next run" {
   var bench = Bench.new()
-  expect bench.press("aAsh\rN1..3\r2\r0\r").contains("Type a whole number")
+  expect bench.press("aAsh\rN1..3\r3\r0\r").contains("Type a whole number")
   expect bench.press("\x7f2\r").contains("Samples between checks 2 ")
   expect sketch(Bench.new().state.lab.next_run()) == "CBodCBooC"
 }
@@ -110,4 +111,23 @@ test "the picture shows the tray that the cursor is on" {
   expect screen.contains("60 samples, 8 checks, 7 blanks, 6 duplicates")
   expect screen.contains("Tray 1 of 2") and screen.contains("A C B r d o o o o o o")
   expect bench.press("\x1b[F").contains("Tray 2 of 2")
+}
+
+test "a run starts only after a yes, and undo can't bring its samples back" {
+  var bench = Bench.new()
+  expect bench.press("s").contains("There are no samples to run.")
+  expect bench.press("aAsh\rN1..3\rJs").contains("Checks must read 50 ± 10%.")
+  _ = bench.press("n")
+  expect bench.order() == "N2 N1 N3"
+  expect bench.press("sy").contains("Run 1 of 1: waiting for readings")
+  expect bench.press("1u").contains("nothing to undo") and bench.order() == ""
+}
+
+test "a run can be withdrawn once, to make room for a rush job" {
+  var bench = Bench.new()
+  expect bench.press("aAsh\rN1..2\rsy1ABirch\rX\r2wy").contains("Withdrew run 1.")
+  expect bench.order() == "X N1 N2"
+  expect bench.press("sy{right}").contains("Run 2 of 2: waiting")
+  expect bench.press("{left}{left}").contains("Run 1 of 2: withdrawn")
+  expect bench.press("w").contains("This run isn't waiting")
 }

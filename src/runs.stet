@@ -1,0 +1,26 @@
+// A run that has been started. Its tray and its rules are fixed.
+import json { Json }
+import ./rules { Rules }
+import ./sequence { Cup }
+
+pub type Status = waiting | withdrawn
+
+pub type Run {
+  pub readonly number: Size,
+  pub readonly started: Moment,
+  pub readonly rules: Rules,
+  pub readonly cups: List<Cup>,
+  pub readonly status: Status = :waiting,
+}
+
+pub Run is Json
+
+pub fn Run.new(number: Size, started: Moment, rules: Rules, take cups: List<Cup>) -> Run {
+  Run { number, started, rules, cups }
+}
+
+pub fn Run.withdraw(edit self) {
+  require @status is :waiting
+
+  @status = :withdrawn
+}
