@@ -4,6 +4,7 @@ import ./folder
 import ./lab { Lab }
 import ./names
 import ./queue { Direction, Queue }
+import ./reports { Report }
 import ./rule_form { Rule }
 import ./runs { Run }
 import ./samples { Level, Sample }
@@ -127,7 +128,7 @@ pub fn App.start_run(edit self, now: Moment) {
   if not @commit_run(changed) { return }
   @cursor = 0
   @show_run(@lab.runs.size - 1)
-  @notice = :done("Started run {@lab.runs.size}.")
+  @write_reports("Started. The tray map is runs/{Report.tray_map.file_name(@lab.runs[@run_at])}.")
 }
 
 pub fn App.ask_to_withdraw(edit self) {
@@ -140,7 +141,19 @@ pub fn App.withdraw_run(edit self) {
   changed.withdraw_run(@run_at)
   if not @commit_run(changed) { return }
   @go_to(:next_run)
-  @notice = :done("Withdrew run {@run_at + 1}. Its samples are back in the queue.")
+  @write_reports("Withdrew run {@run_at + 1}. Its samples are back in the queue.")
+}
+
+pub fn App.restore_reports(edit self) {
+  folder.restore_reports(@root, @lab) catch e { @refuse("A run's files couldn't be written: {e}") }
+}
+
+// Writes the files of the run that has just changed, and shows the message if that worked.
+fn App.write_reports(edit self, take message: Text) {
+  @notice = :done(message)
+  folder.write_reports(@root, @lab.runs[@run_at]) catch e {
+    @refuse("The run is saved, but not its files. They're tried again at the next start. {e}")
+  }
 }
 
 fn App.is_run_waiting(self) -> Bool { @shown_run() is some(run) and run.status is :waiting }

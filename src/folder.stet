@@ -1,12 +1,15 @@
-// The lab's folder on the disk.
+// The lab's folder on the disk. lab.json is the record, and the reports in runs/ are made from it
+// after it has been saved.
 import io
 import json
 import ./lab { Lab }
+import ./reports { Report }
+import ./runs { Run }
 
 // Creates the folder if it's missing. Two copies of the program would overwrite each other's work,
 // so this keeps others out for as long as the result is held.
 pub fn open(root: Path) -> io.Lock {
-  io.make_folders(root)
+  io.make_folders("{root}/runs")
   io.lock("{root}/", 0s)
 }
 
@@ -16,3 +19,25 @@ pub fn load(root: Path) -> Lab {
 }
 
 pub fn save(root: Path, current: Lab) { io.save("{root}/lab.json", json.encode(current)) }
+
+// Replaces the run's reports with the ones that it should have now.
+pub fn write_reports(root: Path, run: Run) {
+  for report in Report.all { write_report(root, run, report) }
+}
+
+// Catches up after a crash or a full disk, and leaves alone the reports that are already there.
+pub fn restore_reports(root: Path, current: Lab) {
+  present = Set.of(io.list_names("{root}/runs"))
+  for run in current.runs {
+    for report in Report.all {
+      if report.applies_to(run) != present.has(report.file_name(run)) {
+        write_report(root, run, report)
+      }
+    }
+  }
+}
+
+fn write_report(root: Path, run: Run, report: Report) {
+  path: Path = "{root}/runs/{report.file_name(run)}"
+  if report.applies_to(run) { io.save(path, report.contents(run)) } else { io.remove(path) }
+}

@@ -53,6 +53,7 @@ fn main() -> u8 {
   }
 
   var app = App.new(root, lab)
+  app.restore_reports()
   ending = run_on_screen(edit app) catch e {
     return io.report(1, "runorder: can't use the terminal: {e}")
   }

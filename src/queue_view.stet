@@ -75,7 +75,7 @@ pub fn cup_list(cups: [Cup], rules: Rules, cursor: Size) -> Size {
 fn cell(cup: Cup, column: Size) -> Text {
   if column == 1 { return cup.title() }
   :sample(sample) = cup else return ""
-  if column == 2 { "#{sample.batch} {sample.customer}" } else { sample.notes() }
+  if column == 2 { sample.batch_title() } else { sample.notes() }
 }
 
 pub fn batch_dialog(edit state: App, take form: BatchForm) {

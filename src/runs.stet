@@ -2,6 +2,7 @@
 import json { Json }
 import ./rules { Rules }
 import ./sequence { Cup }
+import ./tray
 
 pub type Status = waiting | withdrawn
 
@@ -18,6 +19,9 @@ pub Run is Json
 pub fn Run.new(number: Size, started: Moment, rules: Rules, take cups: List<Cup>) -> Run {
   Run { number, started, rules, cups }
 }
+
+// No other cup of any run has this id, such as R3-T1-B7.
+pub fn Run.cup_id(self, at: Size) -> Text { "R{@number}-{tray.label(at, @rules)}" }
 
 pub fn Run.withdraw(edit self) {
   require @status is :waiting

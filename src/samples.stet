@@ -12,6 +12,8 @@ pub data Sample {
   is_rush: Bool = false,
 }
 
+pub fn Sample.batch_title(self) -> Text { "#{@batch} {@customer}" }
+
 // Returns what's unusual about the sample, such as "rush rich".
 pub fn Sample.notes(self) -> Text {
   var notes = List<Text>()

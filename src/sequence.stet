@@ -12,6 +12,15 @@ pub fn Cup.soil(self) -> read Sample? {
   }
 }
 
+pub fn Cup.kind(self) -> Str {
+  match self {
+    :check => "check"
+    :blank => "blank"
+    :sample(_) => "sample"
+    :duplicate(_) => "duplicate"
+  }
+}
+
 pub fn Cup.title(self) -> Text {
   match self {
     :check => "Check"

@@ -1,4 +1,5 @@
 // These tests type into the whole interface, with no terminal.
+import io
 import system { FakeDisk }
 import extra/tui { Frame }
 import ./folder
@@ -130,4 +131,23 @@ test "a run can be withdrawn once, to make room for a rush job" {
   expect bench.press("sy{right}").contains("Run 2 of 2: waiting")
   expect bench.press("{left}{left}").contains("Run 1 of 2: withdrawn")
   expect bench.press("w").contains("This run isn't waiting")
+}
+
+fn report_names() -> Text { io.list_names("lab/runs").join(" ") }
+
+test "a run has a tray map until it's withdrawn" {
+  var bench = Bench.new()
+  expect bench.press("aAsh\rN1\rsy").contains("The tray map is runs/run-001-tray.txt.")
+  expect report_names() == "run-001-cups.csv run-001-tray.txt"
+  _ = bench.press("wy")
+  expect report_names() == "run-001-withdrawn.txt"
+}
+
+test "a tray map that couldn't be written is reported, and written at the next start" {
+  var bench = Bench.new()
+  io.remove("lab/runs")
+  expect bench.press("aAsh\rN1\rsy").contains("The run is saved, but not its files.")
+  bench = Bench.new()
+  bench.state.restore_reports()
+  expect report_names() == "run-001-cups.csv run-001-tray.txt"
 }

@@ -1,0 +1,80 @@
+// The files that are written for each run.
+import csv
+import time
+import unicode
+import ./rule_form
+import ./runs { Run }
+import ./sequence { Cup }
+import ./tray
+
+pub table Report | suffix: Str {
+  tray_map       | "tray.txt"
+  cup_list       | "cups.csv"
+  withdrawal     | "withdrawn.txt"
+}
+
+pub fn Report.file_name(self, run: Run) -> Text { "run-{run.number.zero_pad(3)}-{@suffix}" }
+
+// A withdrawn run has no tray map, so that nobody fills a tray from it.
+pub fn Report.applies_to(self, run: Run) -> Bool {
+  match self {
+    :tray_map | :cup_list => run.status is not :withdrawn
+    :withdrawal => run.status is :withdrawn
+  }
+}
+
+pub fn Report.contents(self, run: Run) -> Text {
+  match self {
+    :tray_map => tray_map(run)
+    :cup_list => cup_list(run)
+    :withdrawal => "Run {run.number} was withdrawn. Don't use this tray.\n\n{tray_map(run)}"
+  }
+}
+
+// A page to print: a grid for each tray, and then the cups in the order that they're measured.
+fn tray_map(run: Run) -> Text {
+  var page = """
+    Run {run.number}, started {time.date(run.started)} (UTC)
+    {sequence.summary(run.cups)}
+    {rule_form.check_summary(run.rules)}
+
+    """
+  for number, cups in run.cups.chunks(tray.cups_per_tray(run.rules)).list() {
+    page.add("\nTray {number + 1}\n{grid(cups, run.rules.tray_columns)}")
+  }
+
+  var rows: List<List<Text>> = [["Cup", "Contents", "Batch", "Notes"]]
+  for at, cup in run.cups {
+    var row: List<Text> = [tray.label(at, run.rules), cup.title()]
+    if cup is :sample(sample) { row.append([sample.batch_title(), sample.notes()]) }
+    rows.push(row)
+  }
+
+  "{page}\n{unicode.format_table(rows, [])}"
+}
+
+fn grid(cups: [Cup], columns: Size) -> Text {
+  var rows =
+    [List.filled_by(columns + 1, column => if column == 0 { Text() } else { "{column}" })].list()
+  for row, line in cups.chunks(columns).list() {
+    var cells: List<Text> = ["{tray.row_letter(row)}"]
+    cells.append(line.map(cup => cup.title()))
+    rows.push(cells)
+  }
+
+  unicode.format_table(rows, [])
+}
+
+// The list for the instrument. With its last column filled in, it's a file of readings.
+fn cup_list(run: Run) -> Text {
+  var sheet = csv.Writer.for_people(',')
+  sheet.write_row(["id", "kind", "batch", "customer", "sample", "reading"])
+  for at in 0..run.cups.size { sheet.write_row(cup_cells(run, at) + [""]) }
+  sheet.take_text()
+}
+
+fn cup_cells(run: Run, at: Size) -> List<Text> {
+  cup = run.cups[at]
+  sample = cup.soil() else return [run.cup_id(at), cup.kind(), "", "", ""]
+  [run.cup_id(at), cup.kind(), "{sample.batch}", sample.customer, sample.name]
+}
