@@ -1,7 +1,7 @@
 // Everything that the lab keeps, and the ways in which it can change.
 import json { Json }
 import ./queue { Queue }
-import ./rules { Rules }
+import ./rules { Amount, Rules }
 import ./runs { Run }
 import ./samples { Level, Sample }
 import ./sequence { Cup }
@@ -48,4 +48,14 @@ pub fn Lab.withdraw_run(edit self, at: Size) {
 
   @runs[at].edit_value(run => run.withdraw())
   @queue.put_back(sequence.samples_in(@runs[at].cups))
+}
+
+pub fn Lab.record_readings(edit self, at: Size, take readings: List<Amount?>) {
+  require at < @runs.size and @runs[at].status is :waiting
+  require readings.size == @runs[at].cups.size
+  claim @runs[at].status == :measured(old readings)
+  claim is_permutation(@queue.samples, @runs[at].reruns() + old @queue.samples)
+
+  @runs[at].edit_value(run => run.record(readings))
+  @queue.put_back(@runs[at].reruns())
 }

@@ -1,3 +1,5 @@
+import ./helpers { sketch }
+
 const now = Moment.epoch()
 
 fn Lab.order(self) -> Text { @queue.samples.map(sample => sample.name).join(" ") }
@@ -21,4 +23,29 @@ test "a withdrawn run's samples wait only for rush jobs, and its number isn't us
   expect lab.order() == "C1 N1 N2 B1"
   lab.start_run(now)
   expect lab.runs.map(run => run.number) == [1, 2]
+}
+
+test "what isn't accepted is queued again, with blanks where the readings call for them" {
+  var lab = Lab.new()
+  lab.rules.samples_between_checks = 3
+  lab.add_batch("Ash", ["N1", "N2", "N3", "N4", "N5"], :ordinary, false)
+  lab.start_run(now)
+  expect sketch(lab.runs[0].cups) == "CBodoCBoooC"
+
+  // Loosening the rule now doesn't rescue the last check.
+  lab.rules.check_tolerance = 50
+  lab.add_batch("Birch", ["B1"], :ordinary, false)
+  lab.record_readings(0, [50, 0, 20, 21, 30, 52, 0, 400, 2, none, 58])
+  expect lab.order() == "N3 N4 N5 B1"
+  expect lab.queue.samples.map(sample => sample.notes())
+    == ["rerun rich", "rerun faint", "rerun", ""]
+  expect sketch(lab.next_run()) == "CBrdBfCBooC"
+}
+
+test "a rerun keeps its rush and the level that the technician gave it" {
+  var lab = Lab.new()
+  lab.add_batch("Ash", ["N1"], :faint, true)
+  lab.start_run(now)
+  lab.record_readings(0, [none, 0, 500, 500, 50])
+  expect lab.queue.samples.map(sample => sample.notes()) == ["rush rerun faint"]
 }

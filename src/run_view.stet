@@ -16,6 +16,7 @@ pub fn show(edit state: App) {
   status = match run.status {
     :waiting => "waiting for readings"
     :withdrawn => "withdrawn"
+    :measured(_) => "measured"
   }
 
   ui.label("Run {run.number} of {state.lab.runs.size}: {status}", style: look.heading)

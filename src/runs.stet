@@ -1,10 +1,12 @@
 // A run that has been started. Its tray and its rules are fixed.
 import json { Json }
-import ./rules { Rules }
+import ./rules { Amount, Rules }
+import ./samples { Level, Sample }
 import ./sequence { Cup }
 import ./tray
+import ./verdicts { Measured, Verdict }
 
-pub type Status = waiting | withdrawn
+pub type Status = waiting | withdrawn | measured(readings: List<Amount?>)
 
 pub type Run {
   pub readonly number: Size,
@@ -13,6 +15,7 @@ pub type Run {
   pub readonly cups: List<Cup>,
   pub readonly status: Status = :waiting,
 }
+  claim if @status is :measured(readings) { readings.size == @cups.size }
 
 pub Run is Json
 
@@ -27,4 +30,70 @@ pub fn Run.withdraw(edit self) {
   require @status is :waiting
 
   @status = :withdrawn
+}
+
+pub fn Run.record(edit self, take readings: List<Amount?>) {
+  require @status is :waiting and readings.size == @cups.size
+
+  @status = :measured(readings)
+}
+
+// Pairs each cup with its reading. There are none until the readings have been recorded.
+pub fn Run.measured(self) -> List<Measured> {
+  claim if @status is :measured(readings) {
+    result.size == @cups.size
+      and every at, one in result { one.cup == @cups[at] and one.reading == readings[at] }
+  } else {
+    result.is_empty()
+  }
+
+  :measured(readings) = @status else return []
+  List.filled_by(@cups.size, at => Measured { cup: @cups[at], reading: readings[at] })
+}
+
+// Returns a verdict for each measured cup, by the rules that the run started with.
+pub fn Run.verdicts(self) -> List<Verdict> {
+  claim result.size == @measured().size
+  claim every at, verdict in result {
+    (verdict is :accepted | :rerun(_)) == (@cups[at] is :sample(_))
+  }
+
+  claim every at, verdict in result {
+    if verdict is :accepted { verdicts.is_between_good_checks(@measured(), at, @rules) }
+  }
+
+  measured = @measured()
+  List.filled_by(measured.size, at => verdicts.verdict(measured, at, @rules))
+}
+
+// Returns the samples whose results weren't accepted, as they should be queued again.
+pub fn Run.reruns(self) -> List<Sample> {
+  claim result.size == @verdicts().count(verdict => verdict is :rerun(_))
+  claim every at, verdict in @verdicts() {
+    if @cups[at] is :sample(sample) { verdict is :accepted or samples.is_among(sample, result) }
+  }
+
+  measured = @measured()
+  var again = List<Sample>()
+  for at, verdict in @verdicts() {
+    if verdict is :rerun(_) and @cups[at] is :sample(sample) {
+      level = level_for_rerun(sample.level, measured[at].reading, @rules)
+      again.push(Sample { ..sample, level, failed_in: @number })
+    }
+  }
+
+  again
+}
+
+// Even a doubtful reading shows where the next run needs blanks. A technician's own mark is kept.
+fn level_for_rerun(expected: Level, reading: Amount?, rules: Rules) -> Level {
+  if expected is not :ordinary { return expected }
+  amount = reading else return :ordinary
+  if amount >= rules.rich_from {
+    :rich
+  } else if amount <= rules.faint_up_to {
+    :faint
+  } else {
+    :ordinary
+  }
 }

@@ -10,6 +10,8 @@ pub data Sample {
   name: Text,
   level: Level = :ordinary,
   is_rush: Bool = false,
+  // The latest run in which its result wasn't accepted.
+  failed_in: Size? = none,
 }
 
 pub fn Sample.batch_title(self) -> Text { "#{@batch} {@customer}" }
@@ -18,6 +20,11 @@ pub fn Sample.batch_title(self) -> Text { "#{@batch} {@customer}" }
 pub fn Sample.notes(self) -> Text {
   var notes = List<Text>()
   if @is_rush { notes.push("rush") }
+  if @failed_in is not none { notes.push("rerun") }
   if @level is not :ordinary { notes.push(@level.name) }
   notes.join(" ")
+}
+
+pub spec fn is_among(sample: Sample, others: [Sample]) -> Bool {
+  any other in others { other.batch == sample.batch and other.name == sample.name }
 }
