@@ -4,8 +4,10 @@ import ./folder
 import ./lab { Lab }
 import ./names
 import ./queue { Direction, Queue }
+import ./readings
 import ./reports { Report }
 import ./rule_form { Rule }
+import ./rules { Amount }
 import ./runs { Run }
 import ./samples { Level, Sample }
 
@@ -20,6 +22,7 @@ pub data App {
   // The run that's shown on the Runs screen, and its selected row.
   run_at: Size = 0,
   run_cursor: Size = 0,
+  lists_only_reruns: Bool = false,
   // The queue as it was before each change, the latest last.
   past_queues: List<Frozen<Queue>> = [],
   dialog: Dialog? = none,
@@ -32,7 +35,13 @@ pub table Screen | key: Char | title: Str {
   rules          | '3'       | "Rules"
 }
 
-pub type Dialog = new_batch(BatchForm) | set_rule(Rule, typed: Text) | start_run | withdraw_run
+pub type Dialog =
+  | new_batch(BatchForm)
+  | set_rule(Rule, typed: Text)
+  | start_run
+  | withdraw_run
+  | choose_file(names: List<Text>, cursor: Size)
+  | record_readings(preview: Run)
 
 pub data BatchForm {
   is_rush: Bool,
@@ -113,7 +122,7 @@ pub fn App.set_rule(edit self, rule: Rule, typed: Str) {
 pub fn App.shown_run(self) -> Frozen<Run>? { @lab.runs.get(@run_at) }
 
 pub fn App.show_run(edit self, at: Size) {
-  (@run_at, @run_cursor) = (at, 0)
+  (@run_at, @run_cursor, @lists_only_reruns) = (at, 0, false)
   @go_to(:runs)
 }
 
@@ -142,6 +151,40 @@ pub fn App.withdraw_run(edit self) {
   if not @commit_run(changed) { return }
   @go_to(:next_run)
   @write_reports("Withdrew run {@run_at + 1}. Its samples are back in the queue.")
+}
+
+pub fn App.ask_for_readings(edit self) {
+  if not @is_run_waiting() { return @refuse("This run isn't waiting for readings.") }
+  files = folder.readings_files(@root) catch e { return @refuse("{e}") }
+  if files.is_empty() {
+    return @refuse("Put the instrument's file in the lab's readings/ folder.")
+  }
+
+  @open(:choose_file(files, 0))
+}
+
+pub fn App.preview_readings(edit self, file_name: Str) {
+  file = folder.read_readings(@root, file_name) catch e { return @refuse("{e}") }
+  var preview: Run = copy @lab.runs[@run_at].value
+  preview.record(readings.parse(file, preview) catch problem { return @refuse(problem.message()) })
+  @open(:record_readings(preview))
+}
+
+pub fn App.record_readings(edit self, take loaded: List<Amount?>) {
+  var changed = copy @lab
+  changed.record_readings(@run_at, loaded)
+  if not @commit_run(changed) { return }
+  @show_run(@run_at)
+  count = @lab.runs[@run_at].reruns().size
+  @write_reports("Recorded, with {count.with_noun("sample", "samples")} back in the queue.")
+}
+
+pub fn App.toggle_rerun_list(edit self) {
+  if not (@shown_run() is some(run) and run.status is :measured(_)) {
+    return @refuse("This run has no readings, so it has no rerun list.")
+  }
+
+  (@lists_only_reruns, @run_cursor) = (not @lists_only_reruns, 0)
 }
 
 pub fn App.restore_reports(edit self) {

@@ -10,6 +10,7 @@ import ./runs { Run }
 // so this keeps others out for as long as the result is held.
 pub fn open(root: Path) -> io.Lock {
   io.make_folders("{root}/runs")
+  io.make_folders("{root}/readings")
   io.lock("{root}/", 0s)
 }
 
@@ -19,6 +20,15 @@ pub fn load(root: Path) -> Lab {
 }
 
 pub fn save(root: Path, current: Lab) { io.save("{root}/lab.json", json.encode(current)) }
+
+// Returns the names of the instrument's files, the newest first.
+pub fn readings_files(root: Path) -> List<Text> {
+  files = io.list("{root}/readings")
+    .filter(entry => entry.stat.kind is :file and not entry.name.starts_with("."))
+  files.sorted_by(entry => entry.stat.modified).reversed().map(entry => entry.name)
+}
+
+pub fn read_readings(root: Path, name: Str) -> List<u8> { io.read("{root}/readings/{name}") }
 
 // Replaces the run's reports with the ones that it should have now.
 pub fn write_reports(root: Path, run: Run) {

@@ -1,11 +1,26 @@
 // The screen that shows a run that has been started.
 import extra/term_ui as ui
+import extra/tui { Style }
 import ./app { App }
 import ./look
+import ./outcome
 import ./queue_view
+import ./runs { Run }
 import ./sequence
+import ./tray
+import ./tray_view
+import ./verdicts { Verdict }
 
-pub const key_hints: List<Text> = ["←/→ other runs  w withdraw"]
+const columns = [
+  ui.TableColumn { title: "Cup", width: :fit },
+  ui.TableColumn { title: "Contents" },
+  ui.TableColumn { title: "Reading", width: :fit, align: :right },
+  ui.TableColumn { title: "Verdict", width: :fixed(16) },
+]
+
+pub const key_hints: List<Text> = [
+  "←/→ other runs  l load readings  r rerun list/all cups  w withdraw",
+]
 
 pub fn show(edit state: App) {
   run = state.shown_run() else {
@@ -13,22 +28,113 @@ pub fn show(edit state: App) {
     return ui.spacer()
   }
 
-  status = match run.status {
-    :waiting => "waiting for readings"
-    :withdrawn => "withdrawn"
-    :measured(_) => "measured"
+  title = "Run {run.number} of {state.lab.runs.size}"
+  match run.status {
+    :waiting => unmeasured(edit state, run, "{title}: waiting for readings")
+    :withdrawn => unmeasured(edit state, run, "{title}: withdrawn")
+    :measured(_) => results(edit state, run, title)
   }
-
-  ui.label("Run {run.number} of {state.lab.runs.size}: {status}", style: look.heading)
-  ui.label(sequence.summary(run.cups))
-  state.run_cursor = queue_view.cup_list(run.cups, run.rules, state.run_cursor)
 
   if ui.is_pressed(:left) and state.run_at > 0 { state.show_run(state.run_at - 1) }
   if ui.is_pressed(:right) and state.run_at + 1 < state.lab.runs.size {
     state.show_run(state.run_at + 1)
   }
 
+  if ui.is_pressed(:char('l')) { state.ask_for_readings() }
+  if ui.is_pressed(:char('r')) { state.toggle_rerun_list() }
   if ui.is_pressed(:char('w')) { state.ask_to_withdraw() }
+}
+
+fn unmeasured(edit state: App, run: Run, title: Str) {
+  ui.label(title, style: look.heading)
+  ui.label(sequence.summary(run.cups))
+  state.run_cursor = queue_view.cup_list(run.cups, run.rules, state.run_cursor)
+}
+
+fn results(edit state: App, run: Run, title: Str) {
+  measured = run.measured()
+  judged = run.verdicts()
+  ui.label("{title}: {outcome.tally(judged)}", style: look.heading)
+  ui.label(outcome.untrusted(run))
+
+  var listed = List<Size>()
+  for at, verdict in judged {
+    if verdict is :rerun(_) or not state.lists_only_reruns { listed.push(at) }
+  }
+
+  selected = listed.get(state.run_cursor) else {
+    ui.text("Nothing has to be rerun.")
+    return ui.spacer()
+  }
+
+  tray_view.beside(
+    run.cups,
+    run.rules,
+    selected,
+    at => verdict_style(judged[at]),
+    () => {
+      state.run_cursor = ui.table_list(
+        "results",
+        columns,
+        listed.size,
+        state.run_cursor,
+        (row, column) => {
+          at = listed[row]
+          style = verdict_style(judged[at])
+          match column {
+            0 => ui.label(tray.label(at, run.rules), style: style)
+            1 => ui.label(contents(run.cups[at]), style: style)
+            2 => ui.label(outcome.reading_text(measured[at].reading), style: style, align: :right)
+            else => ui.label(outcome.verdict_text(judged[at]), style: style)
+          }
+        },
+      )
+    },
+  )
+}
+
+fn contents(cup: sequence.Cup) -> Text {
+  if cup is :sample(sample) { "{sample.name} {sample.batch_title()}" } else { cup.title() }
+}
+
+fn verdict_style(verdict: Verdict) -> Style {
+  match verdict {
+    :passed => look.muted
+    :failed => look.bad
+    :accepted => look.good
+    :rerun(_) => Style { color: :yellow }
+  }
+}
+
+pub fn file_dialog(edit state: App, files: [Text], cursor: Size) {
+  var selected = cursor, is_chosen = false, is_canceled = false
+  ui.dialog("files", "Load from readings/", width: :fixed(60), () => {
+    height: ui.Length = :fixed(min(files.size, 10))
+    selected = ui.list("files", files.size, cursor, height: height, at => ui.label(files[at]))
+    look.notice_line(state.notice)
+    look.key_hint("Enter load  Esc cancel")
+    is_chosen = ui.is_pressed(:enter)
+    is_canceled = ui.is_pressed(:escape)
+  })
+
+  state.dialog = :choose_file(files, selected)
+  if is_chosen { state.preview_readings(files[selected]) }
+  if is_canceled { state.close_dialog() }
+}
+
+// Recording is final, so this first shows what would come of it.
+pub fn record_dialog(edit state: App, preview: Run) {
+  read_count = preview.measured().count(one => one.reading is not none)
+  question = """
+    {read_count} of {preview.cups.size} cups have a reading.
+    {outcome.tally(preview.verdicts())}.
+    Readings can't be changed once they're recorded.
+    """
+  match look.confirm("Record these readings for run {preview.number}?", question, state.notice) {
+    some(true) => state.record_readings(preview.measured().map(one => one.reading))
+    some(false) => state.close_dialog()
+    none => {}
+  }
 }
 
 pub fn withdraw_dialog(edit state: App) {

@@ -31,6 +31,8 @@ pub fn show(edit state: App) {
     some(:set_rule(rule, typed)) => rules_view.rule_dialog(edit state, rule, typed)
     some(:start_run) => queue_view.start_dialog(edit state)
     some(:withdraw_run) => run_view.withdraw_dialog(edit state)
+    some(:choose_file(files, cursor)) => run_view.file_dialog(edit state, files, cursor)
+    some(:record_readings(preview)) => run_view.record_dialog(edit state, preview)
     none => {}
   }
 }

@@ -151,3 +151,47 @@ test "a tray map that couldn't be written is reported, and written at the next s
   bench.state.restore_reports()
   expect report_names() == "run-001-cups.csv run-001-tray.txt"
 }
+
+// Writes the instrument's file for the latest run.
+fn Bench.measure(self, cells: [Text]) {
+  run = @state.lab.runs.last() else return
+  var file = "id,reading\n"
+  for at, cell in cells { file.add("{run.cup_id(at)},{cell}\n") }
+  io.save("lab/readings/out.csv", file)
+}
+
+test "readings are previewed and recorded, and the reruns make the next run" {
+  var bench = Bench.new()
+  expect bench.press("3\r3\r1aAsh\rN1..6\rsyl").contains("Put the instrument's file in")
+  bench.measure("50 0 20 21 30 51 0 12 13 14 58 0 15 50".words().map(cell => copy cell))
+  preview = bench.press("l\r")
+  expect preview.contains("14 of 14 cups have a reading.")
+    and preview.contains("2 accepted, 4 to rerun.")
+  expect bench.press("n").contains("waiting for readings")
+
+  screen = bench.press("l\ry")
+  for line in [
+    "Not trusted: T1-A6 to T1-B4.",
+    "T1-A5 N2 #1 Ash 30 accepted",
+    "T1-A8 N3 #1 Ash 12 check failed",
+    "T1-B1 Check 58 FAILED",
+  ] {
+    expect screen.contains(line)
+  }
+
+  rerun_list = bench.press("r")
+  expect rerun_list.contains("N6") and not rerun_list.contains("N2")
+  expect bench.press(each("l", "w")).contains("This run isn't waiting")
+  expect Bench.new().order() == "N3 N4 N5 N6"
+
+  // The last run's file is still there, and doesn't fit the new one.
+  expect bench.press("1syl\r").contains(`this run has no cup "R1-T1-A1"`)
+}
+
+test "a clean run has nothing to rerun" {
+  var bench = Bench.new()
+  expect bench.press("aAsh\rN1\rsyr").contains("it has no rerun list")
+  bench.measure(["50", "0", "20", "20", "50"])
+  screen = bench.press("l\ryr")
+  expect screen.contains("Every check passed.") and screen.contains("Nothing has to be rerun.")
+}
