@@ -2,14 +2,22 @@
 import csv
 import time
 import unicode
+import ./outcome
 import ./rule_form
 import ./runs { Run }
 import ./sequence { Cup }
 import ./tray
 
+const cup_columns: List<Text> = ["id", "kind", "batch", "customer", "sample"]
+
+// Excel needs this to show letters outside ASCII. The instrument's list goes without it.
+const byte_order_mark = "\u{feff}"
+
 pub table Report | suffix: Str {
   tray_map       | "tray.txt"
   cup_list       | "cups.csv"
+  results        | "results.csv"
+  rerun_list     | "rerun.csv"
   withdrawal     | "withdrawn.txt"
 }
 
@@ -19,6 +27,7 @@ pub fn Report.file_name(self, run: Run) -> Text { "run-{run.number.zero_pad(3)}-
 pub fn Report.applies_to(self, run: Run) -> Bool {
   match self {
     :tray_map | :cup_list => run.status is not :withdrawn
+    :results | :rerun_list => run.status is :measured(_)
     :withdrawal => run.status is :withdrawn
   }
 }
@@ -27,6 +36,8 @@ pub fn Report.contents(self, run: Run) -> Text {
   match self {
     :tray_map => tray_map(run)
     :cup_list => cup_list(run)
+    :results => results(run)
+    :rerun_list => rerun_list(run)
     :withdrawal => "Run {run.number} was withdrawn. Don't use this tray.\n\n{tray_map(run)}"
   }
 }
@@ -68,9 +79,33 @@ fn grid(cups: [Cup], columns: Size) -> Text {
 // The list for the instrument. With its last column filled in, it's a file of readings.
 fn cup_list(run: Run) -> Text {
   var sheet = csv.Writer.for_people(',')
-  sheet.write_row(["id", "kind", "batch", "customer", "sample", "reading"])
+  sheet.write_row(cup_columns + ["reading"])
   for at in 0..run.cups.size { sheet.write_row(cup_cells(run, at) + [""]) }
   sheet.take_text()
+}
+
+// Every reading is on record here, but only an accepted one is repeated as a result.
+fn results(run: Run) -> Text {
+  measured = run.measured()
+  var sheet = csv.Writer.for_people(',')
+  sheet.write_row(cup_columns + ["reading", "verdict", "result"])
+  for at, verdict in run.verdicts() {
+    reading = outcome.reading_text(measured[at].reading)
+    accepted = if verdict is :accepted { reading } else { "" }
+    sheet.write_row(cup_cells(run, at) + [reading, outcome.verdict_text(verdict), accepted])
+  }
+
+  byte_order_mark + sheet.take_text()
+}
+
+fn rerun_list(run: Run) -> Text {
+  var sheet = csv.Writer.for_people(',')
+  sheet.write_row(cup_columns + ["reason"])
+  for at, verdict in run.verdicts() {
+    if verdict is :rerun(doubt) { sheet.write_row(cup_cells(run, at) + [doubt.reason]) }
+  }
+
+  byte_order_mark + sheet.take_text()
 }
 
 fn cup_cells(run: Run, at: Size) -> List<Text> {

@@ -42,3 +42,21 @@ test "the cup list gives each cup an id that names its run" {
     "R7-T1-B1,duplicate,1,Ash Farm,S1,",
   ]
 }
+
+test "only an accepted reading is given as a result, and the rest are on the rerun list" {
+  var run = small_run()
+  run.record([50, -0.1, 200, 210, 3, 1.25, 50])
+  expect each(Report.results, Report.rerun_list).contents(run).starts_with("\u{feff}")
+  expect Report.results.contents(run).lines() == [
+    "id,kind,batch,customer,sample,reading,verdict,result",
+    "R7-T1-A1,check,,,,50,passed,",
+    `"R7-T1-A2","blank","","","","-0.1","passed",""`,
+    "R7-T1-A3,sample,1,Ash Farm,S1,200,accepted,200",
+    "R7-T1-B1,duplicate,1,Ash Farm,S1,210,passed,",
+    "R7-T1-B2,blank,,,,3,FAILED,",
+    "R7-T1-B3,sample,1,Ash Farm,S2,1.25,blank failed,",
+    "R7-T2-A1,check,,,,50,passed,",
+  ]
+  expect Report.rerun_list.contents(run).lines()
+    == ["id,kind,batch,customer,sample,reason", "R7-T1-B3,sample,1,Ash Farm,S2,blank failed"]
+}

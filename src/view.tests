@@ -194,4 +194,5 @@ test "a clean run has nothing to rerun" {
   bench.measure(["50", "0", "20", "20", "50"])
   screen = bench.press("l\ryr")
   expect screen.contains("Every check passed.") and screen.contains("Nothing has to be rerun.")
+  expect report_names() == "run-001-cups.csv run-001-rerun.csv run-001-results.csv run-001-tray.txt"
 }
