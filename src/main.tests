@@ -1,7 +1,7 @@
 // These tests run the real main on a simulated machine.
 import extra/tui
 import server/scenarios {
-  HostProcess, becomes_true, read_file, run_command, start_command, write_file,
+  HostProcess, becomes_true, read_file, run_command, start_command, wait, write_file,
 }
 
 fn screen(program: HostProcess) -> Text {
@@ -80,5 +80,34 @@ test "it says so if there's no terminal" with scenarios {
   scenarios.run(main, autostart: false, () => {
     result = run_command("lab")
     expect result.exit_code == 1 and result.stderr.contains("can't use the terminal")
+  })
+}
+
+test "after any fault while readings are recorded, the queue and the files agree" with scenarios {
+  scenarios.run(main, autostart: false, () => {
+    first = start()
+    press(first, "aAsh\rN1\rsy", "Started.")
+    quit(first)
+    write_file("lab/readings/out.csv", "id,reading\nR1-T1-A1,70\n")
+
+    simulate(() => {
+      program = start_command("lab", has_terminal: true)
+      for keys in ["2l", "\r", "y"] {
+        wait(1s)
+        program.type_text(keys)
+      }
+
+      wait(1s)
+      program.signal(:kill)
+      _ = program.wait_for_exit(60s)
+    })
+
+    last = start()
+    is_queued = screen(last).contains("rerun")
+    press(last, "2", if is_queued { "0 accepted, 1 to rerun" } else { "waiting for readings" })
+    rerun_list = read_file("lab/runs/run-001-rerun.csv")
+    expect (rerun_list is some(text) and text.contains("N1,check failed")) == is_queued
+    expect (read_file("lab/runs/run-001-results.csv") is not none) == is_queued
+    quit(last)
   })
 }

@@ -4,6 +4,7 @@ import system { FakeDisk }
 import extra/tui { Frame }
 import ./folder
 import ./helpers { sketch }
+import ./sequence
 
 with Fs, Disk, FileInfo, FileControl = FakeDisk.new()
 
@@ -152,9 +153,9 @@ test "a tray map that couldn't be written is reported, and written at the next s
   expect report_names() == "run-001-cups.csv run-001-tray.txt"
 }
 
-// Writes the instrument's file for the latest run.
+// Writes the instrument's file for the run that's shown.
 fn Bench.measure(self, cells: [Text]) {
-  run = @state.lab.runs.last() else return
+  run = @state.shown_run() else return
   var file = "id,reading\n"
   for at, cell in cells { file.add("{run.cup_id(at)},{cell}\n") }
   io.save("lab/readings/out.csv", file)
@@ -195,4 +196,101 @@ test "a clean run has nothing to rerun" {
   screen = bench.press("l\ryr")
   expect screen.contains("Every check passed.") and screen.contains("Nothing has to be rerun.")
   expect report_names() == "run-001-cups.csv run-001-rerun.csv run-001-results.csv run-001-tray.txt"
+}
+
+type Step =
+  | add(is_rush: Bool)
+  | rearrange(key: u8, row: u8)
+  | undo
+  | start
+  | withdraw(run: u8)
+  | load(run: u8, cells: List<Cell>)
+
+table Cell  | text: Str {
+  on_target | "50"
+  clean     | "0"
+  rich      | "300"
+  unread    | ""
+}
+
+// Returns a name for each sample that's queued, is on a tray, or has an accepted result.
+fn Bench.accounted_for(self) -> List<Text> {
+  var found = copy @state.lab.queue.samples
+  for run in @state.lab.runs {
+    if run.status is :waiting { found.append(sequence.samples_in(run.cups)) }
+    for at, verdict in run.verdicts() {
+      if verdict is :accepted and run.cups[at] is :sample(sample) { found.push(sample) }
+    }
+  }
+
+  found.map(sample => "{sample.batch}/{sample.name}").sorted()
+}
+
+// Cups past the end of `cells` read as they should, so that some results are accepted.
+fn Bench.measure_shown(self, cells: [Cell]) {
+  run = @state.shown_run() else return
+  @measure(List.filled_by(run.cups.size, at => {
+    usual: Cell = if run.cups[at] is :blank { :clean } else { :on_target }
+    copy (cells.get(at) else usual).text
+  }))
+}
+
+test "whatever the technician does, each sample is in exactly one place" (steps: List<Step>) {
+  set_time_limit(120s)
+  run_as_written()
+  var bench = Bench.new(), expected = List<Text>(), before_changes = List<List<Text>>()
+  _ = bench.press("3\r3\r")
+  for step in steps.first_items(25) {
+    queue_before = bench.state.lab.queue
+    run_count = max(bench.state.lab.runs.size, 1)
+    match step {
+      :add(is_rush) => {
+        before_changes.push(expected)
+        _ = bench.press("1{if is_rush { "A" } else { "a" }}Ash\rN1..3\r")
+        for name in ["N1", "N2", "N3"] { expected.push("{bench.state.lab.last_batch}/{name}") }
+      }
+      :rearrange(key, row) => {
+        bench.state.cursor = row % max(bench.state.lab.next_run().size, 1)
+        _ = bench.press("1{Char("KJ[]!for"[key % 8])}")
+        if bench.state.lab.queue != queue_before { before_changes.push(expected) }
+      }
+      :undo => if bench.press("1u").contains("Undone.") {
+        expected = before_changes.pop() else panic("nothing was done")
+      }
+      :start => _ = bench.press("1sy")
+      :withdraw(run) => {
+        bench.state.show_run(run % run_count)
+        _ = bench.press("wy")
+      }
+      :load(run, cells) => {
+        bench.state.show_run(run % run_count)
+        bench.measure_shown(cells)
+        _ = bench.press("l\ry")
+        _ = bench.press(escape)
+      }
+    }
+
+    expect bench.accounted_for() == expected.sorted()
+  }
+
+  expect Bench.new().state.lab == bench.state.lab
+}
+
+test "no keys or clicks cause a panic, on a screen of any size" (
+  columns: u8,
+  rows: u8,
+  choices: List<u8>,
+) {
+  set_time_limit(120s)
+  run_as_written()
+  var bench = Bench.new()
+  _ = bench.press("aAsh\rN1..3\rsy1aBirch\rN1..3\r")
+  bench.measure_shown([:rich])
+  bench.session.resize((Int(columns), Int(rows)))
+  _ = bench.frame()
+  for choice in choices.first_items(60) {
+    events = bench.session.active_events()
+    bench.session.send_event(events[choice % events.size])
+    _ = bench.frame()
+  }
 }

@@ -1,0 +1,95 @@
+#!/usr/bin/env python3
+"""Takes the largest range of samples through the built program, $PROGRAM, on a pseudo-terminal.
+
+A made-up instrument drifts and carries traces over. The samples are rerun until each has a result,
+and the results are compared with what was really in the cups.
+"""
+import csv
+import fcntl
+import os
+import pty
+import select
+import struct
+import subprocess
+import termios
+import time
+
+SAMPLES = 10_000
+TRACE = 0.0004  # the share of each cup that's carried into the next
+
+keyboard, terminal = pty.openpty()
+fcntl.ioctl(terminal, termios.TIOCSWINSZ, struct.pack("4H", 24, 80, 0, 0))
+program = subprocess.Popen([os.environ["PROGRAM"], "lab"], stdin=terminal, stdout=terminal)
+os.close(terminal)
+screen = bytearray()
+
+
+def wait_until(is_done):
+    deadline = time.monotonic() + 60
+    while not is_done():
+        assert time.monotonic() < deadline, screen[-2000:]
+        if select.select([keyboard], [], [], 0.02)[0]:
+            try:
+                screen.extend(os.read(keyboard, 65536))
+            except OSError:
+                pass  # On Linux, this is how a read says that the program has closed the terminal.
+
+
+def press_for_report(keys, run, suffix):
+    path = f"lab/runs/run-{run:03}-{suffix}"
+    os.write(keyboard, keys.encode())
+    wait_until(lambda: os.path.exists(path))
+    with open(path, encoding="utf-8-sig", newline="") as file:
+        return list(csv.DictReader(file))
+
+
+def true_value(cup):
+    if cup["kind"] in ("check", "blank"):
+        return 50 if cup["kind"] == "check" else 0
+    number = int(cup["sample"][1:])
+    return 900 if number % 7 == 0 else 1 if number % 3 == 0 else 20 + number % 50
+
+
+def highest_fair_result(cup):
+    """The default rules allow a drift of 10%, and before a faint sample, anything below 100."""
+    richest_before = 100 if true_value(cup) <= 5 else 900
+    return (true_value(cup) + richest_before * TRACE) * 1.1
+
+
+def measure(run, cups):
+    """Every 400 cups, the instrument drifts up to 20% high and back."""
+    previous = 0
+    with open(f"lab/readings/{run:03}.csv", "w") as file:
+        file.write("id,reading\n")
+        for at, cup in enumerate(cups):
+            gain = 1 + max(0, 0.2 - abs(at % 400 - 350) * 0.004)
+            file.write(f"{cup['id']},{(true_value(cup) + previous * TRACE) * gain:.4f}\n")
+            previous = true_value(cup)
+
+
+try:
+    wait_until(lambda: b"Nothing" in screen)
+    os.write(keyboard, f"aAsh Farm\rN1..N{SAMPLES}\r".encode())
+    waiting = {f"N{number}" for number in range(1, SAMPLES + 1)}
+    reasons = set()
+    run = 0
+    while waiting:
+        run += 1
+        assert run <= 10, f"{len(waiting)} samples are still being rerun"
+        cups = press_for_report("1sy", run, "cups.csv")
+        assert sorted(cup["sample"] for cup in cups if cup["kind"] == "sample") == sorted(waiting)
+        measure(run, cups)
+        for cup in press_for_report("l\ry", run, "results.csv"):
+            if cup["result"]:
+                assert true_value(cup) <= float(cup["result"]) <= highest_fair_result(cup), cup
+                waiting.remove(cup["sample"])
+        reruns = press_for_report("", run, "rerun.csv")
+        assert {cup["sample"] for cup in reruns} == waiting
+        reasons |= {cup["reason"] for cup in reruns}
+
+    assert {"check failed", "carry-over"} <= reasons, reasons
+    os.write(keyboard, b"q")
+    wait_until(lambda: program.poll() is not None)
+    assert program.returncode == 0
+finally:
+    program.kill()
