@@ -35,7 +35,9 @@ pub fn Lab.add_batch(edit self, customer: Str, names: [Text], level: Level, is_r
 pub fn Lab.start_run(edit self, now: Moment) {
   require @queue.samples.size > 0
   claim @queue.samples.is_empty() and @runs.size == (old @runs).size + 1
-  claim @runs.last() is some(run) and run.cups == (old self).next_run() and run.rules == old @rules
+  claim @runs.last() is some(run)
+    and run.rules == old @rules
+    and run.cups == sequence.lay_out(old @queue.samples, old @rules)
 
   @runs.push(Frozen.of(Run.new(@runs.size + 1, now, @rules, @next_run())))
   @queue = Queue.new()

@@ -46,6 +46,12 @@ pub fn verdict(run: [Measured], at: Size, rules: Rules) -> Verdict {
     (result == :rerun(:check_failed)) == not is_between_good_checks(run, at, rules)
   }
 
+  // No customer is given a faint result that may be the trace of someone else's rich sample.
+  claim if result is :accepted and at > 0 and run[at - 1].cup is :sample(_) | :duplicate(_) {
+    (run[at].reading is some(own) and own > rules.faint_up_to)
+      or (run[at - 1].reading is some(before) and before < rules.rich_from)
+  }
+
   if run[at].cup is :sample(sample) {
     reason = doubt(run, at, sample.level is :faint, rules) else return :accepted
     return :rerun(reason)
