@@ -8,6 +8,8 @@ confirm them.
 - **Does a duplicate count as a sample between checks?** Yes. Blanks don't.
 - **What does a failed blank or duplicate spoil?** A blank spoils the samples after it, up to the
   next blank. A duplicate spoils only its own sample.
+- **How far does a trace reach?** One cup, and it only matters to a faint sample. An ordinary result
+  is accepted even after a very rich sample, since the program isn't told the carry-over rate.
 - **What does the instrument export?** A CSV file with an id and a reading for each cup, in the
   order measured. A cell that isn't a number, such as `OVER` or `<0.01`, counts as no reading.
 - **Is there more than one reading for a cup?** No. A lab's folder is for one analyte, in one unit.
@@ -21,3 +23,37 @@ confirm them.
 5. A reading is never put against the wrong cup or the wrong run.
 6. Once a run has started, its tray and its rules never change.
 7. What the screen shows has been saved.
+
+## Other rules
+Laying out
+- Each stretch opens with a check and a blank, and is filled to the limit.
+- A blank also goes between a rich sample and a check, so that a trace can't hide a drift.
+- The first sample of a run is duplicated, and then every Nth. The duplicate is the next soil to be
+  measured, which may be in the next stretch.
+- A run takes the whole queue, on as many trays as it needs. A tray has up to 26 rows and columns.
+- A batch may be split by moving its samples. Then `[` and `]` move just the part under the cursor.
+- Names in a batch must differ by more than case. One range makes at most 10,000 of them.
+- Undo covers changes to the queue, back to when the program was opened or a run was last started,
+  withdrawn or recorded.
+
+Judging
+- A control that's exactly at its limit passes, and one with no reading fails.
+- A blank fails if it's too far from zero in either direction.
+- A duplicate passes if the pair differ by no more than the tolerance, as a share of their mean, or
+  by no more than the blank limit. The result is the first reading, and not the mean.
+- A sample that's expected to be faint, or reads faint, is rerun if the soil directly before it read
+  rich or wasn't read.
+- A sample is given one reason, the first of: check failed, no reading, blank failed, carry-over,
+  duplicate failed.
+- Reruns and a withdrawn run's samples go to the front of the queue, but behind rush jobs unless
+  they're rush too. An ordinary rerun that read rich or faint is marked so. Reruns have no limit.
+
+Readings and files
+- A file is refused whole if it has an id that isn't in the run, a repeated or misordered row, a
+  number beyond a billion, or no numbers at all. Cups that it leaves out have no reading.
+- Cells may be separated by commas, tabs, bars or semicolons. With semicolons, a comma is a decimal
+  mark. Readings are rounded to six decimals.
+- Recording readings is final. A withdrawn run keeps its number and takes no readings, and its files
+  are replaced by `run-NNN-withdrawn.txt`.
+- A change that can't be saved isn't made. A report that's missing is written at the next start.
+- Only one copy of the program can use a folder at a time.
