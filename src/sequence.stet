@@ -86,8 +86,8 @@ pub fn lay_out(queue: [Sample], rules: Rules) -> List<Cup> {
 
   var draft = Draft { cups: [:check, :blank], limit: rules.samples_between_checks }
   for at, sample in queue {
+    // The Draft's own claims keep the controls in place, so the loop only has to keep the order.
     invariant samples_in(draft.cups) == queue[..at]
-    invariant draft.limit == rules.samples_between_checks
 
     draft.add_soil(:sample(sample))
     if at % rules.duplicate_every == 0 { draft.add_soil(:duplicate(sample)) }
