@@ -33,12 +33,19 @@ pub fn Rules.passes_check(self, reading: Amount) -> Bool {
 
 // A blank far below zero shows a drifting baseline, so it fails too.
 pub fn Rules.passes_blank(self, reading: Amount) -> Bool {
+  claim result == (-@blank_limit.units <= reading.units <= @blank_limit.units)
+
   reading.units.abs() <= @blank_limit.units
 }
 
 // The tolerance is a share of the pair's mean. Near zero that would be less than the instrument's
 // noise, so a difference within the blank limit passes too.
 pub fn Rules.passes_duplicate(self, first: Amount, second: Amount) -> Bool {
+  spec gap = max(first.units, second.units) - min(first.units, second.units)
+  spec twice_mean = (first.units + second.units).abs()
+  spec tolerance = @duplicate_tolerance.units  // in thousandths
+  claim result == (gap <= @blank_limit.units or gap * 2000 <= twice_mean * tolerance)
+
   difference = (first.units - second.units).abs()
   difference <= @blank_limit.units
     or 2 * difference * whole <= (first.units + second.units).abs() * @duplicate_tolerance.units
@@ -52,6 +59,16 @@ test "a control that's exactly at its limit passes" {
   expect rules.passes_blank(-0.5) and not rules.passes_blank(-0.500001)
   expect rules.passes_duplicate(90, 110) and not rules.passes_duplicate(110.000001, 90)
   expect rules.passes_duplicate(0.1, 0.6) and not rules.passes_duplicate(0.1, 0.600001)
+}
+
+test "the limits are the lab's own" {
+  rules = Rules { check_value: 8, check_tolerance: 2.5, blank_limit: 2, duplicate_tolerance: 5 }
+  expect rules.passes_check(7.8) and not rules.passes_check(7.799999)
+  expect rules.passes_check(8.2) and not rules.passes_check(8.200001)
+  expect rules.passes_blank(2) and not rules.passes_blank(2.000001)
+  expect rules.passes_blank(-2) and not rules.passes_blank(-2.000001)
+  expect rules.passes_duplicate(195, 205) and not rules.passes_duplicate(195, 205.000001)
+  expect rules.passes_duplicate(1, 3) and not rules.passes_duplicate(1, 3.000001)
 }
 
 test "no reading is too large to judge" (rules: Rules, first: Amount, second: Amount) {
