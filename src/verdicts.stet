@@ -38,10 +38,62 @@ pub spec fn is_between_good_checks(run: [Measured], at: Int, rules: Rules) -> Bo
     })
 }
 
+// The nearest blank before this cup wasn't read, or is over the limit.
+spec fn follows_bad_blank(run: [Measured], at: Int, rules: Rules) -> Bool {
+  any blank in 0..at {
+    run[blank].cup is :blank
+      and not (run[blank].reading is some(reading) and rules.passes_blank(reading))
+      and every i in blank + 1..at { run[i].cup is not :blank }
+  }
+}
+
+// The sample was expected to be faint or read faint, and the cup before it holds soil that isn't
+// known to be less than rich.
+spec fn may_hold_trace(run: [Measured], at: Int, rules: Rules) -> Bool {
+  is_faint = (run[at].cup is :sample(sample) and sample.level is :faint)
+    or (run[at].reading is some(own) and own <= rules.faint_up_to)
+  is_faint
+    and at > 0
+    and run[at - 1].cup is :sample(_) | :duplicate(_)
+    and not (run[at - 1].reading is some(before) and before < rules.rich_from)
+}
+
+// The next soil is a duplicate, and the two weren't both read or don't agree.
+spec fn has_bad_duplicate(run: [Measured], at: Int, rules: Rules) -> Bool {
+  any twin in at + 1..run.size {
+    run[twin].cup is :duplicate(_)
+      and not (run[at].reading is some(first)
+        and run[twin].reading is some(second)
+        and rules.passes_duplicate(first, second))
+      and every i in at + 1..twin { run[i].cup is :check | :blank }
+  }
+}
+
+pub spec fn is_trustworthy(run: [Measured], at: Int, rules: Rules) -> Bool {
+  run[at].cup is :sample(_)
+    and run[at].reading is not none
+    and is_between_good_checks(run, at, rules)
+    and not follows_bad_blank(run, at, rules)
+    and not may_hold_trace(run, at, rules)
+    and not has_bad_duplicate(run, at, rules)
+}
+
+// Each reason is given only if none of those above it applies.
+spec fn first_doubt(run: [Measured], at: Int, rules: Rules) -> Doubt? {
+  if not is_between_good_checks(run, at, rules) { return :check_failed }
+  if run[at].reading is none { return :no_reading }
+  if follows_bad_blank(run, at, rules) { return :blank_failed }
+  if may_hold_trace(run, at, rules) { return :carry_over }
+  if has_bad_duplicate(run, at, rules) { return :duplicate_failed }
+  none
+}
+
 pub fn verdict(run: [Measured], at: Size, rules: Rules) -> Verdict {
   require at < run.size
   claim (result is :accepted | :rerun(_)) == (run[at].cup is :sample(_))
   claim if result is :accepted { run[at].reading is not none }
+  claim (result is :accepted) == is_trustworthy(run, at, rules)
+  claim if result is :rerun(reason) { first_doubt(run, at, rules) == reason }
   claim if run[at].cup is :sample(_) {
     (result == :rerun(:check_failed)) == not is_between_good_checks(run, at, rules)
   }
@@ -49,6 +101,12 @@ pub fn verdict(run: [Measured], at: Size, rules: Rules) -> Verdict {
   // No customer is given a faint result that may be the trace of someone else's rich sample.
   claim if result is :accepted and at > 0 and run[at - 1].cup is :sample(_) | :duplicate(_) {
     (run[at].reading is some(own) and own > rules.faint_up_to)
+      or (run[at - 1].reading is some(before) and before < rules.rich_from)
+  }
+
+  // Nor is a result for a sample that was expected to be faint, which a trace may have raised.
+  claim if result is :accepted and at > 0 and run[at - 1].cup is :sample(_) | :duplicate(_) {
+    (run[at].cup is :sample(sample) and sample.level is not :faint)
       or (run[at - 1].reading is some(before) and before < rules.rich_from)
   }
 

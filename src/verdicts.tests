@@ -69,6 +69,25 @@ test "a duplicate that disagrees or wasn't read spoils only its own sample" {
   expect judged("C50 B0 o20 C50 B0 d30 o9 C50") == "duplicate_failed ok"
 }
 
+test "a sample is given the first of the reasons that apply" {
+  expect judged("C50 B2 r200 f d C9").ends_with(" check_failed")
+  expect judged("C50 B2 r200 f d C50") == "blank_failed no_reading"
+  expect judged("C50 B2 r200 f1 d C50") == "blank_failed blank_failed"
+  expect judged("C50 B0 r200 f1 d C50") == "ok carry_over"
+  expect judged("C50 B0 r99 f1 d C50") == "ok duplicate_failed"
+}
+
+test "each control is shown as passed or failed" {
+  run = measured("C50 B0 o20 d21 B2 o20 d30 B o d20 C9 C")
+  shown = List.filled_by(run.size, at => match verdict(run, at, Rules {}) {
+    :passed => "+"
+    :failed => "-"
+    :accepted | :rerun(_) => "."
+  })
+
+  expect shown.join("") == "++.+-.--.---"
+}
+
 test "the untrusted stretches hold just the samples whose checks failed" (
   cups: List<(Bool, Bool)>,
 ) {
