@@ -49,3 +49,12 @@ test "a rerun keeps its rush and the level that the technician gave it" {
   lab.record_readings(0, [none, 0, 500, 500, 50])
   expect lab.queue.samples.map(sample => sample.notes()) == ["rush rerun faint"]
 }
+
+test "a rerun that read exactly the rich or the faint limit is marked so" {
+  var lab = Lab.new()
+  (lab.rules.rich_from, lab.rules.faint_up_to) = (80, 3)
+  lab.add_batch("Ash", ["N1", "N2", "N3", "N4"], :ordinary, false)
+  lab.start_run(now)
+  lab.record_readings(0, [none, 0, 80, 80, 79.999999, 3.000001, 3, 50])
+  expect lab.queue.samples.map(sample => sample.level) == [:rich, :ordinary, :ordinary, :faint]
+}

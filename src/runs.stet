@@ -62,6 +62,10 @@ pub fn Run.verdicts(self) -> List<Verdict> {
     if verdict is :accepted { verdicts.is_between_good_checks(@measured(), at, @rules) }
   }
 
+  claim every at, verdict in result {
+    (verdict is :accepted) == verdicts.is_trustworthy(@measured(), at, @rules)
+  }
+
   measured = @measured()
   List.filled_by(measured.size, at => verdicts.verdict(measured, at, @rules))
 }
@@ -71,6 +75,15 @@ pub fn Run.reruns(self) -> List<Sample> {
   claim result.size == @verdicts().count(verdict => verdict is :rerun(_))
   claim every at, verdict in @verdicts() {
     if @cups[at] is :sample(sample) { verdict is :accepted or samples.is_among(sample, result) }
+  }
+
+  // Each comes back in its turn, with only its level and its latest run changed.
+  claim every at, verdict in @verdicts() {
+    if verdict is :rerun(_) and @cups[at] is :sample(sample) {
+      level = level_for_rerun(sample.level, @measured()[at].reading, @rules)
+      turn = @verdicts()[..at].count(earlier => earlier is :rerun(_))
+      result.get(turn) == Sample { ..sample, level, failed_in: @number }
+    }
   }
 
   measured = @measured()
@@ -87,6 +100,13 @@ pub fn Run.reruns(self) -> List<Sample> {
 
 // Even a doubtful reading shows where the next run needs blanks. A technician's own mark is kept.
 fn level_for_rerun(expected: Level, reading: Amount?, rules: Rules) -> Level {
+  claim if expected is :ordinary and reading is some(amount) {
+    (result is :rich) == (amount >= rules.rich_from)
+      and (result is :faint) == (amount <= rules.faint_up_to and amount < rules.rich_from)
+  } else {
+    result == expected
+  }
+
   if expected is not :ordinary { return expected }
   amount = reading else return :ordinary
   if amount >= rules.rich_from {
