@@ -2,7 +2,7 @@
 import ./rules { Amount }
 import ./runs { Run }
 import ./tray
-import ./verdicts { Verdict }
+import ./verdicts { Stretch, Verdict }
 
 pub fn verdict_text(verdict: Verdict) -> Str {
   match verdict {
@@ -22,10 +22,34 @@ pub fn tally(judged: [Verdict]) -> Text {
   "{accepted} accepted, {judged.count(verdict => verdict is :rerun(_))} to rerun"
 }
 
-// Names the checks that enclose each untrusted part of the run. Stretches that touch are joined.
+// Names the checks that enclose each untrusted part of the run.
 pub fn untrusted(run: Run) -> Text {
-  var spans = List<verdicts.Stretch>()
-  for stretch in verdicts.untrusted_stretches(run.measured(), run.rules) {
+  spans = joined(verdicts.untrusted_stretches(run.measured(), run.rules))
+  if spans.is_empty() { return "Every check passed." }
+  names = spans.map(
+    span => "{tray.label(span.opening, run.rules)} to {tray.label(span.closing, run.rules)}"
+  )
+  "Not trusted: {names.join(", ")}."
+}
+
+// Joins the stretches that touch.
+fn joined(stretches: [Stretch]) -> List<Stretch> {
+  proved require every stretch in stretches { stretch.opening < stretch.closing }
+
+  // No good cup is taken in, and no bad one is left out.
+  claim every at: Size {
+    verdicts.covers(result, at) == verdicts.covers(stretches, at)
+  }
+
+  claim every i in 1..result.size { result[i - 1].closing != result[i].opening }
+
+  var spans = List<Stretch>()
+  for done, stretch in stretches {
+    invariant every span in spans { span.opening < span.closing }
+    invariant every at: Size {
+      verdicts.covers(spans, at) == verdicts.covers(stretches[..done], at)
+    }
+
     if edit spans.last() is some(last) and last.closing == stretch.opening {
       last.closing = stretch.closing
     } else {
@@ -33,9 +57,5 @@ pub fn untrusted(run: Run) -> Text {
     }
   }
 
-  if spans.is_empty() { return "Every check passed." }
-  names = spans.map(
-    span => "{tray.label(span.opening, run.rules)} to {tray.label(span.closing, run.rules)}"
-  )
-  "Not trusted: {names.join(", ")}."
+  spans
 }

@@ -118,10 +118,37 @@ pub fn verdict(run: [Measured], at: Size, rules: Rules) -> Verdict {
   if control_passed(run, at, rules) { :passed } else { :failed }
 }
 
+// The cup is in one of the stretches, each of which has its opening check but not its closing one.
+pub spec fn covers(stretches: [Stretch], at: Int) -> Bool {
+  any stretch in stretches { stretch.opening <= at < stretch.closing }
+}
+
 // Returns each stretch that has a failed check at either end.
 pub fn untrusted_stretches(run: [Measured], rules: Rules) -> List<Stretch> {
+  claim every stretch in result { stretch.opening < stretch.closing }
+  claim if run.first()?.cup == :check and run.last()?.cup == :check {
+    every at, one in run {
+      if one.cup is not :check {
+        covers(result, at) == not is_between_good_checks(run, at, rules)
+      }
+    }
+  }
+
   var stretches = List<Stretch>(), last_check: Size? = none
   for at, measured in run {
+    invariant last_check == run[..at].find_last_where(other => other.cup is :check)
+    invariant every stretch in stretches {
+      stretch.opening < stretch.closing <= (last_check else 0)
+    }
+
+    invariant if run.first()?.cup == :check {
+      every i in 0..(last_check else 0) {
+        if run[i].cup is not :check {
+          covers(stretches, i) == not is_between_good_checks(run, i, rules)
+        }
+      }
+    }
+
     if measured.cup is not :check { continue }
     if last_check is some(opening)
         and not (control_passed(run, opening, rules) and control_passed(run, at, rules)) {
