@@ -27,6 +27,13 @@ pub fn Lab.new() -> Lab { Lab {} }
 pub fn Lab.next_run(self) -> List<Cup> { sequence.lay_out(@queue.samples, @rules) }
 
 pub fn Lab.add_batch(edit self, customer: Str, names: [Text], level: Level, is_rush: Bool) {
+  claim @last_batch == old @last_batch + 1
+  claim is_permutation(
+    @queue.samples,
+    old @queue.samples
+      + names.map(name => Sample { batch: @last_batch, customer, name, level, is_rush }),
+  )
+
   @last_batch += 1
   @queue.add(names.map(name => Sample { batch: @last_batch, customer, name, level, is_rush }))
 }

@@ -71,18 +71,28 @@ pub fn Queue.set_rush(edit self, batch: Int, is_rush: Bool) {
 
 pub fn Queue.set_level(edit self, at: Size, level: Level) {
   require at < @samples.size
+  claim @samples == (old @samples).with_item_at(at, Sample { ..(old @samples)[at], level })
 
   @samples[at].level = level
 }
 
 pub fn Queue.remove_sample(edit self, at: Size) {
   require at < @samples.size
+  claim @samples == (old @samples).without(at)
 
   _ = @samples.remove(at)
 }
 
 pub fn Queue.remove_batch(edit self, batch: Int) {
-  @samples = rush_first(@samples.filter(sample => sample.batch != batch))
+  claim @samples == (old @samples).filter(sample => sample.batch != batch)
+
+  prove every later in 0..@samples.size {
+    every earlier in 0..later {
+      if @samples[later].is_rush { @samples[earlier].is_rush }
+    }
+  }
+
+  @samples.retain(sample => sample.batch != batch)
 }
 
 // Returns the position beside this one, if the two may change places.

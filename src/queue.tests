@@ -55,3 +55,12 @@ test "rushing or removing a batch reaches all of it, even if it has been split" 
   queue.remove_batch(1)
   expect queue.order() == "b1 b2"
 }
+
+test "marking or removing a sample leaves the others as they were" {
+  var queue = queue_of("C1 a1 b1 a2")
+  queue.set_level(1, :rich)
+  expect queue.samples.map(sample => sample.notes()) == ["rush", "rich", "", ""]
+  queue.remove_sample(0)
+  expect queue.order() == "a1 b1 a2"
+  expect queue.samples.map(sample => sample.notes()) == ["rich", "", ""]
+}
