@@ -14,13 +14,24 @@ pub type Lab {
   pub readonly runs: List<Frozen<Run>> = [],
 }
   claim every at, run in @runs { run.number == at + 1 }
-  // A run that has started is never dropped, and its tray and its rules never change.
-  claim every method {
-    (old @runs).size <= @runs.size
-      and every at, was in old @runs { @runs[at].cups == was.cups and @runs[at].rules == was.rules }
-  }
+  claim every method { keeps_history(old @runs, @runs) }
 
 pub Lab is Json { is_saved = true }
+
+// A run that has started is never dropped, and its tray and its rules never change. Once it has
+// been measured or withdrawn, nothing about it does.
+pub spec fn keeps_history(earlier: [Frozen<Run>], later: [Frozen<Run>]) -> Bool {
+  earlier.size <= later.size and every at, was in earlier {
+    later[at].cups == was.cups
+      and later[at].rules == was.rules
+      and later[at].started == was.started
+      and (was.status is :waiting or later[at].status == was.status)
+  }
+}
+
+spec fn keeps_others(earlier: [Frozen<Run>], later: [Frozen<Run>], changed: Int) -> Bool {
+  earlier.size == later.size and every at, was in earlier { at == changed or later[at] == was }
+}
 
 pub fn Lab.new() -> Lab { Lab {} }
 
@@ -53,6 +64,7 @@ pub fn Lab.start_run(edit self, now: Moment) {
 // The run stays on record, so that its number and its cups' ids are never used again.
 pub fn Lab.withdraw_run(edit self, at: Size) {
   require at < @runs.size and @runs[at].status is :waiting
+  claim @runs[at].status is :withdrawn and keeps_others(old @runs, @runs, at)
   claim is_permutation(@queue.samples, sequence.samples_in(@runs[at].cups) + old @queue.samples)
 
   @runs[at].edit_value(run => run.withdraw())
@@ -62,7 +74,7 @@ pub fn Lab.withdraw_run(edit self, at: Size) {
 pub fn Lab.record_readings(edit self, at: Size, take readings: List<Amount?>) {
   require at < @runs.size and @runs[at].status is :waiting
   require readings.size == @runs[at].cups.size
-  claim @runs[at].status == :measured(old readings)
+  claim @runs[at].status == :measured(old readings) and keeps_others(old @runs, @runs, at)
   claim is_permutation(@queue.samples, @runs[at].reruns() + old @queue.samples)
 
   @runs[at].edit_value(run => run.record(readings))

@@ -58,3 +58,19 @@ test "a rerun that read exactly the rich or the faint limit is marked so" {
   lab.record_readings(0, [none, 0, 80, 80, 79.999999, 3.000001, 3, 50])
   expect lab.queue.samples.map(sample => sample.level) == [:rich, :ordinary, :ordinary, :faint]
 }
+
+test "readings go to one run, and stay there whatever happens to the others" {
+  var lab = Lab.new()
+  for name in ["N1", "N2", "N3"] {
+    lab.add_batch("Ash", [name], :ordinary, false)
+    lab.start_run(now)
+  }
+
+  lab.record_readings(1, [50, 0, 20, 90, 50])
+  expect lab.runs.map(run => run.status) == [:waiting, :measured([50, 0, 20, 90, 50]), :waiting]
+  lab.withdraw_run(2)
+  lab.record_readings(0, [50, 0, 7, 7, 50])
+  lab.start_run(now)
+  expect lab.runs.map(run => run.status)
+    == [:measured([50, 0, 7, 7, 50]), :measured([50, 0, 20, 90, 50]), :withdrawn, :waiting]
+}
