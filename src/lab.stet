@@ -57,7 +57,7 @@ pub fn Lab.start_run(edit self, now: Moment) {
     and run.rules == old @rules
     and run.cups == sequence.lay_out(old @queue.samples, old @rules)
 
-  @runs.push(Frozen.of(Run.new(@runs.size + 1, now, @rules, @next_run())))
+  @runs.push(Frozen.of(Run.new(@runs.size + 1, now, @rules, @queue.samples)))
   @queue = Queue.new()
 }
 

@@ -1,12 +1,11 @@
 import ./helpers { soils }
 import ./rules { Rules }
-import ./sequence
 
 // Returns the line for a run of six stretches, whose seven checks are in column 1 of rows A to G.
 // Each letter is a check's reading: + is good, - is bad and ? is unread.
 fn line_for(checks: Str) -> Text {
   rules = Rules { samples_between_checks: 1, tray_rows: 7, tray_columns: 3 }
-  var run = Run.new(1, Moment.epoch(), rules, sequence.lay_out(soils("ooooo"), rules))
+  var run = Run.new(1, Moment.epoch(), rules, soils("ooooo"))
   run.record(List.filled_by(run.cups.size, at => match checks[at / 3] {
     '+' => some(Amount(50))
     '-' => some(Amount(70))

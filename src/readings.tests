@@ -1,12 +1,9 @@
 import ./helpers { soils }
 import ./reports { Report }
 import ./rules { Rules }
-import ./sequence
 
 // Its cups are a check, a blank, a sample, its duplicate and a check.
-fn run_three() -> Run {
-  Run.new(3, Moment.epoch(), Rules {}, sequence.lay_out(soils("o"), Rules {}))
-}
+fn run_three() -> Run { Run.new(3, Moment.epoch(), Rules {}, soils("o")) }
 
 fn parsed(file: Str) -> List<Amount?> { parse(file, run_three()) }
 

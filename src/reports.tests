@@ -3,7 +3,7 @@ import ./rules { Rules }
 
 fn small_run() -> Run {
   rules = Rules { tray_rows: 2, tray_columns: 3 }
-  Run.new(7, Moment.epoch(), rules, sequence.lay_out(soils("rf"), rules))
+  Run.new(7, Moment.epoch(), rules, soils("rf"))
 }
 
 test "the tray map has a grid for each tray, and a list of the cups" {

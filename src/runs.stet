@@ -16,11 +16,17 @@ pub type Run {
   pub readonly status: Status = :waiting,
 }
   claim if @status is :measured(readings) { readings.size == @cups.size }
+  // A run that's read from lab.json is tested against these too.
+  claim @cups.first() == :check and @cups.last() == :check
+  claim sequence.is_within_limit(@cups, @rules.samples_between_checks)
+  claim sequence.is_washed(@cups)
 
 pub Run is Json
 
-pub fn Run.new(number: Size, started: Moment, rules: Rules, take cups: List<Cup>) -> Run {
-  Run { number, started, rules, cups }
+pub fn Run.new(number: Size, started: Moment, rules: Rules, queue: [Sample]) -> Run {
+  require queue.size > 0
+
+  Run { number, started, rules, cups: sequence.lay_out(queue, rules) }
 }
 
 // No other cup of any run has this id, such as R3-T1-B7.

@@ -58,7 +58,7 @@ spec fn has_no_check(cups: [Cup], start: Int, end: Int) -> Bool {
 }
 
 // Wherever there's no check, there are at most `limit` samples, counting duplicates.
-spec fn stretches_fit(cups: [Cup], limit: Int) -> Bool {
+pub spec fn stretches_fit(cups: [Cup], limit: Int) -> Bool {
   every end in 0..=cups.size {
     every start in 0..=end {
       if has_no_check(cups, start, end) { cups[start..end].count(cup => holds_soil(cup)) <= limit }
@@ -67,12 +67,43 @@ spec fn stretches_fit(cups: [Cup], limit: Int) -> Bool {
 }
 
 // Neither a faint sample nor a check comes directly after a rich sample.
-spec fn is_washed(cups: [Cup]) -> Bool {
+pub spec fn is_washed(cups: [Cup]) -> Bool {
   every at in 1..cups.size {
     if is_expected(cups[at - 1], :rich) {
       not is_expected(cups[at], :faint) and cups[at] is not :check
     }
   }
+}
+
+// Tests `stretches_fit` in one pass, which is quick enough for every run that's loaded.
+pub fn is_within_limit(cups: [Cup], limit: Count) -> Bool {
+  claim result == stretches_fit(cups, limit)
+
+  var since_check: Size = 0
+  spec var opening = 0
+  for at, cup in cups {
+    invariant 0 <= opening <= at and has_no_check(cups, opening, at)
+    invariant opening == 0 or cups[opening - 1] is :check
+    invariant since_check == cups[opening..at].count(other => holds_soil(other))
+    invariant stretches_fit(cups[..at], limit)
+
+    match cup {
+      :check => {
+        since_check = 0
+        spec opening = at + 1
+      }
+      :blank => {}
+      :sample(_) | :duplicate(_) => since_check += 1
+    }
+
+    if since_check > limit {
+      prove has_no_check(cups, opening, at + 1)
+      prove cups[opening..at + 1].count(other => holds_soil(other)) > limit
+      return false
+    }
+  }
+
+  true
 }
 
 // Every change to the queue lays the whole run out again, so no control is ever left out of place.
