@@ -75,6 +75,20 @@ pub spec fn is_washed(cups: [Cup]) -> Bool {
   }
 }
 
+// The soil before each duplicate is its own sample, which is the one that it's judged against.
+spec fn duplicates_follow_samples(cups: [Cup]) -> Bool {
+  every at, cup in cups {
+    if cup is :duplicate(sample) {
+      last_soil(cups[..at]) is some(:sample(own)) and own == sample
+    }
+  }
+}
+
+spec fn last_soil(cups: [Cup]) -> Cup? {
+  last = try cups.last()
+  if holds_soil(last) { last } else { last_soil(cups[..cups.size - 1]) }
+}
+
 // Tests `stretches_fit` in one pass, which is quick enough for every run that's loaded.
 pub fn is_within_limit(cups: [Cup], limit: Count) -> Bool {
   claim result == stretches_fit(cups, limit)
@@ -111,6 +125,7 @@ pub fn lay_out(queue: [Sample], rules: Rules) -> List<Cup> {
   claim samples_in(result) == queue
   claim stretches_fit(result, rules.samples_between_checks)
   claim is_washed(result)
+  claim duplicates_follow_samples(result)
   claim if queue.size > 0 { result.first() == :check and result.last() == :check }
 
   if queue.is_empty() { return [] }
@@ -132,6 +147,7 @@ pub fn lay_out(queue: [Sample], rules: Rules) -> List<Cup> {
 type Draft { cups: List<Cup>, limit: Count, since_check: Size = 0 }
   claim @cups.first() == :check and @since_check <= @limit
   claim is_washed(@cups)
+  claim duplicates_follow_samples(@cups)
   claim stretches_fit(@cups, @limit)
   claim every start in 0..=@cups.size {
     if has_no_check(@cups, start, @cups.size) {
@@ -141,6 +157,8 @@ type Draft { cups: List<Cup>, limit: Count, since_check: Size = 0 }
 
 fn Draft.add_soil(edit self, take cup: Cup) {
   proved require holds_soil(cup)
+  proved require if cup is :duplicate(sample) { last_soil(@cups) == :sample(sample) }
+  claim last_soil(@cups) == old cup
   claim samples_in(@cups) == samples_in(old @cups) + samples_in([cup])
 
   if @since_check == @limit {
@@ -155,6 +173,7 @@ fn Draft.add_soil(edit self, take cup: Cup) {
 
 fn Draft.add_check(edit self) {
   claim samples_in(@cups) == samples_in(old @cups)
+  claim last_soil(@cups) == last_soil(old @cups)
   claim @cups.last() == :check and @since_check == 0
 
   // A trace of a rich sample could fail a good check, or hide a downward drift.

@@ -33,6 +33,10 @@ test "stretches are full, and duplicates are as frequent as asked" (
   duplicates = cups.count(cup => cup is :duplicate(_))
   expect samples_in(cups) == queue
   expect duplicates == queue.size.ceil_div(every_nth)
+  for turn, sample in cups.filter_map(cup => if cup is :duplicate(twin) { twin } else { none }) {
+    expect sample == queue[turn * every_nth]
+  }
+
   if not queue.is_empty() {
     expect cups.count(cup => cup is :check) == (queue.size + duplicates).ceil_div(limit) + 1
   }
