@@ -1,5 +1,5 @@
 import ./helpers { soils }
-import ./rules { Rules }
+import ./rules { Number, Rules }
 
 // Returns the line for a run of six stretches, whose seven checks are in column 1 of rows A to G.
 // Each letter is a check's reading: + is good, - is bad and ? is unread.
@@ -23,4 +23,8 @@ test line_for {
   "+-++-++" => "Not trusted: T1-A1 to T1-C1, T1-D1 to T1-F1."
   "-++?++-" => "Not trusted: T1-A1 to T1-B1, T1-C1 to T1-E1, T1-F1 to T1-G1."
   "-------" => "Not trusted: T1-A1 to T1-G1."
+}
+
+test "a reading is written exactly" (amount: Amount) {
+  expect Number.read(reading_text(amount)) is some(number) and number.units == amount.units
 }

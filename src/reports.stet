@@ -7,6 +7,7 @@ import ./rule_form
 import ./runs { Run }
 import ./sequence { Cup }
 import ./tray
+import ./verdicts
 
 const cup_columns: List<Text> = ["id", "kind", "batch", "customer", "sample"]
 
@@ -84,8 +85,35 @@ fn cup_list(run: Run) -> Text {
   sheet.take_text()
 }
 
+// The row names this cup and its sample. Its last cell, the result, has the cup's own reading if
+// that can be trusted, and is otherwise empty.
+spec fn is_result_row(row: [Text], run: Run, at: Size) -> Bool {
+  measured = run.measured()
+  row.size == 8
+    and at < measured.size
+    and row[0] == run.cup_id(at)
+    and (if run.cups[at] is :sample(sample) {
+      row[2] == signed_decimal(sample.batch) and row[3] == sample.customer and row[4] == sample.name
+    })
+    and if verdicts.is_trustworthy(measured, at, run.rules) {
+      row[7] == outcome.reading_text(measured[at].reading)
+    } else {
+      row[7] == ""
+    }
+}
+
 // Every reading is on record here, but only an accepted one is repeated as a result.
 fn results(run: Run) -> Text {
+  claim csv.Writer.write_row.calls.size == run.measured().size + 1
+  claim before csv.Writer.write_row(_, row) {
+    written = csv.Writer.write_row.calls.size
+    if written == 0 {
+      row.size == 8 and row[7] == "result"
+    } else {
+      is_result_row(row, run, written - 1)
+    }
+  }
+
   measured = run.measured()
   var sheet = csv.Writer.for_people(',')
   sheet.write_row(cup_columns + ["reading", "verdict", "result"])

@@ -1,5 +1,6 @@
 import ./helpers { soils }
-import ./rules { Rules }
+import ./rules { Amount, Number, Rules }
+import ./samples { Sample }
 
 fn small_run() -> Run {
   rules = Rules { tray_rows: 2, tray_columns: 3 }
@@ -59,4 +60,49 @@ test "only an accepted reading is given as a result, and the rest are on the rer
   ]
   expect Report.rerun_list.contents(run).lines()
     == ["id,kind,batch,customer,sample,reason", "R7-T1-B3,sample,1,Ash Farm,S2,blank failed"]
+}
+
+table Name | text: Str {
+  plain    | "N1"
+  comma    | "top, left"
+  quoted   | `the "pond"`
+  formula  | "=1+2"
+  accented | "é;\t-"
+}
+
+// Returns the rows below the header, as the customer's software would read them.
+fn rows_of(report: Report, run: Run) -> List<List<Text>> {
+  csv.rows(report.contents(run), ',')[1..].map(row => row.map(cell => csv.unescape_formula(cell)))
+}
+
+test "each sample is in the files once, as a result or a rerun, whatever it's called" (
+  first: (Name, Amount?),
+  rest: List<(Name, Amount?)>,
+) {
+  entries = [first].list() + rest
+  rules = Rules { samples_between_checks: 3, rich_from: 1_000_000_000, faint_up_to: 0.000001 }
+  queue = List.filled_by(entries.size, at => {
+    Sample { batch: at + 1, customer: entries[at].0.text, name: "{entries[at].0.text} {at}" }
+  })
+
+  var run = Run.new(7, Moment.epoch(), rules, queue)
+  run.record(run.cups.map(cup => match cup {
+    :check => some(Amount(50))
+    :blank => some(Amount(0))
+    :sample(sample) | :duplicate(sample) => entries[sample.batch - 1].1
+  }))
+
+  rows = rows_of(:results, run).filter(row => row[1] == "sample")
+  expect rows.map(row => (row[3], row[4])) == queue.map(sample => (sample.customer, sample.name))
+  for at, row in rows {
+    if row[6] == "accepted" {
+      expect Number.read(row[7]) is some(number) and entries[at].1?.units == number.units
+    } else {
+      expect row[7] == ""
+    }
+  }
+
+  unreported = rows.filter(row => row[7] == "")
+  expect rows_of(:rerun_list, run) == unreported.map(row => row[..5] + [row[6]])
+  expect run.reruns().map(sample => sample.name) == unreported.map(row => row[4])
 }
