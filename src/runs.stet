@@ -32,6 +32,19 @@ pub fn Run.new(number: Size, started: Moment, rules: Rules, queue: [Sample]) -> 
 // No other cup of any run has this id, such as R3-T1-B7.
 pub fn Run.cup_id(self, at: Size) -> Text { "R{@number}-{tray.label(at, @rules)}" }
 
+pub proof fn ids_differ(run: Run, at: Size, other_run: Run, other: Size) {
+  claim if run.cup_id(at) == other_run.cup_id(other) { run.number == other_run.number }
+  claim if run.cup_id(at) == run.cup_id(other) { at == other }
+
+  tray.dash_ends_number(
+    run.number,
+    tray.label(at, run.rules),
+    other_run.number,
+    tray.label(other, other_run.rules),
+  )
+  tray.labels_differ(at, other, run.rules)
+}
+
 pub fn Run.withdraw(edit self) {
   require @status is :waiting
 
