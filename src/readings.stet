@@ -22,42 +22,100 @@ pub fn Problem.message(self) -> Text {
   }
 }
 
+data Row { line: Size, id: Text, reading: Amount? }
+
+spec fn names_cup(row: Row, ids: [Text], at: Int) -> Bool { ids.get(at) == row.id.upper_ascii() }
+
+// Each row names one of the cups, and a later row names a later cup.
+spec fn follows_tray(rows: [Row], ids: [Text]) -> Bool {
+  (every row in rows { ids.has(row.id.upper_ascii()) }) and every i in 1..rows.size {
+    (ids.find(rows[i - 1].id.upper_ascii()) else 0) < (ids.find(rows[i].id.upper_ascii()) else 0)
+  }
+}
+
+// A cup has the reading of the row that names it, or none if no row does.
+spec fn is_matched(readings: [Amount?], rows: [Row], ids: [Text]) -> Bool {
+  readings.size == ids.size and every at, reading in readings {
+    (every row in rows {
+      if names_cup(row, ids, at) { reading == row.reading }
+    }) and (reading is none or any row in rows { names_cup(row, ids, at) })
+  }
+}
+
 // Returns a reading for each cup, which is none if the file has no number for it.
 //
 // The checks only vouch for what was measured between them, so the rows have to be in the tray's
 // order. That also rules out a second try at a check that failed.
 pub fn parse(file: [u8], run: Run) -> List<Amount?> {
-  // Only the ids and the numbers are used, so other columns may be in any 8-bit encoding.
-  text = file.utf8_lossy()
-  readings = read_rows(text, run) catch csv.ParseError(e) { fail Problem.not_csv("{e}") }
+  claim if succeeds {
+    read_rows(file) returns rows
+      and follows_tray(rows, run.cup_ids())
+      and is_matched(result, rows, run.cup_ids())
+  }
+
+  rows = read_rows(file) catch csv.ParseError(e) { fail Problem.not_csv("{e}") }
+  readings = match_rows(rows, run.cup_ids())
   if readings.all(reading => reading is none) { fail Problem.no_readings }
   readings
 }
 
-fn read_rows(text: Str, run: Run) -> List<Amount?> {
-  separator = csv.guess_separator(text)
-  var rows = csv.named_reader(text, separator)
-  rows.rename_columns(name => name.trim().lower_ascii())
-  id_column = column_named(rows.names, "id")
-  reading_column = column_named(rows.names, "reading")
-
-  positions = Map.of_pairs(List.filled_by(run.cups.size, at => (run.cup_id(at), at)))
-  var readings = List<Amount?>()
-  while rows.next() {
-    if rows.row.all(cell => cell.is_blank()) { continue }
-    id = rows.row[id_column].trim()
-    at = positions.get(id.upper_ascii()) else fail Problem.unknown_id(rows.line, id)
-    if at < readings.size { fail Problem.out_of_order(rows.line, id) }
-
-    // Where commas are decimal marks, spreadsheets separate their cells by semicolons.
-    cell = rows.row[reading_column].trim()
-    number = if separator == ';' { cell.replace(",", ".") } else { copy cell }
-    readings.grow_to(at, none)
-    readings.push(parse_reading(number, rows.line))
+fn match_rows(rows: [Row], ids: [Text]) -> List<Amount?> {
+  proved require every j in 0..ids.size {
+    every i in 0..j { ids[i] != ids[j] }
   }
 
-  readings.grow_to(run.cups.size, none)
+  claim succeeds == follows_tray(rows, ids)
+  claim if succeeds { is_matched(result, rows, ids) }
+
+  positions = Map.of_pairs(List.filled_by(ids.size, at => (ids[at], at)))
+  var readings = List<Amount?>()
+  prove every at, id in ids { positions.get(id) == at and ids.find(id) == at }
+  for done, row in rows {
+    invariant readings.size <= ids.size and follows_tray(rows[..done], ids)
+    invariant if done == 0 {
+      readings.is_empty()
+    } else {
+      readings.size > 0 and names_cup(rows[done - 1], ids, readings.size - 1)
+    }
+
+    invariant every earlier in rows[..done] {
+      (ids.find(earlier.id.upper_ascii()) else 0) < readings.size
+    }
+
+    invariant is_matched(readings, rows[..done], ids[..readings.size])
+
+    at = positions.get(row.id.upper_ascii()) else fail Problem.unknown_id(row.line, row.id)
+    prove names_cup(row, ids, at) and ids.find(row.id.upper_ascii()) == at
+    if at < readings.size { fail Problem.out_of_order(row.line, row.id) }
+    readings.grow_to(at, none)
+    readings.push(row.reading)
+  }
+
+  readings.grow_to(ids.size, none)
   readings
+}
+
+fn read_rows(file: [u8]) -> List<Row> {
+  // Only the ids and the numbers are used, so other columns may be in any 8-bit encoding.
+  text = file.utf8_lossy()
+  separator = csv.guess_separator(text)
+  var reader = csv.named_reader(text, separator)
+  reader.rename_columns(name => name.trim().lower_ascii())
+  id_column = column_named(reader.names, "id")
+  reading_column = column_named(reader.names, "reading")
+
+  var rows = List<Row>()
+  while reader.next() {
+    if reader.row.all(cell => cell.is_blank()) { continue }
+
+    // Where commas are decimal marks, spreadsheets separate their cells by semicolons.
+    cell = reader.row[reading_column].trim()
+    number = if separator == ';' { cell.replace(",", ".") } else { copy cell }
+    reading = parse_reading(number, reader.line)
+    rows.push(Row { line: reader.line, id: reader.row[id_column].trim(), reading })
+  }
+
+  rows
 }
 
 fn column_named(names: [Text], name: Str) -> Size {

@@ -64,3 +64,65 @@ test "no bytes cause a panic" (tail: List<u8>) {
 
   expect readings.size == 5
 }
+
+// Run 1's ids begin as run 11's do, and tray 1's and column 1's as the 11th's.
+type RunNumber = Int where it == 1 or it == 11 or it == 111
+type Side = Int where 1 <= it <= 12
+type SampleCount = Int where 1 <= it <= 40
+
+data Shape { number: RunNumber, rows: Side, columns: Side, samples: SampleCount }
+
+fn Shape.run(self) -> Run {
+  rules = Rules { tray_rows: @rows, tray_columns: @columns }
+  Run.new(@number, Moment.epoch(), rules, soils("o".repeat(@samples)))
+}
+
+// Lists the ids by walking the trays, without the program's own arithmetic.
+fn Shape.ids(self) -> List<Text> {
+  count = @run().cups.size
+  var ids = List<Text>(), tray = 0
+  while ids.size < count {
+    tray += 1
+    for letter in "ABCDEFGHIJKL"[..@rows].chars {
+      for column in 1..=@columns { ids.push("R{@number}-T{tray}-{letter}{column}") }
+    }
+  }
+
+  ids.truncate(count)
+  ids
+}
+
+// Each cup's reading is its position, so one that's misplaced shows.
+fn file_of(ids: [Text], positions: [Int]) -> Text {
+  "reading,id\n" + positions.map(at => "{at},{ids[at]}\n").join("")
+}
+
+test "on trays of any shape, each reading goes to the cup that its row names" (
+  shape: Shape,
+  left_out: List<u8>,
+) {
+  ids = shape.ids()
+  kept = List
+    .filled_by(ids.size, at => at)
+    .filter(at => at == 2 or not left_out.any(gap => gap % ids.size == at))
+  readings = parse(file_of(ids, kept), shape.run())
+  expect readings.map(reading => reading?.to_int(:half_even))
+    == List.filled_by(ids.size, at => if kept.has(at) { some(Int(at)) } else { none })
+}
+
+test "one row that's repeated, out of order or from another run spoils the file" (
+  shape: Shape,
+  choice: u8,
+) {
+  var ids = shape.ids()
+  all = List.filled_by(ids.size, at => at)
+  at = choice % (ids.size - 1)
+  expect parse(file_of(ids, all[..=at] + all[at..]), shape.run()) fails :out_of_order(_, _)
+
+  var swapped = copy all
+  swapped.swap(at, at + 1)
+  expect parse(file_of(ids, swapped), shape.run()) fails :out_of_order(_, _)
+
+  ids[at] = Shape { ..shape, number: if shape.number == 11 { 1 } else { 11 } }.ids()[at]
+  expect parse(file_of(ids, all), shape.run()) fails :unknown_id(_, _)
+}

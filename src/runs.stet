@@ -32,6 +32,22 @@ pub fn Run.new(number: Size, started: Moment, rules: Rules, queue: [Sample]) -> 
 // No other cup of any run has this id, such as R3-T1-B7.
 pub fn Run.cup_id(self, at: Size) -> Text { "R{@number}-{tray.label(at, @rules)}" }
 
+pub fn Run.cup_ids(self) -> List<Text> {
+  claim result.size == @cups.size and every at, id in result { id == @cup_id(at) }
+  claim every j in 0..result.size {
+    every i in 0..j { result[i] != result[j] }
+  }
+
+  // Without the lemma, the prover needs a long search.
+  prove every j in 0..@cups.size {
+    every i in 0..j { @cup_id(i) != @cup_id(j) }
+  } by {
+    ids_differ(self, i, self, j)
+  }
+
+  List.filled_by(@cups.size, at => @cup_id(at))
+}
+
 pub proof fn ids_differ(run: Run, at: Size, other_run: Run, other: Size) {
   claim if run.cup_id(at) == other_run.cup_id(other) { run.number == other_run.number }
   claim if run.cup_id(at) == run.cup_id(other) { at == other }
