@@ -55,5 +55,7 @@ Readings and files
   mark. Readings are rounded to six decimals.
 - Recording readings is final. A withdrawn run keeps its number and takes no readings, and its files
   are replaced by `run-NNN-withdrawn.txt`.
-- A change that can't be saved isn't made. A report that's missing is written at the next start.
+- A change that can't be saved isn't made, and is taken out of `lab.json` if it got that far. If that
+  fails too, the screen warns that the change may be back at the next start.
+- A report that's missing is written at the next start.
 - Only one copy of the program can use a folder at a time.

@@ -235,7 +235,14 @@ fn App.commit(edit self, take changed: Lab) -> Bool {
   claim if result { folder.save returned _ } else { identical(@lab, old @lab) }
 
   folder.save(@root, changed) catch e {
-    @refuse("That change wasn't made, because it couldn't be saved: {e}")
+    @refuse(
+      if folder.roll_back(@root, @lab) {
+        "That change wasn't made, because it couldn't be saved: {e}"
+      } else {
+        "The disk is failing. That change is dropped, but may be back at the next start: {e}"
+      }
+    )
+
     return false
   }
 

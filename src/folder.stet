@@ -21,6 +21,19 @@ pub fn load(root: Path) -> Lab {
 
 pub fn save(root: Path, current: Lab) { io.save("{root}/lab.json", json.encode(current)) }
 
+// A save that fails at its last sync has already replaced lab.json, so this puts the earlier lab
+// back. Returns false if the file may still hold the change.
+pub fn roll_back(root: Path, earlier: Lab) -> Bool {
+  if is_on_disk(root, earlier) { return true }
+  save(root, earlier) catch _ { return is_on_disk(root, earlier) }
+  true
+}
+
+fn is_on_disk(root: Path, expected: Lab) -> Bool {
+  found = load(root) catch _ { return false }
+  found == expected
+}
+
 // Returns the names of the instrument's files, the newest first.
 pub fn readings_files(root: Path) -> List<Text> {
   files = io.list("{root}/readings")

@@ -189,6 +189,41 @@ test "readings are previewed and recorded, and the reruns make the next run" {
   expect bench.press("1syl\r").contains(`this run has no cup "R1-T1-A1"`)
 }
 
+test "whichever call to the disk fails, the screen shows the lab that's saved" {
+  var bench = Bench.new()
+  _ = bench.press("aAsh\rN1\rsy1aBirch\rX,Y\r")
+  bench.measure(["70"])
+  (question, answer) = each(
+    ("", "J"),
+    ("", "u"),
+    ("aCedar\rZ", "\r"),
+    ("3\r2", "\r"),
+    ("s", "y"),
+    ("2w", "y"),
+    ("2l\r", "y"),
+  )
+  _ = bench.press(question)
+  before = bench.state.lab
+  calls_before_fault = each(0..=24)
+  Fs.failing_calls = [calls_before_fault]
+  is_refused = bench.press(answer).contains("That change wasn't made")
+  expect calls_before_fault < 24 or not is_refused  // So the faults reach the end of the save.
+  Fs.failing_calls = []
+  expect (bench.state.lab == before) == is_refused
+  expect folder.load("lab") == bench.state.lab
+}
+
+test "a failed change that can't be taken off the disk is reported, and the next save drops it" {
+  var bench = Bench.new()
+  _ = bench.press("aAsh\rN1..3\r")
+  Fs.syncs_before_failure = 1
+  expect bench.press("x").contains("may be back at the next start")
+  Fs.syncs_before_failure = none
+  expect bench.order() == "N1 N2 N3" and Bench.new().order() == "N2 N3"
+  _ = bench.press("J")
+  expect bench.order() == "N2 N1 N3" and Bench.new().order() == "N2 N1 N3"
+}
+
 test "a clean run has nothing to rerun" {
   var bench = Bench.new()
   expect bench.press("aAsh\rN1\rsyr").contains("it has no rerun list")
