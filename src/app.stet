@@ -11,22 +11,30 @@ import ./rules { Amount }
 import ./runs { Run }
 import ./samples { Level, Sample }
 
-pub data App {
+pub type App {
   root: Path,
   // This only changes in `commit`, so it's always what has been saved.
-  lab: Lab,
-  screen: Screen = :next_run,
-  rule_cursor: Size = 0,
+  pub readonly lab: Lab,
+  pub screen: Screen = :next_run,
+  pub rule_cursor: Size = 0,
   // The selected cup of the next run.
-  cursor: Size = 0,
+  pub cursor: Size = 0,
   // The run that's shown on the Runs screen, and its selected row.
-  run_at: Size = 0,
-  run_cursor: Size = 0,
-  lists_only_reruns: Bool = false,
+  pub readonly run_at: Size = 0,
+  pub run_cursor: Size = 0,
+  pub lists_only_reruns: Bool = false,
   // The queue as it was before each change, the latest last.
   past_queues: List<Frozen<Queue>> = [],
-  dialog: Dialog? = none,
-  notice: Notice? = none,
+  pub dialog: Dialog? = none,
+  pub notice: Notice? = none,
+}
+  claim every method { @lab == old @lab or is_last_saved(@root, @lab) }
+  claim every method { lab.keeps_history(old @lab.runs, @lab.runs) }
+  // Undo can't go back to a queue from before samples moved to or from a run.
+  claim every method except [commit] { @lab.runs == old @lab.runs or @past_queues.is_empty() }
+
+spec fn is_last_saved(root: Path, shown: Lab) -> Bool {
+  last folder.save(to, saved) returned _ and to == root and saved == shown
 }
 
 pub table Screen | key: Char | title: Str {
@@ -232,7 +240,12 @@ fn App.select(edit self, batch: Int, name: Str) {
 
 // Saves the changed lab, and only then shows it. Returns false if it couldn't be saved.
 fn App.commit(edit self, take changed: Lab) -> Bool {
-  claim if result { folder.save returned _ } else { identical(@lab, old @lab) }
+  proved require lab.keeps_history(@lab.runs, changed.runs)
+  claim if result {
+    @lab == old changed and is_last_saved(@root, @lab)
+  } else {
+    identical(@lab, old @lab) and folder.save failed _
+  }
 
   folder.save(@root, changed) catch e {
     @refuse(
@@ -251,6 +264,8 @@ fn App.commit(edit self, take changed: Lab) -> Bool {
 }
 
 fn App.commit_with_undo(edit self, take changed: Lab) -> Bool {
+  proved require changed.runs == @lab.runs
+
   before = Frozen.of(@lab.queue)
   if not @commit(changed) { return false }
   @past_queues.push(before)
@@ -260,6 +275,8 @@ fn App.commit_with_undo(edit self, take changed: Lab) -> Bool {
 // Samples have moved between the queue and a run, so going back to an earlier queue would now lose
 // them or repeat them.
 fn App.commit_run(edit self, take changed: Lab) -> Bool {
+  proved require lab.keeps_history(@lab.runs, changed.runs)
+
   if not @commit(changed) { return false }
   @past_queues.clear()
   @close_dialog()

@@ -19,7 +19,15 @@ pub fn load(root: Path) -> Lab {
   json.decode_saved<Lab>(saved)
 }
 
-pub fn save(root: Path, current: Lab) { io.save("{root}/lab.json", json.encode(current)) }
+pub fn save(root: Path, current: Lab) {
+  claim if succeeds {
+    last io.save(_, contents, is_durable) returned _
+      and is_durable
+      and json.spells(contents, current)
+  }
+
+  io.save("{root}/lab.json", json.encode(current))
+}
 
 // A save that fails at its last sync has already replaced lab.json, so this puts the earlier lab
 // back. Returns false if the file may still hold the change.

@@ -11,6 +11,9 @@ import ./app { App }
 import ./folder
 import ./view
 
+// App's claims about what's saved would mean little if something else could save a lab.
+claim never uses folder.save except [App.commit]
+
 // Arranges a soil lab's runs, and works out what must be rerun.
 data Options {
   folder: cli.File,  // where the lab's work is kept, which is created if it's missing
