@@ -7,7 +7,6 @@ import ./queue { Direction, Queue }
 import ./readings
 import ./reports { Report }
 import ./rule_form { Rule }
-import ./rules { Amount }
 import ./runs { Run }
 import ./samples { Level, Sample }
 
@@ -172,18 +171,31 @@ pub fn App.ask_for_readings(edit self) {
 }
 
 pub fn App.preview_readings(edit self, file_name: Str) {
+  claim @dialog == old @dialog
+    or (@dialog is some(:record_readings(preview))
+      and preview.number == @run_at + 1
+      and last readings.parse(_, run) returned loaded
+      and run == @lab.runs[@run_at].value
+      and preview.status == :measured(loaded))
+
   file = folder.read_readings(@root, file_name) catch e { return @refuse("{e}") }
   var preview: Run = copy @lab.runs[@run_at].value
   preview.record(readings.parse(file, preview) catch problem { return @refuse(problem.message()) })
   @open(:record_readings(preview))
 }
 
-pub fn App.record_readings(edit self, take loaded: List<Amount?>) {
+// The readings go to the run that they were matched to, whichever one is shown.
+pub fn App.record_readings(edit self, preview: Run) {
+  require preview.number > 0
+  claim @lab == old @lab or @lab.runs[preview.number - 1].status == preview.status
+
+  :measured(loaded) = preview.status else panic("a preview has readings")
+  at = preview.number - 1
   var changed = copy @lab
-  changed.record_readings(@run_at, loaded)
+  changed.record_readings(at, loaded)
   if not @commit_run(changed) { return }
-  @show_run(@run_at)
-  count = @lab.runs[@run_at].reruns().size
+  @show_run(at)
+  count = @lab.runs[at].reruns().size
   @write_reports("Recorded, with {count.with_noun("sample", "samples")} back in the queue.")
 }
 

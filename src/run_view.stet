@@ -131,7 +131,7 @@ pub fn record_dialog(edit state: App, preview: Run) {
     Readings can't be changed once they're recorded.
     """
   match look.confirm("Record these readings for run {preview.number}?", question, state.notice) {
-    some(true) => state.record_readings(preview.measured().map(one => one.reading))
+    some(true) => state.record_readings(preview)
     some(false) => state.close_dialog()
     none => {}
   }

@@ -189,6 +189,23 @@ test "readings are previewed and recorded, and the reruns make the next run" {
   expect bench.press("1syl\r").contains(`this run has no cup "R1-T1-A1"`)
 }
 
+test "of two runs that look alike, readings go only to the one that their file names" {
+  var bench = Bench.new()
+  _ = bench.press("aAsh\rN1\rsy1aBirch\rN1\rsy")
+  bench.measure(["50", "0", "20", "21", "50"])
+  expect bench.press("{left}l\r").contains(`this run has no cup "R2-T1-A1"`)
+  _ = bench.press(escape)
+  expect bench.press("{right}l\r").contains("Record these readings for run 2?")
+
+  // No key changes the run while the question is open, but it mustn't matter if one did.
+  expect bench.press(left).contains("Run 2 of 2")
+  bench.state.show_run(0)
+  expect bench.press("y").contains("Run 2 of 2: 1 accepted")
+  expect Bench.new().state.lab.runs.map(run => run.status)
+    == [:waiting, :measured([50, 0, 20, 21, 50])]
+  expect io.read_text("lab/runs/run-002-results.csv").contains("Birch,N1,20,accepted,20")
+}
+
 test "whichever call to the disk fails, the screen shows the lab that's saved" {
   var bench = Bench.new()
   _ = bench.press("aAsh\rN1\rsy1aBirch\rX,Y\r")
