@@ -51,6 +51,7 @@ test "a rush job goes first" {
   var bench = Bench.new()
   expect bench.press("aAsh\rN1\rABirch\rX\r").contains("X #2 Birch rush")
   expect bench.order() == "X N1"
+  expect bench.press("ACedar\rY\t{right}\r").contains("Y #3 Cedar rush rich")
 }
 
 test "a mistake keeps the form open, and Escape adds nothing" {
@@ -81,6 +82,13 @@ test "a duplicate stands for its sample, and a check can't be edited" {
   expect bench.press("{home}x").contains("Select a sample.") and bench.order() == "X"
 }
 
+test "only the selected sample or its batch is removed" {
+  var bench = Bench.new()
+  _ = bench.press("aAsh\rN1..2\raBirch\rN1..3\raCedar\rC1\r{up}{up}x")
+  expect bench.order() == "N1 N2 N1 N3 C1"
+  expect bench.press("X").contains("Removed batch #2.") and bench.order() == "N1 N2 C1"
+}
+
 test "changes are undone one at a time" {
   var bench = Bench.new()
   _ = bench.press("aAsh\rN1..3\rJoX")
@@ -98,6 +106,12 @@ test "a change that can't be saved isn't made" {
   Fs.free_bytes = 0
   expect bench.press(each("J", "x", "u", "aBirch\rX\r")).contains("That change wasn't made")
   expect bench.order() == "N1 N2" and Bench.new().order() == "N1 N2"
+
+  // Nor has it added to what can be undone, or taken from it.
+  Fs.free_bytes = 1_000_000
+  _ = bench.press(escape)
+  expect bench.press("u").contains("Undone.") and bench.order() == ""
+  expect bench.press("u").contains("nothing to undo")
 }
 
 test "a new rule is checked, saved and applied to the next run" {
@@ -132,6 +146,14 @@ test "a run can be withdrawn once, to make room for a rush job" {
   expect bench.press("sy{right}").contains("Run 2 of 2: waiting")
   expect bench.press("{left}{left}").contains("Run 1 of 2: withdrawn")
   expect bench.press("w").contains("This run isn't waiting")
+}
+
+test "the run that's shown is the one that's withdrawn, and undo can't lose its samples" {
+  var bench = Bench.new()
+  _ = bench.press("aAsh\rN1\rsy1aBirch\rX\rsy1aCedar\rY\r")
+  expect bench.press("2{left}wy").contains("Withdrew run 1.")
+  expect bench.state.lab.runs.map(run => run.status) == [:withdrawn, :waiting]
+  expect bench.press("u").contains("nothing to undo") and bench.order() == "N1 Y"
 }
 
 fn report_names() -> Text { io.list_names("lab/runs").join(" ") }
@@ -253,7 +275,9 @@ test "a clean run has nothing to rerun" {
 type Step =
   | add(is_rush: Bool)
   | rearrange(key: u8, row: u8)
+  | remove(is_whole_batch: Bool, row: u8)
   | undo
+  | reopen
   | start
   | withdraw(run: u8)
   | load(run: u8, cells: List<Cell>)
@@ -306,6 +330,21 @@ test "whatever the technician does, each sample is in exactly one place" (steps:
         _ = bench.press("1{Char("KJ[]!for"[key % 8])}")
         if bench.state.lab.queue != queue_before { before_changes.push(expected) }
       }
+      :remove(is_whole_batch, row) => {
+        cups = bench.state.lab.next_run()
+        bench.state.cursor = row % max(cups.size, 1)
+        if cups.get(bench.state.cursor)?.soil() is some(selected) {
+          before_changes.push(expected)
+          for sample in queue_before.samples {
+            if sample.batch == selected.batch and (is_whole_batch or sample.name == selected.name) {
+              expected.retain(name => name != "{sample.batch}/{sample.name}")
+            }
+          }
+        }
+
+        _ = bench.press(if is_whole_batch { "1X" } else { "1x" })
+      }
+      :reopen => bench = Bench.new()
       :undo => if bench.press("1u").contains("Undone.") {
         expected = before_changes.pop() else panic("nothing was done")
       }
