@@ -10,6 +10,7 @@ with Fs, Disk, FileInfo, FileControl = FakeDisk.new()
 
 const escape = "\x1b"
 const up = "\x1b[A"
+const down = "\x1b[B"
 const home = "\x1b[H"
 const left = "\x1b[D"
 const right = "\x1b[C"
@@ -175,6 +176,17 @@ test "a tray map that couldn't be written is reported, and written at the next s
   expect report_names() == "run-001-cups.csv run-001-tray.txt"
 }
 
+test "a withdrawn run's tray map that a crash left behind is removed at the next start" {
+  var bench = Bench.new()
+  _ = bench.press("aAsh\rN1\rsy")
+  tray_map = io.read("lab/runs/run-001-tray.txt")
+  _ = bench.press("wy")
+  io.save("lab/runs/run-001-tray.txt", tray_map)
+  bench = Bench.new()
+  bench.state.restore_reports()
+  expect report_names() == "run-001-withdrawn.txt"
+}
+
 // Writes the instrument's file for the run that's shown.
 fn Bench.measure(self, cells: [Text]) {
   run = @state.shown_run() else return
@@ -209,6 +221,42 @@ test "readings are previewed and recorded, and the reruns make the next run" {
 
   // The last run's file is still there, and doesn't fit the new one.
   expect bench.press("1syl\r").contains(`this run has no cup "R1-T1-A1"`)
+}
+
+// Sets rules on the Rules screen, by their rows.
+fn Bench.set_rules(edit self, values: [(Size, Text)]) {
+  for (row, value) in values { _ = @press("3{home}{down.repeat(row)}\r{value}\r") }
+}
+
+test "a run is shown, judged and reported by the rules that it started with" {
+  var bench = Bench.new()
+
+  // A check reads 8, a blank up to 2, and a tray has 2 columns. None of those is the default.
+  bench.set_rules([(2, "8"), (4, "2"), (9, "2")])
+  _ = bench.press("1aAsh\rN1..2\rsy")
+  bench.set_rules([(2, "900"), (4, "0.1"), (9, "4")])
+  expect bench.press("2").contains("T1-C1 N2 #1 Ash")
+
+  bench.measure(["8", "1.5", "20", "21", "OVER", "8.1"])
+  screen = bench.press("l\ry")
+  expect screen.contains("Every check passed.") and screen.contains("T1-B1 N1 #1 Ash 20 accepted")
+  expect bench.press("r").contains("T1-C1 N2 #1 Ash no reading")
+  expect io.read_text("lab/runs/run-001-tray.txt").contains("Checks must read 8 ± 10%.")
+  expect io.read_text("lab/runs/run-001-results.csv")
+    .contains("R1-T1-B1,sample,1,Ash,N1,20,accepted")
+}
+
+test "the newest file is offered first, and the one that's chosen is loaded" {
+  var bench = Bench.new()
+  _ = bench.press("aAsh\rN1\rsy")
+  for name in ["b", "c", "a"] {
+    Fs.time += 1_000_000_000
+    io.save("lab/readings/{name}.csv", "id,reading\nfrom-{name},50\n")
+  }
+
+  expect bench.press("l\r").contains("from-a")
+  expect bench.press("{down}\r").contains("from-c")
+  expect bench.press("{down}\r").contains("from-b")
 }
 
 test "of two runs that look alike, readings go only to the one that their file names" {
