@@ -46,6 +46,8 @@ fn joined(stretches: [Stretch]) -> List<Stretch> {
   var spans = List<Stretch>()
   for done, stretch in stretches {
     invariant every span in spans { span.opening < span.closing }
+
+    // The spans cover just what the stretches so far do.
     invariant every at: Size {
       verdicts.covers(spans, at) == verdicts.covers(stretches[..done], at)
     }

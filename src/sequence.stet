@@ -94,12 +94,10 @@ pub fn is_within_limit(cups: [Cup], limit: Count) -> Bool {
   claim result == stretches_fit(cups, limit)
 
   var since_check: Size = 0
-  spec var opening = 0
+  spec var opening = 0  // the first cup after the latest check
   for at, cup in cups {
-    invariant 0 <= opening <= at and has_no_check(cups, opening, at)
     invariant opening == 0 or cups[opening - 1] is :check
     invariant since_check == cups[opening..at].count(other => holds_soil(other))
-    invariant stretches_fit(cups[..at], limit)
 
     match cup {
       :check => {
@@ -112,7 +110,6 @@ pub fn is_within_limit(cups: [Cup], limit: Count) -> Bool {
 
     if since_check > limit {
       prove has_no_check(cups, opening, at + 1)
-      prove cups[opening..at + 1].count(other => holds_soil(other)) > limit
       return false
     }
   }

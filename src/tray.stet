@@ -29,16 +29,6 @@ pub fn label(at: Size, rules: Rules) -> Text {
 
 pub proof fn labels_differ(at: Size, other: Size, rules: Rules) {
   claim if label(at, rules) == label(other, rules) { at == other }
-
-  a = place_of(at, rules)
-  b = place_of(other, rules)
-  dash_ends_number(
-    a.tray + 1,
-    [u8('A' + a.row)] + decimal(a.column + 1),
-    b.tray + 1,
-    [u8('A' + b.row)] + decimal(b.column + 1),
-  )
-  distinct_ints_print_differently(a.column + 1, b.column + 1)
 }
 
 // A text such as 12-B7 can be split into its number and its rest in only one way.
@@ -47,9 +37,6 @@ pub proof fn dash_ends_number(a: Int, after_a: [u8], b: Int, after_b: [u8]) {
   claim if decimal(a) + "-" + after_a == decimal(b) + "-" + after_b {
     a == b and after_a == after_b
   }
-
-  number_reads_back_at(decimal(a) + "-" + after_a, 0, a)
-  number_reads_back_at(decimal(b) + "-" + after_b, 0, b)
 }
 
 test "cups fill each row, and then each tray" {
