@@ -13,6 +13,9 @@ confirm them.
 - **What does the instrument export?** A CSV file with an id and a reading for each cup, in the
   order measured. A cell that isn't a number, such as `OVER` or `<0.01`, counts as no reading.
 - **Is there more than one reading for a cup?** No. A lab's folder is for one analyte, in one unit.
+- **Can two folders share an instrument?** Each numbers its runs from 1, and a cup's id doesn't name
+  its folder. So a file for one folder's run 3 would be taken by another's run 3, if it were put in
+  that folder. It's assumed that the lab keeps them apart.
 
 ## Rules that must always hold
 1. No stretch holds more samples than the lab allows between checks.
@@ -21,7 +24,7 @@ confirm them.
 4. No sample goes missing. Rearranging keeps them all, each gets one cup of its own in a run, and one
    whose result isn't accepted goes back in the queue.
 5. A reading is never put against the wrong cup or the wrong run.
-6. Once a run has started, its tray and its rules never change.
+6. Once a run has started, its tray and its rules never change. Nor do recorded readings.
 7. What the screen shows has been saved.
 
 ## Other rules
@@ -55,7 +58,9 @@ Readings and files
   mark. Readings are rounded to six decimals.
 - Recording readings is final. A withdrawn run keeps its number and takes no readings, and its files
   are replaced by `run-NNN-withdrawn.txt`.
-- A change that can't be saved isn't made, and is taken out of `lab.json` if it got that far. If that
-  fails too, the screen warns that the change may be back at the next start.
+- A change that can't be saved isn't made, and is taken out of `lab.json` if it got that far. If
+  that fails too, the screen warns that the change may be back at the next start.
 - A report that's missing is written at the next start.
+- The program won't start on a `lab.json` that has a run which breaks rule 1 or 3, has a check
+  directly after a rich sample, or doesn't begin and end with a check. It leaves the file alone.
 - Only one copy of the program can use a folder at a time.

@@ -40,20 +40,57 @@ once. The keys are listed on each screen, and the arrows move the cursor.
 NOTES.md has the rules for placing and judging the controls.
 
 ## What's proved
-- No stretch of a run that the program lays out holds more samples than the lab allows, counting
-  duplicates, and the run begins and ends with a check.
-- Neither a sample expected to be faint nor a check directly follows one expected to be rich.
-- A run has exactly the queue's samples, in their order. Its tray and rules never change afterward.
-- A result is accepted only if the nearest check on each side was read and was within tolerance. A
-  sample is rerun for a failed check only if one of those two wasn't.
-- A faint reading is never accepted directly after a sample that read rich or wasn't read.
-- Rush jobs are ahead of other work. Moving samples neither loses nor repeats one, withdrawing a run
-  returns all of its samples, and recording readings queues every sample that isn't accepted.
+Laying out
+- No stretch of a run holds more samples than the lab allows, counting duplicates, and the run
+  begins and ends with a check. Neither a sample expected to be faint nor a check directly follows
+  one expected to be rich. For a run that's read from `lab.json`, these are checked as it's loaded,
+  and the check is proved to be exact.
+- A run starts with exactly the queue's samples, in their order, and each duplicate is the next soil
+  after its own sample. Which samples get a duplicate, and the blank that opens each stretch, are
+  only tested.
+- Rush jobs are ahead of other work. Adding, moving or marking samples neither loses nor repeats
+  one, and removing a sample or a batch leaves the others as they were. Where a move puts a sample,
+  and that a key acts on the selected one, are only tested.
+
+Judging
+- A result is accepted if, and only if, all of these hold by the run's own rules: the sample was
+  read, the nearest check on each side passed, and so did the nearest blank before it and its
+  duplicate where it has those, and it can't be a trace. That last means that a sample that was
+  expected to be faint, or read faint, is never accepted directly after soil that read rich or
+  wasn't read.
+- Any other sample is given the first reason that applies, in the order that NOTES.md lists.
+- The stretches that are found untrusted hold just the samples whose checks failed, and joining them
+  for the screen adds none and drops none. Naming them there is only tested.
+- The results file has a row for each cup. A sample's row names that sample, and a `result` cell has
+  its own cup's reading if that was accepted and is otherwise empty. The proof stops where the row
+  is handed to the CSV writer. Writing the number, the other columns and the file itself are only
+  tested.
+- Recording readings queues every sample that isn't accepted, once, and marks an ordinary one that
+  read rich or faint. Withdrawing a run returns all of its samples.
+
+Loading readings
+- No two cups have the same id, in one run or in two runs of a folder.
+- A file is taken only if each row names a cup of this run, in the tray's order. Each cup then gets
+  the reading of the row that names it, or none if no row does. Turning the file into rows and
+  numbers is only tested, as is that a good file is taken.
+- Readings are recorded only in the run that they were matched to. The dialog that carries them from
+  the preview to the `y` is only tested.
+
+Saving
+- The lab in memory changes only to one that has just been saved, as JSON that reads back the same.
+  What the screens draw from it, and the file's name, are only tested.
+- No action drops a run or changes its tray or its rules, or its readings once they're recorded.
+- Undo can't reach back past the start, withdrawal or recording of a run. The rest of undo is only
+  tested.
 
 ## What's only tested
-Placing duplicates, judging blanks and duplicates, matching the instrument's file to the cups, undo,
-the screens, the reports, and saving (also with kills and disk faults). A `lab.json` that was edited
-by hand is checked for its form, but its runs aren't checked against the layout rules.
+Besides what's named above: the keys and screens, typed names and rules, the tray map, the cup list,
+the rerun list, and what happens after a kill or a disk fault. One test follows generated days of
+work, and checks that each sample is always in exactly one place. `test/run.py` takes 10,000 samples
+through the built program.
+
+Loading checks that `lab.json` keeps the layout rules above, but can't tell whether someone has
+changed a name, a reading or a run's rules by hand.
 
 ## The code
 | In `src/` | What it's for |
