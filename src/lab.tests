@@ -74,3 +74,13 @@ test "readings go to one run, and stay there whatever happens to the others" {
   expect lab.runs.map(run => run.status)
     == [:measured([50, 0, 7, 7, 50]), :measured([50, 0, 20, 90, 50]), :withdrawn, :waiting]
 }
+
+test "a faint rerun gets a blank after soil that read rich or wasn't read, whatever its mark" {
+  var lab = Lab.new()
+  lab.add_batch("Ash", ["heap"], each(:ordinary, :faint), false)
+  lab.add_batch("Birch", ["pond"], :faint, false)
+  lab.start_run(now)
+  (heap, its_duplicate): (Amount?, Amount?) = each((none, none), (500, 500), (0.1, 500))
+  lab.record_readings(0, [70, 0, heap, its_duplicate, 1, 50])
+  expect sketch(lab.next_run()).ends_with("dBfC")
+}
