@@ -84,3 +84,50 @@ test "a faint rerun gets a blank after soil that read rich or wasn't read, whate
   lab.record_readings(0, [70, 0, heap, its_duplicate, 1, 50])
   expect sketch(lab.next_run()).ends_with("dBfC")
 }
+
+// What the instrument reads in a cup, every time. These are at the default rules' limits.
+table Strength | reading: Amount? {
+  low          | 5
+  middling     | 20
+  high         | 100
+  over_range   | none
+}
+
+data Soil { mark: Level, own: Strength, in_duplicate: Strength }
+type Small = Int where 1 <= it <= 5
+
+// Each sample's batch number is its place in `soils`. Blanks are clean.
+fn readings_of(cups: [Cup], soils: [Soil], check: Amount) -> List<Amount?> {
+  cups.map(cup => match cup {
+    :check => some(check)
+    :blank => some(Amount(0))
+    :sample(sample) => soils[sample.batch - 1].own.reading
+    :duplicate(sample) => soils[sample.batch - 1].in_duplicate.reading
+  })
+}
+
+test "if soil reads as it did before, its trace reaches no faint rerun and no check" (
+  first: Soil,
+  rest: List<Soil>,
+  limit: Small,
+  every_nth: Small,
+) {
+  soils = [first].list() + rest
+  var lab = Lab.new()
+  (lab.rules.samples_between_checks, lab.rules.duplicate_every) = (limit, every_nth)
+  for soil in soils { lab.add_batch("Ash", ["N1"], soil.mark, false) }
+
+  // Every check fails the first time, so everything is rerun.
+  for at, check in [Amount(70), Amount(50)] {
+    lab.start_run(now)
+    lab.record_readings(at, readings_of(lab.runs[at].cups, soils, check))
+  }
+
+  expect not lab.runs[1].verdicts().has(:rerun(:carry_over))
+  measured = lab.runs[1].measured()
+  for at in 1..measured.size {
+    if measured[at].cup is :check {
+      expect measured[at - 1].reading is some(before) and before < 100
+    }
+  }
+}
