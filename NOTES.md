@@ -50,6 +50,9 @@ Judging
   duplicate failed.
 - Reruns and a withdrawn run's samples go to the front of the queue, but behind rush jobs unless
   they're rush too. An ordinary rerun that read rich or faint is marked so. Reruns have no limit.
+- Whatever its mark, a rerun is laid out as rich if it or its duplicate read rich or wasn't read, and
+  as faint if it read faint. Where the mark doesn't say so, its notes show `rich?` or `faint?`.
+  Marking it again clears those.
 
 Readings and files
 - A file is refused whole if it has an id that isn't in the run, a repeated or misordered row, a

@@ -43,8 +43,8 @@ NOTES.md has the rules for placing and judging the controls.
 Laying out
 - No stretch of a run holds more samples than the lab allows, counting duplicates, and the run
   begins and ends with a check. Neither a sample expected to be faint nor a check directly follows
-  one expected to be rich. For a run that's read from `lab.json`, these are checked as it's loaded,
-  and the check is proved to be exact.
+  one expected to be rich, and a rerun's `faint?` or `rich?` counts as expected. For a run that's
+  read from `lab.json`, these are checked as it's loaded, and the check is proved to be exact.
 - A run starts with exactly the queue's samples, in their order, and each duplicate is the next soil
   after its own sample. Which samples get a duplicate, and the blank that opens each stretch, are
   only tested.
@@ -66,7 +66,8 @@ Judging
   is handed to the CSV writer. Writing the number, the other columns and the file itself are only
   tested.
 - Recording readings queues every sample that isn't accepted, once, and marks an ordinary one that
-  read rich or faint. Withdrawing a run returns all of its samples.
+  read rich or faint. Whatever its mark, a rerun counts as rich if it or its duplicate read rich or
+  wasn't read, and as faint if it read faint. Withdrawing a run returns all of its samples.
 
 Loading readings
 - No two cups have the same id, in one run or in two runs of a folder.

@@ -44,3 +44,14 @@ test "a saved run with no blank after a rich sample that needs one is refused" {
 test "a saved run that doesn't begin and end with a check is refused" {
   expect load_tray(each("", "oC", "Co", "CoCB")) fails json.Error { .. }
 }
+
+const first_lab: [u8] = embed "../test/first-lab.json"
+
+test "a lab.json from before reruns kept what they had shown is loaded" {
+  _ = open("lab")
+  io.save("lab/lab.json", first_lab)
+  saved = load("lab")
+  expect saved.queue.samples.map(sample => sample.notes()) == ["rerun faint", "rerun faint"]
+  expect sketch(saved.runs[0].cups) == "CBodoC"
+  expect saved.runs[0].status == :measured([50, 0, 0.1, 500, 1, 70])
+}

@@ -38,7 +38,7 @@ test "what isn't accepted is queued again, with blanks where the readings call f
   lab.record_readings(0, [50, 0, 20, 21, 30, 52, 0, 400, 2, none, 58])
   expect lab.order() == "N3 N4 N5 B1"
   expect lab.queue.samples.map(sample => sample.notes())
-    == ["rerun rich", "rerun faint", "rerun", ""]
+    == ["rerun rich", "rerun faint", "rerun rich?", ""]
   expect sketch(lab.next_run()) == "CBrdBfCBooC"
 }
 
@@ -47,7 +47,7 @@ test "a rerun keeps its rush and the level that the technician gave it" {
   lab.add_batch("Ash", ["N1"], :faint, true)
   lab.start_run(now)
   lab.record_readings(0, [none, 0, 500, 500, 50])
-  expect lab.queue.samples.map(sample => sample.notes()) == ["rush rerun faint"]
+  expect lab.queue.samples.map(sample => sample.notes()) == ["rush rerun faint rich?"]
 }
 
 test "a rerun that read exactly the rich or the faint limit is marked so" {
@@ -83,6 +83,18 @@ test "a faint rerun gets a blank after soil that read rich or wasn't read, whate
   (heap, its_duplicate): (Amount?, Amount?) = each((none, none), (500, 500), (0.1, 500))
   lab.record_readings(0, [70, 0, heap, its_duplicate, 1, 50])
   expect sketch(lab.next_run()).ends_with("dBfC")
+}
+
+test "a new mark replaces what a rerun's last run showed" {
+  var lab = Lab.new()
+  lab.add_batch("Ash", ["heap"], :ordinary, false)
+  lab.add_batch("Birch", ["pond"], :rich, false)
+  lab.start_run(now)
+  lab.record_readings(0, [50, 0, none, none, 1, 0, 50])
+  expect lab.queue.samples.map(sample => sample.notes()) == ["rerun rich?", "rerun rich faint?"]
+  expect sketch(lab.next_run()) == "CBodBrBC"
+  lab.queue.set_level(each(0, 1), :ordinary)
+  expect not sketch(lab.next_run()).contains("dB")
 }
 
 // What the instrument reads in a cup, every time. These are at the default rules' limits.

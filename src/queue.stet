@@ -69,11 +69,17 @@ pub fn Queue.set_rush(edit self, batch: Int, is_rush: Bool) {
   }))
 }
 
+// The new mark replaces what the sample's last run showed, since it may have been diluted since.
 pub fn Queue.set_level(edit self, at: Size, level: Level) {
   require at < @samples.size
-  claim @samples == (old @samples).with_item_at(at, Sample { ..(old @samples)[at], level })
+  claim @samples == (old @samples).with_item_at(at, Sample {
+    ..(old @samples)[at],
+    level,
+    seemed_rich: false,
+    seemed_faint: false,
+  })
 
-  @samples[at].level = level
+  @samples[at] = Sample { ..@samples[at], level, seemed_rich: false, seemed_faint: false }
 }
 
 pub fn Queue.remove_sample(edit self, at: Size) {

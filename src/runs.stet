@@ -112,12 +112,18 @@ pub fn Run.reruns(self) -> List<Sample> {
     if @cups[at] is :sample(sample) { verdict is :accepted or samples.is_among(sample, result) }
   }
 
-  // Each comes back in its turn, with only its level and its latest run changed.
+  // Each comes back in its turn, changed only by what this run showed.
   claim every at, verdict in @verdicts() {
     if verdict is :rerun(_) and @cups[at] is :sample(sample) {
-      level = level_for_rerun(sample.level, @measured()[at].reading, @rules)
+      reading = @measured()[at].reading
       turn = @verdicts()[..at].count(earlier => earlier is :rerun(_))
-      result.get(turn) == Sample { ..sample, level, failed_in: @number }
+      result.get(turn) == Sample {
+        ..sample,
+        level: level_for_rerun(sample.level, reading, @rules),
+        failed_in: @number,
+        seemed_rich: verdicts.seems_rich(@measured(), at, @rules),
+        seemed_faint: reading is some(amount) and amount <= @rules.faint_up_to,
+      }
     }
   }
 
@@ -125,8 +131,14 @@ pub fn Run.reruns(self) -> List<Sample> {
   var again = List<Sample>()
   for at, verdict in @verdicts() {
     if verdict is :rerun(_) and @cups[at] is :sample(sample) {
-      level = level_for_rerun(sample.level, measured[at].reading, @rules)
-      again.push(Sample { ..sample, level, failed_in: @number })
+      reading = measured[at].reading
+      again.push(Sample {
+        ..sample,
+        level: level_for_rerun(sample.level, reading, @rules),
+        failed_in: @number,
+        seemed_rich: verdicts.seems_rich(measured, at, @rules),
+        seemed_faint: reading is some(amount) and amount <= @rules.faint_up_to,
+      })
     }
   }
 

@@ -12,7 +12,13 @@ pub data Sample {
   is_rush: Bool = false,
   // The latest run in which its result wasn't accepted.
   failed_in: Size? = none,
+  // What that run showed. Its readings are in doubt, so these only add to the level.
+  seemed_rich: Bool = false,
+  seemed_faint: Bool = false,
 }
+
+pub fn Sample.may_be_rich(self) -> Bool { @level is :rich or @seemed_rich }
+pub fn Sample.may_be_faint(self) -> Bool { @level is :faint or @seemed_faint }
 
 pub fn Sample.batch_title(self) -> Text { "#{@batch} {@customer}" }
 
@@ -22,6 +28,8 @@ pub fn Sample.notes(self) -> Text {
   if @is_rush { notes.push("rush") }
   if @failed_in is not none { notes.push("rerun") }
   if @level is not :ordinary { notes.push(@level.name) }
+  if @seemed_rich and @level is not :rich { notes.push("rich?") }
+  if @seemed_faint and @level is not :faint { notes.push("faint?") }
   notes.join(" ")
 }
 

@@ -49,6 +49,8 @@ spec fn holds_soil(cup: Cup) -> Bool { cup is :sample(_) | :duplicate(_) }
 spec fn is_expected(cup: Cup, level: Level) -> Bool {
   match cup {
     :sample(sample) | :duplicate(sample) => sample.level == level
+      or (level is :rich and sample.seemed_rich)
+      or (level is :faint and sample.seemed_faint)
     :check | :blank => false
   }
 }
@@ -163,7 +165,7 @@ fn Draft.add_soil(edit self, take cup: Cup) {
     @add_blank()  // This shows the baseline, and washes out the check's own trace.
   }
 
-  if cup.soil()?.level == :faint and @ends_rich() { @add_blank() }
+  if cup.soil()?.may_be_faint() == true and @ends_rich() { @add_blank() }
   @cups.push(cup)
   @since_check += 1
 }
@@ -185,4 +187,4 @@ fn Draft.add_blank(edit self) {
   @cups.push(:blank)
 }
 
-fn Draft.ends_rich(self) -> Bool { @cups.last()?.soil()?.level == :rich }
+fn Draft.ends_rich(self) -> Bool { @cups.last()?.soil()?.may_be_rich() == true }

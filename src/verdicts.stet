@@ -216,6 +216,26 @@ fn may_leave_trace(measured: Measured, rules: Rules) -> Bool {
   reading >= rules.rich_from
 }
 
+// The sample or its duplicate may have left a trace, so it's likely to do that again.
+pub fn seems_rich(run: [Measured], at: Size, rules: Rules) -> Bool {
+  require at < run.size and run[at].cup is :sample(_)
+  claim result
+    == (not is_below_rich(run[at], rules) or any twin in at + 1..run.size {
+      run[twin].cup is :duplicate(_)
+        and not is_below_rich(run[twin], rules)
+        and every i in at + 1..twin { run[i].cup is :check | :blank }
+    })
+
+  may_leave_trace(run[at], rules)
+    or (next_soil(run, at) is some(next)
+      and run[next].cup is :duplicate(_)
+      and may_leave_trace(run[next], rules))
+}
+
+spec fn is_below_rich(measured: Measured, rules: Rules) -> Bool {
+  measured.reading is some(reading) and reading < rules.rich_from
+}
+
 // A check and a blank may stand between a sample and its duplicate.
 fn next_soil(run: [Measured], at: Size) -> Size? {
   require at < run.size
