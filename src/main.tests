@@ -111,3 +111,19 @@ test "after any fault while readings are recorded, the queue and the files agree
     quit(last)
   })
 }
+
+test "results aren't removed when lab.json is from before they were recorded" with scenarios {
+  scenarios.run(main, autostart: false, () => {
+    first = start()
+    press(first, "aAsh\rN1\rsy", "Started.")
+    backup = read_file("lab/lab.json") else panic("it has been saved")
+    write_file("lab/readings/out.csv", "id,reading\nR1-T1-A1,70\n")
+    press(first, "l\ry", "Recorded")
+    quit(first)
+
+    write_file("lab/lab.json", backup)
+    result = run_command("lab")
+    expect read_file("lab/runs/run-001-results.csv") is not none
+    expect result.exit_code == 1 and result.stderr.contains("lab.json is missing or out of date")
+  })
+}
