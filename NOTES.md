@@ -66,4 +66,6 @@ Readings and files
 - A report that's missing is written at the next start.
 - The program won't start on a `lab.json` that has a run which breaks rule 1 or 3, has a check
   directly after a rich sample, or doesn't begin and end with a check. It leaves the file alone.
+- Nor will it start if `runs/` has a report of a start, a withdrawal or readings that `lab.json`
+  doesn't have, as when that's missing or is an old backup. It names the report and changes nothing.
 - Only one copy of the program can use a folder at a time.

@@ -70,7 +70,8 @@ Judging
   wasn't read, and as faint if it read faint. Withdrawing a run returns all of its samples.
 
 Loading readings
-- No two cups have the same id, in one run or in two runs of a folder.
+- No two cups have the same id, in one run or in two runs of one `lab.json`. That the program won't
+  start on an older `lab.json`, whose next ids have been used, is only tested.
 - A file is taken only if each row names a cup of this run, in the tray's order. Each cup then gets
   the reading of the row that names it, or none if no row does. Turning the file into rows and
   numbers is only tested, as is that a good file is taken.

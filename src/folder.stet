@@ -14,7 +14,23 @@ pub fn open(root: Path) -> io.Lock {
   io.lock("{root}/", 0s)
 }
 
+// runs/ has this report, of something that lab.json doesn't know to have happened.
+pub data OutOfDate { report: Text }
+
+// Carrying on from an old lab.json would remove later results, and use their runs' ids again.
 pub fn load(root: Path) -> Lab {
+  saved = read_lab(root)
+  for name in io.list_names("{root}/runs") {
+    (number, report) = reports.identify(name) else continue
+    if not (saved.runs.get(number - 1) is some(run) and report.has_applied_to(run)) {
+      fail OutOfDate { report: name }
+    }
+  }
+
+  saved
+}
+
+fn read_lab(root: Path) -> Lab {
   saved = io.read("{root}/lab.json") catch io.Error { reason: :missing, .. } { return Lab.new() }
   json.decode_saved<Lab>(saved)
 }
@@ -38,7 +54,7 @@ pub fn roll_back(root: Path, earlier: Lab) -> Bool {
 }
 
 fn is_on_disk(root: Path, expected: Lab) -> Bool {
-  found = load(root) catch _ { return false }
+  found = read_lab(root) catch _ { return false }
   found == expected
 }
 

@@ -52,6 +52,14 @@ fn main() -> u8 {
     return match e {
       io.Error(problem) => io.report(1, "runorder: {problem}")
       json.Error(problem) => io.report(1, "runorder: lab.json is damaged: {problem}")
+      folder.OutOfDate(problem) => {
+        io.print_error("""
+          runorder: lab.json is missing or out of date: it doesn't account for runs/{problem.report}.
+          Put the latest one back. If that's lost, move the files of each run that has changed
+          since out of runs/ and readings/, because their ids may be used again.
+          """)
+        1
+      }
     }
   }
 

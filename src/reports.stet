@@ -22,7 +22,15 @@ pub table Report | suffix: Str {
   withdrawal     | "withdrawn.txt"
 }
 
-pub fn Report.file_name(self, run: Run) -> Text { "run-{run.number.zero_pad(3)}-{@suffix}" }
+pub fn Report.file_name(self, run: Run) -> Text { @name_for(run.number) }
+
+fn Report.name_for(self, number: Size) -> Text { "run-{number.zero_pad(3)}-{@suffix}" }
+
+// Returns the run's number and the report that a file is named for, if it is.
+pub fn identify(file_name: Str) -> (Size, Report)? {
+  number = try Size.of(try (try file_name.split('-').get(1)).to_int())
+  (number, try Report.all.first_where(report => report.name_for(number) == file_name))
+}
 
 // A withdrawn run has no tray map, so that nobody fills a tray from it.
 pub fn Report.applies_to(self, run: Run) -> Bool {
@@ -31,6 +39,11 @@ pub fn Report.applies_to(self, run: Run) -> Bool {
     :results | :rerun_list => run.status is :measured(_)
     :withdrawal => run.status is :withdrawn
   }
+}
+
+// The run has this report now, or had it while it was waiting.
+pub fn Report.has_applied_to(self, run: Run) -> Bool {
+  self is :tray_map | :cup_list or @applies_to(run)
 }
 
 pub fn Report.contents(self, run: Run) -> Text {
