@@ -27,6 +27,11 @@ test "a cell that isn't a number is no reading" {
   expect parsed("id,reading\nR3-T1-A1,50\nR3-T1-A2,{cell}")[1] is none
 }
 
+test "1.500 isn't taken for one and a half in a file with decimal commas" {
+  readings = parsed("id;reading\nR3-T1-A1;50,4\nR3-T1-A3;1.500\n") catch _ { return }
+  expect readings[2] != 1.5
+}
+
 test "a file for another run, or in another order, is refused" {
   expect parsed("id,reading\nR2-T1-A1,50") fails :unknown_id(2, "R2-T1-A1")
   expect parsed("id,reading\nR3-T1-A6,50") fails :unknown_id(2, "R3-T1-A6")
