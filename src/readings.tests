@@ -32,6 +32,26 @@ test "1.500 isn't taken for one and a half in a file with decimal commas" {
   expect readings[2] != 1.5
 }
 
+type Whole = Int where -2_000_000 <= it <= 2_000_000
+
+test "however a spreadsheet writes its numbers, none is read as another" (values: [Whole; 4]) {
+  separator = each(",", ";", "\t", "|")
+  (decimal_mark, thousands_mark) = each((".", ""), (",", ""), (".", ","), (",", "."), (",", " "))
+  var file = "id{separator}reading\nR3-T1-A1{separator}\"50{decimal_mark}4\"\n"
+  var expected: List<Amount?> = [50.4]
+  for at, value in values {
+    file.add("R3-T1-A{at + 2}{separator}\"{value.with_commas().replace(",", thousands_mark)}\"\n")
+    expected.push(Amount(Number(value)))
+  }
+
+  if thousands_mark == "" and (decimal_mark == "." or separator == ";") {
+    expect parsed(file) == expected
+  }
+
+  readings = parsed(file) catch _ { return }
+  for at, reading in readings { expect reading is none or reading == expected[at] }
+}
+
 test "a file for another run, or in another order, is refused" {
   expect parsed("id,reading\nR2-T1-A1,50") fails :unknown_id(2, "R2-T1-A1")
   expect parsed("id,reading\nR3-T1-A6,50") fails :unknown_id(2, "R3-T1-A6")
