@@ -56,7 +56,8 @@ Judging
 
 Readings and files
 - A file is refused whole if it has an id that isn't in the run, a repeated or misordered row, a
-  number beyond a billion, or no numbers at all. Cups that it leaves out have no reading.
+  number beyond a billion, both points and commas among its numbers, or no numbers at all. Cups that
+  it leaves out have no reading.
 - Cells may be separated by commas, tabs, bars or semicolons. With semicolons, a comma is a decimal
   mark. Readings are rounded to six decimals.
 - Recording readings is final. A withdrawn run keeps its number and takes no readings, and its files

@@ -9,6 +9,7 @@ pub type Problem =
   | unknown_id(line: Size, id: Text)
   | out_of_order(line: Size, id: Text)
   | out_of_range(line: Size)
+  | mixed_marks(line: Size)
   | no_readings
 
 pub fn Problem.message(self) -> Text {
@@ -18,6 +19,8 @@ pub fn Problem.message(self) -> Text {
     :unknown_id(line, id) => "Line {line}: this run has no cup \"{id}\"."
     :out_of_order(line, id) => "Line {line}: {id} is repeated or out of order."
     :out_of_range(line) => "Line {line}: the reading is beyond a billion."
+    :mixed_marks(line) =>
+      "Line {line}: the readings have both points and commas. Export them with no thousands marks."
     :no_readings => "That file has no readings."
   }
 }
@@ -104,12 +107,18 @@ fn read_rows(file: [u8]) -> List<Row> {
   id_column = column_named(reader.names, "id")
   reading_column = column_named(reader.names, "reading")
 
-  var rows = List<Row>()
+  var rows = List<Row>(), has_point = false, has_comma = false
   while reader.next() {
     if reader.row.all(cell => cell.is_blank()) { continue }
 
-    // Where commas are decimal marks, spreadsheets separate their cells by semicolons.
+    // With both marks in a file, one may be for thousands, and 1.500 can't be told from 1,500.
     cell = reader.row[reading_column].trim()
+    if cell.replace(".", "").replace(",", "").to_float() is not none {
+      (has_point, has_comma) = (has_point or cell.has('.'), has_comma or cell.has(','))
+      if has_point and has_comma { fail Problem.mixed_marks(reader.line) }
+    }
+
+    // Where commas are decimal marks, spreadsheets separate their cells by semicolons.
     number = if separator == ';' { cell.replace(",", ".") } else { copy cell }
     reading = parse_reading(number, reader.line)
     rows.push(Row { line: reader.line, id: reader.row[id_column].trim(), reading })

@@ -28,8 +28,8 @@ test "a cell that isn't a number is no reading" {
 }
 
 test "1.500 isn't taken for one and a half in a file with decimal commas" {
-  readings = parsed("id;reading\nR3-T1-A1;50,4\nR3-T1-A3;1.500\n") catch _ { return }
-  expect readings[2] != 1.5
+  expect parsed("id;reading\nR3-T1-A1;50,4\nR3-T1-A3;1.500\n") fails :mixed_marks(3)
+  expect parsed("id;reading\nR3-T1-A1;50,4\nR3-T1-A2;n.d.\n")[..2] == [50.4, none]
 }
 
 type Whole = Int where -2_000_000 <= it <= 2_000_000
