@@ -311,6 +311,25 @@ test "a failed change that can't be taken off the disk is reported, and the next
   expect bench.order() == "N2 N1 N3" and Bench.new().order() == "N2 N1 N3"
 }
 
+test "each untrusted stretch is named, until the names would crowd out the cups" {
+  var bench = Bench.new()
+  (samples, last_named) = each((200, "T5-A1 to T5-C5."), (2000, "T5-A1 to T5-C5,"))
+  _ = bench.press("aAsh\rN1..{samples}\rsy")
+
+  // Every twelfth cup is a check, and every fourth of those fails.
+  bench.measure_shown(List.filled_by(bench.state.lab.runs[0].cups.size, at => if at % 48 == 12 {
+    Cell.rich
+  } else if at % 12 == 1 {
+    :clean
+  } else {
+    :on_target
+  }))
+
+  screen = bench.press("l\ry").replace("\n", " ")
+  expect screen.contains("Not trusted: T1-A1 to T1-C5,") and screen.contains(last_named)
+  expect screen.contains("T1-A10 N7")
+}
+
 test "a clean run has nothing to rerun" {
   var bench = Bench.new()
   expect bench.press("aAsh\rN1\rsyr").contains("it has no rerun list")
