@@ -48,6 +48,7 @@ Judging
   rich or wasn't read.
 - A sample is given one reason, the first of: check failed, no reading, blank failed, carry-over,
   duplicate failed.
+- The Runs screen names as many untrusted stretches as fit in four lines, and then shows `…`.
 - Reruns and a withdrawn run's samples go to the front of the queue, but behind rush jobs unless
   they're rush too. An ordinary rerun that read rich or faint is marked so. Reruns have no limit.
 - Whatever its mark, a rerun is laid out as rich if it or its duplicate read rich or wasn't read, and

@@ -55,7 +55,7 @@ fn results(edit state: App, run: Run, title: Str) {
   measured = run.measured()
   judged = run.verdicts()
   ui.label("{title}: {outcome.tally(judged)}", style: look.heading)
-  ui.label(outcome.untrusted(run))
+  ui.column(height: :at_most(4), () => ui.text(outcome.untrusted(run)))
 
   var listed = List<Size>()
   for at, verdict in judged {
