@@ -81,6 +81,8 @@ Loading readings
 Saving
 - The lab in memory changes only to one that has just been saved, as JSON that reads back the same.
   What the screens draw from it, and the file's name, are only tested.
+- Starting, withdrawing or recording a run takes full effect in that lab, unless the save fails, and
+  changes no other run.
 - No action drops a run or changes its tray or its rules, or its readings once they're recorded.
 - Undo can't reach back past the start, withdrawal or recording of a run. The rest of undo is only
   tested.

@@ -9,6 +9,7 @@ import ./reports { Report }
 import ./rule_form { Rule }
 import ./runs { Run }
 import ./samples { Level, Sample }
+import ./sequence
 
 pub type App {
   root: Path,
@@ -139,6 +140,14 @@ pub fn App.ask_to_start(edit self) {
 }
 
 pub fn App.start_run(edit self, now: Moment) {
+  claim (@lab == old @lab and folder.save failed _)
+    or (@lab.queue.samples.is_empty()
+      and @lab.runs.size == (old @lab).runs.size + 1
+      and @lab.runs[..@lab.runs.size - 1] == old @lab.runs
+      and @lab.runs.last() is some(run)
+      and run.rules == (old @lab).rules
+      and run.cups == (old @lab).next_run())
+
   var changed = copy @lab
   changed.start_run(now)
   if not @commit_run(changed) { return }
@@ -153,6 +162,14 @@ pub fn App.ask_to_withdraw(edit self) {
 }
 
 pub fn App.withdraw_run(edit self) {
+  claim (@lab == old @lab and folder.save failed _)
+    or (@lab.runs[@run_at].status is :withdrawn
+      and lab.keeps_others(old @lab.runs, @lab.runs, old @run_at)
+      and is_permutation(
+        @lab.queue.samples,
+        sequence.samples_in(@lab.runs[@run_at].cups) + old @lab.queue.samples,
+      ))
+
   var changed = copy @lab
   changed.withdraw_run(@run_at)
   if not @commit_run(changed) { return }
@@ -187,7 +204,13 @@ pub fn App.preview_readings(edit self, file_name: Str) {
 // The readings go to the run that they were matched to, whichever one is shown.
 pub fn App.record_readings(edit self, preview: Run) {
   require preview.number > 0
-  claim @lab == old @lab or @lab.runs[preview.number - 1].status == preview.status
+  claim (@lab == old @lab and folder.save failed _)
+    or (@lab.runs[preview.number - 1].status == preview.status
+      and lab.keeps_others(old @lab.runs, @lab.runs, preview.number - 1)
+      and is_permutation(
+        @lab.queue.samples,
+        @lab.runs[preview.number - 1].reruns() + old @lab.queue.samples,
+      ))
 
   :measured(loaded) = preview.status else panic("a preview has readings")
   at = preview.number - 1

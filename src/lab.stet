@@ -29,7 +29,7 @@ pub spec fn keeps_history(earlier: [Frozen<Run>], later: [Frozen<Run>]) -> Bool 
   }
 }
 
-spec fn keeps_others(earlier: [Frozen<Run>], later: [Frozen<Run>], changed: Int) -> Bool {
+pub spec fn keeps_others(earlier: [Frozen<Run>], later: [Frozen<Run>], changed: Int) -> Bool {
   earlier.size == later.size and every at, was in earlier { at == changed or later[at] == was }
 }
 
@@ -53,6 +53,7 @@ pub fn Lab.add_batch(edit self, customer: Str, names: [Text], level: Level, is_r
 pub fn Lab.start_run(edit self, now: Moment) {
   require @queue.samples.size > 0
   claim @queue.samples.is_empty() and @runs.size == (old @runs).size + 1
+  claim @runs[..@runs.size - 1] == old @runs
   claim @runs.last() is some(run)
     and run.rules == old @rules
     and run.cups == sequence.lay_out(old @queue.samples, old @rules)
