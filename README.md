@@ -49,8 +49,9 @@ Laying out
   after its own sample. Which samples get a duplicate, and the blank that opens each stretch, are
   only tested.
 - Rush jobs are ahead of other work. Adding, moving or marking samples neither loses nor repeats
-  one, and removing a sample or a batch leaves the others as they were. Where a move puts a sample,
-  and that a key acts on the selected one, are only tested.
+  one, and removing a sample or a batch leaves the others as they were. A sample that's moved
+  changes places with its neighbor, unless just one of them is rush. Where a batch is moved to, and
+  that each key makes its change to the selected sample, are only tested.
 
 Judging
 - A result is accepted if, and only if, all of these hold by the run's own rules: the sample was

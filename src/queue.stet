@@ -35,6 +35,13 @@ pub fn Queue.put_back(edit self, returned: [Sample]) {
 pub fn Queue.move_sample(edit self, at: Size, direction: Direction) {
   require at < @samples.size
   claim is_permutation(@samples, old @samples)
+  spec beside = if direction is :earlier { at - 1 } else { at + 1 }
+  claim succeeds == ((old @samples).get(beside)?.is_rush == (old @samples)[at].is_rush)
+  claim if succeeds {
+    @samples == (old @samples)
+      .with_item_at(at, (old @samples)[beside])
+      .with_item_at(beside, (old @samples)[at])
+  }
 
   other = @neighbor(at, direction)
   @samples.swap(at, other)

@@ -44,6 +44,24 @@ test "a batch moves as a whole, past the whole of its neighbor" {
   expect queue.move_group(5, :later) fails :at_end
 }
 
+type BatchSize = Int where 1 <= it <= 30
+
+test "a batch of any size changes places with the next, from any of its samples" (
+  sizes: [BatchSize; 4],
+  choice: u8,
+) {
+  batches = List.filled_by(4, batch => {
+    List.filled_by(sizes[batch], at => "{Char("abcd"[batch])}{at}").join(" ")
+  })
+
+  (moved, direction, first): (Size, Direction, Size) =
+    each((0, :later, 0), (1, :earlier, 0), (1, :later, 1), (3, :earlier, 2))
+  var queue = queue_of(batches.join(" ")), expected = copy batches
+  queue.move_group(sizes[..moved].sum(size => size) + choice % sizes[moved], direction)
+  expected.swap(first, first + 1)
+  expect queue.order() == expected.join(" ")
+}
+
 test "rushing or removing a batch reaches all of it, even if it has been split" {
   var queue = queue_of("C1 a1 b1 a2 b2")
   queue.set_rush(2, true)
