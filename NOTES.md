@@ -9,13 +9,27 @@ confirm them.
 - **What does a failed blank or duplicate spoil?** A blank spoils the samples after it, up to the
   next blank. A duplicate spoils only its own sample.
 - **How far does a trace reach?** One cup, and it only matters to a faint sample. An ordinary result
-  is accepted even after a very rich sample, since the program isn't told the carry-over rate.
+  is accepted even after a very rich sample, since the program isn't told the carry-over rate. So a
+  trace that lifts an unmarked sample above the faint limit goes unseen, as with 9 after 20,000. And
+  a check still passes directly after an unmarked sample that read rich. The lab could give a
+  rate, or have everything rerun that directly follows a rich reading.
 - **What does the instrument export?** A CSV file with an id and a reading for each cup, in the
-  order measured. A cell that isn't a number, such as `OVER` or `<0.01`, counts as no reading.
+  order measured. A cell that isn't a number, such as `OVER` or `<0.01`, counts as no reading. So
+  an instrument that writes `<0.01` for a clean blank fails every blank, and gets no results. Such a
+  cell could pass a blank instead, if its number is within the limit.
+- **Does it mark thousands?** It's assumed not to. A file with both points and commas is refused, but
+  if `1.500` has the only mark in its file, it's one and a half. A rule could name the decimal mark.
+- **Is a reading far below zero a result?** Yes, even -400, if its controls passed. It could be rerun.
 - **Is there more than one reading for a cup?** No. A lab's folder is for one analyte, in one unit.
 - **Can two folders share an instrument?** Each numbers its runs from 1, and a cup's id doesn't name
   its folder. So a file for one folder's run 3 would be taken by another's run 3, if it were put in
-  that folder. It's assumed that the lab keeps them apart.
+  that folder. It's assumed that the lab keeps them apart. Otherwise each folder needs a code of its
+  own in its ids, which would make them longer for the instrument.
+- **Is a name enough in the tray map's grid?** Only the list below it gives the batch. So two
+  customers' `N1` look alike in the grid, as do a blank and a sample called `Blank`. The grid could
+  have the batch's number too, and be wider.
+- **Are names pasted from a spreadsheet?** Only commas separate them, so a pasted column becomes one
+  sample. Line breaks could separate them too.
 
 ## Rules that must always hold
 1. No stretch holds more samples than the lab allows between checks.

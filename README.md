@@ -57,8 +57,7 @@ Judging
 - A result is accepted if, and only if, all of these hold by the run's own rules: the sample was
   read, the nearest check on each side passed, and so did the nearest blank before it and its
   duplicate where it has those, and it can't be a trace. That last means that a sample that was
-  expected to be faint, or read faint, is never accepted directly after soil that read rich or
-  wasn't read.
+  marked faint, or read faint, is never accepted directly after soil that read rich or wasn't read.
 - Any other sample is given the first reason that applies, in the order that NOTES.md lists.
 - The stretches that are found untrusted hold just the samples whose checks failed, and joining them
   for the screen adds none and drops none. Naming them there is only tested.
@@ -94,8 +93,9 @@ the rerun list, and what happens after a kill or a disk fault. One test follows 
 work, and checks that each sample is always in exactly one place. `test/run.py` takes 10,000 samples
 through the built program.
 
-Loading checks that `lab.json` keeps the layout rules above, but can't tell whether someone has
-changed a name, a reading or a run's rules by hand.
+Loading checks where a saved run's checks are, and its blanks after rich samples. It doesn't check
+that a duplicate follows its own sample, and can't tell whether someone has changed a name, a
+reading or a run's rules by hand.
 
 ## The code
 | In `src/` | What it's for |
