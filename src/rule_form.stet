@@ -1,6 +1,6 @@
 // The lab's rules as a person reads and types them.
 import unicode
-import ./rules { Count, Limit, Number, Percent, Rules, Tenths, TraySide }
+import ./rules { Count, FolderCode, Limit, Number, Percent, Rules, Tenths, TraySide }
 
 pub table Rule           | title: Str               | meaning: Str {
   samples_between_checks | "Samples between checks" | "The most in one stretch, counting duplicates"
@@ -13,6 +13,7 @@ pub table Rule           | title: Str               | meaning: Str {
   faint_up_to            | "Faint up to"            | "A reading this low is spoiled by a trace"
   tray_rows              | "Tray rows"              | "Lettered from A"
   tray_columns           | "Tray columns"           | "Numbered from 1"
+  folder_code            | "Folder code"            | "Tells this folder's ids from another's"
 }
 
 pub data Invalid { message: Text }
@@ -29,6 +30,7 @@ pub fn value(current: Rules, rule: Rule) -> Text {
     :faint_up_to => current.faint_up_to.text().without_trailing_zeros()
     :tray_rows => "{current.tray_rows}"
     :tray_columns => "{current.tray_columns}"
+    :folder_code => current.folder_code
   }
 }
 
@@ -49,6 +51,7 @@ pub fn set(edit current: Rules, rule: Rule, typed: Str) {
     :faint_up_to => current.faint_up_to = parse_limit(text)
     :tray_rows => current.tray_rows = parse_side(text)
     :tray_columns => current.tray_columns = parse_side(text)
+    :folder_code => current.folder_code = parse_code(text)
   }
 }
 
@@ -72,6 +75,11 @@ fn parse_percent(text: Str) -> Percent {
   fail Invalid { message: "Type a number from 0 to 100, with at most 1 decimal." }
 }
 
+fn parse_code(text: Str) -> FolderCode {
+  FolderCode.of(text.upper_ascii())
+    else fail Invalid { message: "Type up to six letters A to Z or digits, or nothing." }
+}
+
 test "each rule sets its own value, and no other" {
   rule = each(Rule.all)
   var changed = Rules {}
@@ -83,10 +91,21 @@ test "each rule sets its own value, and no other" {
 
 test "a value that's out of range is refused" {
   var changed = Rules {}
-  expect set(edit changed, each(Rule.all), each("", "-1", "ten", "0.0000001")) fails Invalid { .. }
+  number = each(Rule.all.filter(rule => rule is not :folder_code))
+  expect set(edit changed, number, each("", "-1", "ten", "0.0000001")) fails Invalid { .. }
   expect set(edit changed, :samples_between_checks, "0") fails Invalid { .. }
   expect set(edit changed, :check_value, "0") fails Invalid { .. }
   expect set(edit changed, :check_tolerance, "100.1") fails Invalid { .. }
   expect set(edit changed, :tray_rows, "27") fails Invalid { .. }
+  expect changed == Rules {}
+}
+
+test "a code is up to six letters or digits, in capitals, and may be cleared" {
+  var changed = Rules {}
+  set(edit changed, :folder_code, " zinc09 ")
+  wrong = each("Z-N", "ZINCTOT", "Z N", "é", "-1", "0.0000001")
+  expect set(edit changed, :folder_code, wrong) fails Invalid { .. }
+  expect changed.folder_code == "ZINC09"
+  set(edit changed, :folder_code, "")
   expect changed == Rules {}
 }

@@ -10,6 +10,9 @@ pub type Percent = Tenths where 0 <= it <= 100
 pub type Count = Int where it >= 1
 pub type TraySide = Int where 1 <= it <= 26  // Each row has a letter.
 
+// A code has no dash, so an id shows where it ends.
+pub type FolderCode = Text where it.size <= 6 and it.bytes.all(c => c is 'A'..='Z' | '0'..='9')
+
 // A hundred percent, in a Percent's units.
 const whole = 1000
 
@@ -25,6 +28,7 @@ pub data Rules {
   faint_up_to: Limit = 5,
   tray_rows: TraySide = 6,
   tray_columns: TraySide = 10,
+  folder_code: FolderCode = "",
 }
 
 pub fn Rules.passes_check(self, reading: Amount) -> Bool {

@@ -35,7 +35,8 @@ pub fn show(edit state: App) {
 pub fn rule_dialog(edit state: App, rule: Rule, take typed: Text) {
   var is_submitted = false, is_canceled = false
   ui.dialog("rule", rule.title, width: :fixed(60), () => {
-    ui.text("{rule.meaning}. It's now {rule_form.value(state.lab.rules, rule)}.")
+    value = rule_form.value(state.lab.rules, rule)
+    ui.text("{rule.meaning}. It's now {if value.is_empty() { "empty" } else { value }}.")
     is_submitted = look.field("New value", edit typed)
     look.notice_line(state.notice)
     look.key_hint("Enter set  Esc cancel")

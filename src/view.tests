@@ -228,6 +228,14 @@ fn Bench.set_rules(edit self, values: [(Size, Text)]) {
   for (row, value) in values { _ = @press("3{home}{down.repeat(row)}\r{value}\r") }
 }
 
+test "a folder has no code until one is set" {
+  var bench = Bench.new()
+  expect bench.press("3{down.repeat(10)}\r").contains("It's now empty.")
+  expect bench.press("{each("Z-N", "ZINCTOT")}\r").contains("Type up to six letters")
+  expect bench.press("\x15zn\r").contains("Folder code ZN ")
+  expect Bench.new().state.lab.rules.folder_code == "ZN"
+}
+
 test "a run is shown, judged and reported by the rules that it started with" {
   var bench = Bench.new()
 
