@@ -284,6 +284,37 @@ test "of two runs that look alike, readings go only to the one that their file n
   expect io.read_text("lab/runs/run-002-results.csv").contains("Birch,N1,20,accepted,20")
 }
 
+// Adds the batch Ash Farm, N1..N3, and starts it. With the starting rules, its cups are a check, a
+// blank, N1, its duplicate, N2, N3 and a check.
+fn Bench.start_ash_farm(edit self) { _ = @press("1aAsh Farm\rN1..N3\rsy") }
+
+// Writes a good file for those cups, whose ids begin with `prefix`.
+fn write_file_for(prefix: Str) {
+  cells = ["50", "0", "21", "21", "30", "12", "50"]
+  rows = List.filled_by(cells.size, at => "{prefix}-A{at + 1},{cells[at]}\n")
+  io.save("lab/readings/out.csv", "id,reading\n" + rows.join(""))
+}
+
+test "a run takes readings only if their ids have the code that it started with" {
+  var bench = Bench.new()
+  bench.set_rules([(10, "zn")])
+  bench.start_ash_farm()
+  bench.set_rules([(10, "CU")])
+
+  foreign = each("R1-T1", "CU-R1-T1")
+  write_file_for(foreign)
+  expect bench.press("2l\r").contains("this run has no cup \"{foreign}-A1\"")
+  expect bench.press(escape).contains("waiting for readings")
+  cup_list = io.read_text("lab/runs/run-001-cups.csv")
+  expect cup_list.lines()[1..].map(line => copy line.cut(',').0)
+    == List.filled_by(7, at => "ZN-R1-T1-A{at + 1}")
+
+  write_file_for(each("ZN-R1-T1", "zn-r1-t1"))
+  expect bench.press("l\ry").contains("3 accepted, 0 to rerun")
+  bench.start_ash_farm()
+  expect io.read_text("lab/runs/run-002-cups.csv").contains("\nCU-R2-T1-A1,")
+}
+
 test "whichever call to the disk fails, the screen shows the lab that's saved" {
   var bench = Bench.new()
   _ = bench.press("aAsh\rN1\rsy1aBirch\rX,Y\r")
