@@ -151,3 +151,18 @@ test "one row that's repeated, out of order or from another run spoils the file"
   ids[at] = Shape { ..shape, number: if shape.number == 11 { 1 } else { 11 } }.ids()[at]
   expect parse(file_of(ids, all), shape.run()) fails :unknown_id(_, _)
 }
+
+test "of two runs that differ only in their codes, neither takes any of the other's rows" {
+  codes: List<Text> = ["", "ZN", "Z", "ZN1", "CU", "R", "R3", "T1", "3"]
+  own = Run.new(3, Moment.epoch(), Rules { folder_code: each(codes) }, soils("o"))
+  other = Run.new(3, Moment.epoch(), Rules { folder_code: each(codes) }, soils("o"))
+  var ids = own.cup_ids()
+  at = each(0, 4)
+  ids[at] = other.cup_id(at)
+  file = file_of(ids, [0, 1, 2, 3, 4])
+  if own.rules == other.rules {
+    expect parse(file, own) == [0, 1, 2, 3, 4]
+  } else {
+    expect parse(file, own) fails :unknown_id(_, _)
+  }
+}

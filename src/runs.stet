@@ -61,6 +61,14 @@ pub proof fn ids_differ(run: Run, at: Size, other_run: Run, other: Size) {
   tray.labels_differ(at, other, run.rules)
 }
 
+// A file is taken only if each of its ids is one of the run's own, so with this, no run takes a row
+// that was meant for a run with another code.
+pub proof fn ids_show_code(run: Run, at: Size, other_run: Run, other: Size) {
+  claim if run.cup_id(at) == other_run.cup_id(other) {
+    run.rules.folder_code == other_run.rules.folder_code
+  }
+}
+
 pub fn Run.withdraw(edit self) {
   require @status is :waiting
 
