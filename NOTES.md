@@ -21,10 +21,6 @@ confirm them.
   if `1.500` has the only mark in its file, it's one and a half. A rule could name the decimal mark.
 - **Is a reading far below zero a result?** Yes, even -400, if its controls passed. It could be rerun.
 - **Is there more than one reading for a cup?** No. A lab's folder is for one analyte, in one unit.
-- **Can two folders share an instrument?** Each numbers its runs from 1, and a cup's id doesn't name
-  its folder. So a file for one folder's run 3 would be taken by another's run 3, if it were put in
-  that folder. It's assumed that the lab keeps them apart. Otherwise each folder needs a code of its
-  own in its ids, which would make them longer for the instrument.
 - **Is a name enough in the tray map's grid?** Only the list below it gives the batch. So two
   customers' `N1` look alike in the grid, as do a blank and a sample called `Blank`. The grid could
   have the batch's number too, and be wider.
@@ -37,7 +33,8 @@ confirm them.
 3. A sample expected to be faint never directly follows a rich one without a blank.
 4. No sample goes missing. Rearranging keeps them all, each gets one cup of its own in a run, and one
    whose result isn't accepted goes back in the queue.
-5. A reading is never put against the wrong cup or the wrong run.
+5. A reading is never put against the wrong cup or the wrong run. A run never takes readings whose
+   ids have a different code from its own.
 6. Once a run has started, its tray and its rules never change. Nor do recorded readings.
 7. What the screen shows has been saved.
 
@@ -70,6 +67,8 @@ Judging
   Marking it again clears those.
 
 Readings and files
+- A folder code is up to six letters A to Z or digits, kept in capitals. Setting it to nothing clears
+  it. With none, the question before a run starts says so.
 - A file is refused whole if it has an id that isn't in the run, a repeated or misordered row, a
   number beyond a billion, both points and commas among its numbers, or no numbers at all. Cups that
   it leaves out have no reading.

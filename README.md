@@ -37,6 +37,11 @@ once. The keys are listed on each screen, and the arrows move the cursor.
 | `run-001-results.csv` | Each reading and its verdict. Only accepted ones are in the `result` column |
 | `run-001-rerun.csv` | The rerun list, with a reason for each sample |
 
+A folder is for one analyte. **Folders that share an instrument need different codes,** or one
+folder's run 1 will take the other's file for run 1. Set "Folder code" on the Rules screen. With the
+code ZN, the next run's ids are like `ZN-R1-T1-A1` and its tray map's heading gives the code. It
+refuses a file whose ids have another code, or none.
+
 NOTES.md has the rules for placing and judging the controls.
 
 ## What's proved
@@ -72,6 +77,7 @@ Judging
 Loading readings
 - No two cups have the same id, in one run or in two runs of one `lab.json`. That the program won't
   start on an older `lab.json`, whose next ids have been used, is only tested.
+- Runs with different folder codes share no id, and nor do a run with a code and one without.
 - A file is taken only if each row names a cup of this run, in the tray's order. Each cup then gets
   the reading of the row that names it, or none if no row does. Turning the file into rows and
   numbers is only tested, as is that a good file is taken.

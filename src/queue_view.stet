@@ -103,9 +103,10 @@ pub fn batch_dialog(edit state: App, take form: BatchForm) {
 }
 
 pub fn start_dialog(edit state: App) {
+  warning = if state.lab.rules.folder_code.is_empty() { "\nNo folder code is set." } else { "" }
   question = """
     {sequence.summary(state.lab.next_run())}.
-    {rule_form.check_summary(state.lab.rules)}
+    {rule_form.check_summary(state.lab.rules)}{warning}
     The tray and the rules can't change once it has started.
     """
   match look.confirm("Start run {state.lab.runs.size + 1}?", question, state.notice) {

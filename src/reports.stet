@@ -58,8 +58,15 @@ pub fn Report.contents(self, run: Run) -> Text {
 
 // A page to print: a grid for each tray, and then the cups in the order that they're measured.
 fn tray_map(run: Run) -> Text {
+  code = run.rules.folder_code
+  heading = if code.is_empty() {
+    "Run {run.number}"
+  } else {
+    "Run {run.number}, folder code {code}"
+  }
+
   var page = """
-    Run {run.number}, started {time.date(run.started)} (UTC)
+    {heading}, started {time.date(run.started)} (UTC)
     {sequence.summary(run.cups)}
     {rule_form.check_summary(run.rules)}
 

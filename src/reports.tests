@@ -34,6 +34,12 @@ test "the tray map has a grid for each tray, and a list of the cups" {
     """
 }
 
+test "the tray map's heading gives the folder's code" {
+  run = Run.new(7, Moment.epoch(), Rules { folder_code: "ZN" }, soils("o"))
+  expect Report.tray_map.contents(run).lines()[0]
+    == "Run 7, folder code ZN, started 1970-01-01 (UTC)"
+}
+
 test "the cup list gives each cup an id that names its run" {
   expect Report.cup_list.contents(small_run()).lines()[..5] == [
     "id,kind,batch,customer,sample,reading",

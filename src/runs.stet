@@ -29,8 +29,13 @@ pub fn Run.new(number: Size, started: Moment, rules: Rules, queue: [Sample]) -> 
   Run { number, started, rules, cups: sequence.lay_out(queue, rules) }
 }
 
-// No other cup of any run has this id, such as R3-T1-B7.
-pub fn Run.cup_id(self, at: Size) -> Text { "R{@number}-{tray.label(at, @rules)}" }
+// No other cup of any run has this id, such as ZN-R3-T1-B7, or R3-T1-B7 with no folder code.
+pub fn Run.cup_id(self, at: Size) -> Text {
+  id = @id_in_folder(at)
+  if @rules.folder_code.is_empty() { id } else { "{@rules.folder_code}-{id}" }
+}
+
+fn Run.id_in_folder(self, at: Size) -> Text { "R{@number}-{tray.label(at, @rules)}" }
 
 pub fn Run.cup_ids(self) -> List<Text> {
   claim result.size == @cups.size and every at, id in result { id == @cup_id(at) }
@@ -52,6 +57,11 @@ pub proof fn ids_differ(run: Run, at: Size, other_run: Run, other: Size) {
   claim if run.cup_id(at) == other_run.cup_id(other) { run.number == other_run.number }
   claim if run.cup_id(at) == run.cup_id(other) { at == other }
 
+  ids_show_code(run, at, other_run, other)
+  prove if run.cup_id(at) == other_run.cup_id(other) {
+    run.id_in_folder(at) == other_run.id_in_folder(other)
+  }
+
   tray.dash_ends_number(
     run.number,
     tray.label(at, run.rules),
@@ -67,6 +77,25 @@ pub proof fn ids_show_code(run: Run, at: Size, other_run: Run, other: Size) {
   claim if run.cup_id(at) == other_run.cup_id(other) {
     run.rules.folder_code == other_run.rules.folder_code
   }
+
+  // An id's first dash ends its code if it has one, and otherwise is followed by a T and not an R.
+  (code, other_code) = (run.rules.folder_code, other_run.rules.folder_code)
+  (id, other_id) = (run.id_in_folder(at), other_run.id_in_folder(other))
+  joined_parts_match(code, id, '-', other_code, other_id)
+  joined_parts_match(
+    code,
+    id,
+    '-',
+    "R" + decimal(other_run.number),
+    tray.label(other, other_run.rules),
+  )
+  joined_parts_match(
+    other_code,
+    other_id,
+    '-',
+    "R" + decimal(run.number),
+    tray.label(at, run.rules),
+  )
 }
 
 pub fn Run.withdraw(edit self) {

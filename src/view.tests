@@ -228,12 +228,15 @@ fn Bench.set_rules(edit self, values: [(Size, Text)]) {
   for (row, value) in values { _ = @press("3{home}{down.repeat(row)}\r{value}\r") }
 }
 
-test "a folder has no code until one is set" {
+test "a folder has no code until one is set, and says so before a run starts" {
   var bench = Bench.new()
-  expect bench.press("3{down.repeat(10)}\r").contains("It's now empty.")
+  expect bench.press("aAsh\rN1\rs").contains("No folder code is set.")
+  expect bench.press("n3{down.repeat(10)}\r").contains("It's now empty.")
   expect bench.press("{each("Z-N", "ZINCTOT")}\r").contains("Type up to six letters")
   expect bench.press("\x15zn\r").contains("Folder code ZN ")
   expect Bench.new().state.lab.rules.folder_code == "ZN"
+  question = bench.press("1s")
+  expect question.contains("Start run 1?") and not question.contains("No folder code")
 }
 
 test "a run is shown, judged and reported by the rules that it started with" {
