@@ -78,6 +78,8 @@ Readings and files
   are replaced by `run-NNN-withdrawn.txt`.
 - A change that can't be saved isn't made, and is taken out of `lab.json` if it got that far. If
   that fails too, the screen warns that the change may be back at the next start.
+- An older folder opens with no code and a carry-over rate of 0.1 for its next run. Its runs that
+  have already started have no code and a rate of 0.
 - A report that's missing is written at the next start.
 - The program won't start on a `lab.json` that has a run which breaks rule 1 or 3, has a check
   directly after a rich sample, or doesn't begin and end with a check. It leaves the file alone.

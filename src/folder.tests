@@ -5,7 +5,8 @@ import ./rules { Amount }
 with Fs, Disk, FileInfo, FileControl = FakeDisk.new()
 
 // Loads a lab.json whose one run has a cup for each letter, as in `helpers.sketch`, and allows two
-// samples between checks. A d is the duplicate of a rich sample.
+// samples between checks. A d is the duplicate of a rich sample. The run is tried in each saved
+// version.
 fn load_tray(letters: Str) -> Text {
   cups = letters.bytes.map(letter => {
     level = match letter {
@@ -23,7 +24,8 @@ fn load_tray(letters: Str) -> Text {
     }
   })
 
-  run = `"number":1,"started":"2027-01-09T09:00:00Z","rules":{"samples_between_checks":2}`
+  version = each("", `"stet_version":2,`)
+  run = version + `"number":1,"started":"2027-01-09T09:00:00Z","rules":{"samples_between_checks":2}`
   _ = open("lab")
   io.save("lab/lab.json", `{"runs":[{` + run + `,"cups":[` + cups.join(",") + "]}]}")
   sketch(load("lab").runs[0].cups)
@@ -55,6 +57,53 @@ test "a lab.json from before reruns kept what they had shown is loaded" {
   expect saved.queue.samples.map(sample => sample.notes()) == ["rerun faint", "rerun faint"]
   expect sketch(saved.runs[0].cups) == "CBodoC"
   expect saved.runs[0].status == :measured([50, 0, 0.1, 500, 1, 70])
+}
+
+// The program saved this before it had codes or a carry-over rate. Run 1 was recorded as 50,
+// 0, -400,
+// -400, 20000, 9, 50, and run 2 is waiting.
+const second_lab: [u8] = embed "../test/second-lab.json"
+
+fn load_second_lab() -> Lab {
+  _ = open("lab")
+  io.save("lab/lab.json", second_lab)
+  load("lab")
+}
+
+test "an older folder has a carry-over rate for its next run, and none for those that have started" {
+  var older = load_second_lab()
+  older.add_batch("Cedar", ["N1"], :ordinary, false)
+  older.start_run(Moment.epoch())
+  save("lab", older)
+  expect load("lab") == older
+  expect older.runs.map(run => run.rules.carry_over) == [0, 0, 0.1]
+  expect older.runs.map(run => run.cup_id(0)) == ["R1-T1-A1", "R2-T1-A1", "R3-T1-A1"]
+}
+
+test "an older folder's recorded run keeps its ids, verdicts and results" {
+  // The second time, it's read as this version of the program saves it.
+  var older = load_second_lab()
+  if each(false, true) {
+    save("lab", older)
+    older = load("lab")
+  }
+
+  expect older.runs[0].verdicts().count(verdict => verdict is :accepted) == 3
+  expect older.queue.samples.is_empty()
+  restore_reports("lab", older)
+  expect io.read_text("lab/runs/run-001-results.csv")
+    == "\u{feff}"
+      + [
+        "id,kind,batch,customer,sample,reading,verdict,result",
+        "R1-T1-A1,check,,,,50,passed,",
+        "R1-T1-A2,blank,,,,0,passed,",
+        `"R1-T1-A3","sample","1","Ash Farm","N1","-400","accepted","-400"`,
+        `"R1-T1-A4","duplicate","1","Ash Farm","N1","-400","passed",""`,
+        "R1-T1-A5,sample,1,Ash Farm,N2,20000,accepted,20000",
+        "R1-T1-A6,sample,1,Ash Farm,N3,9,accepted,9",
+        "R1-T1-A7,check,,,,50,passed,",
+        "",
+      ].join("\r\n")
 }
 
 type Step = add_batch | start | withdraw(run: u8) | record(run: u8)

@@ -1,6 +1,8 @@
 // The lab's rules as a person reads and types them.
 import unicode
-import ./rules { Count, FolderCode, Limit, Number, Percent, Rules, Tenths, TraySide }
+import ./rules {
+  Count, FolderCode, Limit, Number, Percent, Rate, Rules, Tenths, Thousandths, TraySide,
+}
 
 pub table Rule           | title: Str               | meaning: Str {
   samples_between_checks | "Samples between checks" | "The most in one stretch, counting duplicates"
@@ -14,6 +16,7 @@ pub table Rule           | title: Str               | meaning: Str {
   tray_rows              | "Tray rows"              | "Lettered from A"
   tray_columns           | "Tray columns"           | "Numbered from 1"
   folder_code            | "Folder code"            | "Tells this folder's ids from another's"
+  carry_over             | "Carry-over %"           | "How much of a rich reading the next cup gets"
 }
 
 pub data Invalid { message: Text }
@@ -31,6 +34,7 @@ pub fn value(current: Rules, rule: Rule) -> Text {
     :tray_rows => "{current.tray_rows}"
     :tray_columns => "{current.tray_columns}"
     :folder_code => current.folder_code
+    :carry_over => current.carry_over.text().without_trailing_zeros()
   }
 }
 
@@ -52,6 +56,7 @@ pub fn set(edit current: Rules, rule: Rule, typed: Str) {
     :tray_rows => current.tray_rows = parse_side(text)
     :tray_columns => current.tray_columns = parse_side(text)
     :folder_code => current.folder_code = parse_code(text)
+    :carry_over => current.carry_over = parse_rate(text)
   }
 }
 
@@ -73,6 +78,11 @@ fn parse_limit(text: Str) -> Limit {
 fn parse_percent(text: Str) -> Percent {
   if Tenths.read(text) is some(number) and Percent.of(number) is some(percent) { return percent }
   fail Invalid { message: "Type a number from 0 to 100, with at most 1 decimal." }
+}
+
+fn parse_rate(text: Str) -> Rate {
+  if Thousandths.read(text) is some(number) and Rate.of(number) is some(rate) { return rate }
+  fail Invalid { message: "Type a number from 0 to 100, with at most 3 decimals." }
 }
 
 fn parse_code(text: Str) -> FolderCode {
@@ -108,4 +118,13 @@ test "a code is up to six letters or digits, in capitals, and may be cleared" {
   expect changed.folder_code == "ZINC09"
   set(edit changed, :folder_code, "")
   expect changed == Rules {}
+}
+
+test "the carry-over rate is from 0 to 100, with up to three decimals" {
+  var changed = Rules {}
+  expect set(edit changed, :carry_over, each("100.001", "0.0005")) fails Invalid { .. }
+  expect value(changed, :carry_over) == "0.1"
+  typed = each("0", "0.001", "99.999", "100")
+  set(edit changed, :carry_over, typed)
+  expect value(changed, :carry_over) == typed
 }

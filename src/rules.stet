@@ -7,6 +7,8 @@ pub type Limit = Number where 0 < it <= 1_000_000_000
 
 pub type Tenths = Decimal(1)
 pub type Percent = Tenths where 0 <= it <= 100
+pub type Thousandths = Decimal(3)
+pub type Rate = Thousandths where 0 <= it <= 100  // This is a percentage too.
 pub type Count = Int where it >= 1
 pub type TraySide = Int where 1 <= it <= 26  // Each row has a letter.
 
@@ -29,6 +31,8 @@ pub data Rules {
   tray_rows: TraySide = 6,
   tray_columns: TraySide = 10,
   folder_code: FolderCode = "",
+  // The share of a rich reading that's carried into the very next cup.
+  carry_over: Rate = 0.1,
 }
 
 pub fn Rules.passes_check(self, reading: Amount) -> Bool {

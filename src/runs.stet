@@ -21,7 +21,29 @@ pub type Run {
   claim sequence.is_within_limit(@cups, @rules.samples_between_checks)
   claim sequence.is_washed(@cups)
 
-pub Run is Json
+pub Run is Json {
+  version = 2
+  fn upgrade(take old: RunV1) -> Run {
+    rules = Rules { ..old.rules, carry_over: 0 }
+    Run { number: old.number, started: old.started, rules, cups: old.cups, status: old.status }
+  }
+}
+
+// A run that was saved before the rules had a carry-over rate. It started without one, so it
+// mustn't get the default.
+type RunV1 {
+  number: Size,
+  started: Moment,
+  rules: Rules,
+  cups: List<Cup>,
+  status: Status = :waiting,
+}
+  claim if @status is :measured(readings) { readings.size == @cups.size }
+  claim @cups.first() == :check and @cups.last() == :check
+  claim sequence.is_within_limit(@cups, @rules.samples_between_checks)
+  claim sequence.is_washed(@cups)
+
+pub RunV1 is Json
 
 pub fn Run.new(number: Size, started: Moment, rules: Rules, queue: [Sample]) -> Run {
   require queue.size > 0
