@@ -1,4 +1,5 @@
 // These tests type into the whole interface, with no terminal.
+import csv
 import io
 import system { FakeDisk }
 import extra/tui { Frame }
@@ -316,6 +317,61 @@ test "a run takes readings only if their ids have the code that it started with"
   expect bench.press("l\ry").contains("3 accepted, 0 to rerun")
   bench.start_ash_farm()
   expect io.read_text("lab/runs/run-002-cups.csv").contains("\nCU-R2-T1-A1,")
+}
+
+// Records a reading for each word, in the run that's shown.
+fn Bench.record(edit self, cells: Str) -> Text {
+  @measure(cells.words().map(cell => copy cell))
+  @press("2l\ry")
+}
+
+// Returns the last two columns of each sample's row in the results file of run 1.
+fn reported() -> Text {
+  rows = csv.rows(io.read_text("lab/runs/run-001-results.csv"), ',')
+  rows.filter(row => row[1] == "sample").map(row => copy "{row[6]} {row[7]}".trim()).join(", ")
+}
+
+fn Bench.queued_notes(self) -> List<Text> { @state.lab.queue.samples.map(sample => sample.notes()) }
+
+test "a sample that may be mostly a trace is rerun, and comes back as faint?" {
+  var bench = Bench.new()
+  bench.start_ash_farm()
+  (last, outcome, notes): (Text, Text, List<Text>) = each(
+    ("9", "carry-over", ["rerun faint?"]),
+    ("199.9", "carry-over", ["rerun rich faint?"]),
+    ("200", "accepted 200", []),
+  )
+  _ = bench.record("50 0 21 21 20000 {last} 50")
+  expect reported() == "accepted 21, accepted 20000, {outcome}" and bench.queued_notes() == notes
+}
+
+test "a run that started with a rate of 0 takes no account of it" {
+  var bench = Bench.new()
+  bench.set_rules([(11, "0")])
+  bench.start_ash_farm()
+  bench.set_rules([(11, "0.1")])
+  _ = bench.record("50 0 21 21 20000 9 50")
+  expect reported() == "accepted 21, accepted 20000, accepted 9"
+}
+
+test "a sample after soil that wasn't read is rerun, with a blank between them" {
+  var bench = Bench.new()
+  bench.start_ash_farm()
+  _ = bench.record("50 0 21 21 OVER 30 50")
+  expect reported() == "accepted 21, no reading, carry-over"
+  expect bench.state.lab.next_run().map(cup => cup.title()).join(", ")
+    == "Check, Blank, N2, N2 (dup), Blank, N3, Check"
+}
+
+test "a check has to pass without its trace too" {
+  var bench = Bench.new()
+  bench.start_ash_farm()
+  (last, outcome) = each(
+    ("5001", "check failed, check failed, check failed"),
+    ("5000", "accepted 21, accepted 30, accepted 5000"),
+  )
+  _ = bench.record("50 0 21 21 30 {last} 50")
+  expect reported() == outcome
 }
 
 test "whichever call to the disk fails, the screen shows the lab that's saved" {
