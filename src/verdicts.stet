@@ -20,21 +20,36 @@ pub type Verdict = passed | failed | accepted | rerun(Doubt)
 // The positions of two checks that have no other between them.
 pub data Stretch { opening: Size, closing: Size }
 
-spec fn is_good_check(measured: Measured, rules: Rules) -> Bool {
-  known = rules.check_value.units
-  tolerance = rules.check_tolerance.units  // in thousandths
-  measured.cup is :check
-    and measured.reading is some(reading)
-    and known * (1000 - tolerance) <= reading.units * 1000 <= known * (1000 + tolerance)
+spec fn follows_soil(run: [Measured], at: Int) -> Bool {
+  at > 0 and run[at - 1].cup is :sample(_) | :duplicate(_)
+}
+
+// What the lab's rate says was carried into this cup, in hundred-thousandths of a reading's units.
+spec fn carried_into(run: [Measured], at: Int, rules: Rules) -> Int {
+  if follows_soil(run, at) and run[at - 1].reading is some(before) and before >= rules.rich_from {
+    before.units * rules.carry_over.units
+  } else {
+    0
+  }
+}
+
+// The check is within the tolerance both as read and with its trace taken off.
+spec fn is_good_check(run: [Measured], at: Int, rules: Rules) -> Bool {
+  lowest = rules.check_value.units * (1000 - rules.check_tolerance.units) * 100
+  highest = rules.check_value.units * (1000 + rules.check_tolerance.units) * 100
+  run[at].cup is :check
+    and run[at].reading is some(reading)
+    and lowest <= reading.units * 100_000 <= highest
+    and lowest <= reading.units * 100_000 - carried_into(run, at, rules) <= highest
 }
 
 // The nearest check on each side exists, was read, and is within the tolerance.
 pub spec fn is_between_good_checks(run: [Measured], at: Int, rules: Rules) -> Bool {
   (any before in 0..at {
-    is_good_check(run[before], rules) and every i in before + 1..at { run[i].cup is not :check }
+    is_good_check(run, before, rules) and every i in before + 1..at { run[i].cup is not :check }
   })
     and (any after in at + 1..run.size {
-      is_good_check(run[after], rules) and every i in at + 1..after { run[i].cup is not :check }
+      is_good_check(run, after, rules) and every i in at + 1..after { run[i].cup is not :check }
     })
 }
 
@@ -53,9 +68,20 @@ spec fn may_hold_trace(run: [Measured], at: Int, rules: Rules) -> Bool {
   is_faint = (run[at].cup is :sample(sample) and sample.level is :faint)
     or (run[at].reading is some(own) and own <= rules.faint_up_to)
   is_faint
-    and at > 0
-    and run[at - 1].cup is :sample(_) | :duplicate(_)
+    and follows_soil(run, at)
     and not (run[at - 1].reading is some(before) and before < rules.rich_from)
+}
+
+// The lab has a rate, and the soil before this cup wasn't read, or its trace is more than both the
+// blank limit and the check tolerance's share of this cup's reading.
+pub spec fn is_doubted_by_rate(run: [Measured], at: Int, rules: Rules) -> Bool {
+  carried = carried_into(run, at, rules)
+  rules.carry_over > 0
+    and follows_soil(run, at)
+    and (run[at - 1].reading is none
+      or (run[at].reading is some(own)
+        and carried > rules.blank_limit.units * 100_000
+        and carried > own.units * rules.check_tolerance.units * 100))
 }
 
 // The next soil is a duplicate, and the two weren't both read or don't agree.
@@ -75,6 +101,7 @@ pub spec fn is_trustworthy(run: [Measured], at: Int, rules: Rules) -> Bool {
     and is_between_good_checks(run, at, rules)
     and not follows_bad_blank(run, at, rules)
     and not may_hold_trace(run, at, rules)
+    and not is_doubted_by_rate(run, at, rules)
     and not has_bad_duplicate(run, at, rules)
 }
 
@@ -83,7 +110,7 @@ spec fn first_doubt(run: [Measured], at: Int, rules: Rules) -> Doubt? {
   if not is_between_good_checks(run, at, rules) { return :check_failed }
   if run[at].reading is none { return :no_reading }
   if follows_bad_blank(run, at, rules) { return :blank_failed }
-  if may_hold_trace(run, at, rules) { return :carry_over }
+  if may_hold_trace(run, at, rules) or is_doubted_by_rate(run, at, rules) { return :carry_over }
   if has_bad_duplicate(run, at, rules) { return :duplicate_failed }
   none
 }

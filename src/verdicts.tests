@@ -107,3 +107,37 @@ test "the untrusted stretches hold just the samples whose checks failed" (
     expect verdict(run, at, Rules {}) == if is_inside { :rerun(:check_failed) } else { :accepted }
   }
 }
+
+// A made-up instrument adds the rate's share of each rich reading to the next cup, and can't show a
+// reading above `top`. Returns the cups as it reads them, given what they'd read with no trace.
+fn with_traces(clean: [Measured], top: Amount, rules: Rules) -> List<Measured> {
+  var run = List<Measured>(), carried = Number(0)
+  for one in clean {
+    read = Number(one.reading else panic("each cup holds something")) + carried
+    run.push(Measured { ..one, reading: if read <= top { Amount(read) } else { none } })
+    share = read.mul_div(rules.carry_over.units, 100_000, :down) else panic("a share is smaller")
+    carried = if one.cup.soil() is not none and read >= rules.rich_from { share } else { 0 }
+  }
+
+  run
+}
+
+type Digit = Int where 1 <= it <= 9
+type Zeros = Int where 0 <= it <= 5
+type ClosingCheck = Int where 35 <= it <= 56
+
+test "no result is far from the truth, or vouched for by a drifted check, because of a trace" (
+  amounts: List<(Digit, Zeros)>,
+  closing: ClosingCheck,
+) {
+  rules = Rules { carry_over: each(0.001, 0.1, 2.5) }
+  samples = amounts.first_items(8).map(((digit, zeros)) => "o{digit}{"0".repeat(zeros)}")
+  clean = measured("C50 B0 {samples.join(" ")} C{closing}")
+  run = with_traces(clean, 500_000, rules)
+  for at, one in run {
+    if verdict(run, at, rules) is not :accepted { continue }
+    (some(result), some(truth)) = (one.reading, clean[at].reading) else panic("it was read")
+    expect result - truth <= 0.5 or (result - truth) * 10 <= result
+    expect 45 <= closing <= 55 or run[run.size - 2].reading is none
+  }
+}
