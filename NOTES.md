@@ -8,11 +8,6 @@ confirm them.
 - **Does a duplicate count as a sample between checks?** Yes. Blanks don't.
 - **What does a failed blank or duplicate spoil?** A blank spoils the samples after it, up to the
   next blank. A duplicate spoils only its own sample.
-- **How far does a trace reach?** One cup, and it only matters to a faint sample. An ordinary result
-  is accepted even after a very rich sample, since the program isn't told the carry-over rate. So a
-  trace that lifts an unmarked sample above the faint limit goes unseen, as with 9 after 20,000. And
-  a check still passes directly after an unmarked sample that read rich. The lab could give a
-  rate, or have everything rerun that directly follows a rich reading.
 - **What does the instrument export?** A CSV file with an id and a reading for each cup, in the
   order measured. A cell that isn't a number, such as `OVER` or `<0.01`, counts as no reading. So
   an instrument that writes `<0.01` for a clean blank fails every blank, and gets no results. Such a
@@ -37,6 +32,8 @@ confirm them.
    ids have a different code from its own.
 6. Once a run has started, its tray and its rules never change. Nor do recorded readings.
 7. What the screen shows has been saved.
+8. No result is accepted that the lab's carry-over rate puts in doubt.
+9. A run that's already recorded keeps every id, verdict and result.
 
 ## Other rules
 Laying out
@@ -56,15 +53,23 @@ Judging
 - A duplicate passes if the pair differ by no more than the tolerance, as a share of their mean, or
   by no more than the blank limit. The result is the first reading, and not the mean.
 - A sample that's expected to be faint, or reads faint, is rerun if the soil directly before it read
-  rich or wasn't read.
+  rich or wasn't read. That holds at any carry-over rate.
+- The carry-over rate is 0 to 100%, with up to three decimals. When soil reads rich, that share of
+  its reading is the trace in the very next cup. A rate of 0 turns off the next two rules.
+- A sample is rerun for carry-over if its trace is more than the blank limit, and also more than the
+  check tolerance as a share of its own reading. So is any sample directly after soil that wasn't
+  read. Either comes back as `faint?`, even if it's given an earlier reason.
+- A check passes only if it's within the tolerance both as read and with its trace taken off. After
+  soil that wasn't read, it's judged as read.
+- Blanks and duplicates are judged as read, and no result is ever adjusted.
 - A sample is given one reason, the first of: check failed, no reading, blank failed, carry-over,
   duplicate failed.
 - The Runs screen names as many untrusted stretches as fit in four lines, and then shows `…`.
 - Reruns and a withdrawn run's samples go to the front of the queue, but behind rush jobs unless
   they're rush too. An ordinary rerun that read rich or faint is marked so. Reruns have no limit.
 - Whatever its mark, a rerun is laid out as rich if it or its duplicate read rich or wasn't read, and
-  as faint if it read faint. Where the mark doesn't say so, its notes show `rich?` or `faint?`.
-  Marking it again clears those.
+  as faint if it read faint or the rate put it in doubt. Where the mark doesn't say so, its notes
+  show `rich?` or `faint?`. Marking it again clears those.
 
 Readings and files
 - A folder code is up to six letters A to Z or digits, kept in capitals. Setting it to nothing clears

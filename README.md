@@ -63,6 +63,8 @@ Judging
   read, the nearest check on each side passed, and so did the nearest blank before it and its
   duplicate where it has those, and it can't be a trace. That last means that a sample that was
   marked faint, or read faint, is never accepted directly after soil that read rich or wasn't read.
+  Nor is any sample that the carry-over rate puts in doubt, and a check has to pass both as read and
+  with its trace taken off. NOTES.md has those two rules in full.
 - Any other sample is given the first reason that applies, in the order that NOTES.md lists.
 - The stretches that are found untrusted hold just the samples whose checks failed, and joining them
   for the screen adds none and drops none. Naming them there is only tested.
@@ -72,7 +74,8 @@ Judging
   tested.
 - Recording readings queues every sample that isn't accepted, once, and marks an ordinary one that
   read rich or faint. Whatever its mark, a rerun counts as rich if it or its duplicate read rich or
-  wasn't read, and as faint if it read faint. Withdrawing a run returns all of its samples.
+  wasn't read, and as faint if it read faint or the rate put it in doubt. Withdrawing a run returns
+  all of its samples.
 
 Loading readings
 - No two cups have the same id, in one run or in two runs of one `lab.json`. That the program won't

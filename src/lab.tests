@@ -85,6 +85,15 @@ test "a faint rerun gets a blank after soil that read rich or wasn't read, whate
   expect sketch(lab.next_run()).ends_with("dBfC")
 }
 
+test "a sample that the rate puts in doubt comes back as faint?, whatever its reason" {
+  var lab = Lab.new()
+  lab.add_batch("Ash", ["N1", "N2", "N3", "N4", "N5"], :ordinary, false)
+  lab.start_run(now)
+  lab.record_readings(0, [70, 0, 20000, 20000, 9, 20000, none, none, 50])
+  expect lab.queue.samples.map(sample => sample.notes())
+    == ["rerun rich", "rerun faint?", "rerun rich", "rerun rich?", "rerun rich? faint?"]
+}
+
 test "a new mark replaces what a rerun's last run showed" {
   var lab = Lab.new()
   lab.add_batch("Ash", ["heap"], :ordinary, false)

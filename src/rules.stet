@@ -18,6 +18,10 @@ pub type FolderCode = Text where it.size <= 6 and it.bytes.all(c => c is 'A'..='
 // A hundred percent, in a Percent's units.
 const whole = 1000
 
+// What's carried into a cup. So that it's never rounded, it has five more decimals than an Amount.
+pub type Trace = i128 where 0 <= it <= 100_000_000_000_000_000_000
+const trace_scale = 100_000
+
 pub data Rules {
   samples_between_checks: Count = 10,
   // One sample in this many is measured twice.
@@ -35,8 +39,27 @@ pub data Rules {
   carry_over: Rate = 0.1,
 }
 
-pub fn Rules.passes_check(self, reading: Amount) -> Bool {
-  (reading.units - @check_value.units).abs() * whole <= @check_value.units * @check_tolerance.units
+pub fn Rules.trace_after(self, soil: Amount) -> Trace {
+  if soil >= @rich_from { i128(soil.units) * @carry_over.units } else { 0 }
+}
+
+// A trace could hide a downward drift, so the check has to pass both with it and without it.
+pub fn Rules.passes_check(self, reading: Amount, trace: Trace = 0) -> Bool {
+  error = in_trace_units(reading) - in_trace_units(@check_value)
+  allowed = @tolerance_of(@check_value)
+  error <= allowed and error - trace >= -allowed
+}
+
+// The trace is more than the instrument's noise, and more than a check may be out by.
+pub fn Rules.is_swamped(self, reading: Amount, trace: Trace) -> Bool {
+  trace > in_trace_units(@blank_limit) and trace > @tolerance_of(reading)
+}
+
+fn in_trace_units(amount: Amount) -> i128 { i128(amount.units) * trace_scale }
+
+// Returns the check tolerance's share of the amount, in a Trace's units.
+fn Rules.tolerance_of(self, amount: Amount) -> i128 {
+  i128(amount.units) * @check_tolerance.units * (trace_scale / whole)
 }
 
 // A blank far below zero shows a drifting baseline, so it fails too.
@@ -80,6 +103,7 @@ test "the limits are the lab's own" {
 }
 
 test "no reading is too large to judge" (rules: Rules, first: Amount, second: Amount) {
-  _ = (rules.passes_check(first), rules.passes_blank(first))
+  trace = rules.trace_after(second)
+  _ = (rules.passes_check(first, trace), rules.is_swamped(first, trace), rules.passes_blank(first))
   expect rules.passes_duplicate(first, second) == rules.passes_duplicate(second, first)
 }

@@ -181,7 +181,8 @@ pub fn Run.reruns(self) -> List<Sample> {
         level: level_for_rerun(sample.level, reading, @rules),
         failed_in: @number,
         seemed_rich: verdicts.seems_rich(@measured(), at, @rules),
-        seemed_faint: reading is some(amount) and amount <= @rules.faint_up_to,
+        seemed_faint: (reading is some(amount) and amount <= @rules.faint_up_to)
+          or verdicts.is_doubted_by_rate(@measured(), at, @rules),
       }
     }
   }
@@ -196,7 +197,8 @@ pub fn Run.reruns(self) -> List<Sample> {
         level: level_for_rerun(sample.level, reading, @rules),
         failed_in: @number,
         seemed_rich: verdicts.seems_rich(measured, at, @rules),
-        seemed_faint: reading is some(amount) and amount <= @rules.faint_up_to,
+        seemed_faint: (reading is some(amount) and amount <= @rules.faint_up_to)
+          or verdicts.may_be_swamped(measured, at, @rules),
       })
     }
   }

@@ -1,5 +1,5 @@
 // Decides which results of a run can be trusted.
-import ./rules { Amount, Rules }
+import ./rules { Amount, Rules, Trace }
 import ./sequence { Cup }
 
 // A cup and what the instrument read in it, if anything.
@@ -201,6 +201,7 @@ fn doubt(run: [Measured], at: Size, is_expected_faint: Bool, rules: Rules) -> Do
 
   is_faint = is_expected_faint or reading <= rules.faint_up_to
   if is_faint and at > 0 and may_leave_trace(run[at - 1], rules) { return :carry_over }
+  if may_be_swamped(run, at, rules) { return :carry_over }
 
   if next_soil(run, at) is some(next)
       and run[next].cup is :duplicate(_)
@@ -226,7 +227,7 @@ fn control_passed(run: [Measured], at: Size, rules: Rules) -> Bool {
 
   reading = run[at].reading else return false
   match run[at].cup {
-    :check => rules.passes_check(reading)
+    :check => rules.passes_check(reading, trace_in(run, at, rules))
     :blank => rules.passes_blank(reading)
     :duplicate(_) => {
       original = run[..at].last_where(other => other.cup is :sample(_))?.reading else return false
@@ -234,6 +235,24 @@ fn control_passed(run: [Measured], at: Size, rules: Rules) -> Bool {
     }
     :sample(_) => panic("a sample isn't a control")
   }
+}
+
+// After soil that wasn't read, there's no telling, and this is 0.
+fn trace_in(run: [Measured], at: Size, rules: Rules) -> Trace {
+  require at < run.size
+
+  if at == 0 or run[at - 1].cup.soil() is none { return 0 }
+  rules.trace_after(run[at - 1].reading else return 0)
+}
+
+// By the lab's rate, too much of this cup's reading may have come from the soil before it.
+pub fn may_be_swamped(run: [Measured], at: Size, rules: Rules) -> Bool {
+  require at < run.size
+  claim result == is_doubted_by_rate(run, at, rules)
+
+  if rules.carry_over == 0 or at == 0 or run[at - 1].cup.soil() is none { return false }
+  run[at - 1].reading is none
+    or (run[at].reading is some(own) and rules.is_swamped(own, trace_in(run, at, rules)))
 }
 
 // Soil with no reading may have been over the instrument's range, so it counts as rich.

@@ -19,11 +19,11 @@ fn measured(words: Str) -> List<Measured> {
   })
 }
 
-// Returns each sample's verdict, under the default rules.
-fn judged(words: Str) -> Text {
+// Returns each sample's verdict, under the default rules unless it's given others.
+fn judged(words: Str, rules: Rules = Rules {}) -> Text {
   run = measured(words)
   List
-    .filled_by(run.size, at => verdict(run, at, Rules {}))
+    .filled_by(run.size, at => verdict(run, at, rules))
     .filter_map(each_verdict => {
       match each_verdict {
         :accepted => "ok"
@@ -46,7 +46,10 @@ test "a check that's missing or unread hasn't passed" {
     == "check_failed"
 }
 
-test "a sample with no reading is rerun" { expect judged("C50 B0 o o9 C50") == "no_reading ok" }
+test "a sample with no reading is rerun" {
+  expect judged("C50 B0 o o9 o9 C50") == "no_reading carry_over ok"
+  expect judged("C50 B0 o o9 C50", Rules { carry_over: 0 }) == "no_reading ok"
+}
 
 test "a failed blank spoils the samples after it, up to the next blank" {
   expect judged("C50 B2 o9 r200 B0 f1 C50") == "blank_failed blank_failed ok"
@@ -61,6 +64,37 @@ test "a faint sample is rerun if the one before it turned out rich" {
   expect judged("C50 B0 o f1 C50") == "no_reading carry_over"
   expect judged(each("C50 B0 o99.9 f1 C50", "C50 B0 o100 o5.1 C50", "C50 B0 o100 B0 f1 C50"))
     == "ok ok"
+}
+
+test "a trace spoils a sample only if it's over both the blank limit and the tolerance" {
+  expect judged("C50 B0 o20000 o200 o20000 d20000 o199.999999 C50") == "ok ok ok carry_over"
+  expect judged("C50 B0 o20000 o199.999999 C50") == "ok carry_over"
+
+  // Here the faint limit is out of the way. The second trace is a billionth over the blank limit.
+  rules = Rules { faint_up_to: 0.1 }
+  expect judged("C50 B0 o500 o1 o500.000001 o1 C50", rules) == "ok ok ok carry_over"
+}
+
+test "only soil that reads rich leaves a trace, and only in the very next cup" {
+  rules = Rules { carry_over: 100, check_value: 500 }
+  expect judged("C500 B0 o99.999999 o9 o100 o9 C500", rules) == "ok ok ok carry_over"
+  expect judged("C500 o9 o20000 B0 o9 C500", rules) == "ok ok ok"
+  expect judged("C500 B0 o1000000000 o1000000000 o9 o9 C500", rules)
+    == "ok carry_over carry_over ok"
+}
+
+test "a check is judged both with and without its trace, and other controls as read" {
+  expect judged(each("C50 B0 o5000 C50", "C50 B0 o5000 C55", "C50 B0 o20000 d20000 B0.5 o9 C50"))
+    .ends_with("ok")
+  expect judged(each("C50 B0 o5000.000001 C50", "C50 B0 o5000 C55.1", "C50 B0 o5000 d5001 C50"))
+    == "check_failed"
+  expect judged("C50 B0 o9 o C45") == "ok no_reading"
+}
+
+test "a rate of 0 leaves only the rule for faint samples" {
+  rules = Rules { carry_over: 0 }
+  expect judged("C50 B0 o20000 o9 o o9 o20000 C45", rules) == "ok ok no_reading ok ok"
+  expect judged("C50 B0 o20000 o5 o f9 C50", rules) == "ok carry_over no_reading carry_over"
 }
 
 test "a duplicate that disagrees or wasn't read spoils only its own sample" {
