@@ -374,6 +374,16 @@ test "a check has to pass without its trace too" {
   expect reported() == outcome
 }
 
+test "a sample that reads further below zero than the blank limit is rerun" {
+  var bench = Bench.new()
+  bench.start_ash_farm()
+  (second, outcome) =
+    each(("-400", "below zero"), ("-0.51", "below zero"), ("-0.5", "accepted -0.5"))
+  screen = bench.record("50 0 21 21 {second} 12 50")
+  expect reported() == "accepted 21, {outcome}, accepted 12"
+  expect screen.contains("{second} below zero") == (bench.order() == "N2")
+}
+
 test "whichever call to the disk fails, the screen shows the lab that's saved" {
   var bench = Bench.new()
   _ = bench.press("aAsh\rN1\rsy1aBirch\rX,Y\r")
