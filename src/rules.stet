@@ -37,6 +37,8 @@ pub data Rules {
   folder_code: FolderCode = "",
   // The share of a rich reading that's carried into the very next cup.
   carry_over: Rate = 0.1,
+  // This can't be set. It's true only in a run that was recorded before such readings were rerun.
+  accepts_below_zero: Bool = false,
 }
 
 pub fn Rules.trace_after(self, soil: Amount) -> Trace {

@@ -125,6 +125,11 @@ pub fn verdict(run: [Measured], at: Size, rules: Rules) -> Verdict {
     (result == :rerun(:check_failed)) == not is_between_good_checks(run, at, rules)
   }
 
+  // No customer is told that there's less than nothing, beyond the instrument's noise.
+  claim if result is :accepted and not rules.accepts_below_zero {
+    run[at].reading is some(own) and own.units >= -rules.blank_limit.units
+  }
+
   // No customer is given a faint result that may be the trace of someone else's rich sample.
   claim if result is :accepted and at > 0 and run[at - 1].cup is :sample(_) | :duplicate(_) {
     (run[at].reading is some(own) and own > rules.faint_up_to)
