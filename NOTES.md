@@ -14,7 +14,8 @@ confirm them.
   cell could pass a blank instead, if its number is within the limit.
 - **Does it mark thousands?** It's assumed not to. A file with both points and commas is refused, but
   if `1.500` has the only mark in its file, it's one and a half. A rule could name the decimal mark.
-- **Is a reading far below zero a result?** Yes, even -400, if its controls passed. It could be rerun.
+- **Does "below zero" apply to an older folder's run that's still waiting?** Yes, since it has given
+  no result yet. Only a run that an earlier version recorded keeps such a result.
 - **Is there more than one reading for a cup?** No. A lab's folder is for one analyte, in one unit.
 - **Is a name enough in the tray map's grid?** Only the list below it gives the batch. So two
   customers' `N1` look alike in the grid, as do a blank and a sample called `Blank`. The grid could
@@ -62,8 +63,9 @@ Judging
 - A check passes only if it's within the tolerance both as read and with its trace taken off. After
   soil that wasn't read, it's judged as read.
 - Blanks and duplicates are judged as read, and no result is ever adjusted.
-- A sample is given one reason, the first of: check failed, no reading, blank failed, carry-over,
-  duplicate failed.
+- A sample that reads further below zero than the blank limit is rerun.
+- A sample is given one reason, the first of: check failed, no reading, below zero, blank failed,
+  carry-over, duplicate failed.
 - The Runs screen names as many untrusted stretches as fit in four lines, and then shows `…`.
 - Reruns and a withdrawn run's samples go to the front of the queue, but behind rush jobs unless
   they're rush too. An ordinary rerun that read rich or faint is marked so. Reruns have no limit.

@@ -65,6 +65,8 @@ Judging
   marked faint, or read faint, is never accepted directly after soil that read rich or wasn't read.
   Nor is any sample that the carry-over rate puts in doubt, and a check has to pass both as read and
   with its trace taken off. NOTES.md has those two rules in full.
+- No result is further below zero than the blank limit, except in a run that an earlier version
+  recorded.
 - Any other sample is given the first reason that applies, in the order that NOTES.md lists.
 - The stretches that are found untrusted hold just the samples whose checks failed, and joining them
   for the screen adds none and drops none. Naming them there is only tested.

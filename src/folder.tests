@@ -106,6 +106,14 @@ test "an older folder's recorded run keeps its ids, verdicts and results" {
       ].join("\r\n")
 }
 
+test "an older folder's waiting run reruns a sample that reads below zero, but not a trace" {
+  var older = load_second_lab()
+  older.record_readings(1, [50, 0, -400, -400, 20000, 9, 50])
+  save("lab", older)
+  expect load("lab").runs[1].verdicts()
+    == [:passed, :passed, :rerun(:below_zero), :passed, :accepted, :accepted, :passed]
+}
+
 type Step = add_batch | start | withdraw(run: u8) | record(run: u8)
 
 // Does what the interface does: saves the change, and then writes the run's reports.

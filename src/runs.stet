@@ -24,7 +24,8 @@ pub type Run {
 pub Run is Json {
   version = 2
   fn upgrade(take old: RunV1) -> Run {
-    rules = Rules { ..old.rules, carry_over: 0 }
+    // Verdicts aren't saved, so a recorded run needs the rules that will give the same ones again.
+    rules = Rules { ..old.rules, carry_over: 0, accepts_below_zero: old.status is :measured(_) }
     Run { number: old.number, started: old.started, rules, cups: old.cups, status: old.status }
   }
 }

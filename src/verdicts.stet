@@ -9,6 +9,7 @@ pub data Measured { cup: Cup, reading: Amount? }
 pub table Doubt    | reason: Str {
   check_failed     | "check failed"
   no_reading       | "no reading"
+  below_zero       | "below zero"
   blank_failed     | "blank failed"
   carry_over       | "carry-over"
   duplicate_failed | "duplicate failed"
@@ -51,6 +52,12 @@ pub spec fn is_between_good_checks(run: [Measured], at: Int, rules: Rules) -> Bo
     and (any after in at + 1..run.size {
       is_good_check(run, after, rules) and every i in at + 1..after { run[i].cup is not :check }
     })
+}
+
+spec fn is_below_zero(measured: Measured, rules: Rules) -> Bool {
+  not rules.accepts_below_zero
+    and measured.reading is some(reading)
+    and reading.units + rules.blank_limit.units < 0
 }
 
 // The nearest blank before this cup wasn't read, or is over the limit.
@@ -98,6 +105,7 @@ spec fn has_bad_duplicate(run: [Measured], at: Int, rules: Rules) -> Bool {
 pub spec fn is_trustworthy(run: [Measured], at: Int, rules: Rules) -> Bool {
   run[at].cup is :sample(_)
     and run[at].reading is not none
+    and not is_below_zero(run[at], rules)
     and is_between_good_checks(run, at, rules)
     and not follows_bad_blank(run, at, rules)
     and not may_hold_trace(run, at, rules)
@@ -109,6 +117,7 @@ pub spec fn is_trustworthy(run: [Measured], at: Int, rules: Rules) -> Bool {
 spec fn first_doubt(run: [Measured], at: Int, rules: Rules) -> Doubt? {
   if not is_between_good_checks(run, at, rules) { return :check_failed }
   if run[at].reading is none { return :no_reading }
+  if is_below_zero(run[at], rules) { return :below_zero }
   if follows_bad_blank(run, at, rules) { return :blank_failed }
   if may_hold_trace(run, at, rules) or is_doubted_by_rate(run, at, rules) { return :carry_over }
   if has_bad_duplicate(run, at, rules) { return :duplicate_failed }
@@ -198,6 +207,7 @@ fn doubt(run: [Measured], at: Size, is_expected_faint: Bool, rules: Rules) -> Do
 
   if not checks_passed(run, at, rules) { return :check_failed }
   reading = run[at].reading else return :no_reading
+  if reading < -rules.blank_limit and not rules.accepts_below_zero { return :below_zero }
 
   if run[..at].find_last_where(other => other.cup is :blank) is some(blank)
       and not control_passed(run, blank, rules) {

@@ -51,6 +51,11 @@ test "a sample with no reading is rerun" {
   expect judged("C50 B0 o o9 C50", Rules { carry_over: 0 }) == "no_reading ok"
 }
 
+test "how far below zero a sample may read is the lab's blank limit, at any rate" {
+  rules = Rules { blank_limit: 2, carry_over: each(0, 0.1) }
+  expect judged("C50 B0 o-2 o-2.000001 C50", rules) == "ok below_zero"
+}
+
 test "a failed blank spoils the samples after it, up to the next blank" {
   expect judged("C50 B2 o9 r200 B0 f1 C50") == "blank_failed blank_failed ok"
   expect judged("C50 B0 r200 B2 f1 o9 C50 B0 o9 C50") == "ok blank_failed blank_failed ok"
@@ -106,6 +111,8 @@ test "a duplicate that disagrees or wasn't read spoils only its own sample" {
 test "a sample is given the first of the reasons that apply" {
   expect judged("C50 B2 r200 f d C9").ends_with(" check_failed")
   expect judged("C50 B2 r200 f d C50") == "blank_failed no_reading"
+  expect judged("C50 B2 r200 f-1 d C9").ends_with(" check_failed")
+  expect judged("C50 B2 r200 f-1 d C50") == "blank_failed below_zero"
   expect judged("C50 B2 r200 f1 d C50") == "blank_failed blank_failed"
   expect judged("C50 B0 r200 f1 d C50") == "ok carry_over"
   expect judged("C50 B0 r99 f1 d C50") == "ok duplicate_failed"
