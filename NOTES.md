@@ -1,27 +1,15 @@
 # Notes
 
 ## Open questions
-SPEC.md is a short brief. These are the answers chosen for what it leaves open, and the lab should
-confirm them.
+These are the answers chosen for what SPEC.md and the tickets leave open, and the lab should confirm
+them.
 
-- **What are the lab's numbers?** They can all be edited, and a new lab starts with placeholders.
-- **Does a duplicate count as a sample between checks?** Yes. Blanks don't.
-- **What does a failed blank or duplicate spoil?** A blank spoils the samples after it, up to the
-  next blank. A duplicate spoils only its own sample.
-- **What does the instrument export?** A CSV file with an id and a reading for each cup, in the
-  order measured. A cell that isn't a number, such as `OVER` or `<0.01`, counts as no reading. So
-  an instrument that writes `<0.01` for a clean blank fails every blank, and gets no results. Such a
-  cell could pass a blank instead, if its number is within the limit.
-- **Does it mark thousands?** It's assumed not to. A file with both points and commas is refused, but
-  if `1.500` has the only mark in its file, it's one and a half. A rule could name the decimal mark.
 - **Does "below zero" apply to an older folder's run that's still waiting?** Yes, since it has given
   no result yet. Only a run that an earlier version recorded keeps such a result.
-- **Is there more than one reading for a cup?** No. A lab's folder is for one analyte, in one unit.
-- **Is a name enough in the tray map's grid?** Only the list below it gives the batch. So two
-  customers' `N1` look alike in the grid, as do a blank and a sample called `Blank`. The grid could
-  have the batch's number too, and be wider.
-- **Are names pasted from a spreadsheet?** Only commas separate them, so a pasted column becomes one
-  sample. Line breaks could separate them too.
+- **Does an unread sample come back as `faint?` after soil that read rich?** No, since it has no
+  reading to weigh the trace against. It does after soil that wasn't read either.
+- **What if `<N` has a point and the file's other numbers have commas, or the reverse?** If the cell
+  would be a reading, the file is refused, as for any number. If not, its mark isn't counted.
 
 ## Rules that must always hold
 1. No stretch holds more samples than the lab allows between checks.
@@ -38,12 +26,17 @@ confirm them.
 
 ## Other rules
 Laying out
+- The lab's numbers can all be edited, and a new lab starts with placeholders.
+- A duplicate counts as a sample between checks. A blank doesn't.
 - Each stretch opens with a check and a blank, and is filled to the limit.
 - A blank also goes between a rich sample and a check, so that a trace can't hide a drift.
 - The first sample of a run is duplicated, and then every Nth. The duplicate is the next soil to be
   measured, which may be in the next stretch.
 - A run takes the whole queue, on as many trays as it needs. A tray has up to 26 rows and columns.
 - A batch may be split by moving its samples. Then `[` and `]` move just the part under the cursor.
+- In the tray map's grid, the batch's number comes before a sample's or a duplicate's name, as in
+  `#2 N1`.
+- Commas, line breaks and tabs separate sample names, so a column or a row can be pasted.
 - Names in a batch must differ by more than case. One range makes at most 10,000 of them.
 - Undo covers changes to the queue, back to when the program was opened or a run was last started,
   withdrawn or recorded.
@@ -51,6 +44,9 @@ Laying out
 Judging
 - A control that's exactly at its limit passes, and one with no reading fails.
 - A blank fails if it's too far from zero in either direction.
+- A failed blank spoils the samples after it, up to the next blank. A failed duplicate spoils only
+  its own sample.
+- A reading of `<N` fails a check, and in any other cup is judged as N.
 - A duplicate passes if the pair differ by no more than the tolerance, as a share of their mean, or
   by no more than the blank limit. The result is the first reading, and not the mean.
 - A sample that's expected to be faint, or reads faint, is rerun if the soil directly before it read
@@ -76,6 +72,11 @@ Judging
 Readings and files
 - A folder code is up to six letters A to Z or digits, kept in capitals. Setting it to nothing clears
   it. With none, the question before a run starts says so.
+- The instrument's file is a CSV with an id and one reading for each cup, in the order measured. A
+  folder is for one analyte, in one unit.
+- A cell `<N` is a reading if N is above 0 and no more than the run's blank limit. It may have spaces
+  after the `<`, and N is written and rounded like the file's other numbers. It's shown and written
+  as `<N` everywhere. Any other cell that isn't a number, such as `OVER`, is no reading.
 - A file is refused whole if it has an id that isn't in the run, a repeated or misordered row, a
   number beyond a billion, both points and commas among its numbers, or no numbers at all. Cups that
   it leaves out have no reading.
