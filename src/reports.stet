@@ -90,11 +90,16 @@ fn grid(cups: [Cup], columns: Size) -> Text {
     [List.filled_by(columns + 1, column => if column == 0 { Text() } else { "{column}" })].list()
   for row, line in cups.chunks(columns).list() {
     var cells: List<Text> = ["{tray.row_letter(row)}"]
-    cells.append(line.map(cup => cup.title()))
+    cells.append(line.map(cup => grid_cell(cup)))
     rows.push(cells)
   }
 
   unicode.format_table(rows, [])
+}
+
+// The number tells two customers' N1 apart, and a sample called Blank from a blank.
+fn grid_cell(cup: Cup) -> Text {
+  if cup.soil() is some(sample) { "#{sample.batch} {cup.title()}" } else { cup.title() }
 }
 
 // The list for the instrument. With its last column filled in, it's a file of readings.

@@ -14,9 +14,9 @@ test "the tray map has a grid for each tray, and a list of the cups" {
     Checks must read 50 ± 10%.
 
     Tray 1
-       1         2      3
-    A  Check     Blank  S1
-    B  S1 (dup)  Blank  S2
+       1            2      3
+    A  Check        Blank  #1 S1
+    B  #1 S1 (dup)  Blank  #1 S2
 
     Tray 2
        1      2  3
