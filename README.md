@@ -12,7 +12,8 @@ once. The keys are listed on each screen, and the arrows move the cursor.
 
 ## A first run
 1. Press `3` to see the lab's rules. They start as placeholders, so set your own for real work.
-2. Press `1` and then `a`. Type `Ash Farm`, Enter, `N1..N3`, Enter.
+2. Press `1` and then `a`. Type `Ash Farm`, Enter, `N1..N3`, Enter. You can also paste a column of
+   names.
 3. Rearrange as you like, and mark samples as faint (`f`) or rich (`r`). The controls move to suit.
    For this example, leave them as they are.
 4. Press `s` and `y` to start the run. If a rush job turns up now, `w` takes the run back.

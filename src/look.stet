@@ -42,11 +42,11 @@ pub fn key_hint(line: Str) {
 }
 
 // A titled text input, which returns true at Enter.
-pub fn field(title: Str, edit value: Text, placeholder: Str = "") -> Bool {
+pub fn field(title: Str, edit value: Text, placeholder: Str = "", max_rows: Size = 1) -> Bool {
   var is_entered = false
   ui.row(() => {
     ui.label(title, width: :fixed(10))
-    is_entered = ui.text_input(title, edit value, placeholder: placeholder)
+    is_entered = ui.text_input(title, edit value, placeholder: placeholder, max_rows: max_rows)
   })
 
   is_entered

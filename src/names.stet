@@ -4,6 +4,9 @@ import unicode
 // This is so that a slip of the finger can't make millions of samples.
 const max_range_size = 10_000
 
+// These separate names as a comma does, so that a spreadsheet's row or column can be pasted.
+const tab_and_line_breaks = "\t\n\r\x0b\x0c\u{85}\u{2028}\u{2029}"
+
 pub type Problem = no_names | repeated(Text) | bad_range(Text) | long_range(Text)
 
 pub fn Problem.message(self) -> Text {
@@ -16,8 +19,11 @@ pub fn Problem.message(self) -> Text {
 }
 
 pub fn parse(typed: Str) -> List<Text> {
+  var list = copy typed
+  for separator in tab_and_line_breaks.chars { list = list.replace("{separator}", ",") }
+
   var names = List<Text>(), seen = Set<Text>()
-  for part in typed.split(',') {
+  for part in list.split(',') {
     entry = unicode.trim(part)
     if entry.is_empty() { continue }
     for name in expand(entry) {

@@ -2,6 +2,12 @@ test "names are separated by commas" {
   expect parse(" top field ,pond,, é ") == ["top field", "pond", "é"]
 }
 
+test "line breaks and tabs separate names as commas do" {
+  gap = each("\n", "\r\n", "\r", "\t", "\u{2028}", ",\t\n")
+  expect parse("{gap}top field{gap}N1..2{gap}{gap}é{gap}") == ["top field", "N1", "N2", "é"]
+  expect parse("N1{gap}n1") fails :repeated("n1")
+}
+
 test "a range is expanded, with its leading zeros" {
   expect parse("N9..N11") == ["N9", "N10", "N11"]
   expect parse("27-08 .. 10, x") == ["27-08", "27-09", "27-10", "x"]

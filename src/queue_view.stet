@@ -83,7 +83,9 @@ pub fn batch_dialog(edit state: App, take form: BatchForm) {
   title = if form.is_rush { "Add a rush job" } else { "Add a batch" }
   ui.dialog("batch", title, width: :fixed(60), () => {
     if look.field("Customer", edit form.customer) { ui.focus("Samples") }
-    is_submitted = look.field("Samples", edit form.names, "N1..N12, pond, top field")
+
+    // A field of one row would turn a paste's line breaks into spaces.
+    is_submitted = look.field("Samples", edit form.names, "N1..N12, pond, top field", max_rows: 4)
     ui.row(() => {
       var chosen: Size = Int(form.level)
       ui.label("Expected", width: :fixed(10))

@@ -49,6 +49,28 @@ test "a batch is listed with its checks and blanks" {
   expect ui.highlighted_text(bench.frame()).contains("N1")
 }
 
+fn pasted(text: Str) -> Text { "{escape}[200~{text}{escape}[201~" }
+
+test "a pasted column or row is a sample for each cell, and the grid tells them all apart" {
+  var bench = Bench.new()
+  gap = each("\n", "\r", "\r\n", "\t")
+  screen = bench.press("aAsh Farm\r{pasted("N1{gap}Blank{gap}")}")
+  expect screen.contains("Add a batch")
+  expect bench.press("\r").contains("Added 2 samples for Ash Farm.")
+  _ = bench.press("aBirch\rN1\rsy")
+  tray_map = io.read_text("lab/runs/run-001-tray.txt")
+  expect tray_map.lines().has("A  Check  Blank  #1 N1  #1 N1 (dup)  #1 Blank  #2 N1  Check")
+}
+
+test "pastes go in at the cursor, and a long one leaves the form in sight" {
+  var bench = Bench.new()
+  column = List.filled_by(40, at => "M{at}\n").join("")
+  screen = bench.press("a{pasted("Ash\nFarm\n")}\rlast{home}{pasted("first\n")}{pasted(column)}")
+  expect screen.contains("Customer Ash Farm") and screen.contains("Enter add")
+  expect bench.press("\r").contains("Added 42 samples for Ash Farm.")
+  expect bench.order().starts_with("first M0 M1 ") and bench.order().ends_with(" M39 last")
+}
+
 test "a rush job goes first" {
   var bench = Bench.new()
   expect bench.press("aAsh\rN1\rABirch\rX\r").contains("X #2 Birch rush")
