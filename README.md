@@ -28,6 +28,8 @@ once. The keys are listed on each screen, and the arrows move the cursor.
        R1-T1-A6,1.9
        R1-T1-A7,52.1
 
+   A cell such as `<0.01` is a reading too, if its number is within the blank limit. Export the
+   numbers with no thousands marks: `1.500` is one and a half if it has its file's only mark.
 6. Press `l`, Enter and `y`. N1 and N2 are accepted. N3 is faint and followed a sample that turned
    out rich, so it's on the rerun list (`r`) and back in the queue.
 
@@ -65,7 +67,8 @@ Judging
   duplicate where it has those, and it can't be a trace. That last means that a sample that was
   marked faint, or read faint, is never accepted directly after soil that read rich or wasn't read.
   Nor is any sample that the carry-over rate puts in doubt, and a check has to pass both as read and
-  with its trace taken off. NOTES.md has those two rules in full.
+  with its trace taken off. NOTES.md has those two rules in full. A check that read `<N` never
+  passes. That any other cup's `<N` counts as N is only tested.
 - No result is further below zero than the blank limit, except in a run that an earlier version
   recorded.
 - Any other sample is given the first reason that applies, in the order that NOTES.md lists.

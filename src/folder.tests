@@ -1,6 +1,6 @@
 import system { FakeDisk }
-import ./helpers { sketch }
-import ./rules { Amount }
+import ./helpers { exact, sketch }
+import ./rules { Reading }
 
 with Fs, Disk, FileInfo, FileControl = FakeDisk.new()
 
@@ -56,7 +56,7 @@ test "a lab.json from before reruns kept what they had shown is loaded" {
   saved = load("lab")
   expect saved.queue.samples.map(sample => sample.notes()) == ["rerun faint", "rerun faint"]
   expect sketch(saved.runs[0].cups) == "CBodoC"
-  expect saved.runs[0].status == :measured([50, 0, 0.1, 500, 1, 70])
+  expect saved.runs[0].status == :measured(exact([50, 0, 0.1, 500, 1, 70]))
 }
 
 // The program saved this before it had codes or a carry-over rate. Run 1 was recorded as 50,
@@ -108,7 +108,7 @@ test "an older folder's recorded run keeps its ids, verdicts and results" {
 
 test "an older folder's waiting run reruns a sample that reads below zero, but not a trace" {
   var older = load_second_lab()
-  older.record_readings(1, [50, 0, -400, -400, 20000, 9, 50])
+  older.record_readings(1, exact([50, 0, -400, -400, 20000, 9, 50]))
   save("lab", older)
   expect load("lab").runs[1].verdicts()
     == [:passed, :passed, :rerun(:below_zero), :passed, :accepted, :accepted, :passed]
@@ -134,7 +134,7 @@ fn take_step(edit current: Lab, step: Step) {
       if step is :withdraw(_) {
         current.withdraw_run(at)
       } else {
-        current.record_readings(at, current.runs[at].cups.map(_ => some(Amount(50))))
+        current.record_readings(at, current.runs[at].cups.map(_ => some(Reading.exactly(50))))
       }
     }
   }

@@ -1,4 +1,5 @@
-// A shorthand for queues and trays, which the tests share.
+// A shorthand for queues, trays and readings, which the tests share.
+import ./rules { Amount, Reading }
 import ./samples { Level, Sample }
 import ./sequence { Cup }
 
@@ -28,4 +29,8 @@ pub fn sketch(cups: [Cup]) -> Text {
       :duplicate(_) => "d"
     })
     .join("")
+}
+
+pub fn exact(amounts: [Amount?]) -> List<Reading?> {
+  amounts.map(cell => cell.map(amount => Reading.exactly(amount)))
 }

@@ -1,7 +1,7 @@
 // Everything that the lab keeps, and the ways in which it can change.
 import json { Json }
 import ./queue { Queue }
-import ./rules { Amount, Rules }
+import ./rules { Reading, Rules }
 import ./runs { Run }
 import ./samples { Level, Sample }
 import ./sequence { Cup }
@@ -72,7 +72,7 @@ pub fn Lab.withdraw_run(edit self, at: Size) {
   @queue.put_back(sequence.samples_in(@runs[at].cups))
 }
 
-pub fn Lab.record_readings(edit self, at: Size, take readings: List<Amount?>) {
+pub fn Lab.record_readings(edit self, at: Size, take readings: List<Reading?>) {
   require at < @runs.size and @runs[at].status is :waiting
   require readings.size == @runs[at].cups.size
   claim @runs[at].status == :measured(old readings) and keeps_others(old @runs, @runs, at)

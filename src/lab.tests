@@ -1,4 +1,5 @@
-import ./helpers { sketch }
+import ./helpers { exact, sketch }
+import ./rules { Amount }
 
 const now = Moment.epoch()
 
@@ -35,7 +36,7 @@ test "what isn't accepted is queued again, with blanks where the readings call f
   // Loosening the rule now doesn't rescue the last check.
   lab.rules.check_tolerance = 50
   lab.add_batch("Birch", ["B1"], :ordinary, false)
-  lab.record_readings(0, [50, 0, 20, 21, 30, 52, 0, 400, 2, none, 58])
+  lab.record_readings(0, exact([50, 0, 20, 21, 30, 52, 0, 400, 2, none, 58]))
   expect lab.order() == "N3 N4 N5 B1"
   expect lab.queue.samples.map(sample => sample.notes())
     == ["rerun rich", "rerun faint", "rerun rich?", ""]
@@ -46,7 +47,7 @@ test "a rerun keeps its rush and the level that the technician gave it" {
   var lab = Lab.new()
   lab.add_batch("Ash", ["N1"], :faint, true)
   lab.start_run(now)
-  lab.record_readings(0, [none, 0, 500, 500, 50])
+  lab.record_readings(0, exact([none, 0, 500, 500, 50]))
   expect lab.queue.samples.map(sample => sample.notes()) == ["rush rerun faint rich?"]
 }
 
@@ -55,7 +56,7 @@ test "a rerun that read exactly the rich or the faint limit is marked so" {
   (lab.rules.rich_from, lab.rules.faint_up_to) = (80, 3)
   lab.add_batch("Ash", ["N1", "N2", "N3", "N4"], :ordinary, false)
   lab.start_run(now)
-  lab.record_readings(0, [none, 0, 80, 80, 79.999999, 3.000001, 3, 50])
+  lab.record_readings(0, exact([none, 0, 80, 80, 79.999999, 3.000001, 3, 50]))
   expect lab.queue.samples.map(sample => sample.level) == [:rich, :ordinary, :ordinary, :faint]
 }
 
@@ -66,13 +67,18 @@ test "readings go to one run, and stay there whatever happens to the others" {
     lab.start_run(now)
   }
 
-  lab.record_readings(1, [50, 0, 20, 90, 50])
-  expect lab.runs.map(run => run.status) == [:waiting, :measured([50, 0, 20, 90, 50]), :waiting]
-  lab.withdraw_run(2)
-  lab.record_readings(0, [50, 0, 7, 7, 50])
-  lab.start_run(now)
+  lab.record_readings(1, exact([50, 0, 20, 90, 50]))
   expect lab.runs.map(run => run.status)
-    == [:measured([50, 0, 7, 7, 50]), :measured([50, 0, 20, 90, 50]), :withdrawn, :waiting]
+    == [:waiting, :measured(exact([50, 0, 20, 90, 50])), :waiting]
+  lab.withdraw_run(2)
+  lab.record_readings(0, exact([50, 0, 7, 7, 50]))
+  lab.start_run(now)
+  expect lab.runs.map(run => run.status) == [
+    :measured(exact([50, 0, 7, 7, 50])),
+    :measured(exact([50, 0, 20, 90, 50])),
+    :withdrawn,
+    :waiting,
+  ]
 }
 
 test "a faint rerun gets a blank after soil that read rich or wasn't read, whatever its mark" {
@@ -81,7 +87,7 @@ test "a faint rerun gets a blank after soil that read rich or wasn't read, whate
   lab.add_batch("Birch", ["pond"], :faint, false)
   lab.start_run(now)
   (heap, its_duplicate): (Amount?, Amount?) = each((none, none), (500, 500), (0.1, 500))
-  lab.record_readings(0, [70, 0, heap, its_duplicate, 1, 50])
+  lab.record_readings(0, exact([70, 0, heap, its_duplicate, 1, 50]))
   expect sketch(lab.next_run()).ends_with("dBfC")
 }
 
@@ -89,9 +95,17 @@ test "a sample that the rate puts in doubt comes back as faint?, whatever its re
   var lab = Lab.new()
   lab.add_batch("Ash", ["N1", "N2", "N3", "N4", "N5"], :ordinary, false)
   lab.start_run(now)
-  lab.record_readings(0, [70, 0, 20000, 20000, 9, 20000, none, none, 50])
+  lab.record_readings(0, exact([70, 0, 20000, 20000, 9, 20000, none, none, 50]))
   expect lab.queue.samples.map(sample => sample.notes())
     == ["rerun rich", "rerun faint?", "rerun rich", "rerun rich?", "rerun rich? faint?"]
+}
+
+test "a rerun that read <N is faint" {
+  var lab = Lab.new()
+  lab.add_batch("Ash", ["N1"], :ordinary, false)
+  lab.start_run(now)
+  lab.record_readings(0, List.filled(5, some(Reading.less_than(0.01))))
+  expect lab.queue.samples.map(sample => sample.notes()) == ["rerun faint"]
 }
 
 test "a new mark replaces what a rerun's last run showed" {
@@ -99,7 +113,7 @@ test "a new mark replaces what a rerun's last run showed" {
   lab.add_batch("Ash", ["heap"], :ordinary, false)
   lab.add_batch("Birch", ["pond"], :rich, false)
   lab.start_run(now)
-  lab.record_readings(0, [50, 0, none, none, 1, 0, 50])
+  lab.record_readings(0, exact([50, 0, none, none, 1, 0, 50]))
   expect lab.queue.samples.map(sample => sample.notes()) == ["rerun rich?", "rerun rich faint?"]
   expect sketch(lab.next_run()) == "CBodBrBC"
   lab.queue.set_level(each(0, 1), :ordinary)
@@ -141,14 +155,14 @@ test "if soil reads as it did before, its trace reaches no faint rerun and no ch
   // Every check fails the first time, so everything is rerun.
   for at, check in [Amount(70), Amount(50)] {
     lab.start_run(now)
-    lab.record_readings(at, readings_of(lab.runs[at].cups, soils, check))
+    lab.record_readings(at, exact(readings_of(lab.runs[at].cups, soils, check)))
   }
 
   expect not lab.runs[1].verdicts().has(:rerun(:carry_over))
   measured = lab.runs[1].measured()
   for at in 1..measured.size {
     if measured[at].cup is :check {
-      expect measured[at - 1].reading is some(before) and before < 100
+      expect measured[at - 1].amount() is some(before) and before < 100
     }
   }
 }

@@ -1,5 +1,5 @@
 // Puts the outcome of a measured run into words, for the screen and the reports.
-import ./rules { Amount }
+import ./rules { Reading }
 import ./runs { Run }
 import ./tray
 import ./verdicts { Stretch, Verdict }
@@ -13,8 +13,12 @@ pub fn verdict_text(verdict: Verdict) -> Str {
   }
 }
 
-pub fn reading_text(reading: Amount?) -> Text {
-  if reading is some(amount) { amount.text().without_trailing_zeros() } else { "" }
+pub fn reading_text(reading: Reading?) -> Text {
+  match reading {
+    some(:exactly(amount)) => amount.text().without_trailing_zeros()
+    some(:less_than(limit)) => "<{limit.text().without_trailing_zeros()}"
+    none => ""
+  }
 }
 
 pub fn tally(judged: [Verdict]) -> Text {

@@ -1,6 +1,6 @@
 // Reads the instrument's file, and matches its rows to a run's cups.
 import csv
-import ./rules { Amount, Number }
+import ./rules { Amount, Limit, Number, Reading }
 import ./runs { Run }
 
 pub type Problem =
@@ -25,7 +25,7 @@ pub fn Problem.message(self) -> Text {
   }
 }
 
-data Row { line: Size, id: Text, reading: Amount? }
+data Row { line: Size, id: Text, reading: Reading? }
 
 spec fn names_cup(row: Row, ids: [Text], at: Int) -> Bool { ids.get(at) == row.id.upper_ascii() }
 
@@ -37,7 +37,7 @@ spec fn follows_tray(rows: [Row], ids: [Text]) -> Bool {
 }
 
 // A cup has the reading of the row that names it, or none if no row does.
-spec fn is_matched(readings: [Amount?], rows: [Row], ids: [Text]) -> Bool {
+spec fn is_matched(readings: [Reading?], rows: [Row], ids: [Text]) -> Bool {
   readings.size == ids.size and every at, reading in readings {
     (every row in rows {
       if names_cup(row, ids, at) { reading == row.reading }
@@ -49,20 +49,23 @@ spec fn is_matched(readings: [Amount?], rows: [Row], ids: [Text]) -> Bool {
 //
 // The checks only vouch for what was measured between them, so the rows have to be in the tray's
 // order. That also rules out a second try at a check that failed.
-pub fn parse(file: [u8], run: Run) -> List<Amount?> {
+pub fn parse(file: [u8], run: Run) -> List<Reading?> {
   claim if succeeds {
-    read_rows(file) returns rows
+    read_rows(file, run.rules.blank_limit) returns rows
       and follows_tray(rows, run.cup_ids())
       and is_matched(result, rows, run.cup_ids())
   }
 
-  rows = read_rows(file) catch csv.ParseError(e) { fail Problem.not_csv("{e}") }
+  rows = read_rows(file, run.rules.blank_limit) catch csv.ParseError(e) {
+    fail Problem.not_csv("{e}")
+  }
+
   readings = match_rows(rows, run.cup_ids())
   if readings.all(reading => reading is none) { fail Problem.no_readings }
   readings
 }
 
-fn match_rows(rows: [Row], ids: [Text]) -> List<Amount?> {
+fn match_rows(rows: [Row], ids: [Text]) -> List<Reading?> {
   proved require every j in 0..ids.size {
     every i in 0..j { ids[i] != ids[j] }
   }
@@ -71,7 +74,7 @@ fn match_rows(rows: [Row], ids: [Text]) -> List<Amount?> {
   claim if succeeds { is_matched(result, rows, ids) }
 
   positions = Map.of_pairs(List.filled_by(ids.size, at => (ids[at], at)))
-  var readings = List<Amount?>()
+  var readings = List<Reading?>()
   prove every at, id in ids { positions.get(id) == at and ids.find(id) == at }
   for done, row in rows {
     invariant readings.size <= ids.size and follows_tray(rows[..done], ids)
@@ -98,7 +101,7 @@ fn match_rows(rows: [Row], ids: [Text]) -> List<Amount?> {
   readings
 }
 
-fn read_rows(file: [u8]) -> List<Row> {
+fn read_rows(file: [u8], blank_limit: Limit) -> List<Row> {
   // Only the ids and the numbers are used, so other columns may be in any 8-bit encoding.
   text = file.utf8_lossy()
   separator = csv.guess_separator(text)
@@ -111,16 +114,18 @@ fn read_rows(file: [u8]) -> List<Row> {
   while reader.next() {
     if reader.row.all(cell => cell.is_blank()) { continue }
 
-    // With both marks in a file, one may be for thousands, and 1.500 can't be told from 1,500.
+    // Where commas are decimal marks, spreadsheets separate their cells by semicolons.
     cell = reader.row[reading_column].trim()
-    if cell.replace(".", "").replace(",", "").to_float() is not none {
+    number = if separator == ';' { cell.replace(",", ".") } else { copy cell }
+    less_than = parse_less_than(number, blank_limit)
+
+    // With both marks in a file, one may be for thousands, and 1.500 can't be told from 1,500.
+    if less_than is not none or cell.replace(".", "").replace(",", "").to_float() is not none {
       (has_point, has_comma) = (has_point or cell.has('.'), has_comma or cell.has(','))
       if has_point and has_comma { fail Problem.mixed_marks(reader.line) }
     }
 
-    // Where commas are decimal marks, spreadsheets separate their cells by semicolons.
-    number = if separator == ';' { cell.replace(",", ".") } else { copy cell }
-    reading = parse_reading(number, reader.line)
+    reading = less_than else parse_exact(number, reader.line)
     rows.push(Row { line: reader.line, id: reader.row[id_column].trim(), reading })
   }
 
@@ -131,9 +136,19 @@ fn column_named(names: [Text], name: Str) -> Size {
   names.find_where(other => other == name) else fail Problem.missing_column(name)
 }
 
-fn parse_reading(cell: Str, line: Size) -> Amount? {
-  float = try cell.to_float()
-  number =
-    Number.read(cell) else Number.from_float(float, :half_even) else fail Problem.out_of_range(line)
-  Amount.of(number) else fail Problem.out_of_range(line)
+fn parse_exact(cell: Str, line: Size) -> Reading? {
+  if cell.to_float() is none { return none }
+  number = parse_number(cell) else fail Problem.out_of_range(line)
+  :exactly(Amount.of(number) else fail Problem.out_of_range(line))
+}
+
+// With N above the blank limit, <N doesn't show that the cup was clean, so it's no reading.
+fn parse_less_than(cell: Str, blank_limit: Limit) -> Reading? {
+  number = try parse_number((try cell.strip_prefix("<")).trim_start())
+  limit = try Limit.of(number)
+  if limit <= blank_limit { :less_than(limit) } else { none }
+}
+
+fn parse_number(text: Str) -> Number? {
+  Number.read(text) else Number.from_float(try text.to_float(), :half_even)
 }

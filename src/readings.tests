@@ -1,14 +1,14 @@
-import ./helpers { soils }
+import ./helpers { exact, soils }
 import ./reports { Report }
 import ./rules { Rules }
 
 // Its cups are a check, a blank, a sample, its duplicate and a check.
 fn run_three() -> Run { Run.new(3, Moment.epoch(), Rules {}, soils("o")) }
 
-fn parsed(file: Str) -> List<Amount?> { parse(file, run_three()) }
+fn parsed(file: Str) -> List<Reading?> { parse(file, run_three()) }
 
 test "readings go to their cups, and a cup that's left out has none" {
-  expect parsed("id,reading\nR3-T1-A1,50\nR3-T1-A4,-0.25\n") == [50, none, none, -0.25, none]
+  expect parsed("id,reading\nR3-T1-A1,50\nR3-T1-A4,-0.25\n") == exact([50, none, none, -0.25, none])
 }
 
 test "what spreadsheets and instruments write is understood" {
@@ -18,18 +18,45 @@ test "what spreadsheets and instruments write is understood" {
     "id\treading\nR3-T1-A1\t1.5E+0\n",
     "id,reading\nR3-T1-A1,1.50000004\n",
   )
-  expect parsed(file)[0] == 1.5
-  expect parse(concat(["id,reading,unit\nR3-T1-A1,1.5,", [0xb5], "g"]), run_three())[0] == 1.5
+  expect parsed(file)[0] == :exactly(1.5)
+  expect parse(concat(["id,reading,unit\nR3-T1-A1,1.5,", [0xb5], "g"]), run_three())[0]
+    == :exactly(1.5)
 }
 
 test "a cell that isn't a number is no reading" {
-  cell = each("", "OVER", "<0.01", "NaN", "inf", "5 mg", `"1,500"`)
+  cell = each("", "OVER", "NaN", "inf", "5 mg", `"1,500"`)
   expect parsed("id,reading\nR3-T1-A1,50\nR3-T1-A2,{cell}")[1] is none
+}
+
+test "<N is a reading if N is above 0 and within the blank limit" {
+  cell = each("<0.5", "< 0.5", " <   .50 ", "<5E-1", "<0.5000004")
+  expect parsed("id,reading\nR3-T1-A2,{cell}")[1] == :less_than(0.5)
+  expect parsed("id;reading\nR3-T1-A1;50,4\nR3-T1-A2;<0,01")[1] == :less_than(0.01)
+
+  lenient = Run.new(3, Moment.epoch(), Rules { blank_limit: 2 }, soils("o"))
+  expect parse("id,reading\nR3-T1-A2,<2", lenient)[1] == :less_than(2)
+}
+
+test "any other cell with < is no reading, and doesn't spoil its file" {
+  cell = each(
+    each("<0.500001", "<0", "<0.0000001", "<-0.01", "<1e30", `"<1,000"`, `"<0,01"`),
+    each("<", "<LOD", "<NaN", "<<0.01", "<=0.01", "0.01<", "<0.01 mg", ">0.01"),
+  )
+  expect parsed("id,reading\nR3-T1-A1,50.4\nR3-T1-A2,{cell}")[..2] == exact([50.4, none])
+}
+
+test "the mark in a reading of <N counts among the file's marks" {
+  (first, second) = each(("<0,01", "1.500"), ("1.500", "<0,01"), ("0,3", "<0.01"))
+  expect parsed("id;reading\nR3-T1-A2;{first}\nR3-T1-A3;{second}\n") fails :mixed_marks(3)
+}
+
+test "1.500 is one and a half if it has its file's only mark" {
+  expect parsed("id;reading\nR3-T1-A1;50\nR3-T1-A2;1.500\n")[1] == :exactly(1.5)
 }
 
 test "1.500 isn't taken for one and a half in a file with decimal commas" {
   expect parsed("id;reading\nR3-T1-A1;50,4\nR3-T1-A3;1.500\n") fails :mixed_marks(3)
-  expect parsed("id;reading\nR3-T1-A1;50,4\nR3-T1-A2;n.d.\n")[..2] == [50.4, none]
+  expect parsed("id;reading\nR3-T1-A1;50,4\nR3-T1-A2;n.d.\n")[..2] == exact([50.4, none])
 }
 
 type Whole = Int where -2_000_000 <= it <= 2_000_000
@@ -45,11 +72,11 @@ test "however a spreadsheet writes its numbers, none is read as another" (values
   }
 
   if thousands_mark == "" and (decimal_mark == "." or separator == ";") {
-    expect parsed(file) == expected
+    expect parsed(file) == exact(expected)
   }
 
   readings = parsed(file) catch _ { return }
-  for at, reading in readings { expect reading is none or reading == expected[at] }
+  for at, reading in readings { expect reading is none or reading == exact(expected)[at] }
 }
 
 test "a file for another run, or in another order, is refused" {
@@ -79,7 +106,7 @@ test "the cup list reads back once it has been filled in" (first: Amount, rest: 
     if reading is some(amount) { lines[at + 1].add(amount.text()) }
   }
 
-  expect parsed(lines.join("\n")) == readings
+  expect parsed(lines.join("\n")) == exact(readings)
 }
 
 test "no bytes cause a panic" (tail: List<u8>) {
@@ -131,8 +158,11 @@ test "on trays of any shape, each reading goes to the cup that its row names" (
     .filled_by(ids.size, at => at)
     .filter(at => at == 2 or not left_out.any(gap => gap % ids.size == at))
   readings = parse(file_of(ids, kept), shape.run())
-  expect readings.map(reading => reading?.to_int(:half_even))
-    == List.filled_by(ids.size, at => if kept.has(at) { some(Int(at)) } else { none })
+  expect readings == exact(List.filled_by(ids.size, at => if kept.has(at) {
+    some(Amount(Number(at)))
+  } else {
+    none
+  }))
 }
 
 test "one row that's repeated, out of order or from another run spoils the file" (
@@ -161,7 +191,7 @@ test "of two runs that differ only in their codes, neither takes any of the othe
   ids[at] = other.cup_id(at)
   file = file_of(ids, [0, 1, 2, 3, 4])
   if own.rules == other.rules {
-    expect parse(file, own) == [0, 1, 2, 3, 4]
+    expect parse(file, own) == exact([0, 1, 2, 3, 4])
   } else {
     expect parse(file, own) fails :unknown_id(_, _)
   }

@@ -1,4 +1,4 @@
-import ./helpers { soils }
+import ./helpers { exact, soils }
 import ./rules { Amount, Number, Rules }
 import ./samples { Sample }
 
@@ -52,7 +52,7 @@ test "the cup list gives each cup an id that names its run" {
 
 test "only an accepted reading is given as a result, and the rest are on the rerun list" {
   var run = small_run()
-  run.record([50, -0.1, 200, 210, 3, 1.25, 50])
+  run.record(exact([50, -0.1, 200, 210, 3, 1.25, 50]))
   expect each(Report.results, Report.rerun_list).contents(run).starts_with("\u{feff}")
   expect Report.results.contents(run).lines() == [
     "id,kind,batch,customer,sample,reading,verdict,result",
@@ -92,11 +92,11 @@ test "each sample is in the files once, as a result or a rerun, whatever it's ca
   })
 
   var run = Run.new(7, Moment.epoch(), rules, queue)
-  run.record(run.cups.map(cup => match cup {
+  run.record(exact(run.cups.map(cup => match cup {
     :check => some(Amount(50))
     :blank => some(Amount(0))
     :sample(sample) | :duplicate(sample) => entries[sample.batch - 1].1
-  }))
+  })))
 
   rows = rows_of(:results, run).filter(row => row[1] == "sample")
   expect rows.map(row => (row[3], row[4])) == queue.map(sample => (sample.customer, sample.name))

@@ -5,6 +5,9 @@ pub type Number = Decimal(6)
 pub type Amount = Number where -1_000_000_000 <= it <= 1_000_000_000
 pub type Limit = Number where 0 < it <= 1_000_000_000
 
+// What the instrument gave for a cup. It writes <N if there was too little to measure.
+pub type Reading = exactly(Amount) | less_than(Limit)
+
 pub type Tenths = Decimal(1)
 pub type Percent = Tenths where 0 <= it <= 100
 pub type Thousandths = Decimal(3)

@@ -1,12 +1,12 @@
 // A run that has been started. Its tray and its rules are fixed.
 import json { Json }
-import ./rules { Amount, Rules }
+import ./rules { Amount, Reading, Rules }
 import ./samples { Level, Sample }
 import ./sequence { Cup }
 import ./tray
 import ./verdicts { Measured, Verdict }
 
-pub type Status = waiting | withdrawn | measured(readings: List<Amount?>)
+pub type Status = waiting | withdrawn | measured(readings: List<Reading?>)
 
 pub type Run {
   pub readonly number: Size,
@@ -26,7 +26,14 @@ pub Run is Json {
   fn upgrade(take old: RunV1) -> Run {
     // Verdicts aren't saved, so a recorded run needs the rules that will give the same ones again.
     rules = Rules { ..old.rules, carry_over: 0, accepts_below_zero: old.status is :measured(_) }
-    Run { number: old.number, started: old.started, rules, cups: old.cups, status: old.status }
+    status: Status = match old.status {
+      :waiting => :waiting
+      :withdrawn => :withdrawn
+      :measured(amounts) =>
+        :measured(amounts.map(cell => cell.map(amount => Reading.exactly(amount))))
+    }
+
+    Run { number: old.number, started: old.started, rules, cups: old.cups, status }
   }
 }
 
@@ -37,7 +44,7 @@ type RunV1 {
   started: Moment,
   rules: Rules,
   cups: List<Cup>,
-  status: Status = :waiting,
+  status: StatusV1 = :waiting,
 }
   claim if @status is :measured(readings) { readings.size == @cups.size }
   claim @cups.first() == :check and @cups.last() == :check
@@ -45,6 +52,8 @@ type RunV1 {
   claim sequence.is_washed(@cups)
 
 pub RunV1 is Json
+
+type StatusV1 = waiting | withdrawn | measured(readings: List<Amount?>)
 
 pub fn Run.new(number: Size, started: Moment, rules: Rules, queue: [Sample]) -> Run {
   require queue.size > 0
@@ -127,7 +136,7 @@ pub fn Run.withdraw(edit self) {
   @status = :withdrawn
 }
 
-pub fn Run.record(edit self, take readings: List<Amount?>) {
+pub fn Run.record(edit self, take readings: List<Reading?>) {
   require @status is :waiting and readings.size == @cups.size
 
   @status = :measured(readings)
@@ -175,7 +184,7 @@ pub fn Run.reruns(self) -> List<Sample> {
   // Each comes back in its turn, changed only by what this run showed.
   claim every at, verdict in @verdicts() {
     if verdict is :rerun(_) and @cups[at] is :sample(sample) {
-      reading = @measured()[at].reading
+      reading = @measured()[at].amount()
       turn = @verdicts()[..at].count(earlier => earlier is :rerun(_))
       result.get(turn) == Sample {
         ..sample,
@@ -192,7 +201,7 @@ pub fn Run.reruns(self) -> List<Sample> {
   var again = List<Sample>()
   for at, verdict in @verdicts() {
     if verdict is :rerun(_) and @cups[at] is :sample(sample) {
-      reading = measured[at].reading
+      reading = measured[at].amount()
       again.push(Sample {
         ..sample,
         level: level_for_rerun(sample.level, reading, @rules),

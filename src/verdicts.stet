@@ -1,9 +1,17 @@
 // Decides which results of a run can be trusted.
-import ./rules { Amount, Rules, Trace }
+import ./rules { Amount, Reading, Rules, Trace }
 import ./sequence { Cup }
 
 // A cup and what the instrument read in it, if anything.
-pub data Measured { cup: Cup, reading: Amount? }
+pub data Measured { cup: Cup, reading: Reading? }
+
+// Returns the number that the cup is judged by.
+pub fn Measured.amount(self) -> Amount? {
+  match try @reading {
+    :exactly(amount) => amount
+    :less_than(limit) => limit
+  }
+}
 
 // Why a sample has to be rerun.
 pub table Doubt    | reason: Str {
@@ -27,19 +35,20 @@ spec fn follows_soil(run: [Measured], at: Int) -> Bool {
 
 // What the lab's rate says was carried into this cup, in hundred-thousandths of a reading's units.
 spec fn carried_into(run: [Measured], at: Int, rules: Rules) -> Int {
-  if follows_soil(run, at) and run[at - 1].reading is some(before) and before >= rules.rich_from {
+  if follows_soil(run, at) and run[at - 1].amount() is some(before) and before >= rules.rich_from {
     before.units * rules.carry_over.units
   } else {
     0
   }
 }
 
-// The check is within the tolerance both as read and with its trace taken off.
+// The check was read exactly, and is within the tolerance both as read and with its trace taken
+// off.
 spec fn is_good_check(run: [Measured], at: Int, rules: Rules) -> Bool {
   lowest = rules.check_value.units * (1000 - rules.check_tolerance.units) * 100
   highest = rules.check_value.units * (1000 + rules.check_tolerance.units) * 100
   run[at].cup is :check
-    and run[at].reading is some(reading)
+    and run[at].reading is some(:exactly(reading))
     and lowest <= reading.units * 100_000 <= highest
     and lowest <= reading.units * 100_000 - carried_into(run, at, rules) <= highest
 }
@@ -56,7 +65,7 @@ pub spec fn is_between_good_checks(run: [Measured], at: Int, rules: Rules) -> Bo
 
 spec fn is_below_zero(measured: Measured, rules: Rules) -> Bool {
   not rules.accepts_below_zero
-    and measured.reading is some(reading)
+    and measured.amount() is some(reading)
     and reading.units + rules.blank_limit.units < 0
 }
 
@@ -64,7 +73,7 @@ spec fn is_below_zero(measured: Measured, rules: Rules) -> Bool {
 spec fn follows_bad_blank(run: [Measured], at: Int, rules: Rules) -> Bool {
   any blank in 0..at {
     run[blank].cup is :blank
-      and not (run[blank].reading is some(reading) and rules.passes_blank(reading))
+      and not (run[blank].amount() is some(reading) and rules.passes_blank(reading))
       and every i in blank + 1..at { run[i].cup is not :blank }
   }
 }
@@ -73,10 +82,10 @@ spec fn follows_bad_blank(run: [Measured], at: Int, rules: Rules) -> Bool {
 // known to be less than rich.
 spec fn may_hold_trace(run: [Measured], at: Int, rules: Rules) -> Bool {
   is_faint = (run[at].cup is :sample(sample) and sample.level is :faint)
-    or (run[at].reading is some(own) and own <= rules.faint_up_to)
+    or (run[at].amount() is some(own) and own <= rules.faint_up_to)
   is_faint
     and follows_soil(run, at)
-    and not (run[at - 1].reading is some(before) and before < rules.rich_from)
+    and not (run[at - 1].amount() is some(before) and before < rules.rich_from)
 }
 
 // The lab has a rate, and the soil before this cup wasn't read, or its trace is more than both the
@@ -86,7 +95,7 @@ pub spec fn is_doubted_by_rate(run: [Measured], at: Int, rules: Rules) -> Bool {
   rules.carry_over > 0
     and follows_soil(run, at)
     and (run[at - 1].reading is none
-      or (run[at].reading is some(own)
+      or (run[at].amount() is some(own)
         and carried > rules.blank_limit.units * 100_000
         and carried > own.units * rules.check_tolerance.units * 100))
 }
@@ -95,8 +104,8 @@ pub spec fn is_doubted_by_rate(run: [Measured], at: Int, rules: Rules) -> Bool {
 spec fn has_bad_duplicate(run: [Measured], at: Int, rules: Rules) -> Bool {
   any twin in at + 1..run.size {
     run[twin].cup is :duplicate(_)
-      and not (run[at].reading is some(first)
-        and run[twin].reading is some(second)
+      and not (run[at].amount() is some(first)
+        and run[twin].amount() is some(second)
         and rules.passes_duplicate(first, second))
       and every i in at + 1..twin { run[i].cup is :check | :blank }
   }
@@ -136,19 +145,19 @@ pub fn verdict(run: [Measured], at: Size, rules: Rules) -> Verdict {
 
   // No customer is told that there's less than nothing, beyond the instrument's noise.
   claim if result is :accepted and not rules.accepts_below_zero {
-    run[at].reading is some(own) and own.units >= -rules.blank_limit.units
+    run[at].amount() is some(own) and own.units >= -rules.blank_limit.units
   }
 
   // No customer is given a faint result that may be the trace of someone else's rich sample.
   claim if result is :accepted and at > 0 and run[at - 1].cup is :sample(_) | :duplicate(_) {
-    (run[at].reading is some(own) and own > rules.faint_up_to)
-      or (run[at - 1].reading is some(before) and before < rules.rich_from)
+    (run[at].amount() is some(own) and own > rules.faint_up_to)
+      or (run[at - 1].amount() is some(before) and before < rules.rich_from)
   }
 
   // Nor is a result for a sample that was expected to be faint, which a trace may have raised.
   claim if result is :accepted and at > 0 and run[at - 1].cup is :sample(_) | :duplicate(_) {
     (run[at].cup is :sample(sample) and sample.level is not :faint)
-      or (run[at - 1].reading is some(before) and before < rules.rich_from)
+      or (run[at - 1].amount() is some(before) and before < rules.rich_from)
   }
 
   if run[at].cup is :sample(sample) {
@@ -206,7 +215,7 @@ fn doubt(run: [Measured], at: Size, is_expected_faint: Bool, rules: Rules) -> Do
   require at < run.size
 
   if not checks_passed(run, at, rules) { return :check_failed }
-  reading = run[at].reading else return :no_reading
+  reading = run[at].amount() else return :no_reading
   if reading < -rules.blank_limit and not rules.accepts_below_zero { return :below_zero }
 
   if run[..at].find_last_where(other => other.cup is :blank) is some(blank)
@@ -240,12 +249,13 @@ fn checks_passed(run: [Measured], at: Size, rules: Rules) -> Bool {
 fn control_passed(run: [Measured], at: Size, rules: Rules) -> Bool {
   require at < run.size
 
-  reading = run[at].reading else return false
+  reading = run[at].amount() else return false
   match run[at].cup {
-    :check => rules.passes_check(reading, trace_in(run, at, rules))
+    :check =>
+      run[at].reading is some(:exactly(_)) and rules.passes_check(reading, trace_in(run, at, rules))
     :blank => rules.passes_blank(reading)
     :duplicate(_) => {
-      original = run[..at].last_where(other => other.cup is :sample(_))?.reading else return false
+      original = run[..at].last_where(other => other.cup is :sample(_))?.amount() else return false
       rules.passes_duplicate(original, reading)
     }
     :sample(_) => panic("a sample isn't a control")
@@ -257,7 +267,7 @@ fn trace_in(run: [Measured], at: Size, rules: Rules) -> Trace {
   require at < run.size
 
   if at == 0 or run[at - 1].cup.soil() is none { return 0 }
-  rules.trace_after(run[at - 1].reading else return 0)
+  rules.trace_after(run[at - 1].amount() else return 0)
 }
 
 // By the lab's rate, too much of this cup's reading may have come from the soil before it.
@@ -267,13 +277,13 @@ pub fn may_be_swamped(run: [Measured], at: Size, rules: Rules) -> Bool {
 
   if rules.carry_over == 0 or at == 0 or run[at - 1].cup.soil() is none { return false }
   run[at - 1].reading is none
-    or (run[at].reading is some(own) and rules.is_swamped(own, trace_in(run, at, rules)))
+    or (run[at].amount() is some(own) and rules.is_swamped(own, trace_in(run, at, rules)))
 }
 
 // Soil with no reading may have been over the instrument's range, so it counts as rich.
 fn may_leave_trace(measured: Measured, rules: Rules) -> Bool {
   if measured.cup.soil() is none { return false }
-  reading = measured.reading else return true
+  reading = measured.amount() else return true
   reading >= rules.rich_from
 }
 
@@ -294,7 +304,7 @@ pub fn seems_rich(run: [Measured], at: Size, rules: Rules) -> Bool {
 }
 
 spec fn is_below_rich(measured: Measured, rules: Rules) -> Bool {
-  measured.reading is some(reading) and reading < rules.rich_from
+  measured.amount() is some(reading) and reading < rules.rich_from
 }
 
 // A check and a blank may stand between a sample and its duplicate.

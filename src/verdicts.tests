@@ -1,5 +1,5 @@
 import ./helpers { soils }
-import ./rules { Number }
+import ./rules { Limit, Number }
 
 // Each word is a cup's letter, as in `helpers.sketch`, and then its reading if it has one.
 fn measured(words: Str) -> List<Measured> {
@@ -12,9 +12,10 @@ fn measured(words: Str) -> List<Measured> {
       else => :sample(sample)
     }
 
+    number = Number.read(word[1..].trim_prefix("<")) else return Measured { cup, reading: none }
     Measured {
       cup,
-      reading: if Number.read(word[1..]) is some(number) { Amount(number) } else { none },
+      reading: if word.has('<') { :less_than(Limit(number)) } else { :exactly(Amount(number)) },
     }
   })
 }
@@ -118,6 +119,18 @@ test "a sample is given the first of the reasons that apply" {
   expect judged("C50 B0 r99 f1 d C50") == "ok duplicate_failed"
 }
 
+test "<N fails a check, even if N would pass" {
+  rules = Rules { check_value: 0.5 }
+  expect judged("C0.5 B0 o9 C0.5", rules) == "ok"
+  expect judged(each("C<0.5 B0 o9 C0.5", "C0.5 B0 o9 C<0.5"), rules) == "check_failed"
+}
+
+test "in any other cup, <N is judged as N" {
+  expect judged("C50 B<0.5 o<0.1 d0.6 o9 o0.6 d<0.1 C50") == "ok ok ok"
+  expect judged("C50 B0 o<0.1 d0.600001 C50") == "duplicate_failed"
+  expect judged("C50 B0 o100 o<0.1 C50") == "ok carry_over"
+}
+
 test "each control is shown as passed or failed" {
   run = measured("C50 B0 o20 d21 B2 o20 d30 B o d20 C9 C")
   shown = List.filled_by(run.size, at => match verdict(run, at, Rules {}) {
@@ -154,8 +167,8 @@ test "the untrusted stretches hold just the samples whose checks failed" (
 fn with_traces(clean: [Measured], top: Amount, rules: Rules) -> List<Measured> {
   var run = List<Measured>(), carried = Number(0)
   for one in clean {
-    read = Number(one.reading else panic("each cup holds something")) + carried
-    run.push(Measured { ..one, reading: if read <= top { Amount(read) } else { none } })
+    read = Number(one.amount() else panic("each cup holds something")) + carried
+    run.push(Measured { ..one, reading: if read <= top { :exactly(Amount(read)) } else { none } })
     share = read.mul_div(rules.carry_over.units, 100_000, :down) else panic("a share is smaller")
     carried = if one.cup.soil() is not none and read >= rules.rich_from { share } else { 0 }
   }
@@ -177,7 +190,7 @@ test "no result is far from the truth, or vouched for by a drifted check, becaus
   run = with_traces(clean, 500_000, rules)
   for at, one in run {
     if verdict(run, at, rules) is not :accepted { continue }
-    (some(result), some(truth)) = (one.reading, clean[at].reading) else panic("it was read")
+    (some(result), some(truth)) = (one.amount(), clean[at].amount()) else panic("it was read")
     expect result - truth <= 0.5 or (result - truth) * 10 <= result
     expect 45 <= closing <= 55 or run[run.size - 2].reading is none
   }

@@ -4,7 +4,7 @@ import io
 import system { FakeDisk }
 import extra/tui { Frame }
 import ./folder
-import ./helpers { sketch }
+import ./helpers { exact, sketch }
 import ./sequence
 
 with Fs, Disk, FileInfo, FileControl = FakeDisk.new()
@@ -306,7 +306,7 @@ test "of two runs that look alike, readings go only to the one that their file n
   bench.state.show_run(0)
   expect bench.press("y").contains("Run 2 of 2: 1 accepted")
   expect Bench.new().state.lab.runs.map(run => run.status)
-    == [:waiting, :measured([50, 0, 20, 21, 50])]
+    == [:waiting, :measured(exact([50, 0, 20, 21, 50]))]
   expect io.read_text("lab/runs/run-002-results.csv").contains("Birch,N1,20,accepted,20")
 }
 
@@ -404,6 +404,35 @@ test "a sample that reads further below zero than the blank limit is rerun" {
   screen = bench.record("50 0 21 21 {second} 12 50")
   expect reported() == "accepted 21, {outcome}, accepted 12"
   expect screen.contains("{second} below zero") == (bench.order() == "N2")
+}
+
+test "a reading of <N is shown and written so, after a restart too" {
+  var bench = Bench.new()
+  bench.start_ash_farm()
+  bench.measure(["50", "<0.01", "< 0.01", "0.3", "30", "12", "50"])
+  if each(false, true) {
+    file = io.read_text("lab/readings/out.csv")
+    io.save("lab/readings/out.csv", file.replace(",", ";").replace(".", ","))
+  }
+
+  _ = bench.press("l\ry")
+  if each(false, true) {
+    io.remove("lab/runs/run-001-results.csv")
+    bench = Bench.new()
+    bench.state.restore_reports()
+  }
+
+  screen = bench.press("2")
+  expect screen.contains("Blank <0.01 passed") and screen.contains("N1 #1 Ash Farm <0.01 accepted")
+  expect reported() == "accepted <0.01, accepted 30, accepted 12"
+  expect io.read_text("lab/runs/run-001-results.csv").contains(`"N1","<0.01","accepted","<0.01"`)
+}
+
+test "a blank that's only known to be under more than the limit fails" {
+  var bench = Bench.new()
+  bench.start_ash_farm()
+  _ = bench.record("50 <0.6 <0.01 0.3 30 12 50")
+  expect reported() == "blank failed, blank failed, blank failed"
 }
 
 test "whichever call to the disk fails, the screen shows the lab that's saved" {
