@@ -105,7 +105,7 @@ Saving
 ## What's only tested
 Besides what's named above: the keys and screens, typed names and rules, the tray map, the cup list,
 the rerun list, and what happens after a kill or a disk fault. One test follows generated days of
-work, and checks that each sample is always in exactly one place. `test/run.py` takes 10,000 samples
+work, and checks that each sample is always in exactly one place. `test/run.py` takes 20,000 samples
 through the built program.
 
 Loading checks where a saved run's checks are, and its blanks after rich samples. It doesn't check

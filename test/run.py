@@ -1,8 +1,9 @@
 #!/usr/bin/env python3
-"""Takes the largest range of samples through the built program, $PROGRAM, on a pseudo-terminal.
+"""Takes 20,000 samples through the built program, $PROGRAM, on a pseudo-terminal.
 
-A made-up instrument drifts and carries traces over. The samples are rerun until each has a result,
-and the results are compared with what was really in the cups.
+Half are typed as the largest range, and the rest are pasted as a column. A made-up instrument
+drifts, carries traces over and writes <0.05 for a clean cup. The samples are rerun until each has a
+result, and the results are compared with what was really in the cups.
 """
 import csv
 import fcntl
@@ -14,8 +15,10 @@ import subprocess
 import termios
 import time
 
-SAMPLES = 10_000
+RANGE = 10_000
+SAMPLES = 2 * RANGE
 TRACE = 0.0004  # the share of each cup that's carried into the next
+DOWN = "\x1b[B"
 
 keyboard, terminal = pty.openpty()
 fcntl.ioctl(terminal, termios.TIOCSWINSZ, struct.pack("4H", 24, 80, 0, 0))
@@ -35,9 +38,15 @@ def wait_until(is_done):
                 pass  # On Linux, this is how a read says that the program has closed the terminal.
 
 
+def press(keys):
+    left = keys.encode()
+    while left:
+        left = left[os.write(keyboard, left) :]
+
+
 def press_for_report(keys, run, suffix):
     path = f"lab/runs/run-{run:03}-{suffix}"
-    os.write(keyboard, keys.encode())
+    press(keys)
     wait_until(lambda: os.path.exists(path))
     with open(path, encoding="utf-8-sig", newline="") as file:
         return list(csv.DictReader(file))
@@ -63,13 +72,17 @@ def measure(run, cups):
         file.write("id,reading\n")
         for at, cup in enumerate(cups):
             gain = 1 + max(0, 0.2 - abs(at % 400 - 350) * 0.004)
-            file.write(f"{cup['id']},{(true_value(cup) + previous * TRACE) * gain:.4f}\n")
+            reading = (true_value(cup) + previous * TRACE) * gain
+            cell = "<0.05" if reading < 0.05 else f"{reading:.4f}"
+            file.write(f"{cup['id']},{cell}\n")
             previous = true_value(cup)
 
 
 try:
     wait_until(lambda: b"Nothing" in screen)
-    os.write(keyboard, f"aAsh Farm\rN1..N{SAMPLES}\r".encode())
+    press("3" + DOWN * 10 + "\rzn\r1")
+    column = "".join(f"N{number}\r" for number in range(RANGE + 1, SAMPLES + 1))
+    press(f"aAsh Farm\rN1..N{RANGE},\x1b[200~{column}\x1b[201~\r")
     waiting = {f"N{number}" for number in range(1, SAMPLES + 1)}
     reasons = set()
     run = 0
@@ -78,6 +91,7 @@ try:
         assert run <= 10, f"{len(waiting)} samples are still being rerun"
         cups = press_for_report("1sy", run, "cups.csv")
         assert sorted(cup["sample"] for cup in cups if cup["kind"] == "sample") == sorted(waiting)
+        assert all(cup["id"].startswith(f"ZN-R{run}-T") for cup in cups)
         measure(run, cups)
         for cup in press_for_report("l\ry", run, "results.csv"):
             if cup["result"]:
@@ -88,7 +102,7 @@ try:
         reasons |= {cup["reason"] for cup in reruns}
 
     assert {"check failed", "carry-over"} <= reasons, reasons
-    os.write(keyboard, b"q")
+    press("q")
     wait_until(lambda: program.poll() is not None)
     assert program.returncode == 0
 finally:
