@@ -62,15 +62,14 @@ Laying out
   that each key makes its change to the selected sample, are only tested.
 
 Judging
-- A result is accepted if, and only if, all of these hold by the run's own rules: the sample was
-  read, the nearest check on each side passed, and so did the nearest blank before it and its
-  duplicate where it has those, and it can't be a trace. That last means that a sample that was
-  marked faint, or read faint, is never accepted directly after soil that read rich or wasn't read.
-  Nor is any sample that the carry-over rate puts in doubt, and a check has to pass both as read and
-  with its trace taken off. NOTES.md has those two rules in full. A check that read `<N` never
-  passes. That any other cup's `<N` counts as N is only tested.
-- No result is further below zero than the blank limit, except in a run that an earlier version
-  recorded.
+- A result is accepted if, and only if, all of these hold by the run's own rules:
+  - The sample was read, and no further below zero than the blank limit. A run that an earlier
+    version recorded is let off that limit.
+  - The nearest check on each side passed, both as read and with its trace taken off. A check that
+    read `<N` never passes, and any other cup's `<N` counts as N.
+  - The nearest blank before it passed, and so did its duplicate, where it has those.
+  - If it was marked faint or read faint, it isn't directly after soil that read rich or wasn't read.
+  - The carry-over rate doesn't put it in doubt, by the rule in NOTES.md.
 - Any other sample is given the first reason that applies, in the order that NOTES.md lists.
 - The stretches that are found untrusted hold just the samples whose checks failed, and joining them
   for the screen adds none and drops none. Naming them there is only tested.
@@ -107,6 +106,10 @@ Besides what's named above: the keys and screens, typed names and rules, the tra
 the rerun list, and what happens after a kill or a disk fault. One test follows generated days of
 work, and checks that each sample is always in exactly one place. `test/run.py` takes 20,000 samples
 through the built program.
+
+Opening an older folder is only tested, on two that earlier versions saved: that its recorded runs
+keep their ids, verdicts and results, and that only those runs may have a result far below zero.
+Once this version has saved to a folder, an earlier one won't open it.
 
 Loading checks where a saved run's checks are, and its blanks after rich samples. It doesn't check
 that a duplicate follows its own sample, and can't tell whether someone has changed a name, a

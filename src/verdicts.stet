@@ -7,6 +7,11 @@ pub data Measured { cup: Cup, reading: Reading? }
 
 // Returns the number that the cup is judged by.
 pub fn Measured.amount(self) -> Amount? {
+  // The claims below rely on this as well as the code does.
+  claim (result is none) == (@reading is none)
+  claim if @reading is some(:exactly(amount)) { result == amount }
+  claim if @reading is some(:less_than(limit)) { result?.units == limit.units }
+
   match try @reading {
     :exactly(amount) => amount
     :less_than(limit) => limit
