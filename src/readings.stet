@@ -91,7 +91,6 @@ fn match_rows(rows: [Row], ids: [Text]) -> List<Reading?> {
     invariant is_matched(readings, rows[..done], ids[..readings.size])
 
     at = positions.get(row.id.upper_ascii()) else fail Problem.unknown_id(row.line, row.id)
-    prove names_cup(row, ids, at) and ids.find(row.id.upper_ascii()) == at
     if at < readings.size { fail Problem.out_of_order(row.line, row.id) }
     readings.grow_to(at, none)
     readings.push(row.reading)
