@@ -65,18 +65,18 @@ Judging
 - The Runs screen names as many untrusted stretches as fit in four lines, and then shows `…`.
 - Reruns and a withdrawn run's samples go to the front of the queue, but behind rush jobs unless
   they're rush too. An ordinary rerun that read rich or faint is marked so. Reruns have no limit.
-- Whatever its mark, a rerun is laid out as rich if it or its duplicate read rich or wasn't read, and
-  as faint if it read faint or the rate put it in doubt. Where the mark doesn't say so, its notes
-  show `rich?` or `faint?`. Marking it again clears those.
+- Whatever its mark, a rerun is laid out as rich if it or its duplicate read rich or wasn't read,
+  and as faint if it read faint or the rate put it in doubt. Where the mark doesn't say so, its
+  notes show `rich?` or `faint?`. Marking it again clears those.
 
 Readings and files
-- A folder code is up to six letters A to Z or digits, kept in capitals. Setting it to nothing clears
-  it. With none, the question before a run starts says so.
+- A folder code is up to six letters A to Z or digits, kept in capitals. Setting it to nothing
+  clears it. With none, the question before a run starts says so.
 - The instrument's file is a CSV with an id and one reading for each cup, in the order measured. A
   folder is for one analyte, in one unit.
-- A cell `<N` is a reading if N is above 0 and no more than the run's blank limit. It may have spaces
-  after the `<`, and N is written and rounded like the file's other numbers. It's shown and written
-  as `<N` everywhere. Any other cell that isn't a number, such as `OVER`, is no reading.
+- A cell `<N` is a reading if N is above 0 and no more than the run's blank limit. It may have
+  spaces after the `<`, and N is written and rounded like the file's other numbers. It's shown and
+  written as `<N` everywhere. Any other cell that isn't a number, such as `OVER`, is no reading.
 - A file is refused whole if it has an id that isn't in the run, a repeated or misordered row, a
   number beyond a billion, both points and commas among its numbers, or no numbers at all. Cups that
   it leaves out have no reading.

@@ -68,7 +68,8 @@ Judging
   - The nearest check on each side passed, both as read and with its trace taken off. A check that
     read `<N` never passes, and any other cup's `<N` counts as N.
   - The nearest blank before it passed, and so did its duplicate, where it has those.
-  - If it was marked faint or read faint, it isn't directly after soil that read rich or wasn't read.
+  - If it was marked faint or read faint, it isn't directly after soil that read rich or wasn't
+    read.
   - The carry-over rate doesn't put it in doubt, by the rule in NOTES.md.
 - Any other sample is given the first reason that applies, in the order that NOTES.md lists.
 - The stretches that are found untrusted hold just the samples whose checks failed, and joining them

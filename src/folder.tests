@@ -70,7 +70,7 @@ fn load_second_lab() -> Lab {
   load("lab")
 }
 
-test "an older folder has a carry-over rate for its next run, and none for those that have started" {
+test "an older folder has a carry-over rate for its next run, and none for those it has started" {
   var older = load_second_lab()
   older.add_batch("Cedar", ["N1"], :ordinary, false)
   older.start_run(Moment.epoch())
