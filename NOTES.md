@@ -4,12 +4,12 @@
 These are the answers chosen for what SPEC.md and the tickets leave open, and the lab should confirm
 them.
 
-- **Does "below zero" apply to an older folder's run that's still waiting?** Yes, since it has given
-  no result yet. Only a run that an earlier version recorded keeps such a result.
-- **Does an unread sample come back as `faint?` after soil that read rich?** No, since it has no
-  reading to weigh the trace against. It does after soil that wasn't read either.
-- **What if `<N` has a point and the file's other numbers have commas, or the reverse?** If the cell
-  would be a reading, the file is refused, as for any number. If not, its mark isn't counted.
+- **Is a file taken if it has `OVER` cells and no numbers?** No. Those cells have no number, and a
+  file with no numbers at all is still refused.
+- **Does a duplicate that's in range fail if its own sample is over range?** Only if the two
+  disagree, or the sample has no number. The sample is rerun either way.
+- **Does typing a dilution clear `rich?` or `faint?`, or change a mark?** No, only marking does. So
+  the sample keeps its blanks.
 
 ## Rules that must always hold
 1. No stretch holds more samples than the lab allows between checks.
@@ -23,6 +23,8 @@ them.
 7. What the screen shows has been saved.
 8. No result is accepted that the lab's carry-over rate puts in doubt.
 9. A run that's already recorded keeps every id, verdict and result.
+10. An accepted result is its own cup's reading times the dilution on that run's tray map, and never
+    comes from a cup that's over range.
 
 ## Other rules
 Laying out
@@ -55,19 +57,48 @@ Judging
   its reading is the trace in the very next cup. A rate of 0 turns off the next two rules.
 - A sample is rerun for carry-over if its trace is more than the blank limit, and also more than the
   check tolerance as a share of its own reading. So is any sample directly after soil that wasn't
-  read. Either comes back as `faint?`, even if it's given an earlier reason.
+  read. Either comes back as `faint?`, even if it's given an earlier reason. A sample with no number
+  has nothing to weigh a trace against, so it does that only after soil that wasn't read.
 - A check passes only if it's within the tolerance both as read and with its trace taken off. After
   soil that wasn't read, it's judged as read.
-- Blanks and duplicates are judged as read, and no result is ever adjusted.
-- A sample that reads further below zero than the blank limit is rerun.
-- A sample is given one reason, the first of: check failed, no reading, below zero, blank failed,
-  carry-over, duplicate failed.
+- Blanks and duplicates are judged as read, and no trace is ever taken off a result.
+- A sample that reads further below zero than the blank limit is rerun. That holds in an older
+  folder's run that's still waiting, but not in one that was recorded before there was such a rule.
+- A sample is given one reason, the first of: check failed, no reading, over range, below zero,
+  blank failed, carry-over, duplicate failed, too dilute.
 - The Runs screen names as many untrusted stretches as fit in four lines, and then shows `…`.
 - Reruns and a withdrawn run's samples go to the front of the queue, but behind rush jobs unless
   they're rush too. An ordinary rerun that read rich or faint is marked so. Reruns have no limit.
 - Whatever its mark, a rerun is laid out as rich if it or its duplicate read rich or wasn't read,
   and as faint if it read faint or the rate put it in doubt. Where the mark doesn't say so, its
   notes show `rich?` or `faint?`. Marking it again clears those.
+
+Range and dilutions
+- "Top of range" is a number above 0, or empty, as it is at first. With no top, nothing is over
+  range. "Dilution step" is a whole number from 2 to 100, and 10 at first.
+- A run won't start with a top that isn't above the check value, and above "Faint up to" times the
+  step. The refusal says which.
+- A sample's dilution is a whole number from 1 to 10,000, and 1 at first. Its duplicate has the
+  same. `d` sets the selected sample's, and `D` that of all its batch's queued samples. Moving,
+  marking and withdrawing keep it.
+- A cup is over range if it reads above the top, or its cell is `OVER`, in any case of letters, or
+  begins with `>`. Those two cells have no number, and are shown and written as `OVER`.
+- A control that's over range fails, and a sample is rerun.
+- Soil that's over range counts as having read rich, even below "Rich from". A sample directly after
+  it is treated as after soil that wasn't read. A check there must still pass with the trace taken
+  off, if the soil has a number.
+- If a sample or its duplicate was over range, the sample comes back at its dilution times the run's
+  step, or 10,000 if that's less, whatever its reason.
+- A sample with a dilution above 1 that reads faint, or `<N`, is too dilute. Only with that reason,
+  it comes back at its dilution divided by the run's step, rounded up. Any other rerun keeps its
+  dilution.
+- Only a result is multiplied by the dilution, and exactly. The controls, rich, faint, traces and
+  the top go by the cup as read.
+- A dilution above 1 is shown like `x10`: last in a sample's notes, as its duplicate's only note,
+  after the name in the printed grid, and on a recorded run's screen, with the result if it's
+  accepted. The question before a run says how many samples need diluting, if any do.
+- The cup list, the results and the rerun list end with the column `dilution`, which is empty for
+  checks and blanks. In the rerun list it's the dilution that the sample comes back at.
 
 Readings and files
 - A folder code is up to six letters A to Z or digits, kept in capitals. Setting it to nothing
@@ -76,7 +107,8 @@ Readings and files
   folder is for one analyte, in one unit.
 - A cell `<N` is a reading if N is above 0 and no more than the run's blank limit. It may have
   spaces after the `<`, and N is written and rounded like the file's other numbers. It's shown and
-  written as `<N` everywhere. Any other cell that isn't a number, such as `OVER`, is no reading.
+  written as `<N` everywhere. Its decimal mark counts among the file's only if it's a reading.
+- Any other cell that isn't a number is no reading. In a run with no top, that includes `OVER`.
 - A file is refused whole if it has an id that isn't in the run, a repeated or misordered row, a
   number beyond a billion, both points and commas among its numbers, or no numbers at all. Cups that
   it leaves out have no reading.
@@ -86,8 +118,9 @@ Readings and files
   are replaced by `run-NNN-withdrawn.txt`.
 - A change that can't be saved isn't made, and is taken out of `lab.json` if it got that far. If
   that fails too, the screen warns that the change may be back at the next start.
-- An older folder opens with no code and a carry-over rate of 0.1 for its next run. Its runs that
-  have already started have no code and a rate of 0.
+- A folder from before codes and rates opens with no code and a carry-over rate of 0.1 for its next
+  run. Its runs that have already started have no code and a rate of 0.
+- A folder from before dilutions opens with no top, a step of 10 and every dilution 1.
 - A report that's missing is written at the next start.
 - The program won't start on a `lab.json` that has a run which breaks rule 1 or 3, has a check
   directly after a rich sample, or doesn't begin and end with a check. It leaves the file alone.
