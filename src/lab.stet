@@ -51,7 +51,7 @@ pub fn Lab.add_batch(edit self, customer: Str, names: [Text], level: Level, is_r
 
 // Moves the whole queue into a new run.
 pub fn Lab.start_run(edit self, now: Moment) {
-  require @queue.samples.size > 0
+  require @queue.samples.size > 0 and @rules.low_top() is none
   claim @queue.samples.is_empty() and @runs.size == (old @runs).size + 1
   claim @runs[..@runs.size - 1] == old @runs
   claim @runs.last() is some(run)

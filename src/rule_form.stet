@@ -1,7 +1,8 @@
 // The lab's rules as a person reads and types them.
 import unicode
 import ./rules {
-  Count, FolderCode, Limit, Number, Percent, Rate, Rules, Tenths, Thousandths, TraySide,
+  Count, DilutionStep, FolderCode, Limit, LowTop, Number, Percent, Rate, Rules, Tenths, Thousandths,
+  TraySide,
 }
 
 pub table Rule           | title: Str               | meaning: Str {
@@ -17,6 +18,8 @@ pub table Rule           | title: Str               | meaning: Str {
   tray_columns           | "Tray columns"           | "Numbered from 1"
   folder_code            | "Folder code"            | "Tells this folder's ids from another's"
   carry_over             | "Carry-over %"           | "How much of a rich reading the next cup gets"
+  top_of_range           | "Top of range"           | "The most that the instrument can measure"
+  dilution_step          | "Dilution step"          | "The factor by which a rerun's dilution moves"
 }
 
 pub data Invalid { message: Text }
@@ -35,11 +38,23 @@ pub fn value(current: Rules, rule: Rule) -> Text {
     :tray_columns => "{current.tray_columns}"
     :folder_code => current.folder_code
     :carry_over => current.carry_over.text().without_trailing_zeros()
+    :top_of_range => current.top_of_range?.text().without_trailing_zeros() else ""
+    :dilution_step => "{current.dilution_step}"
   }
 }
 
 pub fn check_summary(current: Rules) -> Text {
   "Checks must read {value(current, :check_value)} ± {value(current, :check_tolerance)}%."
+}
+
+pub fn low_top_message(current: Rules, problem: LowTop) -> Text {
+  product = "{value(current, :faint_up_to)} x {current.dilution_step}"
+  least = match problem {
+    :not_above_check => "the check value, {value(current, :check_value)}"
+    :not_above_faint_step => "\"Faint up to\" times the dilution step, {product}"
+  }
+
+  "The top of range must be above {least}."
 }
 
 pub fn set(edit current: Rules, rule: Rule, typed: Str) {
@@ -57,6 +72,8 @@ pub fn set(edit current: Rules, rule: Rule, typed: Str) {
     :tray_columns => current.tray_columns = parse_side(text)
     :folder_code => current.folder_code = parse_code(text)
     :carry_over => current.carry_over = parse_rate(text)
+    :top_of_range => current.top_of_range = if text.is_empty() { none } else { parse_limit(text) }
+    :dilution_step => current.dilution_step = parse_step(text)
   }
 }
 
@@ -68,6 +85,11 @@ fn parse_count(text: Str) -> Count {
 fn parse_side(text: Str) -> TraySide {
   if text.to_int() is some(number) and TraySide.of(number) is some(side) { return side }
   fail Invalid { message: "Type a whole number from 1 to 26." }
+}
+
+fn parse_step(text: Str) -> DilutionStep {
+  if text.to_int() is some(number) and DilutionStep.of(number) is some(step) { return step }
+  fail Invalid { message: "Type a whole number from 2 to 100." }
 }
 
 fn parse_limit(text: Str) -> Limit {
@@ -102,7 +124,8 @@ test "each rule sets its own value, and no other" {
 test "a value that's out of range is refused" {
   var changed = Rules {}
   number = each(Rule.all.filter(rule => rule is not :folder_code))
-  expect set(edit changed, number, each("", "-1", "ten", "0.0000001")) fails Invalid { .. }
+  expect set(edit changed, number, each("-1", "ten", "0.0000001")) fails Invalid { .. }
+  if number is not :top_of_range { expect set(edit changed, number, "") fails Invalid { .. } }
   expect set(edit changed, :samples_between_checks, "0") fails Invalid { .. }
   expect set(edit changed, :check_value, "0") fails Invalid { .. }
   expect set(edit changed, :check_tolerance, "100.1") fails Invalid { .. }
@@ -127,4 +150,18 @@ test "the carry-over rate is from 0 to 100, with up to three decimals" {
   typed = each("0", "0.001", "99.999", "100")
   set(edit changed, :carry_over, typed)
   expect value(changed, :carry_over) == typed
+}
+
+test "the top is above 0 and may be cleared, and the step is a whole number from 2 to 100" {
+  var changed = Rules {}
+  expect value(changed, :top_of_range) == "" and value(changed, :dilution_step) == "10"
+  set(edit changed, :top_of_range, "500.5")
+  expect set(edit changed, :top_of_range, "0") fails Invalid { .. }
+  expect set(edit changed, :dilution_step, each("1", "101", "2.5")) fails Invalid { .. }
+  expect changed == Rules { top_of_range: 500.5 }
+  set(edit changed, :top_of_range, " ")
+  expect changed == Rules {}
+  typed = each("2", "100")
+  set(edit changed, :dilution_step, typed)
+  expect value(changed, :dilution_step) == typed
 }

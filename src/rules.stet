@@ -14,6 +14,7 @@ pub type Thousandths = Decimal(3)
 pub type Rate = Thousandths where 0 <= it <= 100  // This is a percentage too.
 pub type Count = Int where it >= 1
 pub type TraySide = Int where 1 <= it <= 26  // Each row has a letter.
+pub type DilutionStep = Int where 2 <= it <= 100
 
 // A code has no dash, so an id shows where it ends.
 pub type FolderCode = Text where it.size <= 6 and it.bytes.all(c => c is 'A'..='Z' | '0'..='9')
@@ -40,8 +41,27 @@ pub data Rules {
   folder_code: FolderCode = "",
   // The share of a rich reading that's carried into the very next cup.
   carry_over: Rate = 0.1,
+  // The most that the instrument can measure, if the lab has said.
+  top_of_range: Limit? = none,
+  dilution_step: DilutionStep = 10,
   // This can't be set. It's true only in a run that was recorded before such readings were rerun.
   accepts_below_zero: Bool = false,
+}
+
+// Why no run can start with these rules.
+pub type LowTop = not_above_check | not_above_faint_step
+
+// With a range of less than a step, a sample could be over it at one dilution and faint at the
+// next, and never get a result.
+pub fn Rules.low_top(self) -> LowTop? {
+  claim (result is not none)
+    == (@top_of_range is some(top)
+      and top.units <= max(@check_value.units, @faint_up_to.units * @dilution_step))
+
+  top = try @top_of_range
+  if top <= @check_value { return :not_above_check }
+  if top <= Number(@faint_up_to) * @dilution_step { return :not_above_faint_step }
+  none
 }
 
 pub fn Rules.trace_after(self, soil: Amount) -> Trace {
@@ -105,6 +125,19 @@ test "the limits are the lab's own" {
   expect rules.passes_blank(-2) and not rules.passes_blank(-2.000001)
   expect rules.passes_duplicate(195, 205) and not rules.passes_duplicate(195, 205.000001)
   expect rules.passes_duplicate(1, 3) and not rules.passes_duplicate(1, 3.000001)
+}
+
+test "a top has to be above the check value, and above a step from faint" {
+  expect Rules { check_value: 1_000_000_000, faint_up_to: 1_000_000_000 }.low_top() is none
+  expect Rules { top_of_range: 50, dilution_step: 2 }.low_top() == :not_above_check
+  expect Rules { top_of_range: 50.000001, dilution_step: 2 }.low_top() is none
+  expect Rules { top_of_range: 500, dilution_step: 100 }.low_top() == :not_above_faint_step
+  expect Rules { top_of_range: 500.000001, dilution_step: 100 }.low_top() is none
+  expect Rules {
+    top_of_range: 1_000_000_000,
+    faint_up_to: 1_000_000_000,
+    dilution_step: 100,
+  }.low_top() == :not_above_faint_step
 }
 
 test "no reading is too large to judge" (rules: Rules, first: Amount, second: Amount) {

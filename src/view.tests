@@ -435,6 +435,20 @@ test "a blank that's only known to be under more than the limit fails" {
   expect reported() == "blank failed, blank failed, blank failed"
 }
 
+test "a run won't start with a top that's too low, and the refusal says why" {
+  var bench = Bench.new()
+  bench.set_rules([(12, "500"), (13, "100")])
+  screen = bench.press("3")
+  expect screen.contains("Top of range 500 ") and screen.contains("Dilution step 100 ")
+  expect bench.press("1aAsh Farm\rN1..N3\rsy")
+    .contains(`must be above "Faint up to" times the dilution step, 5 x 100.`)
+  bench.set_rules([(12, "50"), (13, "2")])
+  expect bench.press("1sy").contains("The top of range must be above the check value, 50.")
+  expect bench.state.lab.runs.is_empty()
+  bench.set_rules([(12, each("500", "")), (13, "99")])
+  expect bench.press("1sy").contains("Run 1 of 1: waiting for readings")
+}
+
 test "whichever call to the disk fails, the screen shows the lab that's saved" {
   var bench = Bench.new()
   _ = bench.press("aAsh\rN1\rsy1aBirch\rX,Y\r")
