@@ -108,6 +108,18 @@ test "a rerun that read <N is faint" {
   expect lab.queue.samples.map(sample => sample.notes()) == ["rerun faint"]
 }
 
+test "a rerun that was over range is rich, and the sample after it is faint?" {
+  var lab = Lab.new()
+  lab.rules.top_of_range = 60
+  lab.add_batch("Ash", ["N1", "N2", "N3", "N4"], :ordinary, false)
+  lab.start_run(now)
+  var readings = exact([50, 0, 59, 61, 30, 61, 30, 50])
+  if each(false, true) { (readings[3], readings[5]) = (:over, :over) }
+  lab.record_readings(0, readings)
+  expect lab.queue.samples.map(sample => sample.notes())
+    == ["rerun rich?", "rerun faint?", "rerun rich", "rerun faint?"]
+}
+
 test "a new mark replaces what a rerun's last run showed" {
   var lab = Lab.new()
   lab.add_batch("Ash", ["heap"], :ordinary, false)

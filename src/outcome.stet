@@ -17,6 +17,7 @@ pub fn reading_text(reading: Reading?) -> Text {
   match reading {
     some(:exactly(amount)) => amount.text().without_trailing_zeros()
     some(:less_than(limit)) => "<{limit.text().without_trailing_zeros()}"
+    some(:over) => "OVER"
     none => ""
   }
 }

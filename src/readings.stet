@@ -1,6 +1,6 @@
 // Reads the instrument's file, and matches its rows to a run's cups.
 import csv
-import ./rules { Amount, Limit, Number, Reading }
+import ./rules { Amount, Limit, Number, Reading, Rules }
 import ./runs { Run }
 
 pub type Problem =
@@ -45,23 +45,21 @@ spec fn is_matched(readings: [Reading?], rows: [Row], ids: [Text]) -> Bool {
   }
 }
 
-// Returns a reading for each cup, which is none if the file has no number for it.
+// Returns a reading for each cup, which is none if the file gives none for it.
 //
 // The checks only vouch for what was measured between them, so the rows have to be in the tray's
 // order. That also rules out a second try at a check that failed.
 pub fn parse(file: [u8], run: Run) -> List<Reading?> {
   claim if succeeds {
-    read_rows(file, run.rules.blank_limit) returns rows
+    read_rows(file, run.rules) returns rows
       and follows_tray(rows, run.cup_ids())
       and is_matched(result, rows, run.cup_ids())
   }
 
-  rows = read_rows(file, run.rules.blank_limit) catch csv.ParseError(e) {
-    fail Problem.not_csv("{e}")
-  }
+  rows = read_rows(file, run.rules) catch csv.ParseError(e) { fail Problem.not_csv("{e}") }
 
   readings = match_rows(rows, run.cup_ids())
-  if readings.all(reading => reading is none) { fail Problem.no_readings }
+  if readings.all(reading => reading is none | some(:over)) { fail Problem.no_readings }
   readings
 }
 
@@ -100,7 +98,7 @@ fn match_rows(rows: [Row], ids: [Text]) -> List<Reading?> {
   readings
 }
 
-fn read_rows(file: [u8], blank_limit: Limit) -> List<Row> {
+fn read_rows(file: [u8], rules: Rules) -> List<Row> {
   // Only the ids and the numbers are used, so other columns may be in any 8-bit encoding.
   text = file.utf8_lossy()
   separator = csv.guess_separator(text)
@@ -116,7 +114,7 @@ fn read_rows(file: [u8], blank_limit: Limit) -> List<Row> {
     // Where commas are decimal marks, spreadsheets separate their cells by semicolons.
     cell = reader.row[reading_column].trim()
     number = if separator == ';' { cell.replace(",", ".") } else { copy cell }
-    less_than = parse_less_than(number, blank_limit)
+    less_than = parse_less_than(number, rules.blank_limit)
 
     // With both marks in a file, one may be for thousands, and 1.500 can't be told from 1,500.
     if less_than is not none or cell.replace(".", "").replace(",", "").to_float() is not none {
@@ -124,7 +122,7 @@ fn read_rows(file: [u8], blank_limit: Limit) -> List<Row> {
       if has_point and has_comma { fail Problem.mixed_marks(reader.line) }
     }
 
-    reading = less_than else parse_exact(number, reader.line)
+    reading = less_than else parse_over(cell, rules) else parse_exact(number, reader.line)
     rows.push(Row { line: reader.line, id: reader.row[id_column].trim(), reading })
   }
 
@@ -146,6 +144,11 @@ fn parse_less_than(cell: Str, blank_limit: Limit) -> Reading? {
   number = try parse_number((try cell.strip_prefix("<")).trim_start())
   limit = try Limit.of(number)
   if limit <= blank_limit { :less_than(limit) } else { none }
+}
+
+fn parse_over(cell: Str, rules: Rules) -> Reading? {
+  is_over = cell.equals_no_case_ascii("OVER") or cell.starts_with(">")
+  if is_over and rules.top_of_range is not none { :over } else { none }
 }
 
 fn parse_number(text: Str) -> Number? {

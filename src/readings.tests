@@ -28,6 +28,22 @@ test "a cell that isn't a number is no reading" {
   expect parsed("id,reading\nR3-T1-A1,50\nR3-T1-A2,{cell}")[1] is none
 }
 
+fn ranged_run() -> Run {
+  Run.new(3, Moment.epoch(), Rules { top_of_range: 500 }, soils("o"))
+}
+
+test "OVER, or a cell that begins with >, is a reading only in a run that has a top" {
+  cell = each("OVER", "over", " oVeR ", ">", ">500", " > 1e30", `">1,000"`, ">top")
+  file = "id,reading\nR3-T1-A1,50.4\nR3-T1-A2,{cell}"
+  expect parse(file, ranged_run())[1] == :over and parsed(file)[1] is none
+}
+
+test "a top leaves the other cells as they were, and a file still needs a number" {
+  file = "id,reading\nR3-T1-A1,501\nR3-T1-A2,{each("OVERFLOW", "500>", "")}"
+  expect parse(file, ranged_run())[..2] == exact([501, none])
+  expect parse("id,reading\nR3-T1-A1,OVER\nR3-T1-A2,>500", ranged_run()) fails :no_readings
+}
+
 test "<N is a reading if N is above 0 and within the blank limit" {
   cell = each("<0.5", "< 0.5", " <   .50 ", "<5E-1", "<0.5000004")
   expect parsed("id,reading\nR3-T1-A2,{cell}")[1] == :less_than(0.5)

@@ -5,8 +5,9 @@ pub type Number = Decimal(6)
 pub type Amount = Number where -1_000_000_000 <= it <= 1_000_000_000
 pub type Limit = Number where 0 < it <= 1_000_000_000
 
-// What the instrument gave for a cup. It writes <N if there was too little to measure.
-pub type Reading = exactly(Amount) | less_than(Limit)
+// What the instrument gave for a cup. It writes <N if there was too little to measure, and OVER if
+// there was too much. Only a run that has a top takes that as a reading.
+pub type Reading = exactly(Amount) | less_than(Limit) | over
 
 pub type Tenths = Decimal(1)
 pub type Percent = Tenths where 0 <= it <= 100
@@ -64,8 +65,15 @@ pub fn Rules.low_top(self) -> LowTop? {
   none
 }
 
+pub fn Rules.is_above_top(self, amount: Amount) -> Bool {
+  @top_of_range is some(top) and amount > top
+}
+
+// The top may be below the rich limit, and what's over it counts as rich all the same.
+pub fn Rules.is_rich(self, amount: Amount) -> Bool { amount >= @rich_from or @is_above_top(amount) }
+
 pub fn Rules.trace_after(self, soil: Amount) -> Trace {
-  if soil >= @rich_from { i128(soil.units) * @carry_over.units } else { 0 }
+  if @is_rich(soil) { i128(soil.units) * @carry_over.units } else { 0 }
 }
 
 // A trace could hide a downward drift, so the check has to pass both with it and without it.

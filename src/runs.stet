@@ -188,7 +188,7 @@ pub fn Run.reruns(self) -> List<Sample> {
       turn = @verdicts()[..at].count(earlier => earlier is :rerun(_))
       result.get(turn) == Sample {
         ..sample,
-        level: level_for_rerun(sample.level, reading, @rules),
+        level: level_for_rerun(sample.level, @measured()[at], @rules),
         failed_in: @number,
         seemed_rich: verdicts.seems_rich(@measured(), at, @rules),
         seemed_faint: (reading is some(amount) and amount <= @rules.faint_up_to)
@@ -204,7 +204,7 @@ pub fn Run.reruns(self) -> List<Sample> {
       reading = measured[at].amount()
       again.push(Sample {
         ..sample,
-        level: level_for_rerun(sample.level, reading, @rules),
+        level: level_for_rerun(sample.level, measured[at], @rules),
         failed_in: @number,
         seemed_rich: verdicts.seems_rich(measured, at, @rules),
         seemed_faint: (reading is some(amount) and amount <= @rules.faint_up_to)
@@ -217,8 +217,10 @@ pub fn Run.reruns(self) -> List<Sample> {
 }
 
 // Even a doubtful reading shows where the next run needs blanks. A technician's own mark is kept.
-fn level_for_rerun(expected: Level, reading: Amount?, rules: Rules) -> Level {
-  claim if expected is :ordinary and reading is some(amount) {
+fn level_for_rerun(expected: Level, measured: Measured, rules: Rules) -> Level {
+  claim if expected is :ordinary and verdicts.is_over(measured, rules) {
+    result is :rich
+  } else if expected is :ordinary and measured.amount() is some(amount) {
     (result is :rich) == (amount >= rules.rich_from)
       and (result is :faint) == (amount <= rules.faint_up_to and amount < rules.rich_from)
   } else {
@@ -226,7 +228,8 @@ fn level_for_rerun(expected: Level, reading: Amount?, rules: Rules) -> Level {
   }
 
   if expected is not :ordinary { return expected }
-  amount = reading else return :ordinary
+  if measured.is_over_range(rules) { return :rich }
+  amount = measured.amount() else return :ordinary
   if amount >= rules.rich_from {
     :rich
   } else if amount <= rules.faint_up_to {

@@ -8,20 +8,28 @@ pub data Measured { cup: Cup, reading: Reading? }
 // Returns the number that the cup is judged by.
 pub fn Measured.amount(self) -> Amount? {
   // The claims below rely on this as well as the code does.
-  claim (result is none) == (@reading is none)
+  claim (result is none) == (@reading is none | some(:over))
   claim if @reading is some(:exactly(amount)) { result == amount }
   claim if @reading is some(:less_than(limit)) { result?.units == limit.units }
 
   match try @reading {
     :exactly(amount) => amount
     :less_than(limit) => limit
+    :over => none
   }
+}
+
+pub fn Measured.is_over_range(self, rules: Rules) -> Bool {
+  claim result == is_over(self, rules)
+
+  @reading is some(:over) or (@amount() is some(amount) and rules.is_above_top(amount))
 }
 
 // Why a sample has to be rerun.
 pub table Doubt    | reason: Str {
   check_failed     | "check failed"
   no_reading       | "no reading"
+  over_range       | "over range"
   below_zero       | "below zero"
   blank_failed     | "blank failed"
   carry_over       | "carry-over"
@@ -34,25 +42,36 @@ pub type Verdict = passed | failed | accepted | rerun(Doubt)
 // The positions of two checks that have no other between them.
 pub data Stretch { opening: Size, closing: Size }
 
+// The instrument said that the cup was over its range, or gave a number above the lab's top.
+pub spec fn is_over(measured: Measured, rules: Rules) -> Bool {
+  measured.reading is some(:over)
+    or (rules.top_of_range is some(top)
+      and measured.amount() is some(reading)
+      and reading.units > top.units)
+}
+
 spec fn follows_soil(run: [Measured], at: Int) -> Bool {
   at > 0 and run[at - 1].cup is :sample(_) | :duplicate(_)
 }
 
 // What the lab's rate says was carried into this cup, in hundred-thousandths of a reading's units.
 spec fn carried_into(run: [Measured], at: Int, rules: Rules) -> Int {
-  if follows_soil(run, at) and run[at - 1].amount() is some(before) and before >= rules.rich_from {
+  if follows_soil(run, at)
+      and run[at - 1].amount() is some(before)
+      and (before >= rules.rich_from or is_over(run[at - 1], rules)) {
     before.units * rules.carry_over.units
   } else {
     0
   }
 }
 
-// The check was read exactly, and is within the tolerance both as read and with its trace taken
-// off.
+// The check was read exactly and in range, and is within the tolerance both as read and with its
+// trace taken off.
 spec fn is_good_check(run: [Measured], at: Int, rules: Rules) -> Bool {
   lowest = rules.check_value.units * (1000 - rules.check_tolerance.units) * 100
   highest = rules.check_value.units * (1000 + rules.check_tolerance.units) * 100
   run[at].cup is :check
+    and not is_over(run[at], rules)
     and run[at].reading is some(:exactly(reading))
     and lowest <= reading.units * 100_000 <= highest
     and lowest <= reading.units * 100_000 - carried_into(run, at, rules) <= highest
@@ -74,11 +93,12 @@ spec fn is_below_zero(measured: Measured, rules: Rules) -> Bool {
     and reading.units + rules.blank_limit.units < 0
 }
 
-// The nearest blank before this cup wasn't read, or is over the limit.
+// The nearest blank before this cup wasn't read, or is over the limit or the range.
 spec fn follows_bad_blank(run: [Measured], at: Int, rules: Rules) -> Bool {
   any blank in 0..at {
     run[blank].cup is :blank
-      and not (run[blank].amount() is some(reading) and rules.passes_blank(reading))
+      and (is_over(run[blank], rules)
+        or not (run[blank].amount() is some(reading) and rules.passes_blank(reading)))
       and every i in blank + 1..at { run[i].cup is not :blank }
   }
 }
@@ -88,29 +108,29 @@ spec fn follows_bad_blank(run: [Measured], at: Int, rules: Rules) -> Bool {
 spec fn may_hold_trace(run: [Measured], at: Int, rules: Rules) -> Bool {
   is_faint = (run[at].cup is :sample(sample) and sample.level is :faint)
     or (run[at].amount() is some(own) and own <= rules.faint_up_to)
-  is_faint
-    and follows_soil(run, at)
-    and not (run[at - 1].amount() is some(before) and before < rules.rich_from)
+  is_faint and follows_soil(run, at) and not is_below_rich(run[at - 1], rules)
 }
 
-// The lab has a rate, and the soil before this cup wasn't read, or its trace is more than both the
-// blank limit and the check tolerance's share of this cup's reading.
+// The lab has a rate, and the soil before this cup wasn't read or was over range, or its trace is
+// more than both the blank limit and the check tolerance's share of this cup's reading.
 pub spec fn is_doubted_by_rate(run: [Measured], at: Int, rules: Rules) -> Bool {
   carried = carried_into(run, at, rules)
   rules.carry_over > 0
     and follows_soil(run, at)
     and (run[at - 1].reading is none
+      or is_over(run[at - 1], rules)
       or (run[at].amount() is some(own)
         and carried > rules.blank_limit.units * 100_000
         and carried > own.units * rules.check_tolerance.units * 100))
 }
 
-// The next soil is a duplicate, and the two weren't both read or don't agree.
+// The next soil is a duplicate, and it's over range, or the two weren't both read or don't agree.
 spec fn has_bad_duplicate(run: [Measured], at: Int, rules: Rules) -> Bool {
   any twin in at + 1..run.size {
     run[twin].cup is :duplicate(_)
       and not (run[at].amount() is some(first)
         and run[twin].amount() is some(second)
+        and not is_over(run[twin], rules)
         and rules.passes_duplicate(first, second))
       and every i in at + 1..twin { run[i].cup is :check | :blank }
   }
@@ -119,6 +139,7 @@ spec fn has_bad_duplicate(run: [Measured], at: Int, rules: Rules) -> Bool {
 pub spec fn is_trustworthy(run: [Measured], at: Int, rules: Rules) -> Bool {
   run[at].cup is :sample(_)
     and run[at].reading is not none
+    and not is_over(run[at], rules)
     and not is_below_zero(run[at], rules)
     and is_between_good_checks(run, at, rules)
     and not follows_bad_blank(run, at, rules)
@@ -131,6 +152,7 @@ pub spec fn is_trustworthy(run: [Measured], at: Int, rules: Rules) -> Bool {
 spec fn first_doubt(run: [Measured], at: Int, rules: Rules) -> Doubt? {
   if not is_between_good_checks(run, at, rules) { return :check_failed }
   if run[at].reading is none { return :no_reading }
+  if is_over(run[at], rules) { return :over_range }
   if is_below_zero(run[at], rules) { return :below_zero }
   if follows_bad_blank(run, at, rules) { return :blank_failed }
   if may_hold_trace(run, at, rules) or is_doubted_by_rate(run, at, rules) { return :carry_over }
@@ -146,6 +168,11 @@ pub fn verdict(run: [Measured], at: Size, rules: Rules) -> Verdict {
   claim if result is :rerun(reason) { first_doubt(run, at, rules) == reason }
   claim if run[at].cup is :sample(_) {
     (result == :rerun(:check_failed)) == not is_between_good_checks(run, at, rules)
+  }
+
+  // No customer is given a number from beyond the instrument's range, where it flattens out.
+  claim if result is :accepted {
+    run[at].amount() is some(own) and if rules.top_of_range is some(top) { own <= top }
   }
 
   // No customer is told that there's less than nothing, beyond the instrument's noise.
@@ -220,7 +247,9 @@ fn doubt(run: [Measured], at: Size, is_expected_faint: Bool, rules: Rules) -> Do
   require at < run.size
 
   if not checks_passed(run, at, rules) { return :check_failed }
-  reading = run[at].amount() else return :no_reading
+  if run[at].reading is none { return :no_reading }
+  if run[at].is_over_range(rules) { return :over_range }
+  reading = run[at].amount() else panic("a reading that's in range has a number")
   if reading < -rules.blank_limit and not rules.accepts_below_zero { return :below_zero }
 
   if run[..at].find_last_where(other => other.cup is :blank) is some(blank)
@@ -232,9 +261,7 @@ fn doubt(run: [Measured], at: Size, is_expected_faint: Bool, rules: Rules) -> Do
   if is_faint and at > 0 and may_leave_trace(run[at - 1], rules) { return :carry_over }
   if may_be_swamped(run, at, rules) { return :carry_over }
 
-  if next_soil(run, at) is some(next)
-      and run[next].cup is :duplicate(_)
-      and not control_passed(run, next, rules) {
+  if duplicate_of(run, at) is some(twin) and not control_passed(run, twin, rules) {
     return :duplicate_failed
   }
 
@@ -250,10 +277,11 @@ fn checks_passed(run: [Measured], at: Size, rules: Rules) -> Bool {
   control_passed(run, opening, rules) and control_passed(run, at + 1 + distance, rules)
 }
 
-// A control that wasn't read hasn't passed.
+// A control that wasn't read, or is over range, hasn't passed.
 fn control_passed(run: [Measured], at: Size, rules: Rules) -> Bool {
   require at < run.size
 
+  if run[at].is_over_range(rules) { return false }
   reading = run[at].amount() else return false
   match run[at].cup {
     :check =>
@@ -267,7 +295,7 @@ fn control_passed(run: [Measured], at: Size, rules: Rules) -> Bool {
   }
 }
 
-// After soil that wasn't read, there's no telling, and this is 0.
+// After soil that has no number, there's no telling, and this is 0.
 fn trace_in(run: [Measured], at: Size, rules: Rules) -> Trace {
   require at < run.size
 
@@ -282,14 +310,15 @@ pub fn may_be_swamped(run: [Measured], at: Size, rules: Rules) -> Bool {
 
   if rules.carry_over == 0 or at == 0 or run[at - 1].cup.soil() is none { return false }
   run[at - 1].reading is none
+    or run[at - 1].is_over_range(rules)
     or (run[at].amount() is some(own) and rules.is_swamped(own, trace_in(run, at, rules)))
 }
 
-// Soil with no reading may have been over the instrument's range, so it counts as rich.
+// Soil with no number was over the instrument's range, or may have been, so it counts as rich.
 fn may_leave_trace(measured: Measured, rules: Rules) -> Bool {
   if measured.cup.soil() is none { return false }
   reading = measured.amount() else return true
-  reading >= rules.rich_from
+  rules.is_rich(reading)
 }
 
 // The sample or its duplicate may have left a trace, so it's likely to do that again.
@@ -303,18 +332,17 @@ pub fn seems_rich(run: [Measured], at: Size, rules: Rules) -> Bool {
     })
 
   may_leave_trace(run[at], rules)
-    or (next_soil(run, at) is some(next)
-      and run[next].cup is :duplicate(_)
-      and may_leave_trace(run[next], rules))
+    or (duplicate_of(run, at) is some(twin) and may_leave_trace(run[twin], rules))
 }
 
 spec fn is_below_rich(measured: Measured, rules: Rules) -> Bool {
-  measured.amount() is some(reading) and reading < rules.rich_from
+  measured.amount() is some(reading) and reading < rules.rich_from and not is_over(measured, rules)
 }
 
 // A check and a blank may stand between a sample and its duplicate.
-fn next_soil(run: [Measured], at: Size) -> Size? {
+fn duplicate_of(run: [Measured], at: Size) -> Size? {
   require at < run.size
 
-  at + 1 + try run[at + 1..].find_where(other => other.cup.soil() is not none)
+  next_soil = at + 1 + try run[at + 1..].find_where(other => other.cup.soil() is not none)
+  if run[next_soil].cup is :duplicate(_) { next_soil } else { none }
 }

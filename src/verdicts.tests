@@ -1,7 +1,8 @@
 import ./helpers { soils }
 import ./rules { Limit, Number }
 
-// Each word is a cup's letter, as in `helpers.sketch`, and then its reading if it has one.
+// Each word is a cup's letter, as in `helpers.sketch`, and then its reading if it has one. A
+// reading of OVER is written as >.
 fn measured(words: Str) -> List<Measured> {
   words.words().map(word => {
     sample = soils(word[..1])[0]
@@ -12,6 +13,7 @@ fn measured(words: Str) -> List<Measured> {
       else => :sample(sample)
     }
 
+    if word.has('>') { return Measured { cup, reading: :over } }
     number = Number.read(word[1..].trim_prefix("<")) else return Measured { cup, reading: none }
     Measured {
       cup,
@@ -129,6 +131,49 @@ test "in any other cup, <N is judged as N" {
   expect judged("C50 B<0.5 o<0.1 d0.6 o9 o0.6 d<0.1 C50") == "ok ok ok"
   expect judged("C50 B0 o<0.1 d0.600001 C50") == "duplicate_failed"
   expect judged("C50 B0 o100 o<0.1 C50") == "ok carry_over"
+}
+
+const ranged = Rules { top_of_range: 500 }
+
+test "a sample is over range if it reads above the top or OVER" {
+  expect judged("C50 B0 o500 B0 o500.000001 B0 o> C50", ranged) == "ok over_range over_range"
+  expect judged("C50 B0 o1000000000 B0 C50") == "ok"
+}
+
+test "over range comes after a failed check, and before the other reasons" {
+  over = each("501", ">")
+  expect judged("C50 B0 o{over} C9", ranged) == "check_failed"
+  expect judged("C50 B2 r200 f{over} d C50", ranged) == "blank_failed over_range"
+}
+
+test "a control that's over range fails, even if it's within its own limit" {
+  rules = Rules { top_of_range: 52, blank_limit: 60 }
+  over = each("52.000001", ">")
+  expect judged("C52 B52 o52 d52 C52", rules) == "ok"
+  expect judged(each("C{over} B0 o9 C50", "C50 B0 o9 C{over}"), rules) == "check_failed"
+  expect judged("C50 B{over} o9 C50", rules) == "blank_failed"
+  expect judged("C50 B0 o52 d{over} C50", rules) == "duplicate_failed"
+}
+
+test "a duplicate that's in range is judged by its sample's number, if that has one" {
+  expect verdict(measured("o501 d499"), 1, ranged) == :passed
+  expect verdict(measured("o> d499"), 1, ranged) == :failed
+}
+
+test "a sample after soil that's over range is judged as after soil that wasn't read" {
+  // The top is below the rich limit here.
+  over = each("61", ">")
+  rules = Rules { top_of_range: 60 }
+  expect judged("C50 B0 o{over} o59 o60 o1 C50", rules) == "over_range carry_over ok ok"
+  expect judged("C50 B0 o{over} o5.1 o{over} o5 o{over} f9 C50", Rules { ..rules, carry_over: 0 })
+    == "over_range ok over_range carry_over over_range carry_over"
+}
+
+test "a check after soil that's over range has its trace taken off, if the soil has a number" {
+  rules = Rules { top_of_range: 60, carry_over: 5 }
+  expect judged(each("C50 B0 o80 C49", "C50 B0 o> C45"), rules) == "over_range"
+  expect judged("C50 B0 o80 C48.999999", rules) == "check_failed"
+  expect judged("C50 B0 o60 C45", rules) == "ok"
 }
 
 test "each control is shown as passed or failed" {

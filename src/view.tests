@@ -449,6 +449,45 @@ test "a run won't start with a top that's too low, and the refusal says why" {
   expect bench.press("1sy").contains("Run 1 of 1: waiting for readings")
 }
 
+// A new folder with a top of 500, and the batch Ash Farm, N1..N3, in its queue.
+fn ranged_bench() -> Bench {
+  var bench = Bench.new()
+  bench.set_rules([(12, "500")])
+  _ = bench.press("1aAsh Farm\rN1..N3\r")
+  bench
+}
+
+// Starts the next run, and records a reading for each word.
+fn Bench.run(edit self, cells: Str) -> Text {
+  _ = @press("1sy")
+  @record(cells)
+}
+
+test "with the top cleared, OVER is no reading" {
+  var bench = ranged_bench()
+  bench.set_rules([(12, "")])
+  _ = bench.run("50 0 21 21 30 OVER 50")
+  expect reported() == "accepted 21, accepted 30, no reading"
+  expect bench.queued_notes() == ["rerun rich?"]
+}
+
+test "a sample at the top is accepted, and one above it spoils the next too" {
+  var bench = ranged_bench()
+  (second, outcome) =
+    each(("500", "accepted 500, accepted 30"), ("500.1", "over range, carry-over"))
+  _ = bench.run("50 0 21 21 {second} 30 50")
+  expect reported() == "accepted 21, {outcome}"
+}
+
+test "a cell that says it's over range is shown and written as OVER, after a restart too" {
+  var bench = ranged_bench()
+  _ = bench.run("50 0 21 21 30 {each("over", ">500")} 50")
+  expect reported() == "accepted 21, accepted 30, over range"
+  expect io.read_text("lab/runs/run-001-results.csv").contains(",N3,OVER,over range,")
+  bench = Bench.new()
+  expect bench.press("2").contains("N3 #1 Ash Farm OVER over range")
+}
+
 test "whichever call to the disk fails, the screen shows the lab that's saved" {
   var bench = Bench.new()
   _ = bench.press("aAsh\rN1\rsy1aBirch\rX,Y\r")
