@@ -94,14 +94,14 @@ test "an older folder's recorded run keeps its ids, verdicts and results" {
   expect io.read_text("lab/runs/run-001-results.csv")
     == "\u{feff}"
       + [
-        "id,kind,batch,customer,sample,reading,verdict,result",
-        "R1-T1-A1,check,,,,50,passed,",
-        "R1-T1-A2,blank,,,,0,passed,",
-        `"R1-T1-A3","sample","1","Ash Farm","N1","-400","accepted","-400"`,
-        `"R1-T1-A4","duplicate","1","Ash Farm","N1","-400","passed",""`,
-        "R1-T1-A5,sample,1,Ash Farm,N2,20000,accepted,20000",
-        "R1-T1-A6,sample,1,Ash Farm,N3,9,accepted,9",
-        "R1-T1-A7,check,,,,50,passed,",
+        "id,kind,batch,customer,sample,reading,verdict,result,dilution",
+        "R1-T1-A1,check,,,,50,passed,,",
+        "R1-T1-A2,blank,,,,0,passed,,",
+        `"R1-T1-A3","sample","1","Ash Farm","N1","-400","accepted","-400","1"`,
+        `"R1-T1-A4","duplicate","1","Ash Farm","N1","-400","passed","","1"`,
+        "R1-T1-A5,sample,1,Ash Farm,N2,20000,accepted,20000,1",
+        "R1-T1-A6,sample,1,Ash Farm,N3,9,accepted,9,1",
+        "R1-T1-A7,check,,,,50,passed,,",
         "",
       ].join("\r\n")
 }

@@ -1,5 +1,5 @@
 // Puts the outcome of a measured run into words, for the screen and the reports.
-import ./rules { Reading }
+import ./rules { Dilution, Reading }
 import ./runs { Run }
 import ./tray
 import ./verdicts { Stretch, Verdict }
@@ -20,6 +20,22 @@ pub fn reading_text(reading: Reading?) -> Text {
     some(:over) => "OVER"
     none => ""
   }
+}
+
+// Returns an accepted reading multiplied back by its sample's dilution.
+pub fn result_text(reading: Reading?, dilution: Dilution) -> Text {
+  if reading is some(:exactly(amount)) { return millionths_text(i128(amount.units) * dilution) }
+  if dilution > 1 {
+    panic("a diluted sample is accepted only with an exact reading")
+  }
+
+  reading_text(reading)
+}
+
+// Writes a number as a reading is written. A result can be too large for a Decimal.
+pub fn millionths_text(millionths: i128) -> Text {
+  (sign, size) = if millionths < 0 { ("-", -millionths) } else { ("", millionths) }
+  "{sign}{size / 1_000_000}.{Int(size % 1_000_000).zero_pad(6)}".without_trailing_zeros()
 }
 
 pub fn tally(judged: [Verdict]) -> Text {

@@ -30,3 +30,27 @@ test "a reading is written exactly" (amount: Amount, limit: Limit) {
     and number.units == amount.units
   expect reading_text(:less_than(limit)) == "<" + reading_text(:exactly(limit))
 }
+
+test "a result is written exactly, however large" {
+  expect result_text(:exactly(123.4567), 10) == "1234.567"
+  expect result_text(:exactly(0.25), 400) == "100"
+  expect result_text(:exactly(999_999_999.999999), 10_000) == "9999999999999.99"
+  expect result_text(:exactly(999_999_999.999999), 9999) == "9998999999999.990001"
+  expect result_text(:exactly(1_000_000_000), 10_000) == "10000000000000"
+}
+
+test "an undiluted result is written just as its reading is" (reading: Reading) {
+  expect result_text(reading, 1) == reading_text(reading)
+}
+
+test "a result is the reading added up once for each time that it was diluted" (
+  amount: Amount,
+  dilution: Dilution,
+) {
+  var total = i128(0)
+  for _ in 0..dilution { total += amount.units }
+  (whole, fraction) = result_text(:exactly(amount), dilution).cut('.')
+  digits = whole.trim_prefix("-") + (fraction else "").pad_end(6, '0')
+  expect digits == "{total}".trim_prefix("-").pad_start(7, '0')
+  expect whole.starts_with("-") == (total < 0)
+}

@@ -119,7 +119,9 @@ test "the cup list reads back once it has been filled in" (first: Amount, rest: 
   var lines = Report.cup_list.contents(run_three()).lines().map(line => copy line)
   readings.extend(rest)
   for at, reading in readings {
-    if reading is some(amount) { lines[at + 1].add(amount.text()) }
+    var cells = lines[at + 1].split(',').map(cell => copy cell)
+    if reading is some(amount) { cells[5] = amount.text() }
+    lines[at + 1] = cells.join(",")
   }
 
   expect parsed(lines.join("\n")) == exact(readings)

@@ -102,38 +102,49 @@ fn grid_cell(cup: Cup) -> Text {
   if cup.soil() is some(sample) { "#{sample.batch} {cup.title()}" } else { cup.title() }
 }
 
-// The list for the instrument. With its last column filled in, it's a file of readings.
+// The list for the instrument. With its empty column filled in, it's a file of readings.
 fn cup_list(run: Run) -> Text {
   var sheet = csv.Writer.for_people(',')
-  sheet.write_row(cup_columns + ["reading"])
-  for at in 0..run.cups.size { sheet.write_row(cup_cells(run, at) + [""]) }
+  sheet.write_row(cup_columns + ["reading", "dilution"])
+  for at in 0..run.cups.size {
+    sheet.write_row(cup_cells(run, at) + ["", dilution_cell(run.cups[at])])
+  }
+
   sheet.take_text()
 }
 
-// The row names this cup and its sample. Its last cell, the result, has the cup's own reading if
+// The row names this cup and its sample. Its result is the cup's own reading times its dilution if
 // that can be trusted, and is otherwise empty.
 spec fn is_result_row(row: [Text], run: Run, at: Size) -> Bool {
   measured = run.measured()
-  row.size == 8
+  row.size == 9
     and at < measured.size
     and row[0] == run.cup_id(at)
     and (if run.cups[at] is :sample(sample) {
-      row[2] == signed_decimal(sample.batch) and row[3] == sample.customer and row[4] == sample.name
+      row[2] == signed_decimal(sample.batch)
+        and row[3] == sample.customer
+        and row[4] == sample.name
+        and row[8] == decimal(sample.dilution)
     })
     and if verdicts.is_trustworthy(measured, at, run.rules) {
-      row[7] == outcome.reading_text(measured[at].reading)
+      run.cups[at] is :sample(sample)
+        and if measured[at].reading is some(:exactly(amount)) {
+          row[7] == outcome.millionths_text(amount.units * sample.dilution)
+        } else {
+          sample.dilution == 1 and row[7] == outcome.reading_text(measured[at].reading)
+        }
     } else {
       row[7] == ""
     }
 }
 
-// Every reading is on record here, but only an accepted one is repeated as a result.
+// Every reading is on record here, but only an accepted one is given a result.
 fn results(run: Run) -> Text {
   claim csv.Writer.write_row.calls.size == run.measured().size + 1
   claim before csv.Writer.write_row(_, row) {
     written = csv.Writer.write_row.calls.size
     if written == 0 {
-      row.size == 8 and row[7] == "result"
+      row.size == 9 and row[7] == "result"
     } else {
       is_result_row(row, run, written - 1)
     }
@@ -141,11 +152,23 @@ fn results(run: Run) -> Text {
 
   measured = run.measured()
   var sheet = csv.Writer.for_people(',')
-  sheet.write_row(cup_columns + ["reading", "verdict", "result"])
+  sheet.write_row(cup_columns + ["reading", "verdict", "result", "dilution"])
   for at, verdict in run.verdicts() {
-    reading = outcome.reading_text(measured[at].reading)
-    accepted = if verdict is :accepted { reading } else { "" }
-    sheet.write_row(cup_cells(run, at) + [reading, outcome.verdict_text(verdict), accepted])
+    (cup, reading) = (run.cups[at], measured[at].reading)
+    accepted = if verdict is :accepted and cup is :sample(sample) {
+      outcome.result_text(reading, sample.dilution)
+    } else {
+      ""
+    }
+
+    sheet.write_row(
+      cup_cells(run, at) + [
+        outcome.reading_text(reading),
+        outcome.verdict_text(verdict),
+        accepted,
+        dilution_cell(cup),
+      ]
+    )
   }
 
   byte_order_mark + sheet.take_text()
@@ -165,4 +188,8 @@ fn cup_cells(run: Run, at: Size) -> List<Text> {
   cup = run.cups[at]
   sample = cup.soil() else return [run.cup_id(at), cup.kind(), "", "", ""]
   [run.cup_id(at), cup.kind(), "{sample.batch}", sample.customer, sample.name]
+}
+
+fn dilution_cell(cup: Cup) -> Text {
+  if cup.soil() is some(sample) { "{sample.dilution}" } else { "" }
 }

@@ -42,11 +42,11 @@ test "the tray map's heading gives the folder's code" {
 
 test "the cup list gives each cup an id that names its run" {
   expect Report.cup_list.contents(small_run()).lines()[..5] == [
-    "id,kind,batch,customer,sample,reading",
-    "R7-T1-A1,check,,,,",
-    "R7-T1-A2,blank,,,,",
-    "R7-T1-A3,sample,1,Ash Farm,S1,",
-    "R7-T1-B1,duplicate,1,Ash Farm,S1,",
+    "id,kind,batch,customer,sample,reading,dilution",
+    "R7-T1-A1,check,,,,,",
+    "R7-T1-A2,blank,,,,,",
+    "R7-T1-A3,sample,1,Ash Farm,S1,,1",
+    "R7-T1-B1,duplicate,1,Ash Farm,S1,,1",
   ]
 }
 
@@ -55,17 +55,29 @@ test "only an accepted reading is given as a result, and the rest are on the rer
   run.record(exact([50, -0.1, 200, 210, 3, 1.25, 50]))
   expect each(Report.results, Report.rerun_list).contents(run).starts_with("\u{feff}")
   expect Report.results.contents(run).lines() == [
-    "id,kind,batch,customer,sample,reading,verdict,result",
-    "R7-T1-A1,check,,,,50,passed,",
-    `"R7-T1-A2","blank","","","","-0.1","passed",""`,
-    "R7-T1-A3,sample,1,Ash Farm,S1,200,accepted,200",
-    "R7-T1-B1,duplicate,1,Ash Farm,S1,210,passed,",
-    "R7-T1-B2,blank,,,,3,FAILED,",
-    "R7-T1-B3,sample,1,Ash Farm,S2,1.25,blank failed,",
-    "R7-T2-A1,check,,,,50,passed,",
+    "id,kind,batch,customer,sample,reading,verdict,result,dilution",
+    "R7-T1-A1,check,,,,50,passed,,",
+    `"R7-T1-A2","blank","","","","-0.1","passed","",""`,
+    "R7-T1-A3,sample,1,Ash Farm,S1,200,accepted,200,1",
+    "R7-T1-B1,duplicate,1,Ash Farm,S1,210,passed,,1",
+    "R7-T1-B2,blank,,,,3,FAILED,,",
+    "R7-T1-B3,sample,1,Ash Farm,S2,1.25,blank failed,,1",
+    "R7-T2-A1,check,,,,50,passed,,",
   ]
   expect Report.rerun_list.contents(run).lines()
     == ["id,kind,batch,customer,sample,reason", "R7-T1-B3,sample,1,Ash Farm,S2,blank failed"]
+}
+
+test "a result is the reading times the dilution, and the reading is written as read" {
+  var queue = soils("oo")
+  queue[0].dilution = 25
+  var run = Run.new(7, Moment.epoch(), Rules {}, queue)
+  run.record(exact([50, 0, 5.1, 5.2, 12, 50]))
+  expect Report.results.contents(run).lines()[3..6] == [
+    "R7-T1-A3,sample,1,Ash Farm,S1,5.1,accepted,127.5,25",
+    "R7-T1-A4,duplicate,1,Ash Farm,S1,5.2,passed,,25",
+    "R7-T1-A5,sample,1,Ash Farm,S2,12,accepted,12,1",
+  ]
 }
 
 table Name | text: Str {

@@ -15,6 +15,8 @@ pub type Thousandths = Decimal(3)
 pub type Rate = Thousandths where 0 <= it <= 100  // This is a percentage too.
 pub type Count = Int where it >= 1
 pub type TraySide = Int where 1 <= it <= 26  // Each row has a letter.
+pub const max_dilution = 10_000
+pub type Dilution = Int where 1 <= it <= max_dilution
 pub type DilutionStep = Int where 2 <= it <= 100
 
 // A code has no dash, so an id shows where it ends.

@@ -1,4 +1,5 @@
 // The customers' samples.
+import ./rules { Dilution }
 
 // How strong a sample is expected to be.
 pub type Level = faint | ordinary | rich
@@ -15,6 +16,8 @@ pub data Sample {
   // What that run showed. Its readings are in doubt, so these only add to the level.
   seemed_rich: Bool = false,
   seemed_faint: Bool = false,
+  // The sample is this many times as strong as what goes in its cup.
+  dilution: Dilution = 1,
 }
 
 pub fn Sample.may_be_rich(self) -> Bool { @level is :rich or @seemed_rich }

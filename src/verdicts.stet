@@ -1,5 +1,6 @@
 // Decides which results of a run can be trusted.
 import ./rules { Amount, Reading, Rules, Trace }
+import ./samples { Sample }
 import ./sequence { Cup }
 
 // A cup and what the instrument read in it, if anything.
@@ -34,6 +35,7 @@ pub table Doubt    | reason: Str {
   blank_failed     | "blank failed"
   carry_over       | "carry-over"
   duplicate_failed | "duplicate failed"
+  too_dilute       | "too dilute"
 }
 
 // A control passes or fails, and a sample is accepted or rerun.
@@ -136,6 +138,14 @@ spec fn has_bad_duplicate(run: [Measured], at: Int, rules: Rules) -> Bool {
   }
 }
 
+// The sample was diluted, and read faint or <N.
+spec fn is_too_dilute(measured: Measured, rules: Rules) -> Bool {
+  measured.cup is :sample(sample)
+    and sample.dilution > 1
+    and (measured.reading is some(:less_than(_))
+      or (measured.amount() is some(own) and own <= rules.faint_up_to))
+}
+
 pub spec fn is_trustworthy(run: [Measured], at: Int, rules: Rules) -> Bool {
   run[at].cup is :sample(_)
     and run[at].reading is not none
@@ -146,6 +156,7 @@ pub spec fn is_trustworthy(run: [Measured], at: Int, rules: Rules) -> Bool {
     and not may_hold_trace(run, at, rules)
     and not is_doubted_by_rate(run, at, rules)
     and not has_bad_duplicate(run, at, rules)
+    and not is_too_dilute(run[at], rules)
 }
 
 // Each reason is given only if none of those above it applies.
@@ -157,6 +168,7 @@ spec fn first_doubt(run: [Measured], at: Int, rules: Rules) -> Doubt? {
   if follows_bad_blank(run, at, rules) { return :blank_failed }
   if may_hold_trace(run, at, rules) or is_doubted_by_rate(run, at, rules) { return :carry_over }
   if has_bad_duplicate(run, at, rules) { return :duplicate_failed }
+  if is_too_dilute(run[at], rules) { return :too_dilute }
   none
 }
 
@@ -173,6 +185,11 @@ pub fn verdict(run: [Measured], at: Size, rules: Rules) -> Verdict {
   // No customer is given a number from beyond the instrument's range, where it flattens out.
   claim if result is :accepted {
     run[at].amount() is some(own) and if rules.top_of_range is some(top) { own <= top }
+  }
+
+  // Nor is the instrument's noise, or a number that's only a bound, multiplied up.
+  claim if result is :accepted and run[at].cup is :sample(sample) and sample.dilution > 1 {
+    run[at].reading is some(:exactly(own)) and own > rules.faint_up_to
   }
 
   // No customer is told that there's less than nothing, beyond the instrument's noise.
@@ -193,7 +210,7 @@ pub fn verdict(run: [Measured], at: Size, rules: Rules) -> Verdict {
   }
 
   if run[at].cup is :sample(sample) {
-    reason = doubt(run, at, sample.level is :faint, rules) else return :accepted
+    reason = doubt(run, at, sample, rules) else return :accepted
     return :rerun(reason)
   }
 
@@ -243,7 +260,7 @@ pub fn untrusted_stretches(run: [Measured], rules: Rules) -> List<Stretch> {
   stretches
 }
 
-fn doubt(run: [Measured], at: Size, is_expected_faint: Bool, rules: Rules) -> Doubt? {
+fn doubt(run: [Measured], at: Size, sample: Sample, rules: Rules) -> Doubt? {
   require at < run.size
 
   if not checks_passed(run, at, rules) { return :check_failed }
@@ -257,12 +274,17 @@ fn doubt(run: [Measured], at: Size, is_expected_faint: Bool, rules: Rules) -> Do
     return :blank_failed
   }
 
-  is_faint = is_expected_faint or reading <= rules.faint_up_to
+  reads_faint = reading <= rules.faint_up_to
+  is_faint = sample.level is :faint or reads_faint
   if is_faint and at > 0 and may_leave_trace(run[at - 1], rules) { return :carry_over }
   if may_be_swamped(run, at, rules) { return :carry_over }
 
   if duplicate_of(run, at) is some(twin) and not control_passed(run, twin, rules) {
     return :duplicate_failed
+  }
+
+  if sample.dilution > 1 and (reads_faint or run[at].reading is some(:less_than(_))) {
+    return :too_dilute
   }
 
   none

@@ -2,10 +2,10 @@ import ./helpers { soils }
 import ./rules { Limit, Number }
 
 // Each word is a cup's letter, as in `helpers.sketch`, and then its reading if it has one. A
-// reading of OVER is written as >.
+// reading of OVER is written as >, and an x is an ordinary sample that's diluted by 2.
 fn measured(words: Str) -> List<Measured> {
   words.words().map(word => {
-    sample = soils(word[..1])[0]
+    sample = Sample { ..soils(word[..1])[0], dilution: if word[0] == 'x' { 2 } else { 1 } }
     cup: Cup = match word[0] {
       'C' => :check
       'B' => :blank
@@ -174,6 +174,17 @@ test "a check after soil that's over range has its trace taken off, if the soil 
   expect judged(each("C50 B0 o80 C49", "C50 B0 o> C45"), rules) == "over_range"
   expect judged("C50 B0 o80 C48.999999", rules) == "check_failed"
   expect judged("C50 B0 o60 C45", rules) == "ok"
+}
+
+test "a diluted sample that reads faint or <N is too dilute, if nothing else is wrong" {
+  expect judged("C50 B0 x5.000001 x5 x-0.5 x<0.01 o5 C50")
+    == "ok too_dilute too_dilute too_dilute ok"
+  expect judged("C50 B0 x0.4 x<0.4 C50", Rules { faint_up_to: 0.1 }) == "ok too_dilute"
+  expect judged("C50 B0 x5 d9 x-1 o100 x5 C50") == "duplicate_failed below_zero ok carry_over"
+}
+
+test "rich, traces and the top go by a diluted cup as it was read" {
+  expect judged("C50 B0 x99 o1 x500 o5.1 C50", ranged) == "ok ok ok ok"
 }
 
 test "each control is shown as passed or failed" {

@@ -347,7 +347,7 @@ fn Bench.record(edit self, cells: Str) -> Text {
   @press("2l\ry")
 }
 
-// Returns the last two columns of each sample's row in the results file of run 1.
+// Returns each sample's verdict and result, from the results file of run 1.
 fn reported() -> Text {
   rows = csv.rows(io.read_text("lab/runs/run-001-results.csv"), ',')
   rows.filter(row => row[1] == "sample").map(row => copy "{row[6]} {row[7]}".trim()).join(", ")
