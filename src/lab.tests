@@ -178,3 +178,13 @@ test "if soil reads as it did before, its trace reaches no faint rerun and no ch
     }
   }
 }
+
+test "a rerun's dilution changes by its own run's step, even if its duplicate is past a check" {
+  var lab = Lab.new()
+  lab.rules = Rules { top_of_range: 500, dilution_step: 3, samples_between_checks: 1 }
+  lab.add_batch("Ash", ["N1"], :ordinary, false)
+  lab.start_run(now)
+  lab.rules = Rules {}
+  lab.record_readings(0, exact([50, 0, 499, 50, 0, 501, 50]))
+  expect lab.queue.samples.map(sample => sample.dilution) == [3]
+}

@@ -174,11 +174,15 @@ fn results(run: Run) -> Text {
   byte_order_mark + sheet.take_text()
 }
 
+// Here the dilution is the one that the sample comes back at.
 fn rerun_list(run: Run) -> Text {
-  var sheet = csv.Writer.for_people(',')
-  sheet.write_row(cup_columns + ["reason"])
+  again = run.reruns()
+  var sheet = csv.Writer.for_people(','), turn = 0
+  sheet.write_row(cup_columns + ["reason", "dilution"])
   for at, verdict in run.verdicts() {
-    if verdict is :rerun(doubt) { sheet.write_row(cup_cells(run, at) + [doubt.reason]) }
+    :rerun(doubt) = verdict else continue
+    sheet.write_row(cup_cells(run, at) + [doubt.reason, "{again[turn].dilution}"])
+    turn += 1
   }
 
   byte_order_mark + sheet.take_text()

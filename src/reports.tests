@@ -64,8 +64,10 @@ test "only an accepted reading is given as a result, and the rest are on the rer
     "R7-T1-B3,sample,1,Ash Farm,S2,1.25,blank failed,,1",
     "R7-T2-A1,check,,,,50,passed,,",
   ]
-  expect Report.rerun_list.contents(run).lines()
-    == ["id,kind,batch,customer,sample,reason", "R7-T1-B3,sample,1,Ash Farm,S2,blank failed"]
+  expect Report.rerun_list.contents(run).lines() == [
+    "id,kind,batch,customer,sample,reason,dilution",
+    "R7-T1-B3,sample,1,Ash Farm,S2,blank failed,1",
+  ]
 }
 
 test "a result is the reading times the dilution, and the reading is written as read" {
@@ -121,6 +123,6 @@ test "each sample is in the files once, as a result or a rerun, whatever it's ca
   }
 
   unreported = rows.filter(row => row[7] == "")
-  expect rows_of(:rerun_list, run) == unreported.map(row => row[..5] + [row[6]])
+  expect rows_of(:rerun_list, run) == unreported.map(row => row[..5] + [row[6], "1"])
   expect run.reruns().map(sample => sample.name) == unreported.map(row => row[4])
 }

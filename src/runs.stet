@@ -1,6 +1,6 @@
 // A run that has been started. Its tray and its rules are fixed.
 import json { Json }
-import ./rules { Amount, Reading, Rules }
+import ./rules { Amount, Dilution, DilutionStep, Reading, Rules, max_dilution }
 import ./samples { Level, Sample }
 import ./sequence { Cup }
 import ./tray
@@ -193,6 +193,12 @@ pub fn Run.reruns(self) -> List<Sample> {
         seemed_rich: verdicts.seems_rich(@measured(), at, @rules),
         seemed_faint: (reading is some(amount) and amount <= @rules.faint_up_to)
           or verdicts.is_doubted_by_rate(@measured(), at, @rules),
+        dilution: dilution_for_rerun(
+          sample.dilution,
+          verdicts.is_either_over(@measured(), at, @rules),
+          verdict,
+          @rules.dilution_step,
+        ),
       }
     }
   }
@@ -209,11 +215,39 @@ pub fn Run.reruns(self) -> List<Sample> {
         seemed_rich: verdicts.seems_rich(measured, at, @rules),
         seemed_faint: (reading is some(amount) and amount <= @rules.faint_up_to)
           or verdicts.may_be_swamped(measured, at, @rules),
+        dilution: dilution_for_rerun(
+          sample.dilution,
+          verdicts.needs_more_dilution(measured, at, @rules),
+          verdict,
+          @rules.dilution_step,
+        ),
       })
     }
   }
 
   again
+}
+
+fn dilution_for_rerun(
+  was: Dilution,
+  was_over_range: Bool,
+  verdict: Verdict,
+  step: DilutionStep,
+) -> Dilution {
+  claim if was_over_range {
+    result == min(was * step, 10_000)
+  } else if verdict is :rerun(:too_dilute) {
+    (result - 1) * step < was <= result * step
+  } else {
+    result == was
+  }
+
+  // No sample comes back at a dilution that has just been of no use, unless there's none higher.
+  claim if was_over_range { result > was or was == 10_000 }
+  claim if not was_over_range and verdict is :rerun(:too_dilute) and was > 1 { result < was }
+
+  if was_over_range { return min(was * step, max_dilution) }
+  if verdict is :rerun(:too_dilute) { was.ceil_div(step) } else { was }
 }
 
 // Even a doubtful reading shows where the next run needs blanks. A technician's own mark is kept.

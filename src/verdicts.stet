@@ -357,6 +357,23 @@ pub fn seems_rich(run: [Measured], at: Size, rules: Rules) -> Bool {
     or (duplicate_of(run, at) is some(twin) and may_leave_trace(run[twin], rules))
 }
 
+// The sample was over range, or the next soil is its duplicate and that was.
+pub spec fn is_either_over(run: [Measured], at: Int, rules: Rules) -> Bool {
+  is_over(run[at], rules) or any twin in at + 1..run.size {
+    run[twin].cup is :duplicate(_)
+      and is_over(run[twin], rules)
+      and every i in at + 1..twin { run[i].cup is :check | :blank }
+  }
+}
+
+pub fn needs_more_dilution(run: [Measured], at: Size, rules: Rules) -> Bool {
+  require at < run.size
+  claim result == is_either_over(run, at, rules)
+
+  run[at].is_over_range(rules)
+    or (duplicate_of(run, at) is some(twin) and run[twin].is_over_range(rules))
+}
+
 spec fn is_below_rich(measured: Measured, rules: Rules) -> Bool {
   measured.amount() is some(reading) and reading < rules.rich_from and not is_over(measured, rules)
 }

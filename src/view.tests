@@ -488,6 +488,38 @@ test "a cell that says it's over range is shown and written as OVER, after a res
   expect bench.press("2").contains("N3 #1 Ash Farm OVER over range")
 }
 
+fn Bench.dilutions(self) -> List<Int> {
+  @state.lab.queue.samples.map(sample => Int(sample.dilution))
+}
+
+// Returns each sample's name, reason and dilution, from the rerun list of run 1.
+fn listed_reruns() -> Text {
+  rows = csv.rows(io.read_text("lab/runs/run-001-rerun.csv"), ',')
+  rows[1..].map(row => row[4..].join(" ")).join(", ")
+}
+
+test "a sample that's over range comes back diluted, and its result is multiplied back" {
+  var bench = ranged_bench()
+  _ = bench.run("50 0 21 21 500.1 30 50")
+  expect listed_reruns() == "N2 over range 10, N3 carry-over 1" and bench.dilutions() == [10, 1]
+  expect bench.state.lab.next_run().map(cup => cup.title()).join(", ")
+    == "Check, Blank, N2, N2 (dup), Blank, N3, Check"
+  _ = bench.run("50 0 123.4567 125 0 30 50")
+  results = io.read_text("lab/runs/run-002-results.csv")
+  expect results.contains(",N2,123.4567,accepted,1234.567,10\r")
+  expect results.contains(",N3,30,accepted,30,1\r")
+}
+
+test "a sample comes back diluted if it or its duplicate was over range, whatever its reason" {
+  var bench = ranged_bench()
+  (cells, reruns) = each(
+    ("21 21 30 5001", "N1 check failed 1, N2 check failed 1, N3 check failed 10"),
+    ("499 501 30 12", "N1 duplicate failed 10, N2 carry-over 1"),
+  )
+  _ = bench.run("50 0 {cells} 50")
+  expect listed_reruns() == reruns
+}
+
 test "whichever call to the disk fails, the screen shows the lab that's saved" {
   var bench = Bench.new()
   _ = bench.press("aAsh\rN1\rsy1aBirch\rX,Y\r")
