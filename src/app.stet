@@ -7,6 +7,7 @@ import ./queue { Direction, Queue }
 import ./readings
 import ./reports { Report }
 import ./rule_form { Rule }
+import ./rules { Dilution }
 import ./runs { Run }
 import ./samples { Level, Sample }
 import ./sequence
@@ -46,6 +47,7 @@ pub table Screen | key: Char | title: Str {
 pub type Dialog =
   | new_batch(BatchForm)
   | set_rule(Rule, typed: Text)
+  | set_dilution(DilutionForm)
   | start_run
   | withdraw_run
   | choose_file(names: List<Text>, cursor: Size)
@@ -58,6 +60,9 @@ pub data BatchForm {
   level: Level = :ordinary,
 }
 
+// This is for the selected sample, which can't change while the form is open.
+pub data DilutionForm { sample: Sample, is_for_batch: Bool, typed: Text = "" }
+
 // What came of the last action.
 pub type Notice = done(Text) | refused(Text)
 
@@ -67,8 +72,12 @@ pub type Edit =
   | move_batch(Direction)
   | toggle_rush
   | set_level(Level)
+  | dilute_sample(Dilution)
+  | dilute_batch(Dilution)
   | remove_sample
   | remove_batch
+
+const no_sample_selected = "Select a sample. Checks and blanks are placed for you."
 
 pub fn App.new(root: Path, take lab: Lab) -> App {
   App { root, run_at: max(lab.runs.size - 1, 0), lab }
@@ -92,8 +101,7 @@ pub fn App.add_batch(edit self, form: BatchForm) {
 }
 
 pub fn App.edit_selected(edit self, change: Edit) {
-  (at, sample) =
-    @selected_sample() else return @refuse("Select a sample. Checks and blanks are placed for you.")
+  (at, sample) = @selected_sample() else return @refuse(no_sample_selected)
 
   var changed = copy @lab
   apply(change, edit changed.queue, at) catch blocked {
@@ -104,13 +112,25 @@ pub fn App.edit_selected(edit self, change: Edit) {
   }
 
   if changed.queue != @lab.queue and not @commit_with_undo(changed) { return }
+  @dialog = none
   @notice = match change {
     :remove_sample => :done("Removed {sample.name}. Press u to undo.")
     :remove_batch => :done("Removed batch #{sample.batch}. Press u to undo.")
     :move_sample(_) | :move_batch(_) | :toggle_rush | :set_level(_) => none
+    :dilute_sample(_) | :dilute_batch(_) => none
   }
 
   @select(sample.batch, sample.name)
+}
+
+pub fn App.ask_for_dilution(edit self, is_for_batch: Bool) {
+  (_, sample) = @selected_sample() else return @refuse(no_sample_selected)
+  @open(:set_dilution(DilutionForm { sample, is_for_batch }))
+}
+
+pub fn App.set_dilution(edit self, form: DilutionForm) {
+  dilution = rule_form.parse_dilution(form.typed) catch invalid { return @refuse(invalid.message) }
+  @edit_selected(if form.is_for_batch { :dilute_batch(dilution) } else { :dilute_sample(dilution) })
 }
 
 pub fn App.undo(edit self) {
@@ -255,6 +275,8 @@ fn apply(change: Edit, edit waiting: Queue, at: Size) {
     :move_batch(direction) => waiting.move_group(at, direction)
     :toggle_rush => waiting.set_rush(sample.batch, not sample.is_rush)
     :set_level(level) => waiting.set_level(at, level)
+    :dilute_sample(dilution) => waiting.dilute_sample(at, dilution)
+    :dilute_batch(dilution) => waiting.dilute_batch(sample.batch, dilution)
     :remove_sample => waiting.remove_sample(at)
     :remove_batch => waiting.remove_batch(sample.batch)
   }

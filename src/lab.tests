@@ -117,7 +117,7 @@ test "a rerun that was over range is rich, and the sample after it is faint?" {
   if each(false, true) { (readings[3], readings[5]) = (:over, :over) }
   lab.record_readings(0, readings)
   expect lab.queue.samples.map(sample => sample.notes())
-    == ["rerun rich?", "rerun faint?", "rerun rich", "rerun faint?"]
+    == ["rerun rich? x10", "rerun faint?", "rerun rich x10", "rerun faint?"]
 }
 
 test "a new mark replaces what a rerun's last run showed" {

@@ -1,5 +1,6 @@
 // The samples that are waiting for the next run, in the technician's order.
 import json { Json }
+import ./rules { Dilution }
 import ./samples { Level, Sample }
 
 pub type Queue { pub readonly samples: List<Sample> = [] }
@@ -87,6 +88,25 @@ pub fn Queue.set_level(edit self, at: Size, level: Level) {
   })
 
   @samples[at] = Sample { ..@samples[at], level, seemed_rich: false, seemed_faint: false }
+}
+
+pub fn Queue.dilute_sample(edit self, at: Size, dilution: Dilution) {
+  require at < @samples.size
+  claim @samples == (old @samples).with_item_at(at, Sample { ..(old @samples)[at], dilution })
+
+  @samples[at].dilution = dilution
+}
+
+pub fn Queue.dilute_batch(edit self, batch: Int, dilution: Dilution) {
+  claim @samples.size == (old @samples).size and every at, was in old @samples {
+    @samples[at] == if was.batch == batch { Sample { ..was, dilution } } else { was }
+  }
+
+  @samples = @samples.map(sample => if sample.batch == batch {
+    Sample { ..sample, dilution }
+  } else {
+    sample
+  })
 }
 
 pub fn Queue.remove_sample(edit self, at: Size) {

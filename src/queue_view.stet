@@ -1,6 +1,6 @@
 // The screen on which the next run is arranged.
 import extra/term_ui as ui
-import ./app { App, BatchForm, Edit }
+import ./app { App, BatchForm, DilutionForm, Edit }
 import ./look
 import ./rule_form
 import ./rules { Rules }
@@ -31,7 +31,7 @@ const edit_keys: List<(Char, Edit)> = [
 
 pub const key_hints: List<Text> = [
   "a add  A add rush  K/J move sample  [/] move batch  ! rush on/off  u undo",
-  "f/o/r faint/ordinary/rich  x/X remove sample/batch  s start the run",
+  "f/o/r faint/ordinary/rich  d/D dilute  x/X remove sample/batch  s start the run",
 ]
 
 pub fn show(edit state: App) {
@@ -46,6 +46,8 @@ pub fn show(edit state: App) {
 
   if ui.is_pressed(:char('a')) { state.open(:new_batch(BatchForm { is_rush: false })) }
   if ui.is_pressed(:char('A')) { state.open(:new_batch(BatchForm { is_rush: true })) }
+  if ui.is_pressed(:char('d')) { state.ask_for_dilution(is_for_batch: false) }
+  if ui.is_pressed(:char('D')) { state.ask_for_dilution(is_for_batch: true) }
   if ui.is_pressed(:char('s')) { state.ask_to_start() }
   if ui.is_pressed(:char('u')) { state.undo() }
   for (key, change) in edit_keys {
@@ -101,6 +103,27 @@ pub fn batch_dialog(edit state: App, take form: BatchForm) {
 
   state.dialog = :new_batch(form)
   if is_submitted { state.add_batch(form) }
+  if is_canceled { state.close_dialog() }
+}
+
+pub fn dilution_dialog(edit state: App, take form: DilutionForm) {
+  var is_submitted = false, is_canceled = false
+  question = if form.is_for_batch {
+    "For all the queued samples of {form.sample.batch_title()}."
+  } else {
+    "For {form.sample.name} of {form.sample.batch_title()}. It's now {form.sample.dilution}."
+  }
+
+  ui.dialog("dilution", "Dilution", width: :fixed(60), () => {
+    ui.text(question)
+    is_submitted = look.field("New value", edit form.typed)
+    look.notice_line(state.notice)
+    look.key_hint("Enter set  Esc cancel")
+    is_canceled = ui.is_pressed(:escape)
+  })
+
+  state.dialog = :set_dilution(form)
+  if is_submitted { state.set_dilution(form) }
   if is_canceled { state.close_dialog() }
 }
 

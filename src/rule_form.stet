@@ -1,8 +1,8 @@
-// The lab's rules as a person reads and types them.
+// The lab's rules, and a sample's dilution, as a person reads and types them.
 import unicode
 import ./rules {
-  Count, DilutionStep, FolderCode, Limit, LowTop, Number, Percent, Rate, Rules, Tenths, Thousandths,
-  TraySide,
+  Count, Dilution, DilutionStep, FolderCode, Limit, LowTop, Number, Percent, Rate, Rules, Tenths,
+  Thousandths, TraySide,
 }
 
 pub table Rule           | title: Str               | meaning: Str {
@@ -75,6 +75,14 @@ pub fn set(edit current: Rules, rule: Rule, typed: Str) {
     :top_of_range => current.top_of_range = if text.is_empty() { none } else { parse_limit(text) }
     :dilution_step => current.dilution_step = parse_step(text)
   }
+}
+
+pub fn parse_dilution(typed: Str) -> Dilution {
+  if unicode.trim(typed).to_int() is some(number) and Dilution.of(number) is some(dilution) {
+    return dilution
+  }
+
+  fail Invalid { message: "Type a whole number from 1 to 10000." }
 }
 
 fn parse_count(text: Str) -> Count {

@@ -25,7 +25,7 @@ pub fn Sample.may_be_faint(self) -> Bool { @level is :faint or @seemed_faint }
 
 pub fn Sample.batch_title(self) -> Text { "#{@batch} {@customer}" }
 
-// Returns what's unusual about the sample, such as "rush rich".
+// Returns what's unusual about the sample, such as "rush rich x10".
 pub fn Sample.notes(self) -> Text {
   var notes = List<Text>()
   if @is_rush { notes.push("rush") }
@@ -33,7 +33,12 @@ pub fn Sample.notes(self) -> Text {
   if @level is not :ordinary { notes.push(@level.name) }
   if @seemed_rich and @level is not :rich { notes.push("rich?") }
   if @seemed_faint and @level is not :faint { notes.push("faint?") }
+  if @dilution_mark() is some(mark) { notes.push(mark) }
   notes.join(" ")
+}
+
+pub fn Sample.dilution_mark(self) -> Text? {
+  if @dilution > 1 { "x{@dilution}" } else { none }
 }
 
 pub spec fn is_among(sample: Sample, others: [Sample]) -> Bool {

@@ -29,6 +29,7 @@ pub fn show(edit state: App) {
   match copy state.dialog {
     some(:new_batch(form)) => queue_view.batch_dialog(edit state, form)
     some(:set_rule(rule, typed)) => rules_view.rule_dialog(edit state, rule, typed)
+    some(:set_dilution(form)) => queue_view.dilution_dialog(edit state, form)
     some(:start_run) => queue_view.start_dialog(edit state)
     some(:withdraw_run) => run_view.withdraw_dialog(edit state)
     some(:choose_file(files, cursor)) => run_view.file_dialog(edit state, files, cursor)

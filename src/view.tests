@@ -502,6 +502,7 @@ test "a sample that's over range comes back diluted, and its result is multiplie
   var bench = ranged_bench()
   _ = bench.run("50 0 21 21 500.1 30 50")
   expect listed_reruns() == "N2 over range 10, N3 carry-over 1" and bench.dilutions() == [10, 1]
+  expect bench.queued_notes() == ["rerun rich x10", "rerun faint?"]
   expect bench.state.lab.next_run().map(cup => cup.title()).join(", ")
     == "Check, Blank, N2, N2 (dup), Blank, N3, Check"
   _ = bench.run("50 0 123.4567 125 0 30 50")
@@ -520,6 +521,61 @@ test "a sample comes back diluted if it or its duplicate was over range, whateve
   expect listed_reruns() == reruns
 }
 
+test "d sets the selected sample's dilution, to a whole number from 1 to 10,000" {
+  var bench = ranged_bench()
+  expect bench.press("{down}{down}d").contains("For N2 of #1 Ash Farm. It's now 1.")
+  expect bench.press("{each("0", "10001", "2.5", "")}\r").contains("Type a whole number from 1 to")
+  expect bench.dilutions() == [1, 1, 1]
+  expect bench.press("\x15{down}25\r").contains("N2 #1 Ash Farm x25")
+  expect bench.press("d3{escape}").contains("N2 #1 Ash Farm x25")
+  expect Bench.new().dilutions() == [1, 25, 1]
+  expect bench.press("{home}{each("d", "D")}").contains("Select a sample.")
+  expect bench.press("u").contains("Undone.") and bench.dilutions() == [1, 1, 1]
+}
+
+test "D sets the dilution of a batch's queued samples, and one u takes that back" {
+  var bench = ranged_bench()
+  _ = bench.press("aBirch\rN1\rK{up}D4\r")
+  expect bench.dilutions() == [4, 4, 1, 4]
+  _ = bench.press("u")
+  expect bench.dilutions() == [1, 1, 1, 1]
+}
+
+test "moving, marking and withdrawing keep a dilution" {
+  var bench = ranged_bench()
+  _ = bench.press("D4\rd6\rJr!sywy")
+  expect Bench.new().queued_notes() == ["rush x4", "rush rich x6", "rush x4"]
+}
+
+test "a diluted sample has a result, or comes back less diluted only if it was too dilute" {
+  var bench = ranged_bench()
+  _ = bench.press("{down}{down}d25\r")
+  (second, check, outcome, reruns) = each(
+    ("5.1", "50", "accepted 127.5", ""),
+    ("5", "50", "too dilute", "N2 too dilute 3"),
+    ("<0.01", "50", "too dilute", "N2 too dilute 3"),
+    ("5", "60", "check failed", "N1 check failed 1, N2 check failed 25, N3 check failed 1"),
+  )
+  _ = bench.run("50 0 21 21 {second} 12 {check}")
+  expect reported().split_text(", ").list()[1] == outcome and listed_reruns() == reruns
+}
+
+test "a dilution goes no higher than 10,000" {
+  var bench = ranged_bench()
+  _ = bench.press("{down.repeat(3)}d2000\r")
+  _ = bench.run("50 0 21 21 30 OVER 50")
+  expect bench.queued_notes() == ["rerun rich x10000"]
+  _ = bench.run("50 0 OVER OVER 0 50")
+  expect bench.queued_notes() == ["rerun rich x10000"]
+}
+
+test "the largest reading at the largest dilution has an exact result" {
+  var bench = Bench.new()
+  _ = bench.press("aAsh Farm\rN1..N3\rd10000\r")
+  _ = bench.run("50 0 999999999.999999 999999999.999999 30 12 50")
+  expect reported() == "accepted 9999999999999.99, carry-over, accepted 12"
+}
+
 test "whichever call to the disk fails, the screen shows the lab that's saved" {
   var bench = Bench.new()
   _ = bench.press("aAsh\rN1\rsy1aBirch\rX,Y\r")
@@ -527,6 +583,7 @@ test "whichever call to the disk fails, the screen shows the lab that's saved" {
   (question, answer) = each(
     ("", "J"),
     ("", "u"),
+    ("d4", "\r"),
     ("aCedar\rZ", "\r"),
     ("3\r2", "\r"),
     ("s", "y"),
@@ -583,6 +640,9 @@ test "a clean run has nothing to rerun" {
   expect report_names() == "run-001-cups.csv run-001-rerun.csv run-001-results.csv run-001-tray.txt"
 }
 
+// Where there's no sample to dilute, 7 and Enter do nothing.
+const rearranging_keys: List<Text> = ["K", "J", "[", "]", "!", "f", "o", "r", "d7\r", "D7\r"]
+
 type Step =
   | add(is_rush: Bool)
   | rearrange(key: u8, row: u8)
@@ -638,7 +698,7 @@ test "whatever the technician does, each sample is in exactly one place" (steps:
       }
       :rearrange(key, row) => {
         bench.state.cursor = row % max(bench.state.lab.next_run().size, 1)
-        _ = bench.press("1{Char("KJ[]!for"[key % 8])}")
+        _ = bench.press("1{rearranging_keys[key % rearranging_keys.size]}")
         if bench.state.lab.queue != queue_before { before_changes.push(expected) }
       }
       :remove(is_whole_batch, row) => {
