@@ -97,6 +97,8 @@ Range and dilutions
 - A dilution above 1 is shown like `x10`: last in a sample's notes, as its duplicate's only note,
   after the name in the printed grid, and on a recorded run's screen, with the result if it's
   accepted. The question before a run says how many samples need diluting, if any do.
+- A recorded run that has a diluted sample needs a wider list, so at 80 columns its screen leaves
+  out the picture of the tray.
 - The cup list, the results and the rerun list end with the column `dilution`, which is empty for
   checks and blanks. In the rerun list it's the dilution that the sample comes back at.
 

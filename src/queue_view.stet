@@ -76,8 +76,8 @@ pub fn cup_list(cups: [Cup], rules: Rules, cursor: Size) -> Size {
 
 fn cell(cup: Cup, column: Size) -> Text {
   if column == 1 { return cup.title() }
-  :sample(sample) = cup else return ""
-  if column == 2 { sample.batch_title() } else { sample.notes() }
+  if column == 3 { return cup.notes() }
+  if cup is :sample(sample) { sample.batch_title() } else { "" }
 }
 
 pub fn batch_dialog(edit state: App, take form: BatchForm) {
@@ -129,8 +129,14 @@ pub fn dilution_dialog(edit state: App, take form: DilutionForm) {
 
 pub fn start_dialog(edit state: App) {
   warning = if state.lab.rules.folder_code.is_empty() { "\nNo folder code is set." } else { "" }
+  cups = state.lab.next_run()
+  diluting = match sequence.count_diluted(cups) {
+    0 => ""
+    count => "\n{count.with_noun("sample needs", "samples need")} diluting."
+  }
+
   question = """
-    {sequence.summary(state.lab.next_run())}.
+    {sequence.summary(cups)}.{diluting}
     {rule_form.check_summary(state.lab.rules)}{warning}
     The tray and the rules can't change once it has started.
     """

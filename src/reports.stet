@@ -77,9 +77,8 @@ fn tray_map(run: Run) -> Text {
 
   var rows: List<List<Text>> = [["Cup", "Contents", "Batch", "Notes"]]
   for at, cup in run.cups {
-    var row: List<Text> = [tray.label(at, run.rules), cup.title()]
-    if cup is :sample(sample) { row.append([sample.batch_title(), sample.notes()]) }
-    rows.push(row)
+    batch = if cup is :sample(sample) { sample.batch_title() } else { "" }
+    rows.push([tray.label(at, run.rules), cup.title(), batch, cup.notes()])
   }
 
   "{page}\n{unicode.format_table(rows, [])}"
@@ -99,7 +98,9 @@ fn grid(cups: [Cup], columns: Size) -> Text {
 
 // The number tells two customers' N1 apart, and a sample called Blank from a blank.
 fn grid_cell(cup: Cup) -> Text {
-  if cup.soil() is some(sample) { "#{sample.batch} {cup.title()}" } else { cup.title() }
+  sample = cup.soil() else return cup.title()
+  name = "#{sample.batch} {cup.title()}"
+  if sample.dilution_mark() is some(mark) { "{name} {mark}" } else { name }
 }
 
 // The list for the instrument. With its empty column filled in, it's a file of readings.

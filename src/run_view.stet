@@ -9,7 +9,7 @@ import ./runs { Run }
 import ./sequence
 import ./tray
 import ./tray_view
-import ./verdicts { Verdict }
+import ./verdicts { Measured, Verdict }
 
 const columns = [
   ui.TableColumn { title: "Cup", width: :fit },
@@ -17,6 +17,18 @@ const columns = [
   ui.TableColumn { title: "Reading", width: :fit, align: :right },
   ui.TableColumn { title: "Verdict", width: :fixed(16) },
 ]
+
+// A run that has a diluted sample has one more column. At its widest, that holds
+// "x9999 = 9998999999999.990001".
+const diluted_columns = [
+  columns[0],
+  columns[1],
+  columns[2],
+  ui.TableColumn { title: "Dilution", width: :fit },
+  ui.TableColumn { title: "Verdict", width: :fit },
+]
+
+const dilution_width = 29
 
 pub const key_hints: List<Text> = [
   "←/→ other runs  l load readings  r rerun list/all cups  w withdraw",
@@ -67,6 +79,7 @@ fn results(edit state: App, run: Run, title: Str) {
     return ui.spacer()
   }
 
+  has_dilutions = sequence.count_diluted(run.cups) > 0
   tray_view.beside(
     run.cups,
     run.rules,
@@ -75,7 +88,7 @@ fn results(edit state: App, run: Run, title: Str) {
     () => {
       state.run_cursor = ui.table_list(
         "results",
-        columns,
+        if has_dilutions { diluted_columns[..] } else { columns[..] },
         listed.size,
         state.run_cursor,
         (row, column) => {
@@ -85,16 +98,25 @@ fn results(edit state: App, run: Run, title: Str) {
             0 => ui.label(tray.label(at, run.rules), style: style)
             1 => ui.label(contents(run.cups[at]), style: style)
             2 => ui.label(outcome.reading_text(measured[at].reading), style: style, align: :right)
+            3 if has_dilutions => ui.label(dilution_cell(measured[at], judged[at]), style: style)
             else => ui.label(outcome.verdict_text(judged[at]), style: style)
           }
         },
       )
     },
+    extra_width: if has_dilutions { dilution_width } else { 0 },
   )
 }
 
 fn contents(cup: sequence.Cup) -> Text {
   if cup is :sample(sample) { "{sample.name} {sample.batch_title()}" } else { cup.title() }
+}
+
+fn dilution_cell(measured: Measured, verdict: Verdict) -> Text {
+  sample = measured.cup.soil() else return ""
+  mark = sample.dilution_mark() else return ""
+  if verdict is not :accepted { return mark }
+  "{mark} = {outcome.result_text(measured.reading, sample.dilution)}"
 }
 
 fn verdict_style(verdict: Verdict) -> Style {

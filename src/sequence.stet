@@ -30,9 +30,22 @@ pub fn Cup.title(self) -> Text {
   }
 }
 
+// A duplicate's only note is its dilution, which whoever fills the cup has to know.
+pub fn Cup.notes(self) -> Text {
+  match self {
+    :sample(sample) => sample.notes()
+    :duplicate(sample) => sample.dilution_mark() else ""
+    :check | :blank => ""
+  }
+}
+
 // Returns the samples in their order, without their duplicates.
 pub fn samples_in(cups: [Cup]) -> List<Sample> {
   cups.filter_map(cup => if cup is :sample(sample) { sample } else { none })
+}
+
+pub fn count_diluted(cups: [Cup]) -> Size {
+  cups.count(cup => cup is :sample(sample) and sample.dilution > 1)
 }
 
 pub fn summary(cups: [Cup]) -> Text {

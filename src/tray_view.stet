@@ -9,12 +9,21 @@ import ./tray
 // The list of cups matters more, so the picture is left out if it would leave less than this.
 const least_list_width = 54
 
-// Draws `list`, with the picture beside it.
-pub fn beside(cups: [Cup], rules: Rules, cursor: Size, style_of: fn(Size) -> Style, list: fn()) {
+// Draws `list`, with the picture beside it. `extra_width` is for a list that needs more than most.
+pub fn beside(
+  cups: [Cup],
+  rules: Rules,
+  cursor: Size,
+  style_of: fn(Size) -> Style,
+  list: fn(),
+  extra_width: Size = 0,
+) {
   width = max(2 * rules.tray_columns + 4, 24)
   ui.with_size((columns, _) => ui.row(height: :fill, () => {
     list()
-    if columns - width >= least_list_width { picture(cups, rules, cursor, width, style_of) }
+    if columns - width >= least_list_width + extra_width {
+      picture(cups, rules, cursor, width, style_of)
+    }
   }))
 }
 

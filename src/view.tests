@@ -576,6 +576,48 @@ test "the largest reading at the largest dilution has an exact result" {
   expect reported() == "accepted 9999999999999.99, carry-over, accepted 12"
 }
 
+test "the question before a run counts the samples that need diluting" {
+  var bench = ranged_bench()
+  expect not bench.press("s").contains("diluting")
+  expect bench.press("nd4\rs").contains("1 sample needs diluting.")
+  expect bench.press("nD4\rs").contains("3 samples need diluting.")
+}
+
+test "each diluted cup is marked on the screen, in the tray map and in the cup list" {
+  var bench = ranged_bench()
+  for keys in ["rD4\r", "sy"] {
+    screen = bench.press(keys)
+    expect screen.contains("N1 #1 Ash Farm rich x4") and screen.contains("N1 (dup) x4")
+  }
+
+  tray_map = io.read_text("lab/runs/run-001-tray.txt").lines()
+  expect tray_map.has("A  Check  Blank  #1 N1 x4  #1 N1 (dup) x4  #1 N2 x4  #1 N3 x4  Check")
+  expect tray_map.has("T1-A3  N1        #1 Ash Farm  rich x4")
+  expect tray_map.has("T1-A4  N1 (dup)               x4")
+  expect csv.rows(io.read_text("lab/runs/run-001-cups.csv"), ',').map(row => row[6])
+    == ["dilution", "", "", "4", "4", "4", "4", ""]
+  _ = bench.press("wy")
+  expect Bench.new().dilutions() == [4, 4, 4]
+}
+
+test "a recorded run shows each dilution, and the result if it's accepted, in 80 columns" {
+  var bench = Bench.new()
+  _ = bench.press("aAsh Farm\rN1..N3\rd10000\r{down}{down}d25\r")
+  lines =
+    bench.run("50 0 999999999.999999 999999999.999999 30 12 50").lines().map(line => copy line)
+  for line in [
+    "T1-A3 N1 #1 Ash Farm 999999999.999999 x10000 = 9999999999999.99 accepted",
+    "T1-A4 N1 (dup) 999999999.999999 x10000 passed",
+    "T1-A5 N2 #1 Ash Farm 30 x25 carry-over",
+    "T1-A6 N3 #1 Ash Farm 12 accepted",
+  ] {
+    expect lines.has(line)
+  }
+
+  bench.session.resize((120, 24))
+  expect bench.press("").contains("Tray 1 of 1")
+}
+
 test "whichever call to the disk fails, the screen shows the lab that's saved" {
   var bench = Bench.new()
   _ = bench.press("aAsh\rN1\rsy1aBirch\rX,Y\r")
