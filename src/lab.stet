@@ -16,7 +16,26 @@ pub type Lab {
   claim every at, run in @runs { run.number == at + 1 }
   claim every method { keeps_history(old @runs, @runs) }
 
-pub Lab is Json { is_saved = true }
+// An earlier program would skip the dilutions and give readings as results. The version makes it
+// refuse the file instead.
+pub Lab is Json {
+  is_saved = true
+  version = 2
+  fn upgrade(take old: LabV1) -> Lab {
+    Lab { rules: old.rules, queue: old.queue, last_batch: old.last_batch, runs: old.runs }
+  }
+}
+
+// A lab that was saved before there were dilutions.
+type LabV1 {
+  rules: Rules = Rules {},
+  queue: Queue = Queue.new(),
+  last_batch: Size = 0,
+  runs: List<Frozen<Run>> = [],
+}
+  claim every at, run in @runs { run.number == at + 1 }
+
+pub LabV1 is Json
 
 // A run that has started is never dropped, and its tray and its rules never change. Once it has
 // been measured or withdrawn, nothing about it does.

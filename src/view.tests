@@ -618,6 +618,29 @@ test "a recorded run shows each dilution, and the result if it's accepted, in 80
   expect bench.press("").contains("Tray 1 of 1")
 }
 
+// The program saved this before it had a top or dilutions. Run 1 was recorded as 50, 0, 21, 21,
+// 20000, 200, 50, and run 2, of a new N1..N3, is waiting.
+const third_lab: [u8] = embed "../test/third-lab.json"
+
+test "an older folder has no top and no dilutions, and a new top doesn't reach its runs" {
+  _ = folder.open("lab")
+  io.save("lab/lab.json", third_lab)
+  var bench = Bench.new()
+  expect bench.state.lab.rules.top_of_range is none and bench.state.lab.rules.dilution_step == 10
+  bench.set_rules([(12, "500")])
+  expect io.read_text("lab/lab.json").starts_with(`{"stet_version":2,`)
+
+  bench = Bench.new()
+  bench.state.restore_reports()
+  expect reported() == "accepted 21, accepted 20000, accepted 200"
+  _ = bench.record("50 0 21 21 600 OVER 50")
+  expect io.read_text("lab/runs/run-002-results.csv").lines()[5..7] == [
+    "R2-T1-A5,sample,2,Ash Farm,N2,600,accepted,600,1",
+    "R2-T1-A6,sample,2,Ash Farm,N3,,no reading,,1",
+  ]
+  expect bench.dilutions() == [1]
+}
+
 test "whichever call to the disk fails, the screen shows the lab that's saved" {
   var bench = Bench.new()
   _ = bench.press("aAsh\rN1\rsy1aBirch\rX,Y\r")
