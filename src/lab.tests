@@ -1,5 +1,7 @@
+import csv
 import ./helpers { exact, sketch }
-import ./rules { Amount }
+import ./reports { Report }
+import ./rules { Amount, Dilution, DilutionStep, Number }
 
 const now = Moment.epoch()
 
@@ -187,4 +189,48 @@ test "a rerun's dilution changes by its own run's step, even if its duplicate is
   lab.rules = Rules {}
   lab.record_readings(0, exact([50, 0, 499, 50, 0, 501, 50]))
   expect lab.queue.samples.map(sample => sample.dilution) == [3]
+}
+
+type Digit = Int where 1 <= it <= 9
+type Zeros = Int where 0 <= it <= 5
+
+// A made-up instrument reads what's in the cup, but flattens out above 600 or says OVER.
+fn read_cup(cup: Cup, strengths: [Int], says_over: Bool) -> Reading? {
+  sample = cup.soil() else return :exactly(if cup is :check { 50 } else { 0 })
+  in_cup = Number(strengths[sample.batch - 1]).div(sample.dilution, :half_even)
+  if in_cup <= 600 { return :exactly(Amount(in_cup)) }
+  if says_over { :over } else { :exactly(600) }
+}
+
+test "from any dilution and with any step, each sample gets one result, which is its true strength" (
+  soils: List<(Digit, Zeros, Dilution)>,
+  step: DilutionStep,
+  says_over: Bool,
+) {
+  strengths = soils.first_items(6).map(((digit, zeros, _)) => digit * 10.pow(zeros))
+  var lab = Lab.new(), reported = List<Int>()
+  lab.rules = Rules { top_of_range: 501, dilution_step: step }
+  for at in 0..strengths.size {
+    lab.add_batch("Ash", ["N1"], :ordinary, false)
+    lab.queue.dilute_sample(at, soils[at].2)
+  }
+
+  // Fourteen steps of 2 cross all the dilutions, and a neighbor's trace may cost as many runs
+  // again.
+  for at in 0..30 {
+    if lab.queue.samples.is_empty() { break }
+    lab.start_run(now)
+    lab.record_readings(at, lab.runs[at].cups.map(cup => read_cup(cup, strengths, says_over)))
+    for row in csv.rows(Report.results.contents(lab.runs[at]), ',') {
+      if row[6] != "accepted" { continue }
+      batch = row[2].to_int() else panic("a sample has a batch")
+      result = Number.read(row[7]) else panic("a result is a number")
+      reported.push(batch)
+
+      // The instrument rounds to six decimals, and a dilution of 10,000 makes that two.
+      expect (result - Number(strengths[batch - 1])).abs() <= 0.005
+    }
+  }
+
+  expect reported.sorted() == List.filled_by(strengths.size, at => at + 1)
 }

@@ -2,8 +2,9 @@
 """Takes 20,000 samples through the built program, $PROGRAM, on a pseudo-terminal.
 
 Half are typed as the largest range, and the rest are pasted as a column. A made-up instrument
-drifts, carries traces over and writes <0.05 for a clean cup. The samples are rerun until each has a
-result, and the results are compared with what was really in the cups.
+drifts, carries traces over, writes <0.05 for a clean cup, and flattens out or writes OVER above its
+range. The batch starts at a dilution of 2, which is too much for some samples and too little for
+others. They're rerun until each has a result, and that's compared with what was really in the soil.
 """
 import csv
 import fcntl
@@ -14,10 +15,12 @@ import struct
 import subprocess
 import termios
 import time
+from decimal import Decimal
 
 RANGE = 10_000
 SAMPLES = 2 * RANGE
 TRACE = 0.0004  # the share of each cup that's carried into the next
+TOP = 2000
 DOWN = "\x1b[B"
 
 keyboard, terminal = pty.openpty()
@@ -56,13 +59,23 @@ def true_value(cup):
     if cup["kind"] in ("check", "blank"):
         return 50 if cup["kind"] == "check" else 0
     number = int(cup["sample"][1:])
+    if number % 101 == 0:
+        return 9000 if number % 2 else 150_000
     return 900 if number % 7 == 0 else 1 if number % 3 == 0 else 20 + number % 50
+
+
+def dilution(cup):
+    return int(cup["dilution"] or 1)
+
+
+def in_cup(cup):
+    return true_value(cup) / dilution(cup)
 
 
 def highest_fair_result(cup):
     """The default rules allow a drift of 10%, and before a faint sample, anything below 100."""
-    richest_before = 100 if true_value(cup) <= 5 else 900
-    return (true_value(cup) + richest_before * TRACE) * 1.1
+    richest_before = 100 if in_cup(cup) <= 5 else TOP
+    return (in_cup(cup) + richest_before * TRACE) * 1.1 * dilution(cup)
 
 
 def measure(run, cups):
@@ -72,18 +85,22 @@ def measure(run, cups):
         file.write("id,reading\n")
         for at, cup in enumerate(cups):
             gain = 1 + max(0, 0.2 - abs(at % 400 - 350) * 0.004)
-            reading = (true_value(cup) + previous * TRACE) * gain
-            cell = "<0.05" if reading < 0.05 else f"{reading:.4f}"
+            reading = (in_cup(cup) + previous * TRACE) * gain
+            if reading > TOP:
+                reading = TOP + (reading - TOP) / 100
+            cell = "<0.05" if reading < 0.05 else "OVER" if reading > 2500 else f"{reading:.4f}"
             file.write(f"{cup['id']},{cell}\n")
-            previous = true_value(cup)
+            previous = in_cup(cup)
 
 
 try:
     wait_until(lambda: b"Nothing" in screen)
-    press("3" + DOWN * 10 + "\rzn\r1")
+    press("3" + DOWN * 10 + "\rzn\r" + DOWN * 2 + f"\r{TOP}\r1")
     column = "".join(f"N{number}\r" for number in range(RANGE + 1, SAMPLES + 1))
     press(f"aAsh Farm\rN1..N{RANGE},\x1b[200~{column}\x1b[201~\r")
+    press("D2\r")
     waiting = {f"N{number}" for number in range(1, SAMPLES + 1)}
+    dilutions = dict.fromkeys(waiting, 2)
     reasons = set()
     run = 0
     while waiting:
@@ -92,16 +109,19 @@ try:
         cups = press_for_report("1sy", run, "cups.csv")
         assert sorted(cup["sample"] for cup in cups if cup["kind"] == "sample") == sorted(waiting)
         assert all(cup["id"].startswith(f"ZN-R{run}-T") for cup in cups)
+        assert all(dilution(cup) == dilutions[cup["sample"]] for cup in cups if cup["sample"])
         measure(run, cups)
         for cup in press_for_report("l\ry", run, "results.csv"):
             if cup["result"]:
                 assert true_value(cup) <= float(cup["result"]) <= highest_fair_result(cup), cup
+                assert Decimal(cup["result"]) == Decimal(cup["reading"]) * dilution(cup), cup
                 waiting.remove(cup["sample"])
         reruns = press_for_report("", run, "rerun.csv")
         assert {cup["sample"] for cup in reruns} == waiting
+        dilutions = {cup["sample"]: dilution(cup) for cup in reruns}
         reasons |= {cup["reason"] for cup in reruns}
 
-    assert {"check failed", "carry-over"} <= reasons, reasons
+    assert {"check failed", "carry-over", "over range", "too dilute"} <= reasons, reasons
     press("q")
     wait_until(lambda: program.poll() is not None)
     assert program.returncode == 0
