@@ -202,7 +202,7 @@ fn read_cup(cup: Cup, strengths: [Int], says_over: Bool) -> Reading? {
   if says_over { :over } else { :exactly(600) }
 }
 
-test "from any dilution and with any step, each sample gets one result, which is its true strength" (
+test "from any dilution and with any step, each sample gets one result, and it is true" (
   soils: List<(Digit, Zeros, Dilution)>,
   step: DilutionStep,
   says_over: Bool,

@@ -614,8 +614,14 @@ test "a recorded run shows each dilution, and the result if it's accepted, in 80
     expect lines.has(line)
   }
 
+  // The next run has fewer columns, and the table goes from one to the other.
+  _ = bench.press("1{home}{down}{down}d1\r")
+  expect bench.run("50 0 30 30 50").contains("T1-A3 N2 #1 Ash Farm 30 accepted")
+  expect bench.press(left).contains("x10000 = 9999999999999.99 accepted")
+  expect bench.press(right).contains("T1-A3 N2 #1 Ash Farm 30 accepted")
+
   bench.session.resize((120, 24))
-  expect bench.press("").contains("Tray 1 of 1")
+  expect bench.press(left).contains("Tray 1 of 1")
 }
 
 // The program saved this before it had a top or dilutions. Run 1 was recorded as 50, 0, 21, 21,
