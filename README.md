@@ -38,12 +38,22 @@ once. The keys are listed on each screen, and the arrows move the cursor.
 | `run-001-tray.txt` | The tray map, to print |
 | `run-001-cups.csv` | The cups' ids for the instrument, with an empty column for the readings |
 | `run-001-results.csv` | Each reading and its verdict. Only accepted ones are in the `result` column |
-| `run-001-rerun.csv` | The rerun list, with a reason for each sample |
+| `run-001-rerun.csv` | The rerun list, with each sample's reason and the dilution that it comes back at |
 
 A folder is for one analyte. **Folders that share an instrument need different codes,** or one
 folder's run 1 will take the other's file for run 1. Set "Folder code" on the Rules screen. With the
 code ZN, the next run's ids are like `ZN-R1-T1-A1` and its tray map's heading gives the code. It
 refuses a file whose ids have another code, or none.
+
+## Dilutions
+Set "Top of range" on the Rules screen. A sample that reads above it, or whose cell is `OVER` or
+begins with `>`, then comes back diluted by the "Dilution step". A diluted sample that reads faint
+comes back a step less diluted. To set a dilution yourself, press `d` on a sample, or `D` for its
+batch. The tray map marks each cup that has to be diluted, as in `x10`.
+
+**The instrument's file must give what was in the cup, not multiplied back.** The program multiplies
+an accepted reading by its dilution, so don't have the instrument apply the cup list's `dilution`
+column as well.
 
 NOTES.md has the rules for placing and judging the controls.
 
@@ -54,34 +64,40 @@ Laying out
   one expected to be rich, and a rerun's `faint?` or `rich?` counts as expected. For a run that's
   read from `lab.json`, these are checked as it's loaded, and the check is proved to be exact.
 - A run starts with exactly the queue's samples, in their order, and each duplicate is the next soil
-  after its own sample. Which samples get a duplicate, and the blank that opens each stretch, are
-  only tested.
+  after its own sample, at the same dilution. Which samples get a duplicate, and the blank that
+  opens each stretch, are only tested.
 - Rush jobs are ahead of other work. Adding, moving or marking samples neither loses nor repeats
   one, and removing a sample or a batch leaves the others as they were. A sample that's moved
-  changes places with its neighbor, unless just one of them is rush. Where a batch is moved to, and
-  that each key makes its change to the selected sample, are only tested.
+  changes places with its neighbor, unless just one of them is rush. Setting a sample's dilution, or
+  a batch's, changes nothing else. Where a batch is moved to, and that each key makes its change to
+  the selected sample, are only tested.
 
 Judging
 - A result is accepted if, and only if, all of these hold by the run's own rules:
-  - The sample was read, and no further below zero than the blank limit. A run that an earlier
-    version recorded is let off that limit.
+  - The sample was read, and no further below zero than the blank limit. A run that was recorded
+    before there was such a rule is let off that limit.
+  - It isn't over range. If it's diluted, it didn't read faint or `<N`.
   - The nearest check on each side passed, both as read and with its trace taken off. A check that
     read `<N` never passes, and any other cup's `<N` counts as N.
-  - The nearest blank before it passed, and so did its duplicate, where it has those.
-  - If it was marked faint or read faint, it isn't directly after soil that read rich or wasn't
-    read.
+  - The nearest blank before it passed, and so did its duplicate, where it has those. No control
+    that's over range passes.
+  - If it was marked faint or read faint, it isn't directly after soil that read rich, was over
+    range or wasn't read.
   - The carry-over rate doesn't put it in doubt, by the rule in NOTES.md.
 - Any other sample is given the first reason that applies, in the order that NOTES.md lists.
 - The stretches that are found untrusted hold just the samples whose checks failed, and joining them
   for the screen adds none and drops none. Naming them there is only tested.
 - The results file has a row for each cup. A sample's row names that sample, and a `result` cell has
-  its own cup's reading if that was accepted and is otherwise empty. The proof stops where the row
-  is handed to the CSV writer. Writing the number, the other columns and the file itself are only
-  tested.
+  its own cup's reading times that cup's dilution, exactly, if that was accepted and is otherwise
+  empty. The proof stops where the row is handed to the CSV writer. Writing the number, the other
+  columns and the file itself are only tested, as is that the tray map shows the same dilution.
 - Recording readings queues every sample that isn't accepted, once, and marks an ordinary one that
-  read rich or faint. Whatever its mark, a rerun counts as rich if it or its duplicate read rich or
-  wasn't read, and as faint if it read faint or the rate put it in doubt. Withdrawing a run returns
-  all of its samples.
+  read rich or faint, or was over range. Whatever its mark, a rerun counts as rich if it or its
+  duplicate read rich, was over range or wasn't read, and as faint if it read faint or the rate put
+  it in doubt. Withdrawing a run returns all of its samples, as they were.
+- A rerun's dilution goes up by the run's step, to at most 10,000, if it or its duplicate was over
+  range. If not, it goes down by the step, rounded up, if the reason is "too dilute", and otherwise
+  stays. That the steps lead to a result is only tested.
 
 Loading readings
 - No two cups have the same id, in one run or in two runs of one `lab.json`. That the program won't
@@ -89,7 +105,7 @@ Loading readings
 - Runs with different folder codes share no id, and nor do a run with a code and one without.
 - A file is taken only if each row names a cup of this run, in the tray's order. Each cup then gets
   the reading of the row that names it, or none if no row does. Turning the file into rows and
-  numbers is only tested, as is that a good file is taken.
+  numbers is only tested, as are that a good file is taken and that `OVER` needs a top.
 - Readings are recorded only in the run that they were matched to. The dialog that carries them from
   the preview to the `y` is only tested.
 
@@ -103,18 +119,18 @@ Saving
   tested.
 
 ## What's only tested
-Besides what's named above: the keys and screens, typed names and rules, the tray map, the cup list,
-the rerun list, and what happens after a kill or a disk fault. One test follows generated days of
-work, and checks that each sample is always in exactly one place. `test/run.py` takes 20,000 samples
-through the built program.
+Besides what's named above: the keys and screens, typed names, rules and dilutions, the refusal of a
+top that's too low, the tray map, the cup list, the rerun list, and what happens after a kill or a
+disk fault. One test follows generated days of work, and checks that each sample is always in
+exactly one place. `test/run.py` takes 20,000 samples through the built program.
 
-Opening an older folder is only tested, on two that earlier versions saved: that its recorded runs
-keep their ids, verdicts and results, and that only those runs may have a result far below zero.
-Once this version has saved to a folder, an earlier one won't open it.
+Opening an older folder is only tested, on three that earlier versions saved: that its recorded runs
+keep their ids, verdicts and results, and that only runs from before the rule may have a result far
+below zero. Once this version has saved to a folder, an earlier one won't open it.
 
 Loading checks where a saved run's checks are, and its blanks after rich samples. It doesn't check
 that a duplicate follows its own sample, and can't tell whether someone has changed a name, a
-reading or a run's rules by hand.
+dilution, a reading or a run's rules by hand.
 
 ## The code
 | In `src/` | What it's for |
