@@ -4,12 +4,12 @@
 These are the answers chosen for what SPEC.md and the tickets leave open, and the lab should confirm
 them.
 
-- **Is a file taken if it has `OVER` cells and no numbers?** No. Those cells have no number, and a
-  file with no numbers at all is still refused.
-- **Does a duplicate that's in range fail if its own sample is over range?** Only if the two
-  disagree, or the sample has no number. The sample is rerun either way.
-- **Does typing a dilution clear `rich?` or `faint?`, or change a mark?** No, only marking does. So
-  the sample keeps its blanks.
+- **Is the mean taken if the duplicate is in the next stretch, and that stretch's closing check
+  failed?** No, by rule 2. The sample is still accepted, and its result is its own reading.
+- **Is it taken if the carry-over rate puts the duplicate's reading in doubt?** No, by rule 8, and
+  again the sample has its own reading. That needs a rate about as high as the check tolerance.
+- **Is it taken if the duplicate follows a failed blank that its sample doesn't, or is diluted and
+  read faint?** Yes. The duplicate passed, and no rule that must always hold says otherwise.
 
 ## Rules that must always hold
 1. No stretch holds more samples than the lab allows between checks.
@@ -23,8 +23,9 @@ them.
 7. What the screen shows has been saved.
 8. No result is accepted that the lab's carry-over rate puts in doubt.
 9. A run that's already recorded keeps every id, verdict and result.
-10. An accepted result is its own cup's reading times the dilution on that run's tray map, and never
-    comes from a cup that's over range.
+10. A result comes only from its own sample's cups in one run, at the dilution on that run's tray
+    map, and never from a cup that's over range.
+11. With "Duplicate result" at `first`, a result is its own cup's reading times that dilution.
 
 ## Other rules
 Laying out
@@ -50,7 +51,8 @@ Judging
   its own sample.
 - A reading of `<N` fails a check, and in any other cup is judged as N.
 - A duplicate passes if the pair differ by no more than the tolerance, as a share of their mean, or
-  by no more than the blank limit. The result is the first reading, and not the mean.
+  by no more than the blank limit. That holds even if its own sample is over range, so long as that
+  has a number.
 - A sample that's expected to be faint, or reads faint, is rerun if the soil directly before it read
   rich or wasn't read. That holds at any carry-over rate.
 - The carry-over rate is 0 to 100%, with up to three decimals. When soil reads rich, that share of
@@ -71,7 +73,7 @@ Judging
   they're rush too. An ordinary rerun that read rich or faint is marked so. Reruns have no limit.
 - Whatever its mark, a rerun is laid out as rich if it or its duplicate read rich or wasn't read,
   and as faint if it read faint or the rate put it in doubt. Where the mark doesn't say so, its
-  notes show `rich?` or `faint?`. Marking it again clears those.
+  notes show `rich?` or `faint?`. Marking it again clears those, and typing a dilution doesn't.
 
 Range and dilutions
 - "Top of range" is a number above 0, or empty, as it is at first. With no top, nothing is over
@@ -97,10 +99,20 @@ Range and dilutions
 - A dilution above 1 is shown like `x10`: last in a sample's notes, as its duplicate's only note,
   after the name in the printed grid, and on a recorded run's screen, with the result if it's
   accepted. The question before a run says how many samples need diluting, if any do.
-- A recorded run that has a diluted sample needs a wider list, so at 80 columns its screen leaves
-  out the picture of the tray.
+- A recorded run that has a diluted sample or a mean needs a wider list, so at 80 columns its screen
+  leaves out the picture of the tray.
 - The cup list, the results and the rerun list end with the column `dilution`, which is empty for
   checks and blanks. In the rerun list it's the dilution that the sample comes back at.
+
+Means
+- "Duplicate result" is `first` or `mean`, typed in any case of letters. It's `first` in a new
+  folder, and in an older one and all the runs that it has started.
+- With `mean`, an accepted sample that has a duplicate gets the mean of the two readings, times its
+  dilution. That's exact, so it may have seven decimals.
+- It keeps its own reading if either cell is `<N` or below 0, if a check on either side of the
+  duplicate failed, or if the duplicate's trace is one that a sample would be rerun for.
+- In the results file, a mean is the `result` of the sample's row, and the duplicate's is empty. A
+  recorded run's screen has it on the sample's line, as `mean = 22` or `x10 mean = 220`.
 
 Readings and files
 - A folder code is up to six letters A to Z or digits, kept in capitals. Setting it to nothing
@@ -112,8 +124,8 @@ Readings and files
   written as `<N` everywhere. Its decimal mark counts among the file's only if it's a reading.
 - Any other cell that isn't a number is no reading. In a run with no top, that includes `OVER`.
 - A file is refused whole if it has an id that isn't in the run, a repeated or misordered row, a
-  number beyond a billion, both points and commas among its numbers, or no numbers at all. Cups that
-  it leaves out have no reading.
+  number beyond a billion, both points and commas among its numbers, or no numbers at all, even if
+  it has `OVER` cells. Cups that it leaves out have no reading.
 - Cells may be separated by commas, tabs, bars or semicolons. With semicolons, a comma is a decimal
   mark. Readings are rounded to six decimals.
 - Recording readings is final. A withdrawn run keeps its number and takes no readings, and its files
