@@ -1,8 +1,8 @@
 // The lab's rules, and a sample's dilution, as a person reads and types them.
 import unicode
 import ./rules {
-  Count, Dilution, DilutionStep, FolderCode, Limit, LowTop, Number, Percent, Rate, Rules, Tenths,
-  Thousandths, TraySide,
+  Count, Dilution, DilutionStep, DuplicateResult, FolderCode, Limit, LowTop, Number, Percent, Rate,
+  Rules, Tenths, Thousandths, TraySide,
 }
 
 pub table Rule           | title: Str               | meaning: Str {
@@ -20,6 +20,7 @@ pub table Rule           | title: Str               | meaning: Str {
   carry_over             | "Carry-over %"           | "How much of a rich reading the next cup gets"
   top_of_range           | "Top of range"           | "The most that the instrument can measure"
   dilution_step          | "Dilution step"          | "The factor by which a rerun's dilution moves"
+  duplicate_result       | "Duplicate result"       | "Whether a pair gives its first or its mean"
 }
 
 pub data Invalid { message: Text }
@@ -40,6 +41,7 @@ pub fn value(current: Rules, rule: Rule) -> Text {
     :carry_over => current.carry_over.text().without_trailing_zeros()
     :top_of_range => current.top_of_range?.text().without_trailing_zeros() else ""
     :dilution_step => "{current.dilution_step}"
+    :duplicate_result => current.duplicate_result.name
   }
 }
 
@@ -74,6 +76,7 @@ pub fn set(edit current: Rules, rule: Rule, typed: Str) {
     :carry_over => current.carry_over = parse_rate(text)
     :top_of_range => current.top_of_range = if text.is_empty() { none } else { parse_limit(text) }
     :dilution_step => current.dilution_step = parse_step(text)
+    :duplicate_result => current.duplicate_result = parse_duplicate_result(text)
   }
 }
 
@@ -120,12 +123,17 @@ fn parse_code(text: Str) -> FolderCode {
     else fail Invalid { message: "Type up to six letters A to Z or digits, or nothing." }
 }
 
+fn parse_duplicate_result(text: Str) -> DuplicateResult {
+  DuplicateResult.from_name(text.lower_ascii()) else fail Invalid { message: "Type first or mean." }
+}
+
 test "each rule sets its own value, and no other" {
   rule = each(Rule.all)
   var changed = Rules {}
-  set(edit changed, rule, " 7 ")
+  typed = if rule is :duplicate_result { "mean" } else { "7" }
+  set(edit changed, rule, " {typed} ")
   for other in Rule.all {
-    expect value(changed, other) == if other == rule { "7" } else { value(Rules {}, other) }
+    expect value(changed, other) == if other == rule { typed } else { value(Rules {}, other) }
   }
 }
 
@@ -172,4 +180,15 @@ test "the top is above 0 and may be cleared, and the step is a whole number from
   typed = each("2", "100")
   set(edit changed, :dilution_step, typed)
   expect value(changed, :dilution_step) == typed
+}
+
+test "the duplicate result is first or mean, in any case of letters" {
+  var changed = Rules {}
+  expect value(changed, :duplicate_result) == "first"
+  set(edit changed, :duplicate_result, each("mean", "MEAN", "Mean"))
+  wrong = each("median", "", "m", "means", "first mean")
+  expect set(edit changed, :duplicate_result, wrong) fails Invalid { .. }
+  expect changed == Rules { duplicate_result: :mean }
+  set(edit changed, :duplicate_result, "fIRST")
+  expect changed == Rules {}
 }

@@ -19,6 +19,9 @@ pub const max_dilution = 10_000
 pub type Dilution = Int where 1 <= it <= max_dilution
 pub type DilutionStep = Int where 2 <= it <= 100
 
+// What's reported for a sample that has a duplicate: its own reading, or the mean of the two.
+pub type DuplicateResult = first | mean
+
 // A code has no dash, so an id shows where it ends.
 pub type FolderCode = Text where it.size <= 6 and it.bytes.all(c => c is 'A'..='Z' | '0'..='9')
 
@@ -47,6 +50,7 @@ pub data Rules {
   // The most that the instrument can measure, if the lab has said.
   top_of_range: Limit? = none,
   dilution_step: DilutionStep = 10,
+  duplicate_result: DuplicateResult = :first,
   // This can't be set. It's true only in a run that was recorded before such readings were rerun.
   accepts_below_zero: Bool = false,
 }

@@ -13,6 +13,7 @@ const escape = "\x1b"
 const up = "\x1b[A"
 const down = "\x1b[B"
 const home = "\x1b[H"
+const end = "\x1b[F"
 const left = "\x1b[D"
 const right = "\x1b[C"
 
@@ -645,6 +646,15 @@ test "an older folder has no top and no dilutions, and a new top doesn't reach i
     "R2-T1-A6,sample,2,Ash Farm,N3,,no reading,,1",
   ]
   expect bench.dilutions() == [1]
+}
+
+test "the last rule is the duplicate result, which is checked and saved" {
+  var bench = Bench.new()
+  expect bench.press("3")
+    .contains("Duplicate result first Whether a pair gives its first or its mean")
+  expect bench.press("{end}\r{each("median", "")}\r").contains("Type first or mean.")
+  expect bench.press("\x15MEAN\r").contains("Duplicate result mean ")
+  expect Bench.new().state.lab.rules.duplicate_result is :mean
 }
 
 test "whichever call to the disk fails, the screen shows the lab that's saved" {
