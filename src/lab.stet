@@ -16,13 +16,29 @@ pub type Lab {
   claim every at, run in @runs { run.number == at + 1 }
   claim every method { keeps_history(old @runs, @runs) }
 
-// An earlier program would skip the dilutions and give readings as results. The version makes it
-// refuse the file instead.
+// An earlier program would skip the rules that it doesn't know, and so give other results for a
+// run. The version makes it refuse the file instead.
 pub Lab is Json {
   is_saved = true
-  version = 2
-  fn upgrade(take old: LabV1) -> Lab {
+  version = 3
+  fn upgrade(take old: LabV2) -> Lab {
     Lab { rules: old.rules, queue: old.queue, last_batch: old.last_batch, runs: old.runs }
+  }
+}
+
+// A lab that was saved before a result could be a mean.
+type LabV2 {
+  rules: Rules = Rules {},
+  queue: Queue = Queue.new(),
+  last_batch: Size = 0,
+  runs: List<Frozen<Run>> = [],
+}
+  claim every at, run in @runs { run.number == at + 1 }
+
+pub LabV2 is Json {
+  version = 2
+  fn upgrade(take old: LabV1) -> LabV2 {
+    LabV2 { rules: old.rules, queue: old.queue, last_batch: old.last_batch, runs: old.runs }
   }
 }
 

@@ -635,7 +635,7 @@ test "an older folder has no top and no dilutions, and a new top doesn't reach i
   var bench = Bench.new()
   expect bench.state.lab.rules.top_of_range is none and bench.state.lab.rules.dilution_step == 10
   bench.set_rules([(12, "500")])
-  expect io.read_text("lab/lab.json").starts_with(`{"stet_version":2,`)
+  expect io.read_text("lab/lab.json").starts_with(`{"stet_version":3,`)
 
   bench = Bench.new()
   bench.state.restore_reports()
@@ -655,6 +655,25 @@ test "the last rule is the duplicate result, which is checked and saved" {
   expect bench.press("{end}\r{each("median", "")}\r").contains("Type first or mean.")
   expect bench.press("\x15MEAN\r").contains("Duplicate result mean ")
   expect Bench.new().state.lab.rules.duplicate_result is :mean
+}
+
+// The program saved this before it had means. Run 1 was recorded as 50, 0, 20, 24, 30, 12, 50, and
+// run 2, of a new N1..N3, is waiting.
+const fourth_lab: [u8] = embed "../test/fourth-lab.json"
+
+test "an older folder opens with first, and a change to mean doesn't reach its runs" {
+  _ = folder.open("lab")
+  io.save("lab/lab.json", fourth_lab)
+  var bench = Bench.new()
+  expect bench.press("3").contains("Duplicate result first ")
+  bench.set_rules([(14, "mean")])
+  expect io.read_text("lab/lab.json").starts_with(`{"stet_version":3,`)
+
+  bench = Bench.new()
+  bench.state.restore_reports()
+  expect reported() == "accepted 20, accepted 30, accepted 12"
+  _ = bench.record("50 0 20 24 30 12 50")
+  expect io.read_text("lab/runs/run-002-results.csv").contains(",N1,20,accepted,20,1\r")
 }
 
 test "whichever call to the disk fails, the screen shows the lab that's saved" {
