@@ -1,5 +1,5 @@
 // Puts the outcome of a measured run into words, for the screen and the reports.
-import ./rules { Dilution, Reading }
+import ./rules { Dilution, Mean, Reading }
 import ./runs { Run }
 import ./tray
 import ./verdicts { Stretch, Verdict }
@@ -22,9 +22,14 @@ pub fn reading_text(reading: Reading?) -> Text {
   }
 }
 
-// Returns an accepted reading multiplied back by its sample's dilution.
-pub fn result_text(reading: Reading?, dilution: Dilution) -> Text {
-  if reading is some(:exactly(amount)) { return millionths_text(i128(amount.units) * dilution) }
+// Returns an accepted reading, or the mean that takes its place, multiplied back by its sample's
+// dilution.
+pub fn result_text(reading: Reading?, dilution: Dilution, mean: Mean? = none) -> Text {
+  if mean is some(amount) { return ten_millionths_text(i128(amount.units) * dilution) }
+  if reading is some(:exactly(amount)) {
+    return ten_millionths_text(i128(amount.units) * 10 * dilution)
+  }
+
   if dilution > 1 {
     panic("a diluted sample is accepted only with an exact reading")
   }
@@ -33,9 +38,9 @@ pub fn result_text(reading: Reading?, dilution: Dilution) -> Text {
 }
 
 // Writes a number as a reading is written. A result can be too large for a Decimal.
-pub fn millionths_text(millionths: i128) -> Text {
-  (sign, size) = if millionths < 0 { ("-", -millionths) } else { ("", millionths) }
-  "{sign}{size / 1_000_000}.{Int(size % 1_000_000).zero_pad(6)}".without_trailing_zeros()
+pub fn ten_millionths_text(count: i128) -> Text {
+  (sign, size) = if count < 0 { ("-", -count) } else { ("", count) }
+  "{sign}{size / 10_000_000}.{Int(size % 10_000_000).zero_pad(7)}".without_trailing_zeros()
 }
 
 pub fn tally(judged: [Verdict]) -> Text {

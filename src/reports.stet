@@ -114,8 +114,8 @@ fn cup_list(run: Run) -> Text {
   sheet.take_text()
 }
 
-// The row names this cup and its sample. Its result is the cup's own reading times its dilution if
-// that can be trusted, and is otherwise empty.
+// The row names this cup and its sample. If the sample can be trusted, its result is its dilution
+// times the pair's mean, or with no mean, times the cup's own reading. Otherwise it's empty.
 spec fn is_result_row(row: [Text], run: Run, at: Size) -> Bool {
   measured = run.measured()
   row.size == 9
@@ -129,8 +129,10 @@ spec fn is_result_row(row: [Text], run: Run, at: Size) -> Bool {
     })
     and if verdicts.is_trustworthy(measured, at, run.rules) {
       run.cups[at] is :sample(sample)
-        and if measured[at].reading is some(:exactly(amount)) {
-          row[7] == outcome.millionths_text(amount.units * sample.dilution)
+        and if verdicts.mean_of_pair(measured, at, run.rules) is some(mean) {
+          row[7] == outcome.ten_millionths_text(mean.units * sample.dilution)
+        } else if measured[at].reading is some(:exactly(amount)) {
+          row[7] == outcome.ten_millionths_text(amount.units * 10 * sample.dilution)
         } else {
           sample.dilution == 1 and row[7] == outcome.reading_text(measured[at].reading)
         }
@@ -157,7 +159,7 @@ fn results(run: Run) -> Text {
   for at, verdict in run.verdicts() {
     (cup, reading) = (run.cups[at], measured[at].reading)
     accepted = if verdict is :accepted and cup is :sample(sample) {
-      outcome.result_text(reading, sample.dilution)
+      outcome.result_text(reading, sample.dilution, verdicts.mean_of_pair(measured, at, run.rules))
     } else {
       ""
     }

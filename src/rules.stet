@@ -5,6 +5,9 @@ pub type Number = Decimal(6)
 pub type Amount = Number where -1_000_000_000 <= it <= 1_000_000_000
 pub type Limit = Number where 0 < it <= 1_000_000_000
 
+// Half of two Amounts' sum may need one more decimal.
+pub type Mean = Decimal(7)
+
 // What the instrument gave for a cup. It writes <N if there was too little to measure, and OVER if
 // there was too much. Only a run that has a top takes that as a reading.
 pub type Reading = exactly(Amount) | less_than(Limit) | over

@@ -1,5 +1,5 @@
 // Decides which results of a run can be trusted.
-import ./rules { Amount, Reading, Rules, Trace }
+import ./rules { Amount, Mean, Reading, Rules, Trace }
 import ./samples { Sample }
 import ./sequence { Cup }
 
@@ -376,6 +376,26 @@ pub fn needs_more_dilution(run: [Measured], at: Size, rules: Rules) -> Bool {
 
 spec fn is_below_rich(measured: Measured, rules: Rules) -> Bool {
   measured.amount() is some(reading) and reading < rules.rich_from and not is_over(measured, rules)
+}
+
+// Returns the mean of an accepted sample and its duplicate, or none if its own reading stands.
+pub fn mean_of_pair(run: [Measured], at: Size, rules: Rules) -> Mean? {
+  require at < run.size
+
+  if rules.duplicate_result is :first { return none }
+  :sample(sample) = run[at].cup else return none
+  twin = try duplicate_of(run, at)
+
+  // Loading a run doesn't check that each duplicate follows its own sample.
+  if run[twin].cup != :duplicate(sample) { return none }
+
+  some(:exactly(first)) = run[at].reading else return none
+  some(:exactly(second)) = run[twin].reading else return none
+  if first < 0 or second < 0 { return none }
+
+  // A duplicate can pass in a stretch whose check failed, or with too much of a trace in it.
+  if not checks_passed(run, twin, rules) or may_be_swamped(run, twin, rules) { return none }
+  Mean.units((first.units + second.units) * 5)
 }
 
 // A check and a blank may stand between a sample and its duplicate.

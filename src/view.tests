@@ -657,6 +657,90 @@ test "the last rule is the duplicate result, which is checked and saved" {
   expect Bench.new().state.lab.rules.duplicate_result is :mean
 }
 
+// A new folder that reports means, with the batch Ash Farm, N1..N3, in its queue.
+fn mean_bench() -> Bench {
+  var bench = Bench.new()
+  bench.set_rules([(14, "MEAN")])
+  _ = bench.press("1aAsh Farm\rN1..N3\r")
+  bench
+}
+
+test "the mean is the result in the sample's row, and both rows keep their readings" {
+  var bench = mean_bench()
+  (rule, result) = each(("mean", "22"), ("first", "20"))
+  bench.set_rules([(14, rule)])
+  _ = bench.run("50 0 20 24 30 12 50")
+  lines = io.read_text("lab/runs/run-001-results.csv").lines()
+  expect lines[0] == "id,kind,batch,customer,sample,reading,verdict,result,dilution"
+  expect lines[3..7] == [
+    "R1-T1-A3,sample,1,Ash Farm,N1,20,accepted,{result},1",
+    "R1-T1-A4,duplicate,1,Ash Farm,N1,24,passed,,1",
+    "R1-T1-A5,sample,1,Ash Farm,N2,30,accepted,30,1",
+    "R1-T1-A6,sample,1,Ash Farm,N3,12,accepted,12,1",
+  ]
+}
+
+test "a pair that disagrees has no mean, and is rerun" {
+  var bench = mean_bench()
+  _ = bench.run("50 0 20 25 30 12 50")
+  expect reported() == "duplicate failed, accepted 30, accepted 12" and bench.order() == "N1"
+}
+
+test "a mean is exact at any dilution, even if that takes a seventh decimal" {
+  var bench = mean_bench()
+  (dilution, pair, outcome) = each(
+    (1, "20.000001 20.000002", "20.0000015, accepted 30"),
+    (10, "20.000001 20.000002", "200.000015, accepted 30"),
+    (10_000, "999999999.999999 999999999.999998", "9999999999999.985, carry-over"),
+    (9999, "999999999.999999 999999999.999998", "9998999999999.9850015, carry-over"),
+  )
+  _ = bench.press("d{dilution}\r")
+  _ = bench.run("50 0 {pair} 30 12 50")
+  expect reported() == "accepted {outcome}, accepted 12"
+}
+
+test "a sample keeps its own reading if either cell is <N or below 0" {
+  var bench = mean_bench()
+  (pair, result) = each(
+    ("0 0.3", "0.15"),
+    ("0.3 0", "0.15"),
+    ("0.2 <0.1", "0.2"),
+    ("<0.1 0.2", "<0.1"),
+    ("0.2 -0.1", "0.2"),
+    ("-0.1 0.2", "-0.1"),
+  )
+  _ = bench.run("50 0 {pair} 30 12 50")
+  expect reported() == "accepted {result}, accepted 30, accepted 12"
+}
+
+test "each sample's mean is with its own duplicate" {
+  var bench = mean_bench()
+  bench.set_rules([(1, "1")])
+  _ = bench.run("50 0 20 24 30 33 12 11 50")
+  expect reported() == "accepted 22, accepted 31.5, accepted 11.5"
+}
+
+test "a duplicate in the next stretch is in the mean only if that stretch's checks passed" {
+  var bench = mean_bench()
+  bench.set_rules([(0, "1")])
+  (blank, check, outcome) = each(
+    ("0", "50", "accepted 22, accepted 30"),
+    ("0", "60", "accepted 20, check failed"),
+    ("0", "unread", "accepted 20, check failed"),
+    ("3", "50", "accepted 22, accepted 30"),
+  )
+  _ = bench.run("50 0 20 50 {blank} 24 {check} 0 30 50 0 12 50")
+  expect reported() == "{outcome}, accepted 12"
+}
+
+test "a duplicate that the carry-over rate puts in doubt is left out of the result" {
+  var bench = mean_bench()
+  (rate, result) = each(("11", "210"), ("11.001", "200"))
+  bench.set_rules([(11, rate)])
+  _ = bench.run("50 0 200 220 30 12 50")
+  expect reported() == "accepted {result}, carry-over, accepted 12"
+}
+
 // The program saved this before it had means. Run 1 was recorded as 50, 0, 20, 24, 30, 12, 50, and
 // run 2, of a new N1..N3, is waiting.
 const fourth_lab: [u8] = embed "../test/fourth-lab.json"
@@ -674,6 +758,17 @@ test "an older folder opens with first, and a change to mean doesn't reach its r
   expect reported() == "accepted 20, accepted 30, accepted 12"
   _ = bench.record("50 0 20 24 30 12 50")
   expect io.read_text("lab/runs/run-002-results.csv").contains(",N1,20,accepted,20,1\r")
+
+  // A run that starts now has the mean, and keeps it when the rule is set back.
+  bench.start_ash_farm()
+  _ = bench.record("50 0 20 24 30 12 50")
+  results = io.read_text("lab/runs/run-003-results.csv")
+  expect results.contains(",N1,20,accepted,22,1\r")
+  if each(false, true) { bench.set_rules([(14, "first")]) }
+  io.remove("lab/runs/run-003-results.csv")
+  bench = Bench.new()
+  bench.state.restore_reports()
+  expect io.read_text("lab/runs/run-003-results.csv") == results
 }
 
 test "whichever call to the disk fails, the screen shows the lab that's saved" {
