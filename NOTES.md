@@ -112,7 +112,7 @@ Means
 - It keeps its own reading if either cell is `<N` or below 0, if a check on either side of the
   duplicate failed, or if the duplicate's trace is one that a sample would be rerun for.
 - In the results file, a mean is the `result` of the sample's row, and the duplicate's is empty. A
-  recorded run's screen has it on the sample's line, as `mean = 22` or `x10 mean = 220`.
+  recorded run's screen has it on the sample's line, as `mean 22` or `x10 mean 220`.
 
 Readings and files
 - A folder code is up to six letters A to Z or digits, kept in capitals. Setting it to nothing

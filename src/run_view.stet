@@ -5,6 +5,7 @@ import ./app { App }
 import ./look
 import ./outcome
 import ./queue_view
+import ./rules { Mean }
 import ./runs { Run }
 import ./sequence
 import ./tray
@@ -29,6 +30,17 @@ const diluted_columns = [
 ]
 
 const dilution_width = 29
+
+// In a run that has a mean, that column holds up to "x9999 mean 9998999999999.9850015".
+const mean_columns = [
+  columns[0],
+  columns[1],
+  columns[2],
+  ui.TableColumn { title: "Notes", width: :fit },
+  diluted_columns[4],
+]
+
+const mean_width = 33
 
 pub const key_hints: List<Text> = [
   "←/→ other runs  l load readings  r rerun list/all cups  w withdraw",
@@ -79,7 +91,18 @@ fn results(edit state: App, run: Run, title: Str) {
     return ui.spacer()
   }
 
-  has_dilutions = sequence.count_diluted(run.cups) > 0
+  means = List.filled_by(judged.size, at => {
+    if judged[at] is :accepted { verdicts.mean_of_pair(measured, at, run.rules) } else { none }
+  })
+
+  (shown_columns, extra_width) = if means.any(mean => mean is not none) {
+    (mean_columns[..], mean_width)
+  } else if sequence.count_diluted(run.cups) > 0 {
+    (diluted_columns[..], dilution_width)
+  } else {
+    (columns[..], 0)
+  }
+
   tray_view.beside(
     run.cups,
     run.rules,
@@ -87,8 +110,9 @@ fn results(edit state: App, run: Run, title: Str) {
     at => verdict_style(judged[at]),
     () => {
       state.run_cursor = ui.table_list(
-        "results",
-        if has_dilutions { diluted_columns[..] } else { columns[..] },
+        // A table keeps its widest columns, so one run's long results would crowd another's names.
+        "results {run.number}",
+        shown_columns,
         listed.size,
         state.run_cursor,
         (row, column) => {
@@ -98,13 +122,14 @@ fn results(edit state: App, run: Run, title: Str) {
             0 => ui.label(tray.label(at, run.rules), style: style)
             1 => ui.label(contents(run.cups[at]), style: style)
             2 => ui.label(outcome.reading_text(measured[at].reading), style: style, align: :right)
-            3 if has_dilutions => ui.label(dilution_cell(measured[at], judged[at]), style: style)
+            3 if shown_columns.size > columns.size =>
+              ui.label(notes(measured[at], judged[at], means[at]), style: style)
             else => ui.label(outcome.verdict_text(judged[at]), style: style)
           }
         },
       )
     },
-    extra_width: if has_dilutions { dilution_width } else { 0 },
+    extra_width: extra_width,
   )
 }
 
@@ -112,11 +137,18 @@ fn contents(cup: sequence.Cup) -> Text {
   if cup is :sample(sample) { "{sample.name} {sample.batch_title()}" } else { cup.title() }
 }
 
-fn dilution_cell(measured: Measured, verdict: Verdict) -> Text {
+// Returns the dilution, and a result that isn't simply the reading, as in "x10 mean 220".
+fn notes(measured: Measured, verdict: Verdict, mean: Mean?) -> Text {
   sample = measured.cup.soil() else return ""
-  mark = sample.dilution_mark() else return ""
-  if verdict is not :accepted { return mark }
-  "{mark} = {outcome.result_text(measured.reading, sample.dilution)}"
+  mark = sample.dilution_mark()
+  if verdict is not :accepted { return mark else "" }
+  result = outcome.result_text(measured.reading, sample.dilution, mean)
+  match (mark, mean) {
+    (none, none) => ""
+    (none, some(_)) => "mean {result}"
+    (some(times), none) => "{times} = {result}"
+    (some(times), some(_)) => "{times} mean {result}"
+  }
 }
 
 fn verdict_style(verdict: Verdict) -> Style {

@@ -741,6 +741,61 @@ test "a duplicate that the carry-over rate puts in doubt is left out of the resu
   expect reported() == "accepted {result}, carry-over, accepted 12"
 }
 
+test "a recorded run shows a mean on its sample's line, in 80 columns" {
+  var bench = mean_bench()
+  (dilution, first, second, notes) = each(
+    (1, "20", "24", "mean 22"),
+    (1, "20.000001", "20.000002", "mean 20.0000015"),
+    (10, "20.000001", "20.000002", "x10 mean 200.000015"),
+    (10_000, "999999999.999999", "999999999.999998", "x10000 mean 9999999999999.985"),
+  )
+  _ = bench.press("d{dilution}\r")
+  screen = bench.run("50 0 {first} {second} 30 12 50")
+  expect screen.lines().has("T1-A3 N1 #1 Ash Farm {first} {notes} accepted")
+  expect screen.count("mean") == 1
+
+  bench.session.resize((120, 24))
+  wider = bench.press("2")
+  expect wider.contains("{notes} accepted") and wider.contains("Tray 1 of 1")
+}
+
+test "a run with no mean is shown just as it is with first" {
+  cells = "50 0 {each("20 25", "0.2 <0.1", "0.2 -0.1")} 30 12 50"
+  keys = each("", "D10\r")
+  var screens = List<Text>()
+  for rule in ["mean", "first"] {
+    io.remove_tree("lab")
+    var bench = mean_bench()
+    _ = bench.press(keys)
+    bench.set_rules([(14, rule)])
+    screens.push(bench.run(cells))
+  }
+
+  expect screens[0] == screens[1]
+}
+
+test "the widest mean is shown whole, and takes no room from another run" {
+  var bench = mean_bench()
+  _ = bench.run("50 0 20 24 30 12 50")
+  bench.set_rules([(1, "1"), (11, "0")])
+  _ = bench.press("1aAsh Farm\rN1..N3\rD9999\r")
+  lines = bench.run("50 0 999999999.999999 999999999.999998 30 33 12 20 50")
+    .lines()
+    .map(line => copy line)
+  for line in [
+    "T1-A3 N1 #2… 999999999.999999 x9999 mean 9998999999999.9850015 accepted",
+    "T1-A5 N2 #2… 30 x9999 mean 314968.5 accepted",
+    "T1-A6 N2 (d… 33 x9999 passed",
+    "T1-A7 N3 #2… 12 x9999 duplicate failed",
+  ] {
+    expect lines.has(line)
+  }
+
+  expect bench.press(left).contains("T1-A3 N1 #1 Ash Farm 20 mean 22 accepted")
+  _ = bench.press("{down}{down}")
+  expect ui.highlighted_text(bench.frame()).contains("T1-A3")
+}
+
 // The program saved this before it had means. Run 1 was recorded as 50, 0, 20, 24, 30, 12, 50, and
 // run 2, of a new N1..N3, is waiting.
 const fourth_lab: [u8] = embed "../test/fourth-lab.json"
