@@ -54,3 +54,15 @@ test "a result is the reading added up once for each time that it was diluted" (
   expect digits == "{total}".trim_prefix("-").pad_start(7, '0')
   expect whole.starts_with("-") == (total < 0)
 }
+
+test "a mean of two equal readings is written just as one of them is" (
+  amount: Amount,
+  dilution: Dilution,
+) {
+  mean = Mean.units(amount.units * 10)
+  expect result_text(:exactly(0), dilution, mean) == result_text(:exactly(amount), dilution)
+}
+
+test "a mean is written exactly" (mean: Mean) {
+  expect Mean.read(result_text(:exactly(0), 1, mean)) == mean
+}

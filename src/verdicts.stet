@@ -378,9 +378,54 @@ spec fn is_below_rich(measured: Measured, rules: Rules) -> Bool {
   measured.amount() is some(reading) and reading < rules.rich_from and not is_over(measured, rules)
 }
 
+// The run reports means, and the next soil after this sample is its own duplicate. Neither cell is
+// <N or below 0, the duplicate is between good checks, and the rate doesn't put it in doubt.
+spec fn is_averaged_with(run: [Measured], at: Int, twin: Int, rules: Rules) -> Bool {
+  rules.duplicate_result is :mean
+    and run[at].cup is :sample(sample)
+    and run[twin].cup == :duplicate(sample)
+    and (every i in at + 1..twin { run[i].cup is :check | :blank })
+    and run[at].reading is some(:exactly(first))
+    and run[twin].reading is some(:exactly(second))
+    and first.units >= 0
+    and second.units >= 0
+    and is_between_good_checks(run, twin, rules)
+    and not is_doubted_by_rate(run, twin, rules)
+}
+
 // Returns the mean of an accepted sample and its duplicate, or none if its own reading stands.
 pub fn mean_of_pair(run: [Measured], at: Size, rules: Rules) -> Mean? {
   require at < run.size
+  claim (result is not none)
+    == any twin in at + 1..run.size { is_averaged_with(run, at, twin, rules) }
+  claim every twin in at + 1..run.size {
+    if is_averaged_with(run, at, twin, rules) {
+      result is some(mean)
+        and run[at].amount() is some(first)
+        and run[twin].amount() is some(second)
+        and 2 * mean.units == 10 * (first.units + second.units)
+    }
+  }
+
+  // A lab that hasn't asked for means gets none.
+  claim if rules.duplicate_result is :first { result is none }
+
+  // No customer is given a mean that's less than nothing, or from beyond the instrument's range.
+  claim if result is some(mean) and is_trustworthy(run, at, rules) {
+    mean.units >= 0 and if rules.top_of_range is some(top) { mean.units <= 10 * top.units }
+  }
+
+  // Nor one with another sample's soil in it, or a reading that's over range or that disagrees.
+  claim if result is some(mean) and is_trustworthy(run, at, rules) {
+    any twin in at + 1..run.size {
+      run[twin].cup.soil() == run[at].cup.soil()
+        and not is_over(run[twin], rules)
+        and run[at].amount() is some(first)
+        and run[twin].amount() is some(second)
+        and rules.passes_duplicate(first, second)
+        and 10 * min(first.units, second.units) <= mean.units <= 10 * max(first.units, second.units)
+    }
+  }
 
   if rules.duplicate_result is :first { return none }
   :sample(sample) = run[at].cup else return none
