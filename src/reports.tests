@@ -1,5 +1,5 @@
 import ./helpers { exact, soils }
-import ./rules { Amount, Number, Rules }
+import ./rules { Amount, DuplicateResult, Mean, Number, Reading, Rules }
 import ./samples { Sample }
 
 fn small_run() -> Run {
@@ -125,4 +125,67 @@ test "each sample is in the files once, as a result or a rerun, whatever it's ca
   unreported = rows.filter(row => row[7] == "")
   expect rows_of(:rerun_list, run) == unreported.map(row => row[..5] + [row[6], "1"])
   expect run.reruns().map(sample => sample.name) == unreported.map(row => row[4])
+}
+
+type Small = Int where 1 <= it <= 4
+
+// The first two agree as a pair, and so do any two of the next four.
+table Soil | reading: Reading? {
+  low      | :exactly(20.000001)
+  high     | :exactly(24)
+  zero     | :exactly(0)
+  slight   | :exactly(0.3)
+  negative | :exactly(-0.1)
+  bounded  | :less_than(0.1)
+  unread   | none
+}
+
+test "mean changes nothing in a run's files but results, each to half of its own pair's sum" (
+  pairs: List<(Soil, Soil, Small)>,
+  limit: Small,
+  every_nth: Small,
+  bad_check: u8,
+) {
+  entries = [(Soil.low, Soil.high, Small(1))].list() + pairs
+  queue = List.filled_by(entries.size, at => {
+    Sample { batch: at + 1, customer: "Ash", name: "N1", dilution: entries[at].2 }
+  })
+
+  runs = DuplicateResult.all.map(duplicate_result => {
+    rules = Rules { samples_between_checks: limit, duplicate_every: every_nth, duplicate_result }
+    var run = Run.new(7, Moment.epoch(), rules, queue)
+    run.record(List.filled_by(run.cups.size, at => match run.cups[at] {
+      :check => some(Reading.exactly(if at / 4 == bad_check % 8 { 70 } else { 50 }))
+      :blank => some(Reading.exactly(0))
+      :sample(sample) => entries[sample.batch - 1].0.reading
+      :duplicate(sample) => entries[sample.batch - 1].1.reading
+    }))
+
+    run
+  })
+
+  for report in [Report.tray_map, Report.cup_list, Report.rerun_list] {
+    expect report.contents(runs[0]) == report.contents(runs[1])
+  }
+
+  expect runs[0].reruns() == runs[1].reruns()
+  var expected = rows_of(:results, runs[0])
+  for at, twin in rows_of(:results, runs[0]) {
+    if twin[1] != "duplicate" { continue }
+    edit own = expected.first_where(row => row[2] == twin[2]) else panic("it has a sample")
+    checks = [
+      runs[0].cups[..at].find_last_where(cup => cup is :check) else panic("a check opens it"),
+      at + (runs[0].cups[at..].find(:check) else panic("a check closes it")),
+    ]
+    if own[6] == "accepted"
+        and checks.all(check => runs[0].verdicts()[check] is :passed)
+        and Mean.read(own[5]) is some(first)
+        and Mean.read(twin[5]) is some(second)
+        and min(first, second) >= 0 {
+      dilution = own[8].to_int() else panic("a sample has a dilution")
+      own[7] = ((first + second) * dilution).div(2, :down).text().without_trailing_zeros()
+    }
+  }
+
+  expect rows_of(:results, runs[1]) == expected
 }

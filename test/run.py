@@ -5,6 +5,7 @@ Half are typed as the largest range, and the rest are pasted as a column. A made
 drifts, carries traces over, writes <0.05 for a clean cup, and flattens out or writes OVER above its
 range. The batch starts at a dilution of 2, which is too much for some samples and too little for
 others. They're rerun until each has a result, and that's compared with what was really in the soil.
+That's done once with "Duplicate result" at first, and once at mean.
 """
 import csv
 import fcntl
@@ -22,6 +23,7 @@ SAMPLES = 2 * RANGE
 TRACE = 0.0004  # the share of each cup that's carried into the next
 TOP = 2000
 DOWN = "\x1b[B"
+END = "\x1b[F"
 
 keyboard, terminal = pty.openpty()
 fcntl.ioctl(terminal, termios.TIOCSWINSZ, struct.pack("4H", 24, 80, 0, 0))
@@ -93,28 +95,48 @@ def measure(run, cups):
             previous = in_cup(cup)
 
 
-try:
-    wait_until(lambda: b"Nothing" in screen)
-    press("3" + DOWN * 10 + "\rzn\r" + DOWN * 2 + f"\r{TOP}\r1")
+def trusted_duplicates(rows):
+    """Returns the readings of the duplicates that are between two checks that passed."""
+    trusted, stretch, opened_well = {}, {}, False
+    for cup in rows:
+        if cup["kind"] == "duplicate":
+            stretch[cup["sample"]] = cup["reading"]
+        elif cup["kind"] == "check":
+            if opened_well and cup["verdict"] == "passed":
+                trusted.update(stretch)
+            stretch, opened_well = {}, cup["verdict"] == "passed"
+    return trusted
+
+
+def take_batch_through(rule, last_run):
+    """Returns the number of the run that finished the batch."""
+    press("3" + END + f"\r{rule}\r")
     column = "".join(f"N{number}\r" for number in range(RANGE + 1, SAMPLES + 1))
-    press(f"aAsh Farm\rN1..N{RANGE},\x1b[200~{column}\x1b[201~\r")
+    press(f"1aAsh Farm\rN1..N{RANGE},\x1b[200~{column}\x1b[201~\r")
     press("D2\r")
     waiting = {f"N{number}" for number in range(1, SAMPLES + 1)}
     dilutions = dict.fromkeys(waiting, 2)
     reasons = set()
-    run = 0
+    means = 0
+    run = last_run
     while waiting:
         run += 1
-        assert run <= 10, f"{len(waiting)} samples are still being rerun"
+        assert run <= last_run + 10, f"{len(waiting)} samples are still being rerun"
         cups = press_for_report("1sy", run, "cups.csv")
         assert sorted(cup["sample"] for cup in cups if cup["kind"] == "sample") == sorted(waiting)
         assert all(cup["id"].startswith(f"ZN-R{run}-T") for cup in cups)
         assert all(dilution(cup) == dilutions[cup["sample"]] for cup in cups if cup["sample"])
         measure(run, cups)
-        for cup in press_for_report("l\ry", run, "results.csv"):
+        rows = press_for_report("l\ry", run, "results.csv")
+        duplicates = trusted_duplicates(rows) if rule == "mean" else {}
+        for cup in rows:
             if cup["result"]:
                 assert true_value(cup) <= float(cup["result"]) <= highest_fair_result(cup), cup
-                assert Decimal(cup["result"]) == Decimal(cup["reading"]) * dilution(cup), cup
+                amount = Decimal(cup["reading"])
+                if cup["sample"] in duplicates:
+                    amount = (amount + Decimal(duplicates[cup["sample"]])) / 2
+                    means += 1
+                assert Decimal(cup["result"]) == amount * dilution(cup), cup
                 waiting.remove(cup["sample"])
         reruns = press_for_report("", run, "rerun.csv")
         assert {cup["sample"] for cup in reruns} == waiting
@@ -122,6 +144,14 @@ try:
         reasons |= {cup["reason"] for cup in reruns}
 
     assert {"check failed", "carry-over", "over range", "too dilute"} <= reasons, reasons
+    assert (means > 1000) == (rule == "mean"), means
+    return run
+
+
+try:
+    wait_until(lambda: b"Nothing" in screen)
+    press("3" + DOWN * 10 + "\rzn\r" + DOWN * 2 + f"\r{TOP}\r")
+    take_batch_through("mean", take_batch_through("first", 0))
     press("q")
     wait_until(lambda: program.poll() is not None)
     assert program.returncode == 0
