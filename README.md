@@ -55,6 +55,15 @@ batch. The tray map marks each cup that has to be diluted, as in `x10`.
 an accepted reading by its dilution, so don't have the instrument apply the cup list's `dilution`
 column as well.
 
+## Means
+A sample that has a duplicate is reported by its own reading, unless you set "Duplicate result" on
+the Rules screen to `mean`. Then, from the next run, a pair that reads 20 and 24 gives 22, times its
+dilution, and the run's screen says `mean 22`. The layout, the verdicts and the reruns are the same.
+
+The sample keeps its own reading if either cell is `<N` or below 0. It also does if the duplicate
+can't be trusted, because a check beside its stretch failed or the carry-over rate puts it in doubt.
+The results file doesn't say which results are means, so look at the run's screen for that.
+
 NOTES.md has the rules for placing and judging the controls.
 
 ## What's proved
@@ -87,10 +96,17 @@ Judging
 - Any other sample is given the first reason that applies, in the order that NOTES.md lists.
 - The stretches that are found untrusted hold just the samples whose checks failed, and joining them
   for the screen adds none and drops none. Naming them there is only tested.
-- The results file has a row for each cup. A sample's row names that sample, and a `result` cell has
-  its own cup's reading times that cup's dilution, exactly, if that was accepted and is otherwise
-  empty. The proof stops where the row is handed to the CSV writer. Writing the number, the other
-  columns and the file itself are only tested, as is that the tray map shows the same dilution.
+- An accepted sample has a mean if, and only if, its run's rule is `mean` and all of these hold:
+  - The next soil in that run is its own duplicate, at the same dilution.
+  - Neither cell is `<N` or below 0.
+  - The nearest check on each side of the duplicate passed, and the carry-over rate doesn't put the
+    duplicate in doubt.
+- A mean is exactly half of the two readings' sum. Those agree, and neither is over range.
+- The results file has a row for each cup, and a sample's row names that sample. If it was accepted,
+  its `result` is exactly its dilution times its mean, or with no mean, times its own cup's reading.
+  Every other `result` is empty. The proof stops where the row is handed to the CSV writer. Writing
+  the number, the other columns and the file itself are only tested, as is that the tray map shows
+  the same dilution.
 - Recording readings queues every sample that isn't accepted, once, and marks an ordinary one that
   read rich or faint, or was over range. Whatever its mark, a rerun counts as rich if it or its
   duplicate read rich, was over range or wasn't read, and as faint if it read faint or the rate put
@@ -122,15 +138,16 @@ Saving
 Besides what's named above: the keys and screens, typed names, rules and dilutions, the refusal of a
 top that's too low, the tray map, the cup list, the rerun list, and what happens after a kill or a
 disk fault. One test follows generated days of work, and checks that each sample is always in
-exactly one place. `test/run.py` takes 20,000 samples through the built program.
+exactly one place. `test/run.py` takes 20,000 samples through the built program, with `first` and
+with `mean`.
 
-Opening an older folder is only tested, on three that earlier versions saved: that its recorded runs
+Opening an older folder is only tested, on four that earlier versions saved: that its recorded runs
 keep their ids, verdicts and results, and that only runs from before the rule may have a result far
 below zero. Once this version has saved to a folder, an earlier one won't open it.
 
 Loading checks where a saved run's checks are, and its blanks after rich samples. It doesn't check
-that a duplicate follows its own sample, and can't tell whether someone has changed a name, a
-dilution, a reading or a run's rules by hand.
+that a duplicate follows its own sample, though one that doesn't is never in a mean. It can't tell
+whether someone has changed a name, a dilution, a reading or a run's rules by hand.
 
 ## The code
 | In `src/` | What it's for |
