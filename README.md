@@ -61,8 +61,8 @@ the Rules screen to `mean`. Then, from the next run, a pair that reads 20 and 24
 dilution, and the run's screen says `mean 22`. The layout, the verdicts and the reruns are the same.
 
 The sample keeps its own reading if either cell is `<N` or below 0. It also does if the duplicate
-can't be trusted, because a check beside its stretch failed or the carry-over rate puts it in doubt.
-The results file doesn't say which results are means, so look at the run's screen for that.
+can't be trusted, because a check on either side of it failed or the carry-over rate puts it in
+doubt. The results file doesn't say which results are means, so look at the run's screen for that.
 
 NOTES.md has the rules for placing and judging the controls.
 
