@@ -67,6 +67,9 @@ doubt. The results file doesn't say which results are means, so look at the run'
 NOTES.md has the rules for placing and judging the controls.
 
 ## What's proved
+Here, "soil" is a cup with a sample or a duplicate in it, and a "stretch" is the cups between two
+checks. A "trace" is what rich soil carries into the very next cup, by the lab's carry-over rate.
+
 Laying out
 - No stretch of a run holds more samples than the lab allows, counting duplicates, and the run
   begins and ends with a check. Neither a sample expected to be faint nor a check directly follows
@@ -78,22 +81,25 @@ Laying out
 - Rush jobs are ahead of other work. Adding, moving or marking samples neither loses nor repeats
   one, and removing a sample or a batch leaves the others as they were. A sample that's moved
   changes places with its neighbor, unless just one of them is rush. Setting a sample's dilution, or
-  a batch's, changes nothing else. Where a batch is moved to, and that each key makes its change to
-  the selected sample, are only tested.
+  a batch's, changes nothing else.
+- Only tested: where in the queue a batch goes when it's added, moved, rushed or put back, and that
+  each key makes its change to the selected sample.
 
 Judging
 - A result is accepted if, and only if, all of these hold by the run's own rules:
   - The sample was read, and no further below zero than the blank limit. A run that was recorded
     before there was such a rule is let off that limit.
   - It isn't over range. If it's diluted, it didn't read faint or `<N`.
-  - The nearest check on each side passed, both as read and with its trace taken off. A check that
-    read `<N` never passes, and any other cup's `<N` counts as N.
-  - The nearest blank before it passed, and so did its duplicate, where it has those. No control
-    that's over range passes.
+  - The nearest check on each side passed, both as read and with its trace taken off. After soil
+    that read `OVER` or wasn't read, nothing is taken off, so a trace there can still hide a drift.
+  - The nearest blank before it passed. If the sample has a duplicate, that passed too.
   - If it was marked faint or read faint, it isn't directly after soil that read rich, was over
     range or wasn't read.
   - The carry-over rate doesn't put it in doubt, by the rule in NOTES.md.
-- Any other sample is given the first reason that applies, in the order that NOTES.md lists.
+- In that rule, a check, blank or duplicate that's over range hasn't passed. Nor has a check that
+  read `<N`, and any other cup's `<N` counts as N. The `passed` or `FAILED` that's shown beside a
+  control is only tested.
+- A sample that isn't accepted is given the first reason that applies, in NOTES.md's order.
 - The stretches that are found untrusted hold just the samples whose checks failed, and joining them
   for the screen adds none and drops none. Naming them there is only tested.
 - An accepted sample has a mean if, and only if, its run's rule is `mean` and all of these hold:
@@ -101,7 +107,8 @@ Judging
   - Neither cell is `<N` or below 0.
   - The nearest check on each side of the duplicate passed, and the carry-over rate doesn't put the
     duplicate in doubt.
-- A mean is exactly half of the two readings' sum. Those agree, and neither is over range.
+- A mean is exactly half of the two readings' sum. They agree by the lab's rule for duplicates, and
+  neither is over range. The duplicate may still follow a failed blank, or be too dilute.
 - The results file has a row for each cup, and a sample's row names that sample. If it was accepted,
   its `result` is exactly its dilution times its mean, or with no mean, times its own cup's reading.
   Every other `result` is empty. The proof stops where the row is handed to the CSV writer. Writing
@@ -111,9 +118,9 @@ Judging
   read rich or faint, or was over range. Whatever its mark, a rerun counts as rich if it or its
   duplicate read rich, was over range or wasn't read, and as faint if it read faint or the rate put
   it in doubt. Withdrawing a run returns all of its samples, as they were.
-- A rerun's dilution goes up by the run's step, to at most 10,000, if it or its duplicate was over
-  range. If not, it goes down by the step, rounded up, if the reason is "too dilute", and otherwise
-  stays. That the steps lead to a result is only tested.
+- If a rerun or its duplicate was over range, its dilution is multiplied by the run's step, to at
+  most 10,000. Otherwise, if its reason is "too dilute", it's divided by the step and rounded up.
+  Any other rerun keeps its dilution. That the steps lead to a result is only tested.
 
 Loading readings
 - No two cups have the same id, in one run or in two runs of one `lab.json`. That the program won't
@@ -126,6 +133,9 @@ Loading readings
   the preview to the `y` is only tested.
 
 Saving
+- These rules are about the lab in memory. The program doesn't notice if its folder or `lab.json` is
+  replaced while it's open, and its next change saves over what's there, even a recorded run. **Quit
+  before you move, restore or sync the folder.**
 - The lab in memory changes only to one that has just been saved, as JSON that reads back the same.
   What the screens draw from it, and the file's name, are only tested.
 - Starting, withdrawing or recording a run takes full effect in that lab, unless the save fails, and
