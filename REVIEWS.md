@@ -58,3 +58,71 @@ rules and the batch N1..N3, unless it says otherwise.
 6. **Links to the instrument's files don't work.** A linked file in `readings/` isn't offered, and
    the screen says to put a file there. If `readings/` is itself a link out of the folder, the
    program won't start, and its message tells the technician to edit `package.stet`.
+
+## 2027-01-09, second review, of 4006e1f
+The code is as it was for the review above, so its bug and its six cases are still open. I looked
+where it didn't, again with the built program on a terminal, and found one more bug.
+
+What I tried
+- Losing `lab.json`, doing as the refusal says, and getting it back. Restoring another folder's.
+- 84 random runs recorded by the builds of ed5ef34, 6e0bdfe, c986b91 and 39f5ff8, in folders passed
+  from one build to the next, or straight to this one. Their results and rerun lists, written afresh
+  after a change of rules, kept every cell that they had.
+- About 2,000 random adds, moves, rushes, marks, dilutions, removals, undos, starts and withdrawals,
+  by key. After each, the saved queue agreed with a model of my own.
+- Readings files with extra, repeated, short and badly quoted columns, as far as the preview.
+- The largest and smallest rules across a restart, names with bad bytes, long names, screens as
+  small as 40 by 12 and 80 by 6, and closing the terminal in the middle of a form.
+
+### Bug: a `lab.json` that's put back takes over a different run with the same number
+Unlike the bug above, this needs no open copy, so README.md's advice to quit first doesn't help.
+
+Input
+1. Run `tmp/main lab`. Add Ash Farm, N1..N3, start run 1, and quit.
+2. Mislay `lab/lab.json`, by moving it elsewhere. The program refuses to start, and says "Put the
+   latest one back. If that's lost, move the files…". Move run 1's files out of `runs/`, as it says.
+3. Run it again. Add Birch Farm, B1..B3, start run 1, and quit.
+4. The mislaid `lab.json` turns up. Put it back, and run the program.
+5. Fill in a copy of `runs/run-001-cups.csv`, which is Birch Farm's, with 50, 0, 40, 41, 42, 43, 50.
+   Put it in `readings/`, and press `2`, `l`, Enter and `y`.
+
+The right answer: at step 4 it refuses to start, names the report and changes nothing. NOTES.md says
+that it does so if `runs/` has a report of a start that `lab.json` doesn't have, and this one has no
+run of Birch Farm's. Nor may a reading be put against the wrong cup or run (rule 5).
+
+What it did: it opened with no warning, and took the file, though its rows name Birch Farm's B1..B3.
+`run-001-results.csv` gives Ash Farm's N1, N2 and N3 the accepted results 40, 42 and 43, which are
+from Birch Farm's soil. Birch Farm's tray map and cup list are overwritten with Ash Farm's, so
+nothing in `runs/` shows the mix-up.
+
+Folder codes don't prevent it. I recorded run 1 in two folders, with the codes ZN and CU, and copied
+CU's `lab.json` into ZN's folder, as if restoring the wrong backup. It opened with no warning, and
+showed N1 as 40 while its results file has `ZN-R1-T1-A3` as 20.
+
+### For the owner to decide
+As above, each has the starting rules and the batch N1..N3, unless it says otherwise.
+
+1. **Pressing Enter twice on "Top of range" clears it.** The form opens empty, and empty means no
+   top. There's no notice, and the question before a run doesn't mention it. With a top of 500
+   cleared so, 50, 0, 20, 21, 30, 620, 50 gives N3 an accepted 620.
+2. **Soil just below "Rich from" leaves no trace, at any rate.** At a rate of 1%, the readings 50,
+   0, 20, 21, 99, 1, 50 give N3 an accepted 1, though 1% of 99 is nearly all of that. After 100 in
+   place of 99, even a 9 is rerun.
+3. **A failed blank casts no doubt on the samples before it.** With 3 samples between checks, the
+   readings 50, 0, 20, 21, 4.5, 54, 4, 30, 54 give N2 an accepted 4.5, though two cups later a blank
+   reads 4. The same rise in the baseline leaves the check between them within its tolerance.
+4. **A duplicate in an untrusted stretch still vouches for its sample.** With 1 sample between
+   checks and N1 alone, 50, 0, 20, 50, 0, 20, 25 accepts N1, and shows its duplicate as `passed`,
+   though the next check reads half its value. The first open question in NOTES.md touches on this.
+5. **`u` after changing a rule undoes something else.** Add the batch, change a rule, and press `1`
+   and `u`. The rule stays, the batch goes, the notice is just "Undone.", and there's no redo.
+6. **A comma in a pasted cell makes two samples.** The column `Field 3, north` and `Field 4, south`
+   adds four.
+7. **Some names don't survive the reports.** The plots `+N` and `-N` are written as `'+N` and `'-N`,
+   even in the instrument's cup list. `007` and `7`, or `1.10` and `1.1`, are written with no such
+   mark, so a spreadsheet is likely to show each pair as one name. I had none to try.
+8. **Columns that aren't used can get a good file refused.** With the heading
+   `id,reading,unit,weight,unit`, it says "That isn't a CSV file". With
+   `id;reading;Cu, total, dry, mg/kg` and decimal commas, it says that there's no column called id.
+9. **Undo's memory grows until a run is started, withdrawn or recorded.** Moving one sample 300
+   places took the program from 5 to 24 MB with 500 samples, and from 10 to 340 MB with 10,000.
