@@ -1,7 +1,7 @@
 // These tests run the real main on a simulated machine.
 import extra/tui
 import server/scenarios {
-  HostProcess, becomes_true, read_file, run_command, start_command, wait, write_file,
+  HostProcess, becomes_true, read_file, remove_file, run_command, start_command, wait, write_file,
 }
 
 fn screen(program: HostProcess) -> Text {
@@ -125,5 +125,37 @@ test "results aren't removed when lab.json is from before they were recorded" wi
     result = run_command("lab")
     expect read_file("lab/runs/run-001-results.csv") is not none
     expect result.exit_code == 1 and result.stderr.contains("lab.json is missing or out of date")
+  })
+}
+
+const waiting_reports: List<Text> = ["lab/runs/run-001-tray.txt", "lab/runs/run-001-cups.csv"]
+
+// Types the keys that set up a run, starts it and quits. Returns what lab.json then has.
+fn start_one_run(keys: Str) -> Text {
+  program = start()
+  press(program, "{keys}sy", "Started.")
+  quit(program)
+  read_file("lab/lab.json") else panic("it has been saved")
+}
+
+test "a lab.json that's put back is refused if its run 1 isn't the folder's" with scenarios {
+  scenarios.run(main, autostart: false, () => {
+    mislaid = start_one_run("aAsh Farm\rN1..N3\r")
+    remove_file("lab/lab.json")
+    for path in waiting_reports { remove_file(path) }
+    latest = start_one_run("aBirch Farm\r{each("B1..B3", "N1..N3")}\r")
+    before = waiting_reports.map(path => read_file(path))
+
+    write_file("lab/lab.json", mislaid)
+    result = run_command("lab")
+    expect result.exit_code == 1 and result.stderr.contains("runs/run-001-cups.csv")
+    expect result.stderr.contains("put this folder's latest one back")
+    expect waiting_reports.map(path => read_file(path)) == before
+    expect read_file("lab/lab.json") == mislaid
+
+    write_file("lab/lab.json", latest)
+    program = start()
+    press(program, "2", "Run 1 of 1: waiting for readings")
+    quit(program)
   })
 }
