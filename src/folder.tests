@@ -158,3 +158,67 @@ test "a backup of lab.json, or none, is loaded only if no run has changed since"
   loaded = some(load("lab")) catch _ { none }
   expect loaded == if backup.runs == current.runs { some(backup) } else { none }
 }
+
+// These are alike in ways that a loose comparison would miss.
+table Name | text: Str {
+  plain    | "N1"
+  longer   | "N10"
+  lower    | "n1"
+  signed   | "+N1"
+  listed   | `N1; "top", left`
+  heading  | "Cup"
+}
+
+type Difference = nothing | code | customer | name | order | dilution | one_more | reading
+
+// Returns a lab whose run 1 has this report. Both its checks fail, so even the rerun list has all
+// of its samples. A difference is made at the sample or the cup that `at` picks.
+fn lab_with(report: Report, names: [Name], difference: Difference = :nothing, at: Size = 0) -> Lab {
+  var made = Lab.new()
+  made.rules.folder_code = if difference is :code { ["", "CU", "ZN1"][at % 3] } else { "ZN" }
+  picked = at % names.size
+  for place, name in names {
+    other = Name.all[(Int(name) + 1 + at % (Name.all.size - 1)) % Name.all.size]
+    customer = if place == picked and difference is :customer { other } else { name }
+    sample = if place == picked and difference is :name { other } else { name }
+    made.add_batch(customer.text, [sample.text], :ordinary, false)
+  }
+
+  made.add_batch("Ash", if difference is :one_more { ["X", "Y"] } else { ["X"] }, :ordinary, false)
+  if difference is :order { made.queue.move_sample(picked, :later) }
+  if difference is :dilution { made.queue.dilute_sample(picked, 10) }
+  made.start_run(Moment.epoch())
+
+  var readings = made.runs[0].cups.map(_ => some(Reading.exactly(70)))
+  if difference is :reading { readings[at % readings.size] = :exactly(70.000001) }
+  match report {
+    :tray_map | :cup_list => {}
+    :results | :rerun_list => made.record_readings(0, readings)
+    :withdrawal => made.withdraw_run(0)
+  }
+
+  made
+}
+
+fn opens() -> Bool {
+  _ = load("lab") catch _ { return false }
+  true
+}
+
+test "any one report keeps a folder from opening, if it shows that its run is another" (
+  first: Name,
+  rest: List<Name>,
+  at: u8,
+) {
+  _ = open("lab")
+  names = [first].list() + rest.first_items(4)
+  report = each(Report.all)
+  saved = lab_with(report, names)
+  io.save("lab/lab.json", json.encode(saved))
+  for difference in Difference.all {
+    run = lab_with(report, names, difference, at).runs[0]
+    io.save("lab/runs/{report.file_name(run)}", report.contents(run))
+    expect opens()
+      == (difference is :nothing or (difference is :reading and report is not :results))
+  }
+}
