@@ -26,6 +26,7 @@ them.
 10. A result comes only from its own sample's cups in one run, at the dilution on that run's tray
     map, and never from a cup that's over range.
 11. With "Duplicate result" at `first`, a result is its own cup's reading times that dilution.
+12. The program never takes another run's reports for its own.
 
 ## Other rules
 Laying out
@@ -140,4 +141,5 @@ Readings and files
   directly after a rich sample, or doesn't begin and end with a check. It leaves the file alone.
 - Nor will it start if `runs/` has a report of a start, a withdrawal or readings that `lab.json`
   doesn't have, as when that's missing or is an old backup. It names the report and changes nothing.
+  The same goes for a report that isn't of the saved run with its number, by the rule in README.md.
 - Only one copy of the program can use a folder at a time.

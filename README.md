@@ -45,6 +45,22 @@ folder's run 1 will take the other's file for run 1. Set "Folder code" on the Ru
 code ZN, the next run's ids are like `ZN-R1-T1-A1` and its tray map's heading gives the code. It
 refuses a file whose ids have another code, or none.
 
+## Moving and restoring a folder
+`lab.json` is the record, and the reports in `runs/` are made from it. The program won't start if a
+report isn't of the run that has its number in `lab.json`, as when that's an old backup or another
+folder's. It names the report, says what to do and changes nothing.
+
+**A report has to say what the program would write for that run,** so one that's been edited is
+refused too. Move it out of `runs/`, and it's written again. Only these may differ:
+- the cup list's `reading` column, so that readings can be typed there
+- a tray map's grids, which repeat its list of cups
+- a missing `dilution` column, as earlier versions wrote, if nothing was diluted
+- quotes, separators, line endings and blank lines
+
+A spreadsheet that changes a name as it saves, as from `007` to `7` or to another encoding, has
+edited the report. And only the reports that are there can show a mix-up: two runs that would have
+the same ones can't be told apart, and the files in `readings/` aren't looked at.
+
 ## Dilutions
 Set "Top of range" on the Rules screen. A sample that reads above it, or whose cell is `OVER` or
 begins with `>`, then comes back diluted by the "Dilution step". A diluted sample that reads faint

@@ -17,7 +17,11 @@ pub fn open(root: Path) -> io.Lock {
 // runs/ has this report, of something that lab.json doesn't know to have happened.
 pub data OutOfDate { report: Text }
 
-// Carrying on from an old lab.json would remove later results, and use their runs' ids again.
+// runs/ has this report, which isn't of the run that has that number in lab.json.
+pub data OtherRun { report: Text, number: Size }
+
+// Carrying on from an old lab.json would remove later results, and use their runs' ids again. With
+// one from elsewhere, a run would take the readings of another's soil.
 pub fn load(root: Path) -> Lab {
   saved = read_lab(root)
   for name in io.list_names("{root}/runs") {
@@ -25,6 +29,9 @@ pub fn load(root: Path) -> Lab {
     if not (saved.runs.get(number - 1) is some(run) and report.has_applied_to(run)) {
       fail OutOfDate { report: name }
     }
+
+    file = io.read("{root}/runs/{name}")
+    if not report.is_of(saved.runs[number - 1], file) { fail OtherRun { report: name, number } }
   }
 
   saved

@@ -1,6 +1,7 @@
+import csv
 import system { FakeDisk }
-import ./helpers { exact, sketch }
-import ./rules { Reading }
+import ./helpers { copy_to_lab, exact, sketch }
+import ./rules { Amount, FolderCode, Reading }
 
 with Fs, Disk, FileInfo, FileControl = FakeDisk.new()
 
@@ -221,4 +222,93 @@ test "any one report keeps a folder from opening, if it shows that its run is an
     expect opens()
       == (difference is :nothing or (difference is :reading and report is not :results))
   }
+}
+
+// Returns a lab that has recorded these readings for Ash Farm's N1..N3, or is waiting for some.
+fn ash_farm(readings: [Amount?] = [], code: FolderCode = "") -> Lab {
+  var made = Lab.new()
+  made.rules.folder_code = code
+  made.add_batch("Ash Farm", ["N1", "N2", "N3"], :ordinary, false)
+  made.start_run(Moment.epoch())
+  if not readings.is_empty() { made.record_readings(0, exact(readings)) }
+  made
+}
+
+fn write_folder(saved: Lab) {
+  _ = open("lab")
+  io.save("lab/lab.json", json.encode(saved))
+  restore_reports("lab", saved)
+}
+
+test "another folder's lab.json is refused if it has other readings or another code" {
+  (own, other, report) = each(
+    (ash_farm([50, 0, 20, 24, 30, 12, 50]), ash_farm([50, 0, 40, 41, 42, 43, 50]), "results"),
+    (ash_farm([50, 0, 20, 24, 30, 12, 50]), ash_farm([50, 0, 20, 24, 30, 12, 70]), "rerun"),
+    (ash_farm(code: "ZN"), ash_farm(code: "CU"), "cups"),
+  )
+  write_folder(own)
+  io.save("lab/lab.json", json.encode(other))
+  before = copy Fs.files
+  expect load("lab") fails OtherRun { report: "run-001-{report}.csv", number: 1 }
+  expect Fs.files == before
+}
+
+test "a folder opens with any of its reports missing, and writes that one again" {
+  saved = ash_farm([50, 0, 20, 24, 30, 12, 50])
+  write_folder(saved)
+  before = copy Fs.files
+  io.remove("lab/runs/{each(io.list_names("lab/runs"))}")
+  restore_reports("lab", load("lab"))
+  expect Fs.files == before
+}
+
+test "a folder opens with readings in its cup list, however a spreadsheet saved them" (
+  name: Name,
+  typed: Text,
+) {
+  saved = lab_with(:cup_list, [name], each(:nothing, :dilution))
+  write_folder(saved)
+  var rows = csv.rows(io.read_text("lab/runs/run-001-cups.csv"), ',')
+  for at in 1..rows.size {
+    rows[at][5] = ["50.4", "0,02", "<0.01", "OVER", copy typed][at % 5]
+  }
+
+  rows.push(List.filled(7, Text()))
+
+  (start, separator, ending): (Text, csv.Separator, csv.LineEnding) =
+    each(("", ',', :lf), ("\u{feff}", ';', :crlf), ("", '\t', :crlf))
+  var file = start
+  for row in rows { csv.add_exact_row(edit file, row, separator, ending) }
+  io.save("lab/runs/run-001-cups.csv", file)
+  expect load("lab") == saved
+}
+
+test "a report that's been edited in any other way is refused" {
+  write_folder(ash_farm([50, 0, 20, 24, 30, 12, 50]))
+  (report, from, to) = each(
+    ("tray.txt", "T1-A7  Check", "T1-A7  Check  fresh"),
+    ("cups.csv", "N3,,1", "N3,,1,wet"),
+    ("cups.csv", "N3", `"N3`),
+    ("results.csv", "accepted,12", "accepted,13"),
+    ("rerun.csv", "id,kind,batch,customer,sample,reason,dilution", ""),
+  )
+  path: Path = "lab/runs/run-001-{report}"
+  io.save(path, io.read_text(path).replace(from, to))
+  expect load("lab") fails OtherRun { report: "run-001-{report}", number: 1 }
+}
+
+// The first version wrote this, with no batch numbers in its grids and no columns for dilutions.
+// Run 1 is recorded, with a rerun. Run 2 was withdrawn, and run 3 is waiting.
+const first_folder = embed "../test/first-folder/"
+
+test "an earlier version's reports are taken for their own runs, and for no diluted one" {
+  copy_to_lab(first_folder)
+  var older = load("lab")
+  expect older.runs.size == 3
+
+  older.withdraw_run(2)
+  older.queue.dilute_sample(0, 10)
+  diluted = Run.new(3, older.runs[2].started, older.runs[2].rules, older.queue.samples)
+  report = each(Report.tray_map, Report.cup_list)
+  expect not report.is_of(diluted, io.read("lab/runs/{report.file_name(diluted)}"))
 }

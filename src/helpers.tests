@@ -1,4 +1,5 @@
 // A shorthand for queues, trays and readings, which the tests share.
+import io
 import ./rules { Amount, Reading }
 import ./samples { Level, Sample }
 import ./sequence { Cup }
@@ -33,4 +34,13 @@ pub fn sketch(cups: [Cup]) -> Text {
 
 pub fn exact(amounts: [Amount?]) -> List<Reading?> {
   amounts.map(cell => cell.map(amount => Reading.exactly(amount)))
+}
+
+// Fills the folder lab with the files of one that an earlier version wrote.
+pub fn copy_to_lab(files: [(Str, [u8])]) {
+  root: Path = "lab"
+  io.make_folders("lab/runs")
+  for (name, contents) in files {
+    io.save(root.inside(name) else panic("it's inside the folder"), contents)
+  }
 }

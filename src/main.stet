@@ -60,6 +60,16 @@ fn main() -> u8 {
           """)
         1
       }
+      folder.OtherRun(problem) => {
+        io.print_error("""
+          runorder: runs/{problem.report} doesn't match run {problem.number} in lab.json.
+          If lab.json is old or is another folder's, put this folder's latest one back.
+          If lab.json is right and the report was edited, move the report out of runs/.
+          If it's of another run, move all of that run's files out of runs/ and readings/.
+          A report that's missing is written again from lab.json.
+          """)
+        1
+      }
     }
   }
 

@@ -56,6 +56,51 @@ pub fn Report.contents(self, run: Run) -> Text {
   }
 }
 
+// The file says what this report of the run would. An earlier version may have written it, and a
+// spreadsheet may have saved it since.
+pub fn Report.is_of(self, run: Run, file: [u8]) -> Bool {
+  (found, own) = (file.utf8_lossy(), @contents(run))
+  if found == own { return true }
+  match self {
+    :tray_map | :withdrawal => without_grids(found) == without_grids(own)
+    :cup_list | :results | :rerun_list => {
+      own_rows = csv.rows(own, ',') catch _ { panic("a report is written as CSV") }
+      found_rows = csv.rows(found, csv.guess_separator(found)) catch _ { return false }
+      @telling_cells(found_rows, own_rows[0]) == @telling_cells(own_rows, own_rows[0])
+    }
+  }
+}
+
+// The grids only repeat the list below them, and once had no batch numbers.
+fn without_grids(page: Str) -> List<Text> {
+  var lines = List<Text>(), is_grid = false
+  for line in page.lines() {
+    if line.starts_with("Tray ") { is_grid = true }
+    if line.starts_with("Cup ") { is_grid = false }
+    if not is_grid and not line.is_blank() { lines.push(line) }
+  }
+
+  lines
+}
+
+// Returns the cells that tell one run from another, each with its column, row by row. Readings may
+// be typed into a cup list, and before there was a column for dilutions, they were all 1.
+fn Report.telling_cells(self, rows: [List<Text>], columns: [Text]) -> List<List<(Size, Text)>> {
+  var telling = List<List<(Size, Text)>>()
+  for row in rows {
+    var cells = List<(Size, Text)>()
+    for at, cell in row {
+      if cell.is_empty() or (self is :cup_list and columns.get(at) == "reading") { continue }
+      if columns.get(at) == "dilution" and cell is "dilution" | "1" { continue }
+      cells.push((at, csv.unescape_formula(cell)))
+    }
+
+    if not cells.is_empty() { telling.push(cells) }
+  }
+
+  telling
+}
+
 // A page to print: a grid for each tray, and then the cups in the order that they're measured.
 fn tray_map(run: Run) -> Text {
   code = run.rules.folder_code
