@@ -1006,3 +1006,55 @@ test "no keys or clicks cause a panic, on a screen of any size" (
     _ = bench.frame()
   }
 }
+
+// Types the keys, which have to be refused with nothing changed, and closes any dialog.
+fn Bench.expect_folder_changed(edit self, keys: Str) {
+  (files, shown) = (copy Fs.files, copy @state.lab)
+  expect @press(keys).contains("The folder has changed. Quit and open it again")
+  expect Fs.files == files and @state.lab == shown
+  _ = @press(escape)
+}
+
+fn copy_folder(from: Path, to: Path) {
+  _ = folder.open(to)
+  io.copy_file("{from}/lab.json", "{to}/lab.json")
+  for name in io.list_names("{from}/runs") {
+    io.copy_file("{from}/runs/{name}", "{to}/runs/{name}")
+  }
+}
+
+test "a copy whose folder has been moved writes nothing, there or in a new one of that name" {
+  var first = Bench.new()
+  _ = first.press("aAsh Farm\rN1..N3\r")
+  io.rename("lab", "lab-2026")
+  first.expect_folder_changed("aOld Farm\rO1\r")
+
+  var second = Bench.new()
+  _ = second.press("aNew Farm\rN1..N3\r")
+  _ = second.run("50 0 40 41 42 43 50")
+  _ = second.press("1aNew Farm\rN4..N6\r")
+  for keys in ["aOld Farm\rO1\r", "3\r2\r", "1u", "sy"] { first.expect_folder_changed(keys) }
+  expect Bench.new().state.lab == second.state.lab and second.order() == "N4 N5 N6"
+  expect reported() == "accepted 40, accepted 42, accepted 43"
+}
+
+// Records run 1 and adds Birch Farm's B1..B3 in a copy of the folder, which is left in `newer`.
+fn work_in_a_copy() {
+  io.rename("lab", "original")
+  copy_folder("original", "lab")
+  var other = Bench.new()
+  _ = other.record("50 0 20 24 30 12 50")
+  _ = other.press("1aBirch Farm\rB1..B3\r")
+  io.rename("lab", "newer")
+  io.rename("original", "lab")
+}
+
+test "newer files that are copied into an open folder are kept" {
+  var bench = Bench.new()
+  bench.start_ash_farm()
+  work_in_a_copy()
+  copy_folder("newer", "lab")
+  bench.expect_folder_changed(each("1aCedar\rC1\r", "2wy"))
+  expect Bench.new().order() == "B1 B2 B3"
+  expect reported() == "accepted 20, accepted 30, accepted 12"
+}
