@@ -826,20 +826,29 @@ test "an older folder opens with first, and a change to mean doesn't reach its r
   expect io.read_text("lab/runs/run-003-results.csv") == results
 }
 
-test "whichever call to the disk fails, the screen shows the lab that's saved" {
+// A folder with a run that's waiting, a file of its readings, and a batch in the queue.
+fn busy_bench() -> Bench {
   var bench = Bench.new()
   _ = bench.press("aAsh\rN1\rsy1aBirch\rX,Y\r")
   bench.measure(["70"])
-  (question, answer) = each(
-    ("", "J"),
-    ("", "u"),
-    ("d4", "\r"),
-    ("aCedar\rZ", "\r"),
-    ("3\r2", "\r"),
-    ("s", "y"),
-    ("2w", "y"),
-    ("2l\r", "y"),
-  )
+  bench
+}
+
+// Each kind of change to that folder: the keys that lead up to it, and the one that makes it.
+const changes: List<(Text, Text)> = [
+  ("", "J"),
+  ("", "u"),
+  ("d4", "\r"),
+  ("aCedar\rZ", "\r"),
+  ("3\r2", "\r"),
+  ("s", "y"),
+  ("2w", "y"),
+  ("2l\r", "y"),
+]
+
+test "whichever call to the disk fails, the screen shows the lab that's saved" {
+  var bench = busy_bench()
+  (question, answer) = each(changes)
   _ = bench.press(question)
   before = bench.state.lab
   calls_before_fault = each(0..=24)
@@ -1057,4 +1066,72 @@ test "newer files that are copied into an open folder are kept" {
   bench.expect_folder_changed(each("1aCedar\rC1\r", "2wy"))
   expect Bench.new().order() == "B1 B2 B3"
   expect reported() == "accepted 20, accepted 30, accepted 12"
+}
+
+// What may be done to a folder while it's open, and whether it then has the same saved work.
+table Meddling     | is_harmless: Bool {
+  moved            | false
+  swapped_for_copy | false
+  lab_removed      | false
+  lab_altered      | false
+  lab_damaged      | false
+  results_arrive   | false
+  tray_map_arrives | false
+  lab_copied_back  | true
+  report_removed   | true
+  readings_typed   | true
+  notes_left       | true
+}
+
+fn replace_in(path: Path, from: Str, to: Str) {
+  io.save(path, io.read_text(path).replace(from, to))
+}
+
+fn meddle(meddling: Meddling) {
+  match meddling {
+    :moved => io.rename("lab", "elsewhere")
+    :swapped_for_copy => {
+      io.rename("lab", "original")
+      copy_folder("original", "lab")
+    }
+    :lab_removed => io.remove("lab/lab.json")
+    // This keeps the file's size and its time.
+    :lab_altered => replace_in("lab/lab.json", "Birch", "Beech")
+    :lab_damaged => io.save("lab/lab.json", "shopping list")
+    :results_arrive => io.save("lab/runs/run-001-results.csv", "newer")
+    :tray_map_arrives => io.save("lab/runs/run-002-tray.txt", "newer")
+    :lab_copied_back => io.save("lab/lab.json", io.read("lab/lab.json"))
+    :report_removed => io.remove("lab/runs/run-001-tray.txt")
+    :readings_typed => replace_in("lab/runs/run-001-cups.csv", "check,,,,", "check,,,,50")
+    :notes_left => io.save("lab/runs/notes.txt", "mine")
+  }
+}
+
+test "whatever is done to an open folder, a change is made only if it has the same saved work" {
+  var bench = busy_bench()
+  ((question, answer), meddling) = (each(changes), each(Meddling.all))
+  _ = bench.press(question)
+  meddle(meddling)
+  if not meddling.is_harmless { return bench.expect_folder_changed(answer) }
+
+  before = bench.state.lab
+  _ = bench.press(answer)
+  expect bench.state.lab != before and Bench.new().state.lab == bench.state.lab
+}
+
+test "of two copies that come to share a folder, neither saves over what the other has saved" (
+  turns: List<(Bool, Bool)>,
+) {
+  // The lock doesn't reach another machine, so these two don't hold it.
+  var copies = [Bench.new(), Bench.new()], added = List<Text>()
+  for turn, (is_second, reopens) in turns.first_items(8) {
+    edit bench = copies[if is_second { 1 } else { 0 }]
+    if reopens { bench = Bench.new() }
+    is_up_to_date = bench.order() == added.join(" ")
+    screen = bench.press("aAsh\rN{turn}\r")
+    _ = bench.press(escape)
+    if screen.contains("Added 1 sample") { added.push("N{turn}") }
+    expect Bench.new().order() == added.join(" ")
+    expect screen.contains("The folder has changed.") == not is_up_to_date
+  }
 }
