@@ -26,7 +26,8 @@ them.
 10. A result comes only from its own sample's cups in one run, at the dilution on that run's tray
     map, and never from a cup that's over range.
 11. With "Duplicate result" at `first`, a result is its own cup's reading times that dilution.
-12. The program never takes another run's reports for its own.
+12. The program never saves over work that it hasn't read, or takes another run's reports for its
+    own.
 
 ## Other rules
 Laying out
@@ -136,10 +137,13 @@ Readings and files
 - A folder from before codes and rates opens with no code and a carry-over rate of 0.1 for its next
   run. Its runs that have already started have no code and a rate of 0.
 - A folder from before dilutions opens with no top, a step of 10 and every dilution 1.
-- A report that's missing is written at the next start.
+- A report that's missing is written at the next start. One that's there is never written over, so
+  readings that are typed into a cup list stay there unless its run is withdrawn.
 - The program won't start on a `lab.json` that has a run which breaks rule 1 or 3, has a check
   directly after a rich sample, or doesn't begin and end with a check. It leaves the file alone.
 - Nor will it start if `runs/` has a report of a start, a withdrawal or readings that `lab.json`
   doesn't have, as when that's missing or is an old backup. It names the report and changes nothing.
   The same goes for a report that isn't of the saved run with its number, by the rule in README.md.
 - Only one copy of the program can use a folder at a time.
+- Once a copy has found that its folder has changed, it also refuses to load readings. It goes on
+  refusing until it's quit, even if the folder is put back as it was.

@@ -61,6 +61,16 @@ A spreadsheet that changes a name as it saves, as from `007` to `7` or to anothe
 edited the report. And only the reports that are there can show a mix-up: two runs that would have
 the same ones can't be told apart, and the files in `readings/` aren't looked at.
 
+**If the folder changes while it's open,** every change is refused from then on, and the screen says
+to quit and open it again. That's when the folder has been moved or replaced, when `lab.json` isn't
+exactly what this copy last read or saved, or when `runs/` has gained a report of something that
+this copy doesn't know of. There are two limits:
+- The folder is looked at just before each save. What arrives during the save itself can still be
+  lost, and nothing stops another program from copying over `lab.json`. So it's still best to quit
+  before you restore or sync the folder.
+- A report that's replaced on its own is noticed only when its run is withdrawn or recorded, or at
+  the next start.
+
 ## Dilutions
 Set "Top of range" on the Rules screen. A sample that reads above it, or whose cell is `OVER` or
 begins with `>`, then comes back diluted by the "Dilution step". A diluted sample that reads faint
@@ -149,9 +159,9 @@ Loading readings
   the preview to the `y` is only tested.
 
 Saving
-- These rules are about the lab in memory. The program doesn't notice if its folder or `lab.json` is
-  replaced while it's open, and its next change saves over what's there, even a recorded run. **Quit
-  before you move, restore or sync the folder.**
+- A lab is saved only after `lab.json` has been read again, and found to be one of those that this
+  copy keeps as its own. Only tested: that it keeps just what it last read or wrote, that it notices
+  a folder that's been moved, and all that it does to tell whose run a report is of.
 - The lab in memory changes only to one that has just been saved, as JSON that reads back the same.
   What the screens draw from it, and the file's name, are only tested.
 - Starting, withdrawing or recording a run takes full effect in that lab, unless the save fails, and

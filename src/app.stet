@@ -1,6 +1,7 @@
 // The state of the interface, and what the technician can do to it.
+import io
 import unicode
-import ./folder
+import ./folder { Folder }
 import ./lab { Lab }
 import ./names
 import ./queue { Direction, Queue }
@@ -13,7 +14,7 @@ import ./samples { Level, Sample }
 import ./sequence
 
 pub type App {
-  root: Path,
+  folder: Folder,
   // This only changes in `commit`, so it's always what has been saved.
   pub readonly lab: Lab,
   pub screen: Screen = :next_run,
@@ -29,13 +30,13 @@ pub type App {
   pub dialog: Dialog? = none,
   pub notice: Notice? = none,
 }
-  claim every method { @lab == old @lab or is_last_saved(@root, @lab) }
+  claim every method { @lab == old @lab or is_last_saved(@folder.root, @lab) }
   claim every method { lab.keeps_history(old @lab.runs, @lab.runs) }
   // Undo can't go back to a queue from before samples moved to or from a run.
   claim every method except [commit] { @lab.runs == old @lab.runs or @past_queues.is_empty() }
 
 spec fn is_last_saved(root: Path, shown: Lab) -> Bool {
-  last folder.save(to, saved) returned _ and to == root and saved == shown
+  last Folder.save(to, _, saved) returned _ and to.root == root and saved == shown
 }
 
 pub table Screen | key: Char | title: Str {
@@ -78,9 +79,10 @@ pub type Edit =
   | remove_batch
 
 const no_sample_selected = "Select a sample. Checks and blanks are placed for you."
+const folder_changed = "The folder has changed. Quit and open it again to make changes."
 
-pub fn App.new(root: Path, take lab: Lab) -> App {
-  App { root, run_at: max(lab.runs.size - 1, 0), lab }
+pub fn App.new(take opened: Folder, take lab: Lab) -> App {
+  App { folder: opened, run_at: max(lab.runs.size - 1, 0), lab }
 }
 
 pub fn App.go_to(edit self, screen: Screen) { (@screen, @notice) = (screen, none) }
@@ -164,7 +166,7 @@ pub fn App.ask_to_start(edit self) {
 }
 
 pub fn App.start_run(edit self, now: Moment) {
-  claim (@lab == old @lab and folder.save failed _)
+  claim (@lab == old @lab and Folder.save failed _)
     or (@lab.queue.samples.is_empty()
       and @lab.runs.size == (old @lab).runs.size + 1
       and @lab.runs[..@lab.runs.size - 1] == old @lab.runs
@@ -186,7 +188,7 @@ pub fn App.ask_to_withdraw(edit self) {
 }
 
 pub fn App.withdraw_run(edit self) {
-  claim (@lab == old @lab and folder.save failed _)
+  claim (@lab == old @lab and Folder.save failed _)
     or (@lab.runs[@run_at].status is :withdrawn
       and lab.keeps_others(old @lab.runs, @lab.runs, old @run_at)
       and is_permutation(
@@ -203,7 +205,8 @@ pub fn App.withdraw_run(edit self) {
 
 pub fn App.ask_for_readings(edit self) {
   if not @is_run_waiting() { return @refuse("This run isn't waiting for readings.") }
-  files = folder.readings_files(@root) catch e { return @refuse("{e}") }
+  if not @check_folder() { return }
+  files = folder.readings_files(@folder.root) catch e { return @refuse("{e}") }
   if files.is_empty() {
     return @refuse("Put the instrument's file in the lab's readings/ folder.")
   }
@@ -219,7 +222,8 @@ pub fn App.preview_readings(edit self, file_name: Str) {
       and run == @lab.runs[@run_at].value
       and preview.status == :measured(loaded))
 
-  file = folder.read_readings(@root, file_name) catch e { return @refuse("{e}") }
+  if not @check_folder() { return }
+  file = folder.read_readings(@folder.root, file_name) catch e { return @refuse("{e}") }
   var preview: Run = copy @lab.runs[@run_at].value
   preview.record(readings.parse(file, preview) catch problem { return @refuse(problem.message()) })
   @open(:record_readings(preview))
@@ -228,7 +232,7 @@ pub fn App.preview_readings(edit self, file_name: Str) {
 // The readings go to the run that they were matched to, whichever one is shown.
 pub fn App.record_readings(edit self, preview: Run) {
   require preview.number > 0
-  claim (@lab == old @lab and folder.save failed _)
+  claim (@lab == old @lab and Folder.save failed _)
     or (@lab.runs[preview.number - 1].status == preview.status
       and lab.keeps_others(old @lab.runs, @lab.runs, preview.number - 1)
       and is_permutation(
@@ -254,16 +258,29 @@ pub fn App.toggle_rerun_list(edit self) {
   (@lists_only_reruns, @run_cursor) = (not @lists_only_reruns, 0)
 }
 
+// Catches up after a crash or a full disk.
 pub fn App.restore_reports(edit self) {
-  folder.restore_reports(@root, @lab) catch e { @refuse("A run's files couldn't be written: {e}") }
+  folder.update_reports(@folder.root, @lab.runs) catch e {
+    @refuse("A run's files couldn't be written: {e}")
+  }
 }
 
 // Writes the files of the run that has just changed, and shows the message if that worked.
 fn App.write_reports(edit self, take message: Text) {
   @notice = :done(message)
-  folder.write_reports(@root, @lab.runs[@run_at]) catch e {
+  folder.update_reports(@folder.root, [@lab.runs[@run_at]]) catch e {
     @refuse("The run is saved, but not its files. They're tried again at the next start. {e}")
   }
+}
+
+// Returns false, and says why, if readings/ may not be this lab's any more.
+fn App.check_folder(edit self) -> Bool {
+  _ = @folder.check() catch e {
+    @refuse(if e is io.Error(problem) { "{problem}" } else { folder_changed })
+    return false
+  }
+
+  true
 }
 
 fn App.is_run_waiting(self) -> Bool { @shown_run() is some(run) and run.status is :waiting }
@@ -303,14 +320,17 @@ fn App.select(edit self, batch: Int, name: Str) {
 fn App.commit(edit self, take changed: Lab) -> Bool {
   proved require lab.keeps_history(@lab.runs, changed.runs)
   claim if result {
-    @lab == old changed and is_last_saved(@root, @lab)
+    @lab == old changed and is_last_saved(@folder.root, @lab)
   } else {
-    identical(@lab, old @lab) and folder.save failed _
+    identical(@lab, old @lab) and Folder.save failed _
   }
 
-  folder.save(@root, changed) catch e {
+  @folder.save(@lab, changed) catch e {
+    is_undone = @folder.roll_back(@lab)
     @refuse(
-      if folder.roll_back(@root, @lab) {
+      if @folder.has_changed {
+        folder_changed
+      } else if is_undone {
         "That change wasn't made, because it couldn't be saved: {e}"
       } else {
         "The disk is failing. That change is dropped, but may be back at the next start: {e}"

@@ -20,48 +20,106 @@ pub data OutOfDate { report: Text }
 // runs/ has this report, which isn't of the run that has that number in lab.json.
 pub data OtherRun { report: Text, number: Size }
 
-// Carrying on from an old lab.json would remove later results, and use their runs' ids again. With
-// one from elsewhere, a run would take the readings of another's soil.
-pub fn load(root: Path) -> Lab {
-  saved = read_lab(root)
-  for name in io.list_names("{root}/runs") {
-    (number, report) = reports.identify(name) else continue
-    if not (saved.runs.get(number - 1) is some(run) and report.has_applied_to(run)) {
-      fail OutOfDate { report: name }
-    }
+// The folder has gone, or has work that this copy of the program hasn't read.
+pub data Changed {}
 
-    file = io.read("{root}/runs/{name}")
-    if not report.is_of(saved.runs[number - 1], file) { fail OtherRun { report: name, number } }
+// The folder as this copy knows it. The lock doesn't stop anyone from moving it or copying into it.
+pub type Folder {
+  pub readonly root: Path,
+  // This tells it from another that's been given its name, and that the lock isn't on.
+  opened: io.Stat,
+  // What lab.json held when it was last read or saved. A save that fails leaves two possibilities.
+  own_files: List<Frozen<List<u8>?>>,
+  pub readonly has_changed: Bool = false,
+}
+
+pub fn load(root: Path) -> (Folder, Lab) {
+  opened = io.stat(root) else fail io.error(root, :missing)
+  file = read_lab_file(root)
+  saved = decode(file)
+  check_reports(root, saved, _ => true)
+  (Folder { root, opened, own_files: [Frozen.of(file)] }, saved)
+}
+
+fn read_lab_file(root: Path) -> List<u8>? {
+  some(io.read("{root}/lab.json")) catch io.Error { reason: :missing, .. } { none }
+}
+
+fn decode(file: List<u8>?) -> Lab { json.decode_saved<Lab>(file else return Lab.new()) }
+
+// Carrying on from an old lab.json would remove later results, and use their runs' ids again. With
+// one from elsewhere, a run would take the readings of another's soil. This goes by every report's
+// name, and by the contents of those whose runs `should_read` picks.
+fn check_reports(root: Path, saved: Lab, should_read: fn(Run) -> Bool) {
+  names = io.list_names("{root}/runs") catch io.Error { reason: :missing | :not_folder, .. } { [] }
+  for name in names {
+    (number, report) = reports.identify(name) else continue
+    run = saved.runs.get(number - 1) else fail OutOfDate { report: name }
+    if not report.has_applied_to(run) { fail OutOfDate { report: name } }
+    if should_read(run) and not report.is_of(run, io.read("{root}/runs/{name}")) {
+      fail OtherRun { report: name, number }
+    }
+  }
+}
+
+// Fails with Changed, now and from then on, unless this is still the folder that was opened, and
+// its lab.json is one that this copy read or wrote. Returns that file.
+pub fn Folder.check(edit self) -> Frozen<List<u8>?> {
+  claim if succeeds {
+    not old @has_changed
+      and last read_lab_file(@root) returned found
+      and any own in old @own_files { own.value == found }
   }
 
-  saved
+  if @has_changed or io.stat(@root)?.is_same_file(@opened) != true { fail @give_up() }
+  file = Frozen.of(read_lab_file(@root))
+  if not @own_files.has(file) { fail @give_up() }
+  @own_files = [file]
+  file
 }
 
-fn read_lab(root: Path) -> Lab {
-  saved = io.read("{root}/lab.json") catch io.Error { reason: :missing, .. } { return Lab.new() }
-  json.decode_saved<Lab>(saved)
+fn Folder.give_up(edit self) -> Changed {
+  @has_changed = true
+  Changed {}
 }
 
-pub fn save(root: Path, current: Lab) {
+// Replaces the earlier lab with the current one, unless the folder has changed.
+pub fn Folder.save(edit self, earlier: Lab, current: Lab) {
+  claim @root == old @root
+  claim before io.save(_, _, _) { last Folder.check returned _ }
   claim if succeeds {
     last io.save(_, contents, is_durable) returned _
       and is_durable
       and json.spells(contents, current)
   }
 
-  io.save("{root}/lab.json", json.encode(current))
+  file = json.encode(current).into_bytes()
+
+  // Reading every report would be slow, and only those of a run that changes may be removed.
+  check_reports(@root, earlier, run => current.runs[run.number - 1].status != run.status) catch e {
+    match e {
+      io.Error(problem) => fail problem
+      OutOfDate(_) | OtherRun(_) => fail @give_up()
+    }
+  }
+
+  _ = @check()
+  written = Frozen.of(some(copy file))
+  @own_files.push(written)
+  io.save("{@root}/lab.json", file)
+  @own_files = [written]
 }
 
 // A save that fails at its last sync has already replaced lab.json, so this puts the earlier lab
 // back. Returns false if the file may still hold the change.
-pub fn roll_back(root: Path, earlier: Lab) -> Bool {
-  if is_on_disk(root, earlier) { return true }
-  save(root, earlier) catch _ { return is_on_disk(root, earlier) }
+pub fn Folder.roll_back(edit self, earlier: Lab) -> Bool {
+  if @is_on_disk(earlier) { return true }
+  @save(earlier, earlier) catch _ { return @is_on_disk(earlier) }
   true
 }
 
-fn is_on_disk(root: Path, expected: Lab) -> Bool {
-  found = read_lab(root) catch _ { return false }
+fn Folder.is_on_disk(edit self, expected: Lab) -> Bool {
+  found = decode(@check().value) catch _ { return false }
   found == expected
 }
 
@@ -74,24 +132,16 @@ pub fn readings_files(root: Path) -> List<Text> {
 
 pub fn read_readings(root: Path, name: Str) -> List<u8> { io.read("{root}/readings/{name}") }
 
-// Replaces the run's reports with the ones that it should have now.
-pub fn write_reports(root: Path, run: Run) {
-  for report in Report.all { write_report(root, run, report) }
-}
-
-// Catches up after a crash or a full disk, and leaves alone the reports that are already there.
-pub fn restore_reports(root: Path, current: Lab) {
+// Writes the reports that these runs lack, and removes those that they should no longer have. One
+// that's there is left alone, since readings may have been typed into it.
+pub fn update_reports(root: Path, changed: [Frozen<Run>]) {
   present = Set.of(io.list_names("{root}/runs"))
-  for run in current.runs {
+  for run in changed {
     for report in Report.all {
-      if report.applies_to(run) != present.has(report.file_name(run)) {
-        write_report(root, run, report)
-      }
+      name = report.file_name(run)
+      if report.applies_to(run) == present.has(name) { continue }
+      path: Path = "{root}/runs/{name}"
+      if report.applies_to(run) { io.save(path, report.contents(run)) } else { io.remove(path) }
     }
   }
-}
-
-fn write_report(root: Path, run: Run, report: Report) {
-  path: Path = "{root}/runs/{report.file_name(run)}"
-  if report.applies_to(run) { io.save(path, report.contents(run)) } else { io.remove(path) }
 }

@@ -5,6 +5,11 @@ import ./rules { Amount, FolderCode, Reading }
 
 with Fs, Disk, FileInfo, FileControl = FakeDisk.new()
 
+fn load_lab() -> Lab { load("lab").1 }
+
+// Replaces lab.json, whatever the folder has.
+fn put_lab(saved: Lab) { io.save("lab/lab.json", json.encode(saved)) }
+
 // Loads a lab.json whose one run has a cup for each letter, as in `helpers.sketch`, and allows two
 // samples between checks. A d is the duplicate of a rich sample. The run is tried in each saved
 // version.
@@ -29,7 +34,7 @@ fn load_tray(letters: Str) -> Text {
   run = version + `"number":1,"started":"2027-01-09T09:00:00Z","rules":{"samples_between_checks":2}`
   _ = open("lab")
   io.save("lab/lab.json", `{"runs":[{` + run + `,"cups":[` + cups.join(",") + "]}]}")
-  sketch(load("lab").runs[0].cups)
+  sketch(load_lab().runs[0].cups)
 }
 
 test "a saved run that keeps the rules is loaded, even if it would be laid out otherwise today" {
@@ -54,7 +59,7 @@ const first_lab: [u8] = embed "../test/first-lab.json"
 test "a lab.json from before reruns kept what they had shown is loaded" {
   _ = open("lab")
   io.save("lab/lab.json", first_lab)
-  saved = load("lab")
+  saved = load_lab()
   expect saved.queue.samples.map(sample => sample.notes()) == ["rerun faint", "rerun faint"]
   expect sketch(saved.runs[0].cups) == "CBodoC"
   expect saved.runs[0].status == :measured(exact([50, 0, 0.1, 500, 1, 70]))
@@ -68,15 +73,15 @@ const second_lab: [u8] = embed "../test/second-lab.json"
 fn load_second_lab() -> Lab {
   _ = open("lab")
   io.save("lab/lab.json", second_lab)
-  load("lab")
+  load_lab()
 }
 
 test "an older folder has a carry-over rate for its next run, and none for those it has started" {
   var older = load_second_lab()
   older.add_batch("Cedar", ["N1"], :ordinary, false)
   older.start_run(Moment.epoch())
-  save("lab", older)
-  expect load("lab") == older
+  put_lab(older)
+  expect load_lab() == older
   expect older.runs.map(run => run.rules.carry_over) == [0, 0, 0.1]
   expect older.runs.map(run => run.cup_id(0)) == ["R1-T1-A1", "R2-T1-A1", "R3-T1-A1"]
 }
@@ -85,13 +90,13 @@ test "an older folder's recorded run keeps its ids, verdicts and results" {
   // The second time, it's read as this version of the program saves it.
   var older = load_second_lab()
   if each(false, true) {
-    save("lab", older)
-    older = load("lab")
+    put_lab(older)
+    older = load_lab()
   }
 
   expect older.runs[0].verdicts().count(verdict => verdict is :accepted) == 3
   expect older.queue.samples.is_empty()
-  restore_reports("lab", older)
+  update_reports("lab", older.runs)
   expect io.read_text("lab/runs/run-001-results.csv")
     == "\u{feff}"
       + [
@@ -110,8 +115,8 @@ test "an older folder's recorded run keeps its ids, verdicts and results" {
 test "an older folder's waiting run reruns a sample that reads below zero, but not a trace" {
   var older = load_second_lab()
   older.record_readings(1, exact([50, 0, -400, -400, 20000, 9, 50]))
-  save("lab", older)
-  expect load("lab").runs[1].verdicts()
+  put_lab(older)
+  expect load_lab().runs[1].verdicts()
     == [:passed, :passed, :rerun(:below_zero), :passed, :accepted, :accepted, :passed]
 }
 
@@ -140,8 +145,10 @@ fn take_step(edit current: Lab, step: Step) {
     }
   }
 
-  save("lab", current)
-  if changed_run is some(at) { write_reports("lab", current.runs[at]) }
+  (opened, earlier) = load("lab")
+  var kept = opened
+  kept.save(earlier, current)
+  if changed_run is some(at) { update_reports("lab", [current.runs[at]]) }
 }
 
 test "a backup of lab.json, or none, is loaded only if no run has changed since" (
@@ -155,8 +162,8 @@ test "a backup of lab.json, or none, is loaded only if no run has changed since"
   backup = copy current
   for step in since_backup.first_items(3) { take_step(edit current, step) }
 
-  if backup == Lab.new() { io.remove("lab/lab.json") } else { save("lab", backup) }
-  loaded = some(load("lab")) catch _ { none }
+  if backup == Lab.new() { io.remove("lab/lab.json") } else { put_lab(backup) }
+  loaded = some(load_lab()) catch _ { none }
   expect loaded == if backup.runs == current.runs { some(backup) } else { none }
 }
 
@@ -202,7 +209,7 @@ fn lab_with(report: Report, names: [Name], difference: Difference = :nothing, at
 }
 
 fn opens() -> Bool {
-  _ = load("lab") catch _ { return false }
+  _ = load_lab() catch _ { return false }
   true
 }
 
@@ -215,7 +222,7 @@ test "any one report keeps a folder from opening, if it shows that its run is an
   names = [first].list() + rest.first_items(4)
   report = each(Report.all)
   saved = lab_with(report, names)
-  io.save("lab/lab.json", json.encode(saved))
+  put_lab(saved)
   for difference in Difference.all {
     run = lab_with(report, names, difference, at).runs[0]
     io.save("lab/runs/{report.file_name(run)}", report.contents(run))
@@ -236,8 +243,8 @@ fn ash_farm(readings: [Amount?] = [], code: FolderCode = "") -> Lab {
 
 fn write_folder(saved: Lab) {
   _ = open("lab")
-  io.save("lab/lab.json", json.encode(saved))
-  restore_reports("lab", saved)
+  put_lab(saved)
+  update_reports("lab", saved.runs)
 }
 
 test "another folder's lab.json is refused if it has other readings or another code" {
@@ -247,9 +254,9 @@ test "another folder's lab.json is refused if it has other readings or another c
     (ash_farm(code: "ZN"), ash_farm(code: "CU"), "cups"),
   )
   write_folder(own)
-  io.save("lab/lab.json", json.encode(other))
+  put_lab(other)
   before = copy Fs.files
-  expect load("lab") fails OtherRun { report: "run-001-{report}.csv", number: 1 }
+  expect load_lab() fails OtherRun { report: "run-001-{report}.csv", number: 1 }
   expect Fs.files == before
 }
 
@@ -258,7 +265,7 @@ test "a folder opens with any of its reports missing, and writes that one again"
   write_folder(saved)
   before = copy Fs.files
   io.remove("lab/runs/{each(io.list_names("lab/runs"))}")
-  restore_reports("lab", load("lab"))
+  update_reports("lab", load_lab().runs)
   expect Fs.files == before
 }
 
@@ -280,7 +287,7 @@ test "a folder opens with readings in its cup list, however a spreadsheet saved 
   var file = start
   for row in rows { csv.add_exact_row(edit file, row, separator, ending) }
   io.save("lab/runs/run-001-cups.csv", file)
-  expect load("lab") == saved
+  expect load_lab() == saved
 }
 
 test "a report that's been edited in any other way is refused" {
@@ -294,7 +301,7 @@ test "a report that's been edited in any other way is refused" {
   )
   path: Path = "lab/runs/run-001-{report}"
   io.save(path, io.read_text(path).replace(from, to))
-  expect load("lab") fails OtherRun { report: "run-001-{report}", number: 1 }
+  expect load_lab() fails OtherRun { report: "run-001-{report}", number: 1 }
 }
 
 // The first version wrote this, with no batch numbers in its grids and no columns for dilutions.
@@ -303,7 +310,7 @@ const first_folder = embed "../test/first-folder/"
 
 test "an earlier version's reports are taken for their own runs, and for no diluted one" {
   copy_to_lab(first_folder)
-  var older = load("lab")
+  var older = load_lab()
   expect older.runs.size == 3
 
   older.withdraw_run(2)

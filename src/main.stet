@@ -12,7 +12,7 @@ import ./folder
 import ./view
 
 // App's claims about what's saved would mean little if something else could save a lab.
-claim never uses folder.save except [App.commit]
+claim never uses folder.Folder.save except [App.commit]
 
 // Arranges a soil lab's runs, and works out what must be rerun.
 data Options {
@@ -48,7 +48,7 @@ fn main() -> u8 {
     return io.report(1, "runorder: {e}")
   }
 
-  lab = folder.load(root) catch e {
+  (opened, lab) = folder.load(root) catch e {
     return match e {
       io.Error(problem) => io.report(1, "runorder: {problem}")
       json.Error(problem) => io.report(1, "runorder: lab.json is damaged: {problem}")
@@ -73,7 +73,7 @@ fn main() -> u8 {
     }
   }
 
-  var app = App.new(root, lab)
+  var app = App.new(opened, lab)
   app.restore_reports()
   ending = run_on_screen(edit app) catch e {
     return io.report(1, "runorder: can't use the terminal: {e}")

@@ -21,7 +21,8 @@ type Bench { state: App, session: ui.Session }
 
 fn Bench.new() -> Bench {
   _ = folder.open("lab")
-  Bench { state: App.new("lab", folder.load("lab")), session: ui.Session.new((80, 24)) }
+  (opened, saved) = folder.load("lab")
+  Bench { state: App.new(opened, saved), session: ui.Session.new((80, 24)) }
 }
 
 fn Bench.frame(edit self) -> Frame {
@@ -857,7 +858,7 @@ test "whichever call to the disk fails, the screen shows the lab that's saved" {
   expect calls_before_fault < 24 or not is_refused  // So the faults reach the end of the save.
   Fs.failing_calls = []
   expect (bench.state.lab == before) == is_refused
-  expect folder.load("lab") == bench.state.lab
+  expect folder.load("lab").1 == bench.state.lab
 }
 
 test "a failed change that can't be taken off the disk is reported, and the next save drops it" {
@@ -1134,4 +1135,42 @@ test "of two copies that come to share a folder, neither saves over what the oth
     expect Bench.new().order() == added.join(" ")
     expect screen.contains("The folder has changed.") == not is_up_to_date
   }
+}
+
+test "once the folder has gone, no readings are looked for, and moving it back isn't enough" {
+  var bench = busy_bench()
+  (question, answer) = each(("2", "l"), ("2l", "\r"))
+  _ = bench.press(question)
+  meddle(:moved)
+  bench.expect_folder_changed(answer)
+  io.rename("elsewhere", "lab")
+  bench.expect_folder_changed("1J")
+  bench = Bench.new()
+  expect bench.press("1{down}{down}x").contains("Removed X.")
+}
+
+test "another run's report that's copied in is kept, when the run with its number changes" {
+  var bench = busy_bench()
+  replace_in("lab/runs/run-001-{each("tray.txt", "cups.csv")}", "Ash", "Elm")
+  bench.expect_folder_changed(each("2wy", "2l\ry"))
+}
+
+test "readings that are typed into a cup list stay there when the run is recorded" {
+  var bench = busy_bench()
+  meddle(:readings_typed)
+  typed = io.read("lab/runs/run-001-cups.csv")
+  io.save("lab/readings/out.csv", typed)
+  expect bench.press("2l\ry").contains("Recorded")
+  expect io.read("lab/runs/run-001-cups.csv") == typed
+}
+
+test "a change whose save failed isn't taken for this copy's own, if another copy then makes it" {
+  var bench = busy_bench()
+  Fs.free_bytes = 0
+  expect bench.press("J").contains("That change wasn't made")
+  Fs.free_bytes = 1_000_000
+  var other = Bench.new()
+  _ = other.press("{down}{down}J")
+  expect other.order() == "Y X"
+  bench.expect_folder_changed("x")
 }
