@@ -30,7 +30,7 @@ fn load_tray(letters: Str) -> Text {
     }
   })
 
-  version = each("", `"stet_version":2,`)
+  version = each("", `"stet_version":2,`, `"stet_version":3,`)
   run = version + `"number":1,"started":"2027-01-09T09:00:00Z","rules":{"samples_between_checks":2}`
   _ = open("lab")
   io.save("lab/lab.json", `{"runs":[{` + run + `,"cups":[` + cups.join(",") + "]}]}")

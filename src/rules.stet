@@ -54,8 +54,10 @@ pub data Rules {
   top_of_range: Limit? = none,
   dilution_step: DilutionStep = 10,
   duplicate_result: DuplicateResult = :first,
-  // This can't be set. It's true only in a run that was recorded before such readings were rerun.
+  // These can't be set. Each is true only in a run that was recorded while the program did that.
   accepts_below_zero: Bool = false,
+  traces_only_rich: Bool = false,
+  averages_after_bad_blank: Bool = false,
 }
 
 // Why no run can start with these rules.

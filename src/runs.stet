@@ -21,10 +21,38 @@ pub type Run {
   claim sequence.is_within_limit(@cups, @rules.samples_between_checks)
   claim sequence.is_washed(@cups)
 
+// Verdicts and results aren't saved, so a recorded run needs the rules that will give the same ones
+// again.
 pub Run is Json {
+  version = 3
+  fn upgrade(take old: RunV2) -> Run {
+    is_recorded = old.status is :measured(_)
+    rules = Rules {
+      ..old.rules,
+      traces_only_rich: is_recorded,
+      averages_after_bad_blank: is_recorded,
+    }
+
+    Run { number: old.number, started: old.started, rules, cups: old.cups, status: old.status }
+  }
+}
+
+// A run that was saved while only rich soil left a trace, and a mean took no account of blanks.
+type RunV2 {
+  number: Size,
+  started: Moment,
+  rules: Rules,
+  cups: List<Cup>,
+  status: Status = :waiting,
+}
+  claim if @status is :measured(readings) { readings.size == @cups.size }
+  claim @cups.first() == :check and @cups.last() == :check
+  claim sequence.is_within_limit(@cups, @rules.samples_between_checks)
+  claim sequence.is_washed(@cups)
+
+pub RunV2 is Json {
   version = 2
-  fn upgrade(take old: RunV1) -> Run {
-    // Verdicts aren't saved, so a recorded run needs the rules that will give the same ones again.
+  fn upgrade(take old: RunV1) -> RunV2 {
     rules = Rules { ..old.rules, carry_over: 0, accepts_below_zero: old.status is :measured(_) }
     status: Status = match old.status {
       :waiting => :waiting
@@ -33,7 +61,7 @@ pub Run is Json {
         :measured(amounts.map(cell => cell.map(amount => Reading.exactly(amount))))
     }
 
-    Run { number: old.number, started: old.started, rules, cups: old.cups, status }
+    RunV2 { number: old.number, started: old.started, rules, cups: old.cups, status }
   }
 }
 

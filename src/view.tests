@@ -4,7 +4,7 @@ import io
 import system { FakeDisk }
 import extra/tui { Frame }
 import ./folder
-import ./helpers { exact, sketch }
+import ./helpers { copy_to_lab, exact, sketch }
 import ./sequence
 
 with Fs, Disk, FileInfo, FileControl = FakeDisk.new()
@@ -825,6 +825,27 @@ test "an older folder opens with first, and a change to mean doesn't reach its r
   bench = Bench.new()
   bench.state.restore_reports()
   expect io.read_text("lab/runs/run-003-results.csv") == results
+}
+
+// The program wrote this while only rich soil left a trace, and a mean took no account of blanks.
+// Run 1 has the mean of N2 and a duplicate that follows a failed blank. Run 2 was recorded as 50,
+// 0, 20, 21, 99, 1, 50 at a rate of 1%, and run 3 is waiting at that rate.
+const fifth_folder = embed "../test/fifth-folder/"
+
+test "an older folder's recorded runs keep their means and verdicts, and are written as they were" {
+  copy_to_lab(fifth_folder)
+  var bench = Bench.new()
+  if each(false, true) { bench.set_rules([(11, "2")]) }
+  if each(false, true) { io.remove_tree("lab/runs") }
+  bench = Bench.new()
+  bench.state.restore_reports()
+  expect bench.press("2{left}").contains("N3 #2 Ash Farm 1 accepted")
+  expect bench.press(left).contains("N2 #1 Ash Farm 30 mean 33 accepted")
+  for (name, contents) in fifth_folder {
+    if name.strip_prefix("runs/") is some(report) {
+      expect io.read("lab/runs/{report}") == contents
+    }
+  }
 }
 
 // A folder with a run that's waiting, a file of its readings, and a batch in the queue.

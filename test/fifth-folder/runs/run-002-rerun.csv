@@ -1,0 +1,1 @@
+﻿id,kind,batch,customer,sample,reason,dilution
