@@ -1195,3 +1195,34 @@ test "a change whose save failed isn't taken for this copy's own, if another cop
   expect other.order() == "Y X"
   bench.expect_folder_changed("x")
 }
+
+test "soil that reads below rich leaves its share in a sample, though not in a check" {
+  var bench = Bench.new()
+  bench.set_rules([(11, "1")])
+  bench.start_ash_farm()
+  (cells, outcome, notes): (Text, Text, List<Text>) = each(
+    ("20 21 99 1 50", "accepted 20, accepted 99, carry-over", ["rerun faint"]),
+    ("20 21 99 9.8 50", "accepted 20, accepted 99, carry-over", ["rerun faint?"]),
+    ("20 21 99 9.9 50", "accepted 20, accepted 99, accepted 9.9", []),
+    ("20 21 50 1 50", "accepted 20, accepted 50, accepted 1", []),
+    ("20 21 30 99 45", "accepted 20, accepted 30, accepted 99", []),
+    ("80 80 6 30 50", "accepted 80, carry-over, accepted 30", ["rerun faint?"]),
+  )
+  _ = bench.record("50 0 {cells}")
+  expect reported() == outcome and bench.queued_notes() == notes
+}
+
+test "at the starting rate, the share of soil that reads below rich is within the blank limit" {
+  var bench = Bench.new()
+  bench.start_ash_farm()
+  _ = bench.record("50 0 20 21 99 1 50")
+  expect reported() == "accepted 20, accepted 99, accepted 1"
+}
+
+test "a duplicate is left out of the result for the share of a sample that reads below rich" {
+  var bench = mean_bench()
+  (rate, result) = each(("11", "21"), ("11.001", "20"))
+  bench.set_rules([(11, rate)])
+  _ = bench.run("50 0 20 22 30 40 50")
+  expect reported() == "accepted {result}, accepted 30, accepted 40"
+}
