@@ -57,10 +57,12 @@ spec fn follows_soil(run: [Measured], at: Int) -> Bool {
 }
 
 // What the lab's rate says was carried into this cup, in hundred-thousandths of a reading's units.
+// For a check, only rich soil counts.
 spec fn carried_into(run: [Measured], at: Int, rules: Rules) -> Int {
+  needs_rich = run[at].cup is :check or rules.traces_only_rich
   if follows_soil(run, at)
       and run[at - 1].amount() is some(before)
-      and (before >= rules.rich_from or is_over(run[at - 1], rules)) {
+      and (not needs_rich or before >= rules.rich_from or is_over(run[at - 1], rules)) {
     before.units * rules.carry_over.units
   } else {
     0
@@ -207,6 +209,15 @@ pub fn verdict(run: [Measured], at: Size, rules: Rules) -> Verdict {
   claim if result is :accepted and at > 0 and run[at - 1].cup is :sample(_) | :duplicate(_) {
     (run[at].cup is :sample(sample) and sample.level is not :faint)
       or (run[at - 1].amount() is some(before) and before < rules.rich_from)
+  }
+
+  // Nor is any result more the last soil's than the lab's own limits allow, however that soil read.
+  claim if result is :accepted and follows_soil(run, at) and not rules.traces_only_rich {
+    rules.carry_over == 0
+      or (run[at - 1].amount() is some(before)
+        and run[at].amount() is some(own)
+        and before.units * rules.carry_over.units
+          <= max(rules.blank_limit.units * 100_000, own.units * rules.check_tolerance.units * 100))
   }
 
   if run[at].cup is :sample(sample) {

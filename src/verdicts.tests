@@ -218,15 +218,17 @@ test "the untrusted stretches hold just the samples whose checks failed" (
   }
 }
 
-// A made-up instrument adds the rate's share of each rich reading to the next cup, and can't show a
-// reading above `top`. Returns the cups as it reads them, given what they'd read with no trace.
+// A made-up instrument adds the rate's share of each soil's reading to the next cup, or to a check
+// only if it's rich, and can't show a reading above `top`. Returns the cups as it reads them, given
+// what they'd read with no trace.
 fn with_traces(clean: [Measured], top: Amount, rules: Rules) -> List<Measured> {
   var run = List<Measured>(), carried = Number(0)
-  for one in clean {
+  for at, one in clean {
     read = Number(one.amount() else panic("each cup holds something")) + carried
     run.push(Measured { ..one, reading: if read <= top { :exactly(Amount(read)) } else { none } })
     share = read.mul_div(rules.carry_over.units, 100_000, :down) else panic("a share is smaller")
-    carried = if one.cup.soil() is not none and read >= rules.rich_from { share } else { 0 }
+    is_felt = read >= rules.rich_from or clean.get(at + 1)?.cup != :check
+    carried = if one.cup.soil() is not none and is_felt { share } else { 0 }
   }
 
   run
