@@ -57,8 +57,9 @@ Judging
   has a number.
 - A sample that's expected to be faint, or reads faint, is rerun if the soil directly before it read
   rich or wasn't read. That holds at any carry-over rate.
-- The carry-over rate is 0 to 100%, with up to three decimals. When soil reads rich, that share of
-  its reading is the trace in the very next cup. A rate of 0 turns off the next two rules.
+- The carry-over rate is 0 to 100%, with up to three decimals. That share of soil's reading is the
+  trace in the very next cup, though for a check, only if the soil read rich. A rate of 0 turns off
+  the next two rules.
 - A sample is rerun for carry-over if its trace is more than the blank limit, and also more than the
   check tolerance as a share of its own reading. So is any sample directly after soil that wasn't
   read. Either comes back as `faint?`, even if it's given an earlier reason. A sample with no number
@@ -136,6 +137,8 @@ Readings and files
   that fails too, the screen warns that the change may be back at the next start.
 - A folder from before codes and rates opens with no code and a carry-over rate of 0.1 for its next
   run. Its runs that have already started have no code and a rate of 0.
+- In a run that was recorded while only rich soil left a trace, that's still so. An older folder's
+  run that's still waiting has today's rule.
 - A folder from before dilutions opens with no top, a step of 10 and every dilution 1.
 - A report that's missing is written at the next start. One that's there is never written over, so
   readings that are typed into a cup list stay there unless its run is withdrawn.

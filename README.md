@@ -94,7 +94,8 @@ NOTES.md has the rules for placing and judging the controls.
 
 ## What's proved
 Here, "soil" is a cup with a sample or a duplicate in it, and a "stretch" is the cups between two
-checks. A "trace" is what rich soil carries into the very next cup, by the lab's carry-over rate.
+checks. A "trace" is what soil carries into the very next cup, by the lab's carry-over rate. In a
+check, or in a run that was recorded before this was so, only rich soil's counts.
 
 Laying out
 - No stretch of a run holds more samples than the lab allows, counting duplicates, and the run

@@ -17,7 +17,7 @@ pub table Rule           | title: Str               | meaning: Str {
   tray_rows              | "Tray rows"              | "Lettered from A"
   tray_columns           | "Tray columns"           | "Numbered from 1"
   folder_code            | "Folder code"            | "Tells this folder's ids from another's"
-  carry_over             | "Carry-over %"           | "How much of a rich reading the next cup gets"
+  carry_over             | "Carry-over %"           | "How much of soil's reading the next cup gets"
   top_of_range           | "Top of range"           | "The most that the instrument can measure"
   dilution_step          | "Dilution step"          | "The factor by which a rerun's dilution moves"
   duplicate_result       | "Duplicate result"       | "Whether a pair gives its first or its mean"

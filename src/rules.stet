@@ -32,7 +32,7 @@ pub type FolderCode = Text where it.size <= 6 and it.bytes.all(c => c is 'A'..='
 const whole = 1000
 
 // What's carried into a cup. So that it's never rounded, it has five more decimals than an Amount.
-pub type Trace = i128 where 0 <= it <= 100_000_000_000_000_000_000
+pub type Trace = i128 where -100_000_000_000_000_000_000 <= it <= 100_000_000_000_000_000_000
 const trace_scale = 100_000
 
 pub data Rules {
@@ -48,7 +48,7 @@ pub data Rules {
   tray_rows: TraySide = 6,
   tray_columns: TraySide = 10,
   folder_code: FolderCode = "",
-  // The share of a rich reading that's carried into the very next cup.
+  // The share of soil's reading that's carried into the very next cup.
   carry_over: Rate = 0.1,
   // The most that the instrument can measure, if the lab has said.
   top_of_range: Limit? = none,
@@ -83,9 +83,7 @@ pub fn Rules.is_above_top(self, amount: Amount) -> Bool {
 // The top may be below the rich limit, and what's over it counts as rich all the same.
 pub fn Rules.is_rich(self, amount: Amount) -> Bool { amount >= @rich_from or @is_above_top(amount) }
 
-pub fn Rules.trace_after(self, soil: Amount) -> Trace {
-  if @is_rich(soil) { i128(soil.units) * @carry_over.units } else { 0 }
-}
+pub fn Rules.trace_after(self, soil: Amount) -> Trace { i128(soil.units) * @carry_over.units }
 
 // A trace could hide a downward drift, so the check has to pass both with it and without it.
 pub fn Rules.passes_check(self, reading: Amount, trace: Trace = 0) -> Bool {

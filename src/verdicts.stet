@@ -328,12 +328,15 @@ fn control_passed(run: [Measured], at: Size, rules: Rules) -> Bool {
   }
 }
 
-// After soil that has no number, there's no telling, and this is 0.
+// A check is held only to rich soil's trace. After soil that has no number, there's no telling, and
+// this is 0.
 fn trace_in(run: [Measured], at: Size, rules: Rules) -> Trace {
   require at < run.size
 
   if at == 0 or run[at - 1].cup.soil() is none { return 0 }
-  rules.trace_after(run[at - 1].amount() else return 0)
+  before = run[at - 1].amount() else return 0
+  if (run[at].cup is :check or rules.traces_only_rich) and not rules.is_rich(before) { return 0 }
+  rules.trace_after(before)
 }
 
 // By the lab's rate, too much of this cup's reading may have come from the soil before it.

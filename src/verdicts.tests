@@ -83,11 +83,16 @@ test "a trace spoils a sample only if it's over both the blank limit and the tol
   expect judged("C50 B0 o500 o1 o500.000001 o1 C50", rules) == "ok ok ok carry_over"
 }
 
-test "only soil that reads rich leaves a trace, and only in the very next cup" {
+test "only soil leaves a trace, and only in the very next cup" {
   rules = Rules { carry_over: 100, check_value: 500 }
-  expect judged("C500 B0 o99.999999 o9 o100 o9 C500", rules) == "ok ok ok carry_over"
+  expect judged("C500 B0 o99.999999 o9 o100 o9 C500", rules) == "ok carry_over ok carry_over"
+  expect judged("C500 B0 o99.999999 o9 o100 o9 C500", Rules { ..rules, traces_only_rich: true })
+    == "ok ok ok carry_over"
+  expect judged("C500 B0 o-400 o9 C500", rules) == "below_zero ok"
   expect judged("C500 o9 o20000 B0 o9 C500", rules) == "ok ok ok"
   expect judged("C500 B0 o1000000000 o1000000000 o9 o9 C500", rules)
+    == "ok carry_over carry_over carry_over"
+  expect judged("C500 B0 o1000000000 o1000000000 o9 o90 C500", rules)
     == "ok carry_over carry_over ok"
 }
 

@@ -739,7 +739,7 @@ test "a duplicate that the carry-over rate puts in doubt is left out of the resu
   (rate, result) = each(("11", "210"), ("11.001", "200"))
   bench.set_rules([(11, rate)])
   _ = bench.run("50 0 200 220 30 12 50")
-  expect reported() == "accepted {result}, carry-over, accepted 12"
+  expect reported() == "accepted {result}, carry-over, carry-over"
 }
 
 test "a recorded run shows a mean on its sample's line, in 80 columns" {
@@ -846,6 +846,20 @@ test "an older folder's recorded runs keep their means and verdicts, and are wri
       expect io.read("lab/runs/{report}") == contents
     }
   }
+}
+
+test "an older folder's waiting run is judged by the share of any soil, after a restart too" {
+  copy_to_lab(fifth_folder)
+  var bench = Bench.new()
+  if each(false, true) {
+    bench.set_rules([(11, "0")])
+    bench = Bench.new()
+  }
+
+  expect bench.record("50 0 20 21 99 1 50").contains("N3 #3 Ash Farm 1 carry-over")
+  bench = Bench.new()
+  expect bench.press("2").contains("N3 #3 Ash Farm 1 carry-over") and bench.order() == "N3"
+  expect bench.press(left).contains("N3 #2 Ash Farm 1 accepted")
 }
 
 // A folder with a run that's waiting, a file of its readings, and a batch in the queue.
