@@ -1240,3 +1240,24 @@ test "a duplicate is left out of the result for the share of a sample that reads
   _ = bench.run("50 0 20 22 30 40 50")
   expect reported() == "accepted {result}, accepted 30, accepted 40"
 }
+
+test "pressing Enter twice leaves the top and the code as they were, and a dash clears them" {
+  var bench = ranged_bench()
+  bench.set_rules([(10, "ZN")])
+  for (row, shown) in [(12, "Top of range 500 "), (10, "Folder code ZN ")] {
+    form = bench.press("3{home}{down.repeat(row)}\r")
+    expect bench.press("\r").contains("Type a value, or press Esc")
+    expect bench.press(escape).contains(shown) and form.contains("Type - to clear it.")
+  }
+
+  _ = bench.run("50 0 20 21 30 620 50")
+  expect listed_reruns() == "N3 over range 10"
+  bench.set_rules([(12, "-"), (10, "-")])
+  for rules in [bench.state.lab.rules, Bench.new().state.lab.rules] {
+    expect rules.top_of_range is none and rules.folder_code == ""
+  }
+
+  form = bench.press("{home}{down}{down}\r-\r")
+  expect form.contains("Type a number above 0") and not form.contains("clear")
+  expect bench.press(escape).contains("Check value 50 ")
+}
