@@ -60,6 +60,10 @@ pub fn low_top_message(current: Rules, problem: LowTop) -> Text {
 }
 
 pub fn set(edit current: Rules, rule: Rule, typed: Str) {
+  // No rule changes unless something was typed, and taken.
+  claim if unicode.trim(typed).is_empty() { fails }
+  claim if fails { current == old current }
+
   text = unicode.trim(typed)
   match rule {
     :samples_between_checks => current.samples_between_checks = parse_count(text)
@@ -147,6 +151,14 @@ test "a value that's out of range is refused" {
   expect set(edit changed, :check_tolerance, "100.1") fails Invalid { .. }
   expect set(edit changed, :tray_rows, "27") fails Invalid { .. }
   expect changed == Rules {}
+}
+
+test "whatever is typed, a rule loses its value only to a dash" (other: Text) {
+  var changed = Rules { folder_code: "ZN", top_of_range: 500 }
+  (rule, typed) = (each(Rule.all), each("", "  ", "\u{a0}", " - ", other))
+  set(edit changed, rule, typed) catch _ {}
+  expect value(changed, rule).is_empty()
+    == (rule is :folder_code | :top_of_range and unicode.trim(typed) == "-")
 }
 
 test "a code is up to six letters or digits, in capitals, and may be cleared" {
