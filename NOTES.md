@@ -32,6 +32,8 @@ them.
 ## Other rules
 Laying out
 - The lab's numbers can all be edited, and a new lab starts with placeholders.
+- An entry that's empty, or only spaces, is refused for every rule. Typing `-` clears "Top of range"
+  or "Folder code", and their forms say so. No other rule takes it.
 - A duplicate counts as a sample between checks. A blank doesn't.
 - Each stretch opens with a check and a blank, and is filled to the limit.
 - A blank also goes between a rich sample and a check, so that a trace can't hide a drift.
@@ -118,8 +120,8 @@ Means
   recorded run's screen has it on the sample's line, as `mean 22` or `x10 mean 220`.
 
 Readings and files
-- A folder code is up to six letters A to Z or digits, kept in capitals. Setting it to nothing
-  clears it. With none, the question before a run starts says so.
+- A folder code is up to six letters A to Z or digits, kept in capitals. With none, the question
+  before a run starts says so.
 - The instrument's file is a CSV with an id and one reading for each cup, in the order measured. A
   folder is for one analyte, in one unit.
 - A cell `<N` is a reading if N is above 0 and no more than the run's blank limit. It may have

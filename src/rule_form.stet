@@ -23,6 +23,11 @@ pub table Rule           | title: Str               | meaning: Str {
   duplicate_result       | "Duplicate result"       | "Whether a pair gives its first or its mean"
 }
 
+// An empty entry doesn't clear a rule, since that's what its form holds when it opens.
+pub const clearing_entry = "-"
+
+pub fn Rule.can_be_cleared(self) -> Bool { self is :folder_code | :top_of_range }
+
 pub data Invalid { message: Text }
 
 pub fn value(current: Rules, rule: Rule) -> Text {
@@ -78,7 +83,11 @@ pub fn set(edit current: Rules, rule: Rule, typed: Str) {
     :tray_columns => current.tray_columns = parse_side(text)
     :folder_code => current.folder_code = parse_code(text)
     :carry_over => current.carry_over = parse_rate(text)
-    :top_of_range => current.top_of_range = if text.is_empty() { none } else { parse_limit(text) }
+    :top_of_range => current.top_of_range = if text == clearing_entry {
+      none
+    } else {
+      parse_limit(text)
+    }
     :dilution_step => current.dilution_step = parse_step(text)
     :duplicate_result => current.duplicate_result = parse_duplicate_result(text)
   }
@@ -123,8 +132,9 @@ fn parse_rate(text: Str) -> Rate {
 }
 
 fn parse_code(text: Str) -> FolderCode {
-  FolderCode.of(text.upper_ascii())
-    else fail Invalid { message: "Type up to six letters A to Z or digits, or nothing." }
+  if text == clearing_entry { return "" }
+  if not text.is_empty() and FolderCode.of(text.upper_ascii()) is some(code) { return code }
+  fail Invalid { message: "Type up to six letters A to Z or digits." }
 }
 
 fn parse_duplicate_result(text: Str) -> DuplicateResult {
@@ -144,8 +154,8 @@ test "each rule sets its own value, and no other" {
 test "a value that's out of range is refused" {
   var changed = Rules {}
   number = each(Rule.all.filter(rule => rule is not :folder_code))
-  expect set(edit changed, number, each("-1", "ten", "0.0000001")) fails Invalid { .. }
-  if number is not :top_of_range { expect set(edit changed, number, "") fails Invalid { .. } }
+  expect set(edit changed, number, each("-1", "ten", "0.0000001", "")) fails Invalid { .. }
+  if number is not :top_of_range { expect set(edit changed, number, "-") fails Invalid { .. } }
   expect set(edit changed, :samples_between_checks, "0") fails Invalid { .. }
   expect set(edit changed, :check_value, "0") fails Invalid { .. }
   expect set(edit changed, :check_tolerance, "100.1") fails Invalid { .. }
@@ -167,7 +177,7 @@ test "a code is up to six letters or digits, in capitals, and may be cleared" {
   wrong = each("Z-N", "ZINCTOT", "Z N", "é", "-1", "0.0000001")
   expect set(edit changed, :folder_code, wrong) fails Invalid { .. }
   expect changed.folder_code == "ZINC09"
-  set(edit changed, :folder_code, "")
+  set(edit changed, :folder_code, "-")
   expect changed == Rules {}
 }
 
@@ -187,7 +197,7 @@ test "the top is above 0 and may be cleared, and the step is a whole number from
   expect set(edit changed, :top_of_range, "0") fails Invalid { .. }
   expect set(edit changed, :dilution_step, each("1", "101", "2.5")) fails Invalid { .. }
   expect changed == Rules { top_of_range: 500.5 }
-  set(edit changed, :top_of_range, " ")
+  set(edit changed, :top_of_range, " - ")
   expect changed == Rules {}
   typed = each("2", "100")
   set(edit changed, :dilution_step, typed)

@@ -37,6 +37,7 @@ pub fn rule_dialog(edit state: App, rule: Rule, take typed: Text) {
   ui.dialog("rule", rule.title, width: :fixed(60), () => {
     value = rule_form.value(state.lab.rules, rule)
     ui.text("{rule.meaning}. It's now {if value.is_empty() { "empty" } else { value }}.")
+    if rule.can_be_cleared() { ui.text("Type {rule_form.clearing_entry} to clear it.") }
     is_submitted = look.field("New value", edit typed)
     look.notice_line(state.notice)
     look.key_hint("Enter set  Esc cancel")

@@ -447,7 +447,7 @@ test "a run won't start with a top that's too low, and the refusal says why" {
   bench.set_rules([(12, "50"), (13, "2")])
   expect bench.press("1sy").contains("The top of range must be above the check value, 50.")
   expect bench.state.lab.runs.is_empty()
-  bench.set_rules([(12, each("500", "")), (13, "99")])
+  bench.set_rules([(12, each("500", "-")), (13, "99")])
   expect bench.press("1sy").contains("Run 1 of 1: waiting for readings")
 }
 
@@ -467,7 +467,7 @@ fn Bench.run(edit self, cells: Str) -> Text {
 
 test "with the top cleared, OVER is no reading" {
   var bench = ranged_bench()
-  bench.set_rules([(12, "")])
+  bench.set_rules([(12, "-")])
   _ = bench.run("50 0 21 21 30 OVER 50")
   expect reported() == "accepted 21, accepted 30, no reading"
   expect bench.queued_notes() == ["rerun rich?"]
@@ -1244,9 +1244,12 @@ test "a duplicate is left out of the result for the share of a sample that reads
 test "pressing Enter twice leaves the top and the code as they were, and a dash clears them" {
   var bench = ranged_bench()
   bench.set_rules([(10, "ZN")])
-  for (row, shown) in [(12, "Top of range 500 "), (10, "Folder code ZN ")] {
+  for (row, shown, refusal) in [
+    (12, "Top of range 500 ", "Type a number above 0"),
+    (10, "Folder code ZN ", "Type up to six letters"),
+  ] {
     form = bench.press("3{home}{down.repeat(row)}\r")
-    expect bench.press("\r").contains("Type a value, or press Esc")
+    expect bench.press("\r").contains(refusal)
     expect bench.press(escape).contains(shown) and form.contains("Type - to clear it.")
   }
 
