@@ -1264,3 +1264,16 @@ test "pressing Enter twice leaves the top and the code as they were, and a dash 
   expect form.contains("Type a number above 0") and not form.contains("clear")
   expect bench.press(escape).contains("Check value 50 ")
 }
+
+test "a duplicate that follows a failed blank is left out of the result" {
+  var bench = mean_bench()
+  bench.set_rules([(0, "3"), (1, "1")])
+  (blank, outcome, means) = each(
+    ("6", "accepted 30, blank failed", 1),
+    ("unread", "accepted 30, blank failed", 1),
+    ("0.5", "accepted 33, accepted 12", 3),
+  )
+  screen = bench.run("50 0 20 24 30 50 {blank} 36 12 12 50")
+  expect reported() == "accepted 22, {outcome}" and screen.count("mean") == means
+  expect screen.contains("N2 (dup) 36 passed")
+}
