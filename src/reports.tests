@@ -146,6 +146,7 @@ test "mean changes nothing in a run's files but results, each to half of its own
   every_nth: Small,
   bad_check: u8,
 ) {
+  bad_blank: Int? = each(none, 1, 2)
   entries = [(Soil.low, Soil.high, Small(1))].list() + pairs
   queue = List.filled_by(entries.size, at => {
     Sample { batch: at + 1, customer: "Ash", name: "N1", dilution: entries[at].2 }
@@ -156,7 +157,7 @@ test "mean changes nothing in a run's files but results, each to half of its own
     var run = Run.new(7, Moment.epoch(), rules, queue)
     run.record(List.filled_by(run.cups.size, at => match run.cups[at] {
       :check => some(Reading.exactly(if at / 4 == bad_check % 8 { 70 } else { 50 }))
-      :blank => some(Reading.exactly(0))
+      :blank => some(Reading.exactly(if at / 4 == bad_blank { 6 } else { 0 }))
       :sample(sample) => entries[sample.batch - 1].0.reading
       :duplicate(sample) => entries[sample.batch - 1].1.reading
     }))
@@ -173,12 +174,13 @@ test "mean changes nothing in a run's files but results, each to half of its own
   for at, twin in rows_of(:results, runs[0]) {
     if twin[1] != "duplicate" { continue }
     edit own = expected.first_where(row => row[2] == twin[2]) else panic("it has a sample")
-    checks = [
+    controls = [
+      runs[0].cups[..at].find_last_where(cup => cup is :blank) else panic("a blank is before it"),
       runs[0].cups[..at].find_last_where(cup => cup is :check) else panic("a check opens it"),
       at + (runs[0].cups[at..].find(:check) else panic("a check closes it")),
     ]
     if own[6] == "accepted"
-        and checks.all(check => runs[0].verdicts()[check] is :passed)
+        and controls.all(control => runs[0].verdicts()[control] is :passed)
         and Mean.read(own[5]) is some(first)
         and Mean.read(twin[5]) is some(second)
         and min(first, second) >= 0 {

@@ -393,7 +393,8 @@ spec fn is_below_rich(measured: Measured, rules: Rules) -> Bool {
 }
 
 // The run reports means, and the next soil after this sample is its own duplicate. Neither cell is
-// <N or below 0, the duplicate is between good checks, and the rate doesn't put it in doubt.
+// <N or below 0, the duplicate is between good checks and after a good blank, and the rate doesn't
+// put it in doubt.
 spec fn is_averaged_with(run: [Measured], at: Int, twin: Int, rules: Rules) -> Bool {
   rules.duplicate_result is :mean
     and run[at].cup is :sample(sample)
@@ -404,7 +405,15 @@ spec fn is_averaged_with(run: [Measured], at: Int, twin: Int, rules: Rules) -> B
     and first.units >= 0
     and second.units >= 0
     and is_between_good_checks(run, twin, rules)
+    and (rules.averages_after_bad_blank or not follows_bad_blank(run, twin, rules))
     and not is_doubted_by_rate(run, twin, rules)
+}
+
+// Neither a check, a blank nor the carry-over rate casts doubt on what was read in this cup.
+spec fn is_vouched_for(run: [Measured], at: Int, rules: Rules) -> Bool {
+  is_between_good_checks(run, at, rules)
+    and not follows_bad_blank(run, at, rules)
+    and not is_doubted_by_rate(run, at, rules)
 }
 
 // Returns the mean of an accepted sample and its duplicate, or none if its own reading stands.
@@ -438,6 +447,19 @@ pub fn mean_of_pair(run: [Measured], at: Size, rules: Rules) -> Mean? {
         and run[twin].amount() is some(second)
         and rules.passes_duplicate(first, second)
         and 10 * min(first.units, second.units) <= mean.units <= 10 * max(first.units, second.units)
+    }
+  }
+
+  // Nor is any new mean worked out from a reading that the controls don't vouch for.
+  claim if result is some(mean)
+      and is_trustworthy(run, at, rules)
+      and not rules.averages_after_bad_blank {
+    is_vouched_for(run, at, rules) and any twin in at + 1..run.size {
+      is_vouched_for(run, twin, rules)
+        and run[twin].cup.soil() == run[at].cup.soil()
+        and run[at].amount() is some(first)
+        and run[twin].amount() is some(second)
+        and 2 * mean.units == 10 * (first.units + second.units)
     }
   }
 
