@@ -1,15 +1,7 @@
 # Notes
 
 ## Open questions
-These are the answers chosen for what SPEC.md and the tickets leave open, and the lab should confirm
-them.
-
-- **Is the mean taken if the duplicate is in the next stretch, and that stretch's closing check
-  failed?** No, by rule 2. The sample is still accepted, and its result is its own reading.
-- **Is it taken if the carry-over rate puts the duplicate's reading in doubt?** No, by rule 8, and
-  again the sample has its own reading. That needs a rate about as high as the check tolerance.
-- **Is it taken if the duplicate follows a failed blank that its sample doesn't, or is diluted and
-  read faint?** Yes. The duplicate passed, and no rule that must always hold says otherwise.
+None are open.
 
 ## Rules that must always hold
 1. No stretch holds more samples than the lab allows between checks.
@@ -28,6 +20,8 @@ them.
 11. With "Duplicate result" at `first`, a result is its own cup's reading times that dilution.
 12. The program never saves over work that it hasn't read, or takes another run's reports for its
     own.
+13. No new result is worked out from a reading whose nearest blank before it failed, or that the
+    carry-over rate puts in doubt.
 
 ## Other rules
 Laying out
@@ -115,7 +109,9 @@ Means
 - With `mean`, an accepted sample that has a duplicate gets the mean of the two readings, times its
   dilution. That's exact, so it may have seven decimals.
 - It keeps its own reading if either cell is `<N` or below 0, if a check on either side of the
-  duplicate failed, or if the duplicate's trace is one that a sample would be rerun for.
+  duplicate failed, if the nearest blank before the duplicate failed, or if the duplicate's trace is
+  one that a sample would be rerun for. None of those changes a verdict or a rerun.
+- A diluted duplicate that read faint stays in the mean.
 - In the results file, a mean is the `result` of the sample's row, and the duplicate's is empty. A
   recorded run's screen has it on the sample's line, as `mean 22` or `x10 mean 220`.
 
@@ -139,8 +135,8 @@ Readings and files
   that fails too, the screen warns that the change may be back at the next start.
 - A folder from before codes and rates opens with no code and a carry-over rate of 0.1 for its next
   run. Its runs that have already started have no code and a rate of 0.
-- In a run that was recorded while only rich soil left a trace, that's still so. An older folder's
-  run that's still waiting has today's rule.
+- A run that was recorded while only rich soil left a trace, and a mean took no account of blanks,
+  is still judged that way. An older folder's run that's waiting has today's rules for both.
 - A folder from before dilutions opens with no top, a step of 10 and every dilution 1.
 - A report that's missing is written at the next start. One that's there is never written over, so
   readings that are typed into a cup list stay there unless its run is withdrawn.

@@ -87,8 +87,9 @@ the Rules screen to `mean`. Then, from the next run, a pair that reads 20 and 24
 dilution, and the run's screen says `mean 22`. The layout, the verdicts and the reruns are the same.
 
 The sample keeps its own reading if either cell is `<N` or below 0. It also does if the duplicate
-can't be trusted, because a check on either side of it failed or the carry-over rate puts it in
-doubt. The results file doesn't say which results are means, so look at the run's screen for that.
+can't be trusted, because a check on either side of it or the nearest blank before it failed, or the
+carry-over rate puts it in doubt. The results file doesn't say which results are means, so look at
+the run's screen for that.
 
 NOTES.md has the rules for placing and judging the controls.
 
@@ -134,8 +135,10 @@ Judging
   - Neither cell is `<N` or below 0.
   - The nearest check on each side of the duplicate passed, and the carry-over rate doesn't put the
     duplicate in doubt.
+  - The nearest blank before the duplicate passed. A run that was recorded before there was such a
+    rule is let off.
 - A mean is exactly half of the two readings' sum. They agree by the lab's rule for duplicates, and
-  neither is over range. The duplicate may still follow a failed blank, or be too dilute.
+  neither is over range. The duplicate may still be too dilute.
 - The results file has a row for each cup, and a sample's row names that sample. If it was accepted,
   its `result` is exactly its dilution times its mean, or with no mean, times its own cup's reading.
   Every other `result` is empty. The proof stops where the row is handed to the CSV writer. Writing

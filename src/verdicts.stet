@@ -279,11 +279,7 @@ fn doubt(run: [Measured], at: Size, sample: Sample, rules: Rules) -> Doubt? {
   if run[at].is_over_range(rules) { return :over_range }
   reading = run[at].amount() else panic("a reading that's in range has a number")
   if reading < -rules.blank_limit and not rules.accepts_below_zero { return :below_zero }
-
-  if run[..at].find_last_where(other => other.cup is :blank) is some(blank)
-      and not control_passed(run, blank, rules) {
-    return :blank_failed
-  }
+  if blank_failed(run, at, rules) { return :blank_failed }
 
   reads_faint = reading <= rules.faint_up_to
   is_faint = sample.level is :faint or reads_faint
@@ -308,6 +304,14 @@ fn checks_passed(run: [Measured], at: Size, rules: Rules) -> Bool {
   opening = run[..at].find_last_where(other => other.cup is :check) else return false
   distance = run[at + 1..].find_where(other => other.cup is :check) else return false
   control_passed(run, opening, rules) and control_passed(run, at + 1 + distance, rules)
+}
+
+fn blank_failed(run: [Measured], at: Size, rules: Rules) -> Bool {
+  require at < run.size
+  claim result == follows_bad_blank(run, at, rules)
+
+  blank = run[..at].find_last_where(other => other.cup is :blank) else return false
+  not control_passed(run, blank, rules)
 }
 
 // A control that wasn't read, or is over range, hasn't passed.
@@ -474,8 +478,9 @@ pub fn mean_of_pair(run: [Measured], at: Size, rules: Rules) -> Mean? {
   some(:exactly(second)) = run[twin].reading else return none
   if first < 0 or second < 0 { return none }
 
-  // A duplicate can pass in a stretch whose check failed, or with too much of a trace in it.
+  // A duplicate can pass though a check or a blank failed, or with too much of a trace in it.
   if not checks_passed(run, twin, rules) or may_be_swamped(run, twin, rules) { return none }
+  if blank_failed(run, twin, rules) and not rules.averages_after_bad_blank { return none }
   Mean.units((first.units + second.units) * 5)
 }
 

@@ -721,14 +721,14 @@ test "each sample's mean is with its own duplicate" {
   expect reported() == "accepted 22, accepted 31.5, accepted 11.5"
 }
 
-test "a duplicate in the next stretch is in the mean only if that stretch's checks passed" {
+test "a duplicate in the next stretch is in the mean only if that stretch's controls passed" {
   var bench = mean_bench()
   bench.set_rules([(0, "1")])
   (blank, check, outcome) = each(
     ("0", "50", "accepted 22, accepted 30"),
     ("0", "60", "accepted 20, check failed"),
     ("0", "unread", "accepted 20, check failed"),
-    ("3", "50", "accepted 22, accepted 30"),
+    ("3", "50", "accepted 20, accepted 30"),
   )
   _ = bench.run("50 0 20 50 {blank} 24 {check} 0 30 50 0 12 50")
   expect reported() == "{outcome}, accepted 12"
@@ -860,6 +860,20 @@ test "an older folder's waiting run is judged by the share of any soil, after a 
   bench = Bench.new()
   expect bench.press("2").contains("N3 #3 Ash Farm 1 carry-over") and bench.order() == "N3"
   expect bench.press(left).contains("N3 #2 Ash Farm 1 accepted")
+}
+
+test "an older folder's waiting run leaves out a duplicate that follows a failed blank" {
+  var bench = mean_bench()
+  bench.set_rules([(0, "3"), (1, "1")])
+  _ = bench.press("1sy")
+  replace_in("lab/lab.json", `"stet_version":3,"number"`, `"stet_version":2,"number"`)
+  replace_in("lab/lab.json", `,"traces_only_rich":false,"averages_after_bad_blank":false`, "")
+  expect io.read_text("lab/lab.json").contains(`"stet_version":2`)
+
+  bench = Bench.new()
+  _ = bench.record("50 0 20 24 30 50 6 36 12 12 50")
+  expect reported() == "accepted 22, accepted 30, blank failed"
+  expect Bench.new().state.lab == bench.state.lab
 }
 
 // A folder with a run that's waiting, a file of its readings, and a batch in the queue.
