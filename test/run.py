@@ -5,7 +5,8 @@ Half are typed as the largest range, and the rest are pasted as a column. A made
 drifts, carries traces over, writes <0.05 for a clean cup, and flattens out or writes OVER above its
 range. The batch starts at a dilution of 2, which is too much for some samples and too little for
 others. They're rerun until each has a result, and that's compared with what was really in the soil.
-That's done once with "Duplicate result" at first, and once at mean.
+That's done once with "Duplicate result" at first, and once at mean. Then the folder is opened again,
+with readings typed into its largest cup list, and with the last sample in that list changed.
 """
 import csv
 import fcntl
@@ -148,6 +149,17 @@ def take_batch_through(rule, last_run):
     return run
 
 
+def reopen_with(old, new):
+    """Edits run 1's cup list. With no terminal, the program stops once it has loaded the folder."""
+    with open("lab/runs/run-001-cups.csv", "r+b") as file:
+        cups = file.read()
+        assert old in cups
+        file.seek(0)
+        file.write(cups.replace(old, new))
+    command = [os.environ["PROGRAM"], "lab"]
+    return subprocess.run(command, input=b"", capture_output=True, start_new_session=True).stderr
+
+
 try:
     wait_until(lambda: b"Nothing" in screen)
     press("3" + DOWN * 10 + "\rzn\r" + DOWN * 2 + f"\r{TOP}\r")
@@ -155,5 +167,7 @@ try:
     press("q")
     wait_until(lambda: program.poll() is not None)
     assert program.returncode == 0
+    assert b"can't use the terminal" in reopen_with(b",,2\r\n", b",20.5,2\r\n")
+    assert b"run-001-cups.csv doesn't match" in reopen_with(b",N20000,", b",N20001,")
 finally:
     program.kill()
