@@ -275,7 +275,7 @@ fn App.write_reports(edit self, take message: Text) {
 
 // Returns false, and says why, if readings/ may not be this lab's any more.
 fn App.check_folder(edit self) -> Bool {
-  _ = @folder.check() catch e {
+  @folder.check() catch e {
     @refuse(if e is io.Error(problem) { "{problem}" } else { folder_changed })
     return false
   }

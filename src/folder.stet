@@ -23,13 +23,16 @@ pub data OtherRun { report: Text, number: Size }
 // The folder has gone, or has work that this copy of the program hasn't read.
 pub data Changed {}
 
+// What lab.json holds, or none if it's missing. Copies of the interface's state share it.
+type LabFile = Frozen<List<u8>>?
+
 // The folder as this copy knows it. The lock doesn't stop anyone from moving it or copying into it.
 pub type Folder {
   pub readonly root: Path,
   // This tells it from another that's been given its name, and that the lock isn't on.
   opened: io.Stat,
   // What lab.json held when it was last read or saved. A save that fails leaves two possibilities.
-  own_files: List<Frozen<List<u8>?>>,
+  own_files: List<LabFile>,
   pub readonly has_changed: Bool = false,
 }
 
@@ -38,14 +41,14 @@ pub fn load(root: Path) -> (Folder, Lab) {
   file = read_lab_file(root)
   saved = decode(file)
   check_reports(root, saved, _ => true)
-  (Folder { root, opened, own_files: [Frozen.of(file)] }, saved)
+  (Folder { root, opened, own_files: [file] }, saved)
 }
 
-fn read_lab_file(root: Path) -> List<u8>? {
-  some(io.read("{root}/lab.json")) catch io.Error { reason: :missing, .. } { none }
+fn read_lab_file(root: Path) -> LabFile {
+  Frozen.of(io.read("{root}/lab.json") catch io.Error { reason: :missing, .. } { return none })
 }
 
-fn decode(file: List<u8>?) -> Lab { json.decode_saved<Lab>(file else return Lab.new()) }
+fn decode(file: LabFile) -> Lab { json.decode_saved<Lab>(file?.value else return Lab.new()) }
 
 // Carrying on from an old lab.json would remove later results, and use their runs' ids again. With
 // one from elsewhere, a run would take the readings of another's soil. This goes by every report's
@@ -63,19 +66,17 @@ fn check_reports(root: Path, saved: Lab, should_read: fn(Run) -> Bool) {
 }
 
 // Fails with Changed, now and from then on, unless this is still the folder that was opened, and
-// its lab.json is one that this copy read or wrote. Returns that file.
-pub fn Folder.check(edit self) -> Frozen<List<u8>?> {
+// its lab.json is one that this copy read or wrote.
+pub fn Folder.check(edit self) {
   claim if succeeds {
     not old @has_changed
       and last read_lab_file(@root) returned found
-      and any own in old @own_files { own.value == found }
+      and (old @own_files).has(found)
   }
 
   if @has_changed or io.stat(@root)?.is_same_file(@opened) != true { fail @give_up() }
-  file = Frozen.of(read_lab_file(@root))
-  if not @own_files.has(file) { fail @give_up() }
-  @own_files = [file]
-  file
+  at = @own_files.find(read_lab_file(@root)) else fail @give_up()
+  @own_files = [@own_files[at]]
 }
 
 fn Folder.give_up(edit self) -> Changed {
@@ -93,7 +94,7 @@ pub fn Folder.save(edit self, earlier: Lab, current: Lab) {
       and json.spells(contents, current)
   }
 
-  file = json.encode(current).into_bytes()
+  file = Frozen.of(json.encode(current).into_bytes())
 
   // Reading every report would be slow, and only those of a run that changes may be removed.
   check_reports(@root, earlier, run => current.runs[run.number - 1].status != run.status) catch e {
@@ -103,11 +104,10 @@ pub fn Folder.save(edit self, earlier: Lab, current: Lab) {
     }
   }
 
-  _ = @check()
-  written = Frozen.of(some(copy file))
-  @own_files.push(written)
-  io.save("{@root}/lab.json", file)
-  @own_files = [written]
+  @check()
+  @own_files.push(file)
+  io.save("{@root}/lab.json", file.value)
+  @own_files = [file]
 }
 
 // A save that fails at its last sync has already replaced lab.json, so this puts the earlier lab
@@ -119,7 +119,8 @@ pub fn Folder.roll_back(edit self, earlier: Lab) -> Bool {
 }
 
 fn Folder.is_on_disk(edit self, expected: Lab) -> Bool {
-  found = decode(@check().value) catch _ { return false }
+  @check() catch _ { return false }
+  found = decode(@own_files[0]) catch _ { return false }
   found == expected
 }
 
