@@ -12,6 +12,7 @@ once. The keys are listed on each screen, and the arrows move the cursor.
 
 ## A first run
 1. Press `3` to see the lab's rules. They start as placeholders, so set your own for real work.
+   An empty entry changes nothing. To clear "Top of range" or "Folder code", type `-`.
 2. Press `1` and then `a`. Type `Ash Farm`, Enter, `N1..N3`, Enter. You can also paste a column of
    names.
 3. Rearrange as you like, and mark samples as faint (`f`) or rich (`r`). The controls move to suit.
@@ -95,8 +96,8 @@ NOTES.md has the rules for placing and judging the controls.
 
 ## What's proved
 Here, "soil" is a cup with a sample or a duplicate in it, and a "stretch" is the cups between two
-checks. A "trace" is what soil carries into the very next cup, by the lab's carry-over rate. In a
-check, or in a run that was recorded before this was so, only rich soil's counts.
+checks. A "trace" is what soil carries into the very next cup, by the lab's carry-over rate. Only
+rich soil leaves one in a check, or anywhere in a run that an earlier version recorded.
 
 Laying out
 - No stretch of a run holds more samples than the lab allows, counting duplicates, and the run
@@ -162,6 +163,10 @@ Loading readings
 - Readings are recorded only in the run that they were matched to. The dialog that carries them from
   the preview to the `y` is only tested.
 
+Setting rules
+- An entry that's empty or only spaces is refused, and an entry that's refused changes no rule. That
+  a good one is taken, and that only `-` clears a rule, are only tested.
+
 Saving
 - A lab is saved only after `lab.json` has been read again, and found to be one of those that this
   copy keeps as its own. Only tested: that it keeps just what it last read or wrote, that it notices
@@ -181,13 +186,13 @@ disk fault. One test follows generated days of work, and checks that each sample
 exactly one place. `test/run.py` takes 20,000 samples through the built program, with `first` and
 with `mean`.
 
-Opening an older folder is only tested, on four that earlier versions saved: that its recorded runs
-keep their ids, verdicts and results, and that only runs from before the rule may have a result far
-below zero. Once this version has saved to a folder, an earlier one won't open it.
+Opening an older folder is only tested, on six that earlier versions saved: that its reports are
+taken for its own, that its recorded runs keep their ids, verdicts and results, and that only those
+are let off a later rule. Once this version has saved to a folder, an earlier one won't open it.
 
 Loading checks where a saved run's checks are, and its blanks after rich samples. It doesn't check
-that a duplicate follows its own sample, though one that doesn't is never in a mean. It can't tell
-whether someone has changed a name, a dilution, a reading or a run's rules by hand.
+that a duplicate follows its own sample, though one that doesn't is never in a mean. If someone
+changes `lab.json` by hand, that's otherwise noticed only if it no longer matches a report.
 
 ## The code
 | In `src/` | What it's for |
