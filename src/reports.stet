@@ -65,7 +65,8 @@ pub fn Report.is_of(self, run: Run, file: [u8]) -> Bool {
     :tray_map | :withdrawal => without_grids(found) == without_grids(own)
     :cup_list | :results | :rerun_list => {
       own_rows = csv.rows(own, ',') catch _ { panic("a report is written as CSV") }
-      found_rows = csv.rows(found, csv.guess_separator(found)) catch _ { return false }
+      separator = csv.guess_separator(found.cut('\n').0)  // Names could mislead it.
+      found_rows = csv.rows(found, separator) catch _ { return false }
       @telling_cells(found_rows, own_rows[0]) == @telling_cells(own_rows, own_rows[0])
     }
   }
