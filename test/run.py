@@ -5,8 +5,8 @@ Half are typed as the largest range, and the rest are pasted as a column. A made
 drifts, carries traces over, writes <0.05 for a clean cup, and flattens out or writes OVER above its
 range. The batch starts at a dilution of 2, which is too much for some samples and too little for
 others. They're rerun until each has a result, and that's compared with what was really in the soil.
-That's done once with "Duplicate result" at first, and once at mean. Then the folder is opened again,
-with readings typed into its largest cup list, and with the last sample in that list changed.
+That's done once with "Duplicate result" at first, and once at mean. Then the folder is opened
+again, with readings typed into its largest cup list, and with that list's last sample changed.
 """
 import csv
 import fcntl
