@@ -2,42 +2,15 @@
 import csv
 import io
 import system { FakeDisk }
-import extra/tui { Frame }
+import ./end_to_end/bench {
+  Bench, Cell, busy_bench, changes, down, end, escape, home, left, listed_reruns, pasted,
+  report_names, reported, right, up,
+}
 import ./folder
 import ./helpers { copy_to_lab, exact, sketch }
 import ./sequence
 
 with Fs, Disk, FileInfo, FileControl = FakeDisk.new()
-
-const escape = "\x1b"
-const up = "\x1b[A"
-const down = "\x1b[B"
-const home = "\x1b[H"
-const end = "\x1b[F"
-const left = "\x1b[D"
-const right = "\x1b[C"
-
-type Bench { state: App, session: ui.Session }
-
-fn Bench.new() -> Bench {
-  _ = folder.open("lab")
-  (opened, saved) = folder.load("lab")
-  Bench { state: App.new(opened, saved), session: ui.Session.new((80, 24)) }
-}
-
-fn Bench.frame(edit self) -> Frame {
-  @session.render((edit provider) => with ui.View = edit provider { show(edit @state) })
-}
-
-// Types the keys, and returns the screen with single spaces between its words.
-fn Bench.press(edit self, keys: Str) -> Text {
-  @session.send_keys(keys)
-  @frame().text().lines().map(line => line.words().list().join(" ")).join("\n")
-}
-
-fn Bench.order(self) -> Text {
-  @state.lab.queue.samples.map(sample => sample.name).join(" ")
-}
 
 test "a batch is listed with its checks and blanks" {
   var bench = Bench.new()
@@ -50,8 +23,6 @@ test "a batch is listed with its checks and blanks" {
 
   expect ui.highlighted_text(bench.frame()).contains("N1")
 }
-
-fn pasted(text: Str) -> Text { "{escape}[200~{text}{escape}[201~" }
 
 test "a pasted column or row is a sample for each cell, and the grid tells them all apart" {
   var bench = Bench.new()
@@ -182,8 +153,6 @@ test "the run that's shown is the one that's withdrawn, and undo can't lose its 
   expect bench.press("u").contains("nothing to undo") and bench.order() == "N1 Y"
 }
 
-fn report_names() -> Text { io.list_names("lab/runs").join(" ") }
-
 test "a run has a tray map until it's withdrawn" {
   var bench = Bench.new()
   expect bench.press("aAsh\rN1\rsy").contains("The tray map is runs/run-001-tray.txt.")
@@ -212,14 +181,6 @@ test "a withdrawn run's tray map that a crash left behind is removed at the next
   expect report_names() == "run-001-withdrawn.txt"
 }
 
-// Writes the instrument's file for the run that's shown.
-fn Bench.measure(self, cells: [Text]) {
-  run = @state.shown_run() else return
-  var file = "id,reading\n"
-  for at, cell in cells { file.add("{run.cup_id(at)},{cell}\n") }
-  io.save("lab/readings/out.csv", file)
-}
-
 test "readings are previewed and recorded, and the reruns make the next run" {
   var bench = Bench.new()
   expect bench.press("3\r3\r1aAsh\rN1..6\rsyl").contains("Put the instrument's file in")
@@ -246,11 +207,6 @@ test "readings are previewed and recorded, and the reruns make the next run" {
 
   // The last run's file is still there, and doesn't fit the new one.
   expect bench.press("1syl\r").contains(`this run has no cup "R1-T1-A1"`)
-}
-
-// Sets rules on the Rules screen, by their rows.
-fn Bench.set_rules(edit self, values: [(Size, Text)]) {
-  for (row, value) in values { _ = @press("3{home}{down.repeat(row)}\r{value}\r") }
 }
 
 test "a folder has no code until one is set, and says so before a run starts" {
@@ -342,20 +298,6 @@ test "a run takes readings only if their ids have the code that it started with"
   bench.start_ash_farm()
   expect io.read_text("lab/runs/run-002-cups.csv").contains("\nCU-R2-T1-A1,")
 }
-
-// Records a reading for each word, in the run that's shown.
-fn Bench.record(edit self, cells: Str) -> Text {
-  @measure(cells.words().map(cell => copy cell))
-  @press("2l\ry")
-}
-
-// Returns each sample's verdict and result, from the results file of run 1.
-fn reported() -> Text {
-  rows = csv.rows(io.read_text("lab/runs/run-001-results.csv"), ',')
-  rows.filter(row => row[1] == "sample").map(row => copy "{row[6]} {row[7]}".trim()).join(", ")
-}
-
-fn Bench.queued_notes(self) -> List<Text> { @state.lab.queue.samples.map(sample => sample.notes()) }
 
 test "a sample that may be mostly a trace is rerun, and comes back as faint?" {
   var bench = Bench.new()
@@ -459,12 +401,6 @@ fn ranged_bench() -> Bench {
   bench
 }
 
-// Starts the next run, and records a reading for each word.
-fn Bench.run(edit self, cells: Str) -> Text {
-  _ = @press("1sy")
-  @record(cells)
-}
-
 test "with the top cleared, OVER is no reading" {
   var bench = ranged_bench()
   bench.set_rules([(12, "-")])
@@ -488,16 +424,6 @@ test "a cell that says it's over range is shown and written as OVER, after a res
   expect io.read_text("lab/runs/run-001-results.csv").contains(",N3,OVER,over range,")
   bench = Bench.new()
   expect bench.press("2").contains("N3 #1 Ash Farm OVER over range")
-}
-
-fn Bench.dilutions(self) -> List<Int> {
-  @state.lab.queue.samples.map(sample => Int(sample.dilution))
-}
-
-// Returns each sample's name, reason and dilution, from the rerun list of run 1.
-fn listed_reruns() -> Text {
-  rows = csv.rows(io.read_text("lab/runs/run-001-rerun.csv"), ',')
-  rows[1..].map(row => row[4..].join(" ")).join(", ")
 }
 
 test "a sample that's over range comes back diluted, and its result is multiplied back" {
@@ -876,26 +802,6 @@ test "an older folder's waiting run leaves out a duplicate that follows a failed
   expect Bench.new().state.lab == bench.state.lab
 }
 
-// A folder with a run that's waiting, a file of its readings, and a batch in the queue.
-fn busy_bench() -> Bench {
-  var bench = Bench.new()
-  _ = bench.press("aAsh\rN1\rsy1aBirch\rX,Y\r")
-  bench.measure(["70"])
-  bench
-}
-
-// Each kind of change to that folder: the keys that lead up to it, and the one that makes it.
-const changes: List<(Text, Text)> = [
-  ("", "J"),
-  ("", "u"),
-  ("d4", "\r"),
-  ("aCedar\rZ", "\r"),
-  ("3\r2", "\r"),
-  ("s", "y"),
-  ("2w", "y"),
-  ("2l\r", "y"),
-]
-
 test "whichever call to the disk fails, the screen shows the lab that's saved" {
   var bench = busy_bench()
   (question, answer) = each(changes)
@@ -962,13 +868,6 @@ type Step =
   | withdraw(run: u8)
   | load(run: u8, cells: List<Cell>)
 
-table Cell  | text: Str {
-  on_target | "50"
-  clean     | "0"
-  rich      | "300"
-  unread    | ""
-}
-
 // Returns a name for each sample that's queued, is on a tray, or has an accepted result.
 fn Bench.accounted_for(self) -> List<Text> {
   var found = copy @state.lab.queue.samples
@@ -980,15 +879,6 @@ fn Bench.accounted_for(self) -> List<Text> {
   }
 
   found.map(sample => "{sample.batch}/{sample.name}").sorted()
-}
-
-// Cups past the end of `cells` read as they should, so that some results are accepted.
-fn Bench.measure_shown(self, cells: [Cell]) {
-  run = @state.shown_run() else return
-  @measure(List.filled_by(run.cups.size, at => {
-    usual: Cell = if run.cups[at] is :blank { :clean } else { :on_target }
-    copy (cells.get(at) else usual).text
-  }))
 }
 
 test "whatever the technician does, each sample is in exactly one place" (steps: List<Step>) {

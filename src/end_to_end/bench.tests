@@ -1,0 +1,123 @@
+// Runs the whole interface with no terminal, on the folder lab, for the tests beside this file.
+import csv
+import io
+import extra/term_ui as ui
+import extra/tui { Frame }
+import ../app { App }
+import ../folder
+import ../view
+
+pub const escape = "\x1b"
+pub const up = "\x1b[A"
+pub const down = "\x1b[B"
+pub const home = "\x1b[H"
+pub const end = "\x1b[F"
+pub const left = "\x1b[D"
+pub const right = "\x1b[C"
+
+pub fn pasted(text: Str) -> Text { "{escape}[200~{text}{escape}[201~" }
+
+pub data Bench { state: App, session: ui.Session }
+
+pub fn Bench.new() -> Bench {
+  _ = folder.open("lab")
+  (opened, saved) = folder.load("lab")
+  Bench { state: App.new(opened, saved), session: ui.Session.new((80, 24)) }
+}
+
+pub fn Bench.frame(edit self) -> Frame {
+  @session.render((edit provider) => with ui.View = edit provider { view.show(edit @state) })
+}
+
+// Types the keys, and returns the screen with single spaces between its words.
+pub fn Bench.press(edit self, keys: Str) -> Text {
+  @session.send_keys(keys)
+  @frame().text().lines().map(line => line.words().list().join(" ")).join("\n")
+}
+
+// Sets rules on the Rules screen, by their rows.
+pub fn Bench.set_rules(edit self, values: [(Size, Text)]) {
+  for (row, value) in values { _ = @press("3{home}{down.repeat(row)}\r{value}\r") }
+}
+
+// Writes the instrument's file for the run that's shown.
+pub fn Bench.measure(self, cells: [Text]) {
+  run = @state.shown_run() else return
+  var file = "id,reading\n"
+  for at, cell in cells { file.add("{run.cup_id(at)},{cell}\n") }
+  io.save("lab/readings/out.csv", file)
+}
+
+pub table Cell | text: Str {
+  on_target    | "50"
+  clean        | "0"
+  rich         | "300"
+  unread       | ""
+}
+
+// Cups past the end of `cells` read as they should, so that some results are accepted.
+pub fn Bench.measure_shown(self, cells: [Cell]) {
+  run = @state.shown_run() else return
+  @measure(List.filled_by(run.cups.size, at => {
+    usual: Cell = if run.cups[at] is :blank { :clean } else { :on_target }
+    copy (cells.get(at) else usual).text
+  }))
+}
+
+// Records a reading for each word, in the run that's shown.
+pub fn Bench.record(edit self, cells: Str) -> Text {
+  @measure(cells.words().map(cell => copy cell))
+  @press("2l\ry")
+}
+
+// Starts the next run, and records a reading for each word.
+pub fn Bench.run(edit self, cells: Str) -> Text {
+  _ = @press("1sy")
+  @record(cells)
+}
+
+// A folder with a run that's waiting, a file of its readings, and a batch in the queue.
+pub fn busy_bench() -> Bench {
+  var bench = Bench.new()
+  _ = bench.press("aAsh\rN1\rsy1aBirch\rX,Y\r")
+  bench.measure(["70"])
+  bench
+}
+
+// Each kind of change to that folder: the keys that lead up to it, and the one that makes it.
+pub const changes: List<(Text, Text)> = [
+  ("", "J"),
+  ("", "u"),
+  ("d4", "\r"),
+  ("aCedar\rZ", "\r"),
+  ("3\r2", "\r"),
+  ("s", "y"),
+  ("2w", "y"),
+  ("2l\r", "y"),
+]
+
+pub fn Bench.order(self) -> Text {
+  @state.lab.queue.samples.map(sample => sample.name).join(" ")
+}
+
+pub fn Bench.queued_notes(self) -> List<Text> {
+  @state.lab.queue.samples.map(sample => sample.notes())
+}
+
+pub fn Bench.dilutions(self) -> List<Int> {
+  @state.lab.queue.samples.map(sample => Int(sample.dilution))
+}
+
+pub fn report_names() -> Text { io.list_names("lab/runs").join(" ") }
+
+// Returns each sample's verdict and result, from the results file of run 1.
+pub fn reported() -> Text {
+  rows = csv.rows(io.read_text("lab/runs/run-001-results.csv"), ',')
+  rows.filter(row => row[1] == "sample").map(row => copy "{row[6]} {row[7]}".trim()).join(", ")
+}
+
+// Returns each sample's name, reason and dilution, from the rerun list of run 1.
+pub fn listed_reruns() -> Text {
+  rows = csv.rows(io.read_text("lab/runs/run-001-rerun.csv"), ',')
+  rows[1..].map(row => row[4..].join(" ")).join(", ")
+}
