@@ -8,6 +8,7 @@ import ./end_to_end/bench {
 }
 import ./folder
 import ./helpers { copy_to_lab, exact, sketch }
+import ./rule_form { Rule }
 import ./sequence
 
 with Fs, Disk, FileInfo, FileControl = FakeDisk.new()
@@ -111,6 +112,30 @@ test "a change that can't be saved isn't made" {
   expect bench.press("u").contains("nothing to undo")
 }
 
+test "the rules are listed in their order" {
+  var bench = Bench.new()
+  rows = bench.press("3").lines()[4..19].map(line => copy line)
+  for at, start in [
+    "Samples between checks 10 ",
+    "Duplicate every 10 ",
+    "Check value 50 ",
+    "Check tolerance % 10 ",
+    "Blank limit 0.5 ",
+    "Duplicate tolerance % 20 ",
+    "Rich from 100 ",
+    "Faint up to 5 ",
+    "Tray rows 6 ",
+    "Tray columns 10 ",
+    "Folder code ",
+    "Carry-over % 0.1 ",
+    "Top of range ",
+    "Dilution step 10 ",
+    "Duplicate result first ",
+  ] {
+    expect rows[at].contains(start)
+  }
+}
+
 test "a new rule is checked, saved and applied to the next run" {
   var bench = Bench.new()
   expect bench.press("aAsh\rN1..3\r3\r0\r").contains("Type a whole number")
@@ -183,7 +208,8 @@ test "a withdrawn run's tray map that a crash left behind is removed at the next
 
 test "readings are previewed and recorded, and the reruns make the next run" {
   var bench = Bench.new()
-  expect bench.press("3\r3\r1aAsh\rN1..6\rsyl").contains("Put the instrument's file in")
+  bench.set_rules([(:samples_between_checks, "3")])
+  expect bench.press("1aAsh\rN1..6\rsyl").contains("Put the instrument's file in")
   bench.measure("50 0 20 21 30 51 0 12 13 14 58 0 15 50".words().map(cell => copy cell))
   preview = bench.press("l\r")
   expect preview.contains("14 of 14 cups have a reading.")
@@ -212,7 +238,8 @@ test "readings are previewed and recorded, and the reruns make the next run" {
 test "a folder has no code until one is set, and says so before a run starts" {
   var bench = Bench.new()
   expect bench.press("aAsh\rN1\rs").contains("No folder code is set.")
-  expect bench.press("n3{down.repeat(10)}\r").contains("It's now empty.")
+  _ = bench.press("n")
+  expect bench.open_rule(:folder_code).contains("It's now empty.")
   expect bench.press("{each("Z-N", "ZINCTOT")}\r").contains("Type up to six letters")
   expect bench.press("\x15zn\r").contains("Folder code ZN ")
   expect Bench.new().state.lab.rules.folder_code == "ZN"
@@ -224,9 +251,9 @@ test "a run is shown, judged and reported by the rules that it started with" {
   var bench = Bench.new()
 
   // A check reads 8, a blank up to 2, and a tray has 2 columns. None of those is the default.
-  bench.set_rules([(2, "8"), (4, "2"), (9, "2")])
+  bench.set_rules([(:check_value, "8"), (:blank_limit, "2"), (:tray_columns, "2")])
   _ = bench.press("1aAsh\rN1..2\rsy")
-  bench.set_rules([(2, "900"), (4, "0.1"), (9, "4")])
+  bench.set_rules([(:check_value, "900"), (:blank_limit, "0.1"), (:tray_columns, "4")])
   expect bench.press("2").contains("T1-C1 N2 #1 Ash")
 
   bench.measure(["8", "1.5", "20", "21", "OVER", "8.1"])
@@ -281,9 +308,9 @@ fn write_file_for(prefix: Str) {
 
 test "a run takes readings only if their ids have the code that it started with" {
   var bench = Bench.new()
-  bench.set_rules([(10, "zn")])
+  bench.set_rules([(:folder_code, "zn")])
   bench.start_ash_farm()
-  bench.set_rules([(10, "CU")])
+  bench.set_rules([(:folder_code, "CU")])
 
   foreign = each("R1-T1", "CU-R1-T1")
   write_file_for(foreign)
@@ -313,9 +340,9 @@ test "a sample that may be mostly a trace is rerun, and comes back as faint?" {
 
 test "a run that started with a rate of 0 takes no account of it" {
   var bench = Bench.new()
-  bench.set_rules([(11, "0")])
+  bench.set_rules([(:carry_over, "0")])
   bench.start_ash_farm()
-  bench.set_rules([(11, "0.1")])
+  bench.set_rules([(:carry_over, "0.1")])
   _ = bench.record("50 0 21 21 20000 9 50")
   expect reported() == "accepted 21, accepted 20000, accepted 9"
 }
@@ -381,29 +408,29 @@ test "a blank that's only known to be under more than the limit fails" {
 
 test "a run won't start with a top that's too low, and the refusal says why" {
   var bench = Bench.new()
-  bench.set_rules([(12, "500"), (13, "100")])
+  bench.set_rules([(:top_of_range, "500"), (:dilution_step, "100")])
   screen = bench.press("3")
   expect screen.contains("Top of range 500 ") and screen.contains("Dilution step 100 ")
   expect bench.press("1aAsh Farm\rN1..N3\rsy")
     .contains(`must be above "Faint up to" times the dilution step, 5 x 100.`)
-  bench.set_rules([(12, "50"), (13, "2")])
+  bench.set_rules([(:top_of_range, "50"), (:dilution_step, "2")])
   expect bench.press("1sy").contains("The top of range must be above the check value, 50.")
   expect bench.state.lab.runs.is_empty()
-  bench.set_rules([(12, each("500", "-")), (13, "99")])
+  bench.set_rules([(:top_of_range, each("500", "-")), (:dilution_step, "99")])
   expect bench.press("1sy").contains("Run 1 of 1: waiting for readings")
 }
 
 // A new folder with a top of 500, and the batch Ash Farm, N1..N3, in its queue.
 fn ranged_bench() -> Bench {
   var bench = Bench.new()
-  bench.set_rules([(12, "500")])
+  bench.set_rules([(:top_of_range, "500")])
   _ = bench.press("1aAsh Farm\rN1..N3\r")
   bench
 }
 
 test "with the top cleared, OVER is no reading" {
   var bench = ranged_bench()
-  bench.set_rules([(12, "-")])
+  bench.set_rules([(:top_of_range, "-")])
   _ = bench.run("50 0 21 21 30 OVER 50")
   expect reported() == "accepted 21, accepted 30, no reading"
   expect bench.queued_notes() == ["rerun rich?"]
@@ -561,7 +588,7 @@ test "an older folder has no top and no dilutions, and a new top doesn't reach i
   io.save("lab/lab.json", third_lab)
   var bench = Bench.new()
   expect bench.state.lab.rules.top_of_range is none and bench.state.lab.rules.dilution_step == 10
-  bench.set_rules([(12, "500")])
+  bench.set_rules([(:top_of_range, "500")])
   expect io.read_text("lab/lab.json").starts_with(`{"stet_version":3,`)
 
   bench = Bench.new()
@@ -587,7 +614,7 @@ test "the last rule is the duplicate result, which is checked and saved" {
 // A new folder that reports means, with the batch Ash Farm, N1..N3, in its queue.
 fn mean_bench() -> Bench {
   var bench = Bench.new()
-  bench.set_rules([(14, "MEAN")])
+  bench.set_rules([(:duplicate_result, "MEAN")])
   _ = bench.press("1aAsh Farm\rN1..N3\r")
   bench
 }
@@ -595,7 +622,7 @@ fn mean_bench() -> Bench {
 test "the mean is the result in the sample's row, and both rows keep their readings" {
   var bench = mean_bench()
   (rule, result) = each(("mean", "22"), ("first", "20"))
-  bench.set_rules([(14, rule)])
+  bench.set_rules([(:duplicate_result, rule)])
   _ = bench.run("50 0 20 24 30 12 50")
   lines = io.read_text("lab/runs/run-001-results.csv").lines()
   expect lines[0] == "id,kind,batch,customer,sample,reading,verdict,result,dilution"
@@ -642,14 +669,14 @@ test "a sample keeps its own reading if either cell is <N or below 0" {
 
 test "each sample's mean is with its own duplicate" {
   var bench = mean_bench()
-  bench.set_rules([(1, "1")])
+  bench.set_rules([(:duplicate_every, "1")])
   _ = bench.run("50 0 20 24 30 33 12 11 50")
   expect reported() == "accepted 22, accepted 31.5, accepted 11.5"
 }
 
 test "a duplicate in the next stretch is in the mean only if that stretch's controls passed" {
   var bench = mean_bench()
-  bench.set_rules([(0, "1")])
+  bench.set_rules([(:samples_between_checks, "1")])
   (blank, check, outcome) = each(
     ("0", "50", "accepted 22, accepted 30"),
     ("0", "60", "accepted 20, check failed"),
@@ -663,7 +690,7 @@ test "a duplicate in the next stretch is in the mean only if that stretch's cont
 test "a duplicate that the carry-over rate puts in doubt is left out of the result" {
   var bench = mean_bench()
   (rate, result) = each(("11", "210"), ("11.001", "200"))
-  bench.set_rules([(11, rate)])
+  bench.set_rules([(:carry_over, rate)])
   _ = bench.run("50 0 200 220 30 12 50")
   expect reported() == "accepted {result}, carry-over, carry-over"
 }
@@ -694,7 +721,7 @@ test "a run with no mean is shown just as it is with first" {
     io.remove_tree("lab")
     var bench = mean_bench()
     _ = bench.press(keys)
-    bench.set_rules([(14, rule)])
+    bench.set_rules([(:duplicate_result, rule)])
     screens.push(bench.run(cells))
   }
 
@@ -704,7 +731,7 @@ test "a run with no mean is shown just as it is with first" {
 test "the widest mean is shown whole, and takes no room from another run" {
   var bench = mean_bench()
   _ = bench.run("50 0 20 24 30 12 50")
-  bench.set_rules([(1, "1"), (11, "0")])
+  bench.set_rules([(:duplicate_every, "1"), (:carry_over, "0")])
   _ = bench.press("1aAsh Farm\rN1..N3\rD9999\r")
   lines = bench.run("50 0 999999999.999999 999999999.999998 30 33 12 20 50")
     .lines()
@@ -732,7 +759,7 @@ test "an older folder opens with first, and a change to mean doesn't reach its r
   io.save("lab/lab.json", fourth_lab)
   var bench = Bench.new()
   expect bench.press("3").contains("Duplicate result first ")
-  bench.set_rules([(14, "mean")])
+  bench.set_rules([(:duplicate_result, "mean")])
   expect io.read_text("lab/lab.json").starts_with(`{"stet_version":3,`)
 
   bench = Bench.new()
@@ -746,7 +773,7 @@ test "an older folder opens with first, and a change to mean doesn't reach its r
   _ = bench.record("50 0 20 24 30 12 50")
   results = io.read_text("lab/runs/run-003-results.csv")
   expect results.contains(",N1,20,accepted,22,1\r")
-  if each(false, true) { bench.set_rules([(14, "first")]) }
+  if each(false, true) { bench.set_rules([(:duplicate_result, "first")]) }
   io.remove("lab/runs/run-003-results.csv")
   bench = Bench.new()
   bench.state.restore_reports()
@@ -761,7 +788,7 @@ const fifth_folder = embed "../test/fifth-folder/"
 test "an older folder's recorded runs keep their means and verdicts, and are written as they were" {
   copy_to_lab(fifth_folder)
   var bench = Bench.new()
-  if each(false, true) { bench.set_rules([(11, "2")]) }
+  if each(false, true) { bench.set_rules([(:carry_over, "2")]) }
   if each(false, true) { io.remove_tree("lab/runs") }
   bench = Bench.new()
   bench.state.restore_reports()
@@ -778,7 +805,7 @@ test "an older folder's waiting run is judged by the share of any soil, after a 
   copy_to_lab(fifth_folder)
   var bench = Bench.new()
   if each(false, true) {
-    bench.set_rules([(11, "0")])
+    bench.set_rules([(:carry_over, "0")])
     bench = Bench.new()
   }
 
@@ -790,7 +817,7 @@ test "an older folder's waiting run is judged by the share of any soil, after a 
 
 test "an older folder's waiting run leaves out a duplicate that follows a failed blank" {
   var bench = mean_bench()
-  bench.set_rules([(0, "3"), (1, "1")])
+  bench.set_rules([(:samples_between_checks, "3"), (:duplicate_every, "1")])
   _ = bench.press("1sy")
   replace_in("lab/lab.json", `"stet_version":3,"number"`, `"stet_version":2,"number"`)
   replace_in("lab/lab.json", `,"traces_only_rich":false,"averages_after_bad_blank":false`, "")
@@ -885,7 +912,7 @@ test "whatever the technician does, each sample is in exactly one place" (steps:
   set_time_limit(120s)
   run_as_written()
   var bench = Bench.new(), expected = List<Text>(), before_changes = List<List<Text>>()
-  _ = bench.press("3\r3\r")
+  bench.set_rules([(:samples_between_checks, "3")])
   for step in steps.first_items(25) {
     queue_before = bench.state.lab.queue
     run_count = max(bench.state.lab.runs.size, 1)
@@ -1116,7 +1143,7 @@ test "a change whose save failed isn't taken for this copy's own, if another cop
 
 test "soil that reads below rich leaves its share in a sample, though not in a check" {
   var bench = Bench.new()
-  bench.set_rules([(11, "1")])
+  bench.set_rules([(:carry_over, "1")])
   bench.start_ash_farm()
   (cells, outcome, notes): (Text, Text, List<Text>) = each(
     ("20 21 99 1 50", "accepted 20, accepted 99, carry-over", ["rerun faint"]),
@@ -1140,38 +1167,39 @@ test "at the starting rate, the share of soil that reads below rich is within th
 test "a duplicate is left out of the result for the share of a sample that reads below rich" {
   var bench = mean_bench()
   (rate, result) = each(("11", "21"), ("11.001", "20"))
-  bench.set_rules([(11, rate)])
+  bench.set_rules([(:carry_over, rate)])
   _ = bench.run("50 0 20 22 30 40 50")
   expect reported() == "accepted {result}, accepted 30, accepted 40"
 }
 
 test "pressing Enter twice leaves the top and the code as they were, and a dash clears them" {
   var bench = ranged_bench()
-  bench.set_rules([(10, "ZN")])
-  for (row, shown, refusal) in [
-    (12, "Top of range 500 ", "Type a number above 0"),
-    (10, "Folder code ZN ", "Type up to six letters"),
+  bench.set_rules([(:folder_code, "ZN")])
+  for (rule, shown, refusal) in [
+    (Rule.top_of_range, "Top of range 500 ", "Type a number above 0"),
+    (Rule.folder_code, "Folder code ZN ", "Type up to six letters"),
   ] {
-    form = bench.press("3{home}{down.repeat(row)}\r")
+    form = bench.open_rule(rule)
     expect bench.press("\r").contains(refusal)
     expect bench.press(escape).contains(shown) and form.contains("Type - to clear it.")
   }
 
   _ = bench.run("50 0 20 21 30 620 50")
   expect listed_reruns() == "N3 over range 10"
-  bench.set_rules([(12, "-"), (10, "-")])
+  bench.set_rules([(:top_of_range, "-"), (:folder_code, "-")])
   for rules in [bench.state.lab.rules, Bench.new().state.lab.rules] {
     expect rules.top_of_range is none and rules.folder_code == ""
   }
 
-  form = bench.press("{home}{down}{down}\r-\r")
+  _ = bench.open_rule(:check_value)
+  form = bench.press("-\r")
   expect form.contains("Type a number above 0") and not form.contains("clear")
   expect bench.press(escape).contains("Check value 50 ")
 }
 
 test "a duplicate that follows a failed blank is left out of the result" {
   var bench = mean_bench()
-  bench.set_rules([(0, "3"), (1, "1")])
+  bench.set_rules([(:samples_between_checks, "3"), (:duplicate_every, "1")])
   (blank, outcome, means) = each(
     ("6", "accepted 30, blank failed", 1),
     ("unread", "accepted 30, blank failed", 1),

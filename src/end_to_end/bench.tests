@@ -5,6 +5,7 @@ import extra/term_ui as ui
 import extra/tui { Frame }
 import ../app { App }
 import ../folder
+import ../rule_form { Rule }
 import ../view
 
 pub const escape = "\x1b"
@@ -35,9 +36,16 @@ pub fn Bench.press(edit self, keys: Str) -> Text {
   @frame().text().lines().map(line => line.words().list().join(" ")).join("\n")
 }
 
-// Sets rules on the Rules screen, by their rows.
-pub fn Bench.set_rules(edit self, values: [(Size, Text)]) {
-  for (row, value) in values { _ = @press("3{home}{down.repeat(row)}\r{value}\r") }
+// Opens a rule's form on the Rules screen.
+pub fn Bench.open_rule(edit self, rule: Rule) -> Text {
+  @press("3{home}{down.repeat(Int(rule))}\r")
+}
+
+pub fn Bench.set_rules(edit self, entries: [(Rule, Text)]) {
+  for (rule, typed) in entries {
+    _ = @open_rule(rule)
+    _ = @press("{typed}\r")
+  }
 }
 
 // Writes the instrument's file for the run that's shown.
