@@ -3,8 +3,8 @@ import csv
 import io
 import system { FakeDisk }
 import ./end_to_end/bench {
-  Bench, Cell, busy_bench, changes, down, end, escape, home, left, listed_reruns, pasted,
-  report_names, reported, right, up,
+  Bench, Cell, ash_farm, report_means, top_of_500, write_readings, busy_bench, changes, down, end,
+  escape, home, left, listed_reruns, pasted, report_names, reported, right, up,
 }
 import ./folder
 import ./helpers { copy_to_lab, exact, sketch }
@@ -190,8 +190,7 @@ test "a tray map that couldn't be written is reported, and written at the next s
   var bench = Bench.new()
   io.remove("lab/runs")
   expect bench.press("aAsh\rN1\rsy").contains("The run is saved, but not its files.")
-  bench = Bench.new()
-  bench.state.restore_reports()
+  bench.restart()
   expect report_names() == "run-001-cups.csv run-001-tray.txt"
 }
 
@@ -201,8 +200,7 @@ test "a withdrawn run's tray map that a crash left behind is removed at the next
   tray_map = io.read("lab/runs/run-001-tray.txt")
   _ = bench.press("wy")
   io.save("lab/runs/run-001-tray.txt", tray_map)
-  bench = Bench.new()
-  bench.state.restore_reports()
+  bench.restart()
   expect report_names() == "run-001-withdrawn.txt"
 }
 
@@ -295,91 +293,77 @@ test "of two runs that look alike, readings go only to the one that their file n
   expect io.read_text("lab/runs/run-002-results.csv").contains("Birch,N1,20,accepted,20")
 }
 
-// Adds the batch Ash Farm, N1..N3, and starts it. With the starting rules, its cups are a check, a
-// blank, N1, its duplicate, N2, N3 and a check.
-fn Bench.start_ash_farm(edit self) { _ = @press("1aAsh Farm\rN1..N3\rsy") }
-
-// Writes a good file for those cups, whose ids begin with `prefix`.
-fn write_file_for(prefix: Str) {
-  cells = ["50", "0", "21", "21", "30", "12", "50"]
-  rows = List.filled_by(cells.size, at => "{prefix}-A{at + 1},{cells[at]}\n")
-  io.save("lab/readings/out.csv", "id,reading\n" + rows.join(""))
-}
+fn seven_ids(tray: Str) -> List<Text> { List.filled_by(7, at => "{tray}-A{at + 1}") }
 
 test "a run takes readings only if their ids have the code that it started with" {
-  var bench = Bench.new()
-  bench.set_rules([(:folder_code, "zn")])
-  bench.start_ash_farm()
+  var bench = ash_farm([(:folder_code, "zn")])
+  bench.start()
   bench.set_rules([(:folder_code, "CU")])
 
   foreign = each("R1-T1", "CU-R1-T1")
-  write_file_for(foreign)
+  cells: List<Text> = ["50", "0", "21", "21", "30", "12", "50"]
+  write_readings(seven_ids(foreign), cells)
   expect bench.press("2l\r").contains("this run has no cup \"{foreign}-A1\"")
   expect bench.press(escape).contains("waiting for readings")
   cup_list = io.read_text("lab/runs/run-001-cups.csv")
-  expect cup_list.lines()[1..].map(line => copy line.cut(',').0)
-    == List.filled_by(7, at => "ZN-R1-T1-A{at + 1}")
+  expect cup_list.lines()[1..].map(line => copy line.cut(',').0) == seven_ids("ZN-R1-T1")
 
-  write_file_for(each("ZN-R1-T1", "zn-r1-t1"))
+  write_readings(seven_ids(each("ZN-R1-T1", "zn-r1-t1")), cells)
   expect bench.press("l\ry").contains("3 accepted, 0 to rerun")
-  bench.start_ash_farm()
+  bench.add_ash_farm()
+  bench.start()
   expect io.read_text("lab/runs/run-002-cups.csv").contains("\nCU-R2-T1-A1,")
 }
 
 test "a sample that may be mostly a trace is rerun, and comes back as faint?" {
-  var bench = Bench.new()
-  bench.start_ash_farm()
+  var bench = ash_farm()
   (last, outcome, notes): (Text, Text, List<Text>) = each(
     ("9", "carry-over", ["rerun faint?"]),
     ("199.9", "carry-over", ["rerun rich faint?"]),
     ("200", "accepted 200", []),
   )
-  _ = bench.record("50 0 21 21 20000 {last} 50")
+  _ = bench.run("50 0 21 21 20000 {last} 50")
   expect reported() == "accepted 21, accepted 20000, {outcome}" and bench.queued_notes() == notes
 }
 
 test "a run that started with a rate of 0 takes no account of it" {
-  var bench = Bench.new()
-  bench.set_rules([(:carry_over, "0")])
-  bench.start_ash_farm()
+  var bench = ash_farm([(:carry_over, "0")])
+  bench.start()
   bench.set_rules([(:carry_over, "0.1")])
   _ = bench.record("50 0 21 21 20000 9 50")
   expect reported() == "accepted 21, accepted 20000, accepted 9"
 }
 
 test "a sample after soil that wasn't read is rerun, with a blank between them" {
-  var bench = Bench.new()
-  bench.start_ash_farm()
-  _ = bench.record("50 0 21 21 OVER 30 50")
+  var bench = ash_farm()
+  _ = bench.run("50 0 21 21 OVER 30 50")
   expect reported() == "accepted 21, no reading, carry-over"
   expect bench.state.lab.next_run().map(cup => cup.title()).join(", ")
     == "Check, Blank, N2, N2 (dup), Blank, N3, Check"
 }
 
 test "a check has to pass without its trace too" {
-  var bench = Bench.new()
-  bench.start_ash_farm()
+  var bench = ash_farm()
   (last, outcome) = each(
     ("5001", "check failed, check failed, check failed"),
     ("5000", "accepted 21, accepted 30, accepted 5000"),
   )
-  _ = bench.record("50 0 21 21 30 {last} 50")
+  _ = bench.run("50 0 21 21 30 {last} 50")
   expect reported() == outcome
 }
 
 test "a sample that reads further below zero than the blank limit is rerun" {
-  var bench = Bench.new()
-  bench.start_ash_farm()
+  var bench = ash_farm()
   (second, outcome) =
     each(("-400", "below zero"), ("-0.51", "below zero"), ("-0.5", "accepted -0.5"))
-  screen = bench.record("50 0 21 21 {second} 12 50")
+  screen = bench.run("50 0 21 21 {second} 12 50")
   expect reported() == "accepted 21, {outcome}, accepted 12"
   expect screen.contains("{second} below zero") == (bench.order() == "N2")
 }
 
 test "a reading of <N is shown and written so, after a restart too" {
-  var bench = Bench.new()
-  bench.start_ash_farm()
+  var bench = ash_farm()
+  bench.start()
   bench.measure(["50", "<0.01", "< 0.01", "0.3", "30", "12", "50"])
   if each(false, true) {
     file = io.read_text("lab/readings/out.csv")
@@ -389,8 +373,7 @@ test "a reading of <N is shown and written so, after a restart too" {
   _ = bench.press("l\ry")
   if each(false, true) {
     io.remove("lab/runs/run-001-results.csv")
-    bench = Bench.new()
-    bench.state.restore_reports()
+    bench.restart()
   }
 
   screen = bench.press("2")
@@ -400,9 +383,8 @@ test "a reading of <N is shown and written so, after a restart too" {
 }
 
 test "a blank that's only known to be under more than the limit fails" {
-  var bench = Bench.new()
-  bench.start_ash_farm()
-  _ = bench.record("50 <0.6 <0.01 0.3 30 12 50")
+  var bench = ash_farm()
+  _ = bench.run("50 <0.6 <0.01 0.3 30 12 50")
   expect reported() == "blank failed, blank failed, blank failed"
 }
 
@@ -420,16 +402,8 @@ test "a run won't start with a top that's too low, and the refusal says why" {
   expect bench.press("1sy").contains("Run 1 of 1: waiting for readings")
 }
 
-// A new folder with a top of 500, and the batch Ash Farm, N1..N3, in its queue.
-fn ranged_bench() -> Bench {
-  var bench = Bench.new()
-  bench.set_rules([(:top_of_range, "500")])
-  _ = bench.press("1aAsh Farm\rN1..N3\r")
-  bench
-}
-
 test "with the top cleared, OVER is no reading" {
-  var bench = ranged_bench()
+  var bench = ash_farm([top_of_500])
   bench.set_rules([(:top_of_range, "-")])
   _ = bench.run("50 0 21 21 30 OVER 50")
   expect reported() == "accepted 21, accepted 30, no reading"
@@ -437,7 +411,7 @@ test "with the top cleared, OVER is no reading" {
 }
 
 test "a sample at the top is accepted, and one above it spoils the next too" {
-  var bench = ranged_bench()
+  var bench = ash_farm([top_of_500])
   (second, outcome) =
     each(("500", "accepted 500, accepted 30"), ("500.1", "over range, carry-over"))
   _ = bench.run("50 0 21 21 {second} 30 50")
@@ -445,7 +419,7 @@ test "a sample at the top is accepted, and one above it spoils the next too" {
 }
 
 test "a cell that says it's over range is shown and written as OVER, after a restart too" {
-  var bench = ranged_bench()
+  var bench = ash_farm([top_of_500])
   _ = bench.run("50 0 21 21 30 {each("over", ">500")} 50")
   expect reported() == "accepted 21, accepted 30, over range"
   expect io.read_text("lab/runs/run-001-results.csv").contains(",N3,OVER,over range,")
@@ -454,7 +428,7 @@ test "a cell that says it's over range is shown and written as OVER, after a res
 }
 
 test "a sample that's over range comes back diluted, and its result is multiplied back" {
-  var bench = ranged_bench()
+  var bench = ash_farm([top_of_500])
   _ = bench.run("50 0 21 21 500.1 30 50")
   expect listed_reruns() == "N2 over range 10, N3 carry-over 1" and bench.dilutions() == [10, 1]
   expect bench.queued_notes() == ["rerun rich x10", "rerun faint?"]
@@ -467,7 +441,7 @@ test "a sample that's over range comes back diluted, and its result is multiplie
 }
 
 test "a sample comes back diluted if it or its duplicate was over range, whatever its reason" {
-  var bench = ranged_bench()
+  var bench = ash_farm([top_of_500])
   (cells, reruns) = each(
     ("21 21 30 5001", "N1 check failed 1, N2 check failed 1, N3 check failed 10"),
     ("499 501 30 12", "N1 duplicate failed 10, N2 carry-over 1"),
@@ -477,7 +451,7 @@ test "a sample comes back diluted if it or its duplicate was over range, whateve
 }
 
 test "d sets the selected sample's dilution, to a whole number from 1 to 10,000" {
-  var bench = ranged_bench()
+  var bench = ash_farm([top_of_500])
   expect bench.press("{down}{down}d").contains("For N2 of #1 Ash Farm. It's now 1.")
   expect bench.press("{each("0", "10001", "2.5", "")}\r").contains("Type a whole number from 1 to")
   expect bench.dilutions() == [1, 1, 1]
@@ -489,7 +463,7 @@ test "d sets the selected sample's dilution, to a whole number from 1 to 10,000"
 }
 
 test "D sets the dilution of a batch's queued samples, and one u takes that back" {
-  var bench = ranged_bench()
+  var bench = ash_farm([top_of_500])
   _ = bench.press("aBirch\rN1\rK{up}D4\r")
   expect bench.dilutions() == [4, 4, 1, 4]
   _ = bench.press("u")
@@ -497,13 +471,13 @@ test "D sets the dilution of a batch's queued samples, and one u takes that back
 }
 
 test "moving, marking and withdrawing keep a dilution" {
-  var bench = ranged_bench()
+  var bench = ash_farm([top_of_500])
   _ = bench.press("D4\rd6\rJr!sywy")
   expect Bench.new().queued_notes() == ["rush x4", "rush rich x6", "rush x4"]
 }
 
 test "a diluted sample has a result, or comes back less diluted only if it was too dilute" {
-  var bench = ranged_bench()
+  var bench = ash_farm([top_of_500])
   _ = bench.press("{down}{down}d25\r")
   (second, check, outcome, reruns) = each(
     ("5.1", "50", "accepted 127.5", ""),
@@ -516,7 +490,7 @@ test "a diluted sample has a result, or comes back less diluted only if it was t
 }
 
 test "a dilution goes no higher than 10,000" {
-  var bench = ranged_bench()
+  var bench = ash_farm([top_of_500])
   _ = bench.press("{down.repeat(3)}d2000\r")
   _ = bench.run("50 0 21 21 30 OVER 50")
   expect bench.queued_notes() == ["rerun rich x10000"]
@@ -525,21 +499,21 @@ test "a dilution goes no higher than 10,000" {
 }
 
 test "the largest reading at the largest dilution has an exact result" {
-  var bench = Bench.new()
-  _ = bench.press("aAsh Farm\rN1..N3\rd10000\r")
+  var bench = ash_farm()
+  _ = bench.press("d10000\r")
   _ = bench.run("50 0 999999999.999999 999999999.999999 30 12 50")
   expect reported() == "accepted 9999999999999.99, carry-over, accepted 12"
 }
 
 test "the question before a run counts the samples that need diluting" {
-  var bench = ranged_bench()
+  var bench = ash_farm([top_of_500])
   expect not bench.press("s").contains("diluting")
   expect bench.press("nd4\rs").contains("1 sample needs diluting.")
   expect bench.press("nD4\rs").contains("3 samples need diluting.")
 }
 
 test "each diluted cup is marked on the screen, in the tray map and in the cup list" {
-  var bench = ranged_bench()
+  var bench = ash_farm([top_of_500])
   for keys in ["rD4\r", "sy"] {
     screen = bench.press(keys)
     expect screen.contains("N1 #1 Ash Farm rich x4") and screen.contains("N1 (dup) x4")
@@ -556,8 +530,8 @@ test "each diluted cup is marked on the screen, in the tray map and in the cup l
 }
 
 test "a recorded run shows each dilution, and the result if it's accepted, in 80 columns" {
-  var bench = Bench.new()
-  _ = bench.press("aAsh Farm\rN1..N3\rd10000\r{down}{down}d25\r")
+  var bench = ash_farm()
+  _ = bench.press("d10000\r{down}{down}d25\r")
   lines =
     bench.run("50 0 999999999.999999 999999999.999999 30 12 50").lines().map(line => copy line)
   for line in [
@@ -591,8 +565,7 @@ test "an older folder has no top and no dilutions, and a new top doesn't reach i
   bench.set_rules([(:top_of_range, "500")])
   expect io.read_text("lab/lab.json").starts_with(`{"stet_version":3,`)
 
-  bench = Bench.new()
-  bench.state.restore_reports()
+  bench.restart()
   expect reported() == "accepted 21, accepted 20000, accepted 200"
   _ = bench.record("50 0 21 21 600 OVER 50")
   expect io.read_text("lab/runs/run-002-results.csv").lines()[5..7] == [
@@ -611,16 +584,8 @@ test "the last rule is the duplicate result, which is checked and saved" {
   expect Bench.new().state.lab.rules.duplicate_result is :mean
 }
 
-// A new folder that reports means, with the batch Ash Farm, N1..N3, in its queue.
-fn mean_bench() -> Bench {
-  var bench = Bench.new()
-  bench.set_rules([(:duplicate_result, "MEAN")])
-  _ = bench.press("1aAsh Farm\rN1..N3\r")
-  bench
-}
-
 test "the mean is the result in the sample's row, and both rows keep their readings" {
-  var bench = mean_bench()
+  var bench = ash_farm([report_means])
   (rule, result) = each(("mean", "22"), ("first", "20"))
   bench.set_rules([(:duplicate_result, rule)])
   _ = bench.run("50 0 20 24 30 12 50")
@@ -635,13 +600,13 @@ test "the mean is the result in the sample's row, and both rows keep their readi
 }
 
 test "a pair that disagrees has no mean, and is rerun" {
-  var bench = mean_bench()
+  var bench = ash_farm([report_means])
   _ = bench.run("50 0 20 25 30 12 50")
   expect reported() == "duplicate failed, accepted 30, accepted 12" and bench.order() == "N1"
 }
 
 test "a mean is exact at any dilution, even if that takes a seventh decimal" {
-  var bench = mean_bench()
+  var bench = ash_farm([report_means])
   (dilution, pair, outcome) = each(
     (1, "20.000001 20.000002", "20.0000015, accepted 30"),
     (10, "20.000001 20.000002", "200.000015, accepted 30"),
@@ -654,7 +619,7 @@ test "a mean is exact at any dilution, even if that takes a seventh decimal" {
 }
 
 test "a sample keeps its own reading if either cell is <N or below 0" {
-  var bench = mean_bench()
+  var bench = ash_farm([report_means])
   (pair, result) = each(
     ("0 0.3", "0.15"),
     ("0.3 0", "0.15"),
@@ -668,15 +633,13 @@ test "a sample keeps its own reading if either cell is <N or below 0" {
 }
 
 test "each sample's mean is with its own duplicate" {
-  var bench = mean_bench()
-  bench.set_rules([(:duplicate_every, "1")])
+  var bench = ash_farm([report_means, (:duplicate_every, "1")])
   _ = bench.run("50 0 20 24 30 33 12 11 50")
   expect reported() == "accepted 22, accepted 31.5, accepted 11.5"
 }
 
 test "a duplicate in the next stretch is in the mean only if that stretch's controls passed" {
-  var bench = mean_bench()
-  bench.set_rules([(:samples_between_checks, "1")])
+  var bench = ash_farm([report_means, (:samples_between_checks, "1")])
   (blank, check, outcome) = each(
     ("0", "50", "accepted 22, accepted 30"),
     ("0", "60", "accepted 20, check failed"),
@@ -688,7 +651,7 @@ test "a duplicate in the next stretch is in the mean only if that stretch's cont
 }
 
 test "a duplicate that the carry-over rate puts in doubt is left out of the result" {
-  var bench = mean_bench()
+  var bench = ash_farm([report_means])
   (rate, result) = each(("11", "210"), ("11.001", "200"))
   bench.set_rules([(:carry_over, rate)])
   _ = bench.run("50 0 200 220 30 12 50")
@@ -696,7 +659,7 @@ test "a duplicate that the carry-over rate puts in doubt is left out of the resu
 }
 
 test "a recorded run shows a mean on its sample's line, in 80 columns" {
-  var bench = mean_bench()
+  var bench = ash_farm([report_means])
   (dilution, first, second, notes) = each(
     (1, "20", "24", "mean 22"),
     (1, "20.000001", "20.000002", "mean 20.0000015"),
@@ -719,7 +682,7 @@ test "a run with no mean is shown just as it is with first" {
   var screens = List<Text>()
   for rule in ["mean", "first"] {
     io.remove_tree("lab")
-    var bench = mean_bench()
+    var bench = ash_farm([report_means])
     _ = bench.press(keys)
     bench.set_rules([(:duplicate_result, rule)])
     screens.push(bench.run(cells))
@@ -729,10 +692,11 @@ test "a run with no mean is shown just as it is with first" {
 }
 
 test "the widest mean is shown whole, and takes no room from another run" {
-  var bench = mean_bench()
+  var bench = ash_farm([report_means])
   _ = bench.run("50 0 20 24 30 12 50")
   bench.set_rules([(:duplicate_every, "1"), (:carry_over, "0")])
-  _ = bench.press("1aAsh Farm\rN1..N3\rD9999\r")
+  bench.add_ash_farm()
+  _ = bench.press("D9999\r")
   lines = bench.run("50 0 999999999.999999 999999999.999998 30 33 12 20 50")
     .lines()
     .map(line => copy line)
@@ -762,21 +726,19 @@ test "an older folder opens with first, and a change to mean doesn't reach its r
   bench.set_rules([(:duplicate_result, "mean")])
   expect io.read_text("lab/lab.json").starts_with(`{"stet_version":3,`)
 
-  bench = Bench.new()
-  bench.state.restore_reports()
+  bench.restart()
   expect reported() == "accepted 20, accepted 30, accepted 12"
   _ = bench.record("50 0 20 24 30 12 50")
   expect io.read_text("lab/runs/run-002-results.csv").contains(",N1,20,accepted,20,1\r")
 
   // A run that starts now has the mean, and keeps it when the rule is set back.
-  bench.start_ash_farm()
-  _ = bench.record("50 0 20 24 30 12 50")
+  bench.add_ash_farm()
+  _ = bench.run("50 0 20 24 30 12 50")
   results = io.read_text("lab/runs/run-003-results.csv")
   expect results.contains(",N1,20,accepted,22,1\r")
   if each(false, true) { bench.set_rules([(:duplicate_result, "first")]) }
   io.remove("lab/runs/run-003-results.csv")
-  bench = Bench.new()
-  bench.state.restore_reports()
+  bench.restart()
   expect io.read_text("lab/runs/run-003-results.csv") == results
 }
 
@@ -790,8 +752,7 @@ test "an older folder's recorded runs keep their means and verdicts, and are wri
   var bench = Bench.new()
   if each(false, true) { bench.set_rules([(:carry_over, "2")]) }
   if each(false, true) { io.remove_tree("lab/runs") }
-  bench = Bench.new()
-  bench.state.restore_reports()
+  bench.restart()
   expect bench.press("2{left}").contains("N3 #2 Ash Farm 1 accepted")
   expect bench.press(left).contains("N2 #1 Ash Farm 30 mean 33 accepted")
   for (name, contents) in fifth_folder {
@@ -816,9 +777,8 @@ test "an older folder's waiting run is judged by the share of any soil, after a 
 }
 
 test "an older folder's waiting run leaves out a duplicate that follows a failed blank" {
-  var bench = mean_bench()
-  bench.set_rules([(:samples_between_checks, "3"), (:duplicate_every, "1")])
-  _ = bench.press("1sy")
+  var bench = ash_farm([report_means, (:samples_between_checks, "3"), (:duplicate_every, "1")])
+  bench.start()
   replace_in("lab/lab.json", `"stet_version":3,"number"`, `"stet_version":2,"number"`)
   replace_in("lab/lab.json", `,"traces_only_rich":false,"averages_after_bad_blank":false`, "")
   expect io.read_text("lab/lab.json").contains(`"stet_version":2`)
@@ -945,7 +905,7 @@ test "whatever the technician does, each sample is in exactly one place" (steps:
       :undo => if bench.press("1u").contains("Undone.") {
         expected = before_changes.pop() else panic("nothing was done")
       }
-      :start => _ = bench.press("1sy")
+      :start => bench.start()
       :withdraw(run) => {
         bench.state.show_run(run % run_count)
         _ = bench.press("wy")
@@ -1000,8 +960,7 @@ fn copy_folder(from: Path, to: Path) {
 }
 
 test "a copy whose folder has been moved writes nothing, there or in a new one of that name" {
-  var first = Bench.new()
-  _ = first.press("aAsh Farm\rN1..N3\r")
+  var first = ash_farm()
   io.rename("lab", "lab-2026")
   first.expect_folder_changed("aOld Farm\rO1\r")
 
@@ -1026,8 +985,8 @@ fn work_in_a_copy() {
 }
 
 test "newer files that are copied into an open folder are kept" {
-  var bench = Bench.new()
-  bench.start_ash_farm()
+  var bench = ash_farm()
+  bench.start()
   work_in_a_copy()
   copy_folder("newer", "lab")
   bench.expect_folder_changed(each("1aCedar\rC1\r", "2wy"))
@@ -1142,9 +1101,7 @@ test "a change whose save failed isn't taken for this copy's own, if another cop
 }
 
 test "soil that reads below rich leaves its share in a sample, though not in a check" {
-  var bench = Bench.new()
-  bench.set_rules([(:carry_over, "1")])
-  bench.start_ash_farm()
+  var bench = ash_farm([(:carry_over, "1")])
   (cells, outcome, notes): (Text, Text, List<Text>) = each(
     ("20 21 99 1 50", "accepted 20, accepted 99, carry-over", ["rerun faint"]),
     ("20 21 99 9.8 50", "accepted 20, accepted 99, carry-over", ["rerun faint?"]),
@@ -1153,19 +1110,18 @@ test "soil that reads below rich leaves its share in a sample, though not in a c
     ("20 21 30 99 45", "accepted 20, accepted 30, accepted 99", []),
     ("80 80 6 30 50", "accepted 80, carry-over, accepted 30", ["rerun faint?"]),
   )
-  _ = bench.record("50 0 {cells}")
+  _ = bench.run("50 0 {cells}")
   expect reported() == outcome and bench.queued_notes() == notes
 }
 
 test "at the starting rate, the share of soil that reads below rich is within the blank limit" {
-  var bench = Bench.new()
-  bench.start_ash_farm()
-  _ = bench.record("50 0 20 21 99 1 50")
+  var bench = ash_farm()
+  _ = bench.run("50 0 20 21 99 1 50")
   expect reported() == "accepted 20, accepted 99, accepted 1"
 }
 
 test "a duplicate is left out of the result for the share of a sample that reads below rich" {
-  var bench = mean_bench()
+  var bench = ash_farm([report_means])
   (rate, result) = each(("11", "21"), ("11.001", "20"))
   bench.set_rules([(:carry_over, rate)])
   _ = bench.run("50 0 20 22 30 40 50")
@@ -1173,8 +1129,7 @@ test "a duplicate is left out of the result for the share of a sample that reads
 }
 
 test "pressing Enter twice leaves the top and the code as they were, and a dash clears them" {
-  var bench = ranged_bench()
-  bench.set_rules([(:folder_code, "ZN")])
+  var bench = ash_farm([top_of_500, (:folder_code, "ZN")])
   for (rule, shown, refusal) in [
     (Rule.top_of_range, "Top of range 500 ", "Type a number above 0"),
     (Rule.folder_code, "Folder code ZN ", "Type up to six letters"),
@@ -1198,8 +1153,7 @@ test "pressing Enter twice leaves the top and the code as they were, and a dash 
 }
 
 test "a duplicate that follows a failed blank is left out of the result" {
-  var bench = mean_bench()
-  bench.set_rules([(:samples_between_checks, "3"), (:duplicate_every, "1")])
+  var bench = ash_farm([report_means, (:samples_between_checks, "3"), (:duplicate_every, "1")])
   (blank, outcome, means) = each(
     ("6", "accepted 30, blank failed", 1),
     ("unread", "accepted 30, blank failed", 1),

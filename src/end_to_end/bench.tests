@@ -26,6 +26,12 @@ pub fn Bench.new() -> Bench {
   Bench { state: App.new(opened, saved), session: ui.Session.new((80, 24)) }
 }
 
+// Opens the folder again, and catches up with its reports as `main` does.
+pub fn Bench.restart(edit self) {
+  self = Bench.new()
+  @state.restore_reports()
+}
+
 pub fn Bench.frame(edit self) -> Frame {
   @session.render((edit provider) => with ui.View = edit provider { view.show(edit @state) })
 }
@@ -48,12 +54,33 @@ pub fn Bench.set_rules(edit self, entries: [(Rule, Text)]) {
   }
 }
 
-// Writes the instrument's file for the run that's shown.
-pub fn Bench.measure(self, cells: [Text]) {
-  run = @state.shown_run() else return
+// With the starting rules, this batch's cups are a check, a blank, N1, its duplicate, N2, N3 and a
+// check. The cursor is left on N1.
+pub fn Bench.add_ash_farm(edit self) { _ = @press("1aAsh Farm\rN1..N3\r") }
+
+pub const top_of_500: (Rule, Text) = (:top_of_range, "500")
+pub const report_means: (Rule, Text) = (:duplicate_result, "MEAN")
+
+// A new folder with these changes to its rules, and that batch in its queue.
+pub fn ash_farm(entries: [(Rule, Text)] = []) -> Bench {
+  var bench = Bench.new()
+  bench.set_rules(entries)
+  bench.add_ash_farm()
+  bench
+}
+
+pub fn Bench.start(edit self) { _ = @press("1sy") }
+
+// Writes the instrument's file, with a row for each cell.
+pub fn write_readings(ids: [Text], cells: [Text]) {
   var file = "id,reading\n"
-  for at, cell in cells { file.add("{run.cup_id(at)},{cell}\n") }
+  for at, cell in cells { file.add("{ids[at]},{cell}\n") }
   io.save("lab/readings/out.csv", file)
+}
+
+// Writes that file for the run that's shown.
+pub fn Bench.measure(self, cells: [Text]) {
+  if @state.shown_run() is some(run) { write_readings(run.cup_ids(), cells) }
 }
 
 pub table Cell | text: Str {
@@ -80,7 +107,7 @@ pub fn Bench.record(edit self, cells: Str) -> Text {
 
 // Starts the next run, and records a reading for each word.
 pub fn Bench.run(edit self, cells: Str) -> Text {
-  _ = @press("1sy")
+  @start()
   @record(cells)
 }
 
