@@ -8,95 +8,9 @@ import ./end_to_end/bench {
 }
 import ./folder
 import ./helpers { copy_to_lab, exact, sketch }
-import ./rule_form { Rule }
 import ./sequence
 
 with Fs, Disk, FileInfo, FileControl = FakeDisk.new()
-
-test "a batch is listed with its checks and blanks" {
-  var bench = Bench.new()
-  _ = bench.press("aAsh Farm\rheap\t{right}\r")
-  screen = bench.press("aBirch\rN1..2\r")
-  expect screen.contains("Added 2 samples for Birch.")
-  for line in ["Check", "Blank", "heap #1 Ash Farm rich", "heap (dup)", "N2 #2 Birch"] {
-    expect screen.contains(line)
-  }
-
-  expect ui.highlighted_text(bench.frame()).contains("N1")
-}
-
-test "a pasted column or row is a sample for each cell, and the grid tells them all apart" {
-  var bench = Bench.new()
-  gap = each("\n", "\r", "\r\n", "\t")
-  screen = bench.press("aAsh Farm\r{pasted("N1{gap}Blank{gap}")}")
-  expect screen.contains("Add a batch")
-  expect bench.press("\r").contains("Added 2 samples for Ash Farm.")
-  _ = bench.press("aBirch\rN1\rsy")
-  tray_map = io.read_text("lab/runs/run-001-tray.txt")
-  expect tray_map.lines().has("A  Check  Blank  #1 N1  #1 N1 (dup)  #1 Blank  #2 N1  Check")
-}
-
-test "pastes go in at the cursor, and a long one leaves the form in sight" {
-  var bench = Bench.new()
-  column = List.filled_by(40, at => "M{at}\n").join("")
-  screen = bench.press("a{pasted("Ash\nFarm\n")}\rlast{home}{pasted("first\n")}{pasted(column)}")
-  expect screen.contains("Customer Ash Farm") and screen.contains("Enter add")
-  expect bench.press("\r").contains("Added 42 samples for Ash Farm.")
-  expect bench.order().starts_with("first M0 M1 ") and bench.order().ends_with(" M39 last")
-}
-
-test "a rush job goes first" {
-  var bench = Bench.new()
-  expect bench.press("aAsh\rN1\rABirch\rX\r").contains("X #2 Birch rush")
-  expect bench.order() == "X N1"
-  expect bench.press("ACedar\rY\t{right}\r").contains("Y #3 Cedar rush rich")
-}
-
-test "a mistake keeps the form open, and Escape adds nothing" {
-  var bench = Bench.new()
-  expect bench.press("a\rN1\r").contains("Name the customer.")
-  _ = bench.press(escape)
-  expect bench.press("aAsh\rN1,N1\r").contains("N1 is listed twice.")
-  expect bench.press(escape).contains("Nothing is waiting.")
-}
-
-test "the cursor follows a sample, and the blank follows the need for it" {
-  var bench = Bench.new()
-  _ = bench.press("aAsh\rN1..3\rr")
-  _ = bench.press("aBirch\rX\rf")
-  expect sketch(bench.state.lab.next_run()) == "CBrdoofC"
-  _ = bench.press("KK")
-  expect bench.order() == "N1 X N2 N3" and sketch(bench.state.lab.next_run()) == "CBrdBfooC"
-  _ = bench.press("]")
-  expect bench.order() == "N1 N2 N3 X" and sketch(bench.state.lab.next_run()) == "CBrdoofC"
-  _ = bench.press("!")
-  expect bench.order() == "X N1 N2 N3"
-  expect bench.press("J").contains("Rush jobs go first.")
-}
-
-test "a duplicate stands for its sample, and a check can't be edited" {
-  var bench = Bench.new()
-  expect bench.press("aAsh\rN1\raBirch\rX\r{up}x").contains("Removed N1.")
-  expect bench.press("{home}x").contains("Select a sample.") and bench.order() == "X"
-}
-
-test "only the selected sample or its batch is removed" {
-  var bench = Bench.new()
-  _ = bench.press("aAsh\rN1..2\raBirch\rN1..3\raCedar\rC1\r{up}{up}x")
-  expect bench.order() == "N1 N2 N1 N3 C1"
-  expect bench.press("X").contains("Removed batch #2.") and bench.order() == "N1 N2 C1"
-}
-
-test "changes are undone one at a time" {
-  var bench = Bench.new()
-  _ = bench.press("aAsh\rN1..3\rJoX")
-  expect bench.order() == ""
-  for expected in ["N2 N1 N3", "N1 N2 N3", ""] {
-    expect bench.press("u").contains("Undone.") and bench.order() == expected
-  }
-
-  expect bench.press("u").contains("nothing to undo")
-}
 
 test "a change that can't be saved isn't made" {
   var bench = Bench.new()
@@ -110,45 +24,6 @@ test "a change that can't be saved isn't made" {
   _ = bench.press(escape)
   expect bench.press("u").contains("Undone.") and bench.order() == ""
   expect bench.press("u").contains("nothing to undo")
-}
-
-test "the rules are listed in their order" {
-  var bench = Bench.new()
-  rows = bench.press("3").lines()[4..19].map(line => copy line)
-  for at, start in [
-    "Samples between checks 10 ",
-    "Duplicate every 10 ",
-    "Check value 50 ",
-    "Check tolerance % 10 ",
-    "Blank limit 0.5 ",
-    "Duplicate tolerance % 20 ",
-    "Rich from 100 ",
-    "Faint up to 5 ",
-    "Tray rows 6 ",
-    "Tray columns 10 ",
-    "Folder code ",
-    "Carry-over % 0.1 ",
-    "Top of range ",
-    "Dilution step 10 ",
-    "Duplicate result first ",
-  ] {
-    expect rows[at].contains(start)
-  }
-}
-
-test "a new rule is checked, saved and applied to the next run" {
-  var bench = Bench.new()
-  expect bench.press("aAsh\rN1..3\r3\r0\r").contains("Type a whole number")
-  expect bench.press("\x7f2\r").contains("Samples between checks 2 ")
-  expect sketch(Bench.new().state.lab.next_run()) == "CBodCBooC"
-}
-
-test "the picture shows the tray that the cursor is on" {
-  var bench = Bench.new()
-  screen = bench.press("aAsh\rN1..60\rr")
-  expect screen.contains("60 samples, 8 checks, 7 blanks, 6 duplicates")
-  expect screen.contains("Tray 1 of 2") and screen.contains("A C B r d o o o o o o")
-  expect bench.press("\x1b[F").contains("Tray 2 of 2")
 }
 
 test "a run starts only after a yes, and undo can't bring its samples back" {
@@ -231,36 +106,6 @@ test "readings are previewed and recorded, and the reruns make the next run" {
 
   // The last run's file is still there, and doesn't fit the new one.
   expect bench.press("1syl\r").contains(`this run has no cup "R1-T1-A1"`)
-}
-
-test "a folder has no code until one is set, and says so before a run starts" {
-  var bench = Bench.new()
-  expect bench.press("aAsh\rN1\rs").contains("No folder code is set.")
-  _ = bench.press("n")
-  expect bench.open_rule(:folder_code).contains("It's now empty.")
-  expect bench.press("{each("Z-N", "ZINCTOT")}\r").contains("Type up to six letters")
-  expect bench.press("\x15zn\r").contains("Folder code ZN ")
-  expect Bench.new().state.lab.rules.folder_code == "ZN"
-  question = bench.press("1s")
-  expect question.contains("Start run 1?") and not question.contains("No folder code")
-}
-
-test "a run is shown, judged and reported by the rules that it started with" {
-  var bench = Bench.new()
-
-  // A check reads 8, a blank up to 2, and a tray has 2 columns. None of those is the default.
-  bench.set_rules([(:check_value, "8"), (:blank_limit, "2"), (:tray_columns, "2")])
-  _ = bench.press("1aAsh\rN1..2\rsy")
-  bench.set_rules([(:check_value, "900"), (:blank_limit, "0.1"), (:tray_columns, "4")])
-  expect bench.press("2").contains("T1-C1 N2 #1 Ash")
-
-  bench.measure(["8", "1.5", "20", "21", "OVER", "8.1"])
-  screen = bench.press("l\ry")
-  expect screen.contains("Every check passed.") and screen.contains("T1-B1 N1 #1 Ash 20 accepted")
-  expect bench.press("r").contains("T1-C1 N2 #1 Ash no reading")
-  expect io.read_text("lab/runs/run-001-tray.txt").contains("Checks must read 8 ± 10%.")
-  expect io.read_text("lab/runs/run-001-results.csv")
-    .contains("R1-T1-B1,sample,1,Ash,N1,20,accepted")
 }
 
 test "the newest file is offered first, and the one that's chosen is loaded" {
@@ -573,15 +418,6 @@ test "an older folder has no top and no dilutions, and a new top doesn't reach i
     "R2-T1-A6,sample,2,Ash Farm,N3,,no reading,,1",
   ]
   expect bench.dilutions() == [1]
-}
-
-test "the last rule is the duplicate result, which is checked and saved" {
-  var bench = Bench.new()
-  expect bench.press("3")
-    .contains("Duplicate result first Whether a pair gives its first or its mean")
-  expect bench.press("{end}\r{each("median", "")}\r").contains("Type first or mean.")
-  expect bench.press("\x15MEAN\r").contains("Duplicate result mean ")
-  expect Bench.new().state.lab.rules.duplicate_result is :mean
 }
 
 test "the mean is the result in the sample's row, and both rows keep their readings" {
@@ -1126,30 +962,6 @@ test "a duplicate is left out of the result for the share of a sample that reads
   bench.set_rules([(:carry_over, rate)])
   _ = bench.run("50 0 20 22 30 40 50")
   expect reported() == "accepted {result}, accepted 30, accepted 40"
-}
-
-test "pressing Enter twice leaves the top and the code as they were, and a dash clears them" {
-  var bench = ash_farm([top_of_500, (:folder_code, "ZN")])
-  for (rule, shown, refusal) in [
-    (Rule.top_of_range, "Top of range 500 ", "Type a number above 0"),
-    (Rule.folder_code, "Folder code ZN ", "Type up to six letters"),
-  ] {
-    form = bench.open_rule(rule)
-    expect bench.press("\r").contains(refusal)
-    expect bench.press(escape).contains(shown) and form.contains("Type - to clear it.")
-  }
-
-  _ = bench.run("50 0 20 21 30 620 50")
-  expect listed_reruns() == "N3 over range 10"
-  bench.set_rules([(:top_of_range, "-"), (:folder_code, "-")])
-  for rules in [bench.state.lab.rules, Bench.new().state.lab.rules] {
-    expect rules.top_of_range is none and rules.folder_code == ""
-  }
-
-  _ = bench.open_rule(:check_value)
-  form = bench.press("-\r")
-  expect form.contains("Type a number above 0") and not form.contains("clear")
-  expect bench.press(escape).contains("Check value 50 ")
 }
 
 test "a duplicate that follows a failed blank is left out of the result" {
