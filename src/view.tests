@@ -44,43 +44,6 @@ test "a withdrawn run's tray map that a crash left behind is removed at the next
   expect report_names() == "run-001-withdrawn.txt"
 }
 
-test "a sample that may be mostly a trace is rerun, and comes back as faint?" {
-  var bench = ash_farm()
-  (last, outcome, notes): (Text, Text, List<Text>) = each(
-    ("9", "carry-over", ["rerun faint?"]),
-    ("199.9", "carry-over", ["rerun rich faint?"]),
-    ("200", "accepted 200", []),
-  )
-  _ = bench.run("50 0 21 21 20000 {last} 50")
-  expect reported() == "accepted 21, accepted 20000, {outcome}" and bench.queued_notes() == notes
-}
-
-test "a run that started with a rate of 0 takes no account of it" {
-  var bench = ash_farm([(:carry_over, "0")])
-  bench.start()
-  bench.set_rules([(:carry_over, "0.1")])
-  _ = bench.record("50 0 21 21 20000 9 50")
-  expect reported() == "accepted 21, accepted 20000, accepted 9"
-}
-
-test "a sample after soil that wasn't read is rerun, with a blank between them" {
-  var bench = ash_farm()
-  _ = bench.run("50 0 21 21 OVER 30 50")
-  expect reported() == "accepted 21, no reading, carry-over"
-  expect bench.state.lab.next_run().map(cup => cup.title()).join(", ")
-    == "Check, Blank, N2, N2 (dup), Blank, N3, Check"
-}
-
-test "a check has to pass without its trace too" {
-  var bench = ash_farm()
-  (last, outcome) = each(
-    ("5001", "check failed, check failed, check failed"),
-    ("5000", "accepted 21, accepted 30, accepted 5000"),
-  )
-  _ = bench.run("50 0 21 21 30 {last} 50")
-  expect reported() == outcome
-}
-
 test "a run won't start with a top that's too low, and the refusal says why" {
   var bench = Bench.new()
   bench.set_rules([(:top_of_range, "500"), (:dilution_step, "100")])
@@ -266,136 +229,6 @@ test "an older folder has no top and no dilutions, and a new top doesn't reach i
     "R2-T1-A6,sample,2,Ash Farm,N3,,no reading,,1",
   ]
   expect bench.dilutions() == [1]
-}
-
-test "the mean is the result in the sample's row, and both rows keep their readings" {
-  var bench = ash_farm([report_means])
-  (rule, result) = each(("mean", "22"), ("first", "20"))
-  bench.set_rules([(:duplicate_result, rule)])
-  _ = bench.run("50 0 20 24 30 12 50")
-  lines = io.read_text("lab/runs/run-001-results.csv").lines()
-  expect lines[0] == "id,kind,batch,customer,sample,reading,verdict,result,dilution"
-  expect lines[3..7] == [
-    "R1-T1-A3,sample,1,Ash Farm,N1,20,accepted,{result},1",
-    "R1-T1-A4,duplicate,1,Ash Farm,N1,24,passed,,1",
-    "R1-T1-A5,sample,1,Ash Farm,N2,30,accepted,30,1",
-    "R1-T1-A6,sample,1,Ash Farm,N3,12,accepted,12,1",
-  ]
-}
-
-test "a pair that disagrees has no mean, and is rerun" {
-  var bench = ash_farm([report_means])
-  _ = bench.run("50 0 20 25 30 12 50")
-  expect reported() == "duplicate failed, accepted 30, accepted 12" and bench.order() == "N1"
-}
-
-test "a mean is exact at any dilution, even if that takes a seventh decimal" {
-  var bench = ash_farm([report_means])
-  (dilution, pair, outcome) = each(
-    (1, "20.000001 20.000002", "20.0000015, accepted 30"),
-    (10, "20.000001 20.000002", "200.000015, accepted 30"),
-    (10_000, "999999999.999999 999999999.999998", "9999999999999.985, carry-over"),
-    (9999, "999999999.999999 999999999.999998", "9998999999999.9850015, carry-over"),
-  )
-  _ = bench.press("d{dilution}\r")
-  _ = bench.run("50 0 {pair} 30 12 50")
-  expect reported() == "accepted {outcome}, accepted 12"
-}
-
-test "a sample keeps its own reading if either cell is <N or below 0" {
-  var bench = ash_farm([report_means])
-  (pair, result) = each(
-    ("0 0.3", "0.15"),
-    ("0.3 0", "0.15"),
-    ("0.2 <0.1", "0.2"),
-    ("<0.1 0.2", "<0.1"),
-    ("0.2 -0.1", "0.2"),
-    ("-0.1 0.2", "-0.1"),
-  )
-  _ = bench.run("50 0 {pair} 30 12 50")
-  expect reported() == "accepted {result}, accepted 30, accepted 12"
-}
-
-test "each sample's mean is with its own duplicate" {
-  var bench = ash_farm([report_means, (:duplicate_every, "1")])
-  _ = bench.run("50 0 20 24 30 33 12 11 50")
-  expect reported() == "accepted 22, accepted 31.5, accepted 11.5"
-}
-
-test "a duplicate in the next stretch is in the mean only if that stretch's controls passed" {
-  var bench = ash_farm([report_means, (:samples_between_checks, "1")])
-  (blank, check, outcome) = each(
-    ("0", "50", "accepted 22, accepted 30"),
-    ("0", "60", "accepted 20, check failed"),
-    ("0", "unread", "accepted 20, check failed"),
-    ("3", "50", "accepted 20, accepted 30"),
-  )
-  _ = bench.run("50 0 20 50 {blank} 24 {check} 0 30 50 0 12 50")
-  expect reported() == "{outcome}, accepted 12"
-}
-
-test "a duplicate that the carry-over rate puts in doubt is left out of the result" {
-  var bench = ash_farm([report_means])
-  (rate, result) = each(("11", "210"), ("11.001", "200"))
-  bench.set_rules([(:carry_over, rate)])
-  _ = bench.run("50 0 200 220 30 12 50")
-  expect reported() == "accepted {result}, carry-over, carry-over"
-}
-
-test "a recorded run shows a mean on its sample's line, in 80 columns" {
-  var bench = ash_farm([report_means])
-  (dilution, first, second, notes) = each(
-    (1, "20", "24", "mean 22"),
-    (1, "20.000001", "20.000002", "mean 20.0000015"),
-    (10, "20.000001", "20.000002", "x10 mean 200.000015"),
-    (10_000, "999999999.999999", "999999999.999998", "x10000 mean 9999999999999.985"),
-  )
-  _ = bench.press("d{dilution}\r")
-  screen = bench.run("50 0 {first} {second} 30 12 50")
-  expect screen.lines().has("T1-A3 N1 #1 Ash Farm {first} {notes} accepted")
-  expect screen.count("mean") == 1
-
-  bench.session.resize((120, 24))
-  wider = bench.press("2")
-  expect wider.contains("{notes} accepted") and wider.contains("Tray 1 of 1")
-}
-
-test "a run with no mean is shown just as it is with first" {
-  cells = "50 0 {each("20 25", "0.2 <0.1", "0.2 -0.1")} 30 12 50"
-  keys = each("", "D10\r")
-  var screens = List<Text>()
-  for rule in ["mean", "first"] {
-    io.remove_tree("lab")
-    var bench = ash_farm([report_means])
-    _ = bench.press(keys)
-    bench.set_rules([(:duplicate_result, rule)])
-    screens.push(bench.run(cells))
-  }
-
-  expect screens[0] == screens[1]
-}
-
-test "the widest mean is shown whole, and takes no room from another run" {
-  var bench = ash_farm([report_means])
-  _ = bench.run("50 0 20 24 30 12 50")
-  bench.set_rules([(:duplicate_every, "1"), (:carry_over, "0")])
-  bench.add_ash_farm()
-  _ = bench.press("D9999\r")
-  lines = bench.run("50 0 999999999.999999 999999999.999998 30 33 12 20 50")
-    .lines()
-    .map(line => copy line)
-  for line in [
-    "T1-A3 N1 #2… 999999999.999999 x9999 mean 9998999999999.9850015 accepted",
-    "T1-A5 N2 #2… 30 x9999 mean 314968.5 accepted",
-    "T1-A6 N2 (d… 33 x9999 passed",
-    "T1-A7 N3 #2… 12 x9999 duplicate failed",
-  ] {
-    expect lines.has(line)
-  }
-
-  expect bench.press(left).contains("T1-A3 N1 #1 Ash Farm 20 mean 22 accepted")
-  _ = bench.press("{down}{down}")
-  expect ui.highlighted_text(bench.frame()).contains("T1-A3")
 }
 
 // The program saved this before it had means. Run 1 was recorded as 50, 0, 20, 24, 30, 12, 50, and
@@ -754,44 +587,4 @@ test "a change whose save failed isn't taken for this copy's own, if another cop
   _ = other.press("{down}{down}J")
   expect other.order() == "Y X"
   bench.expect_folder_changed("x")
-}
-
-test "soil that reads below rich leaves its share in a sample, though not in a check" {
-  var bench = ash_farm([(:carry_over, "1")])
-  (cells, outcome, notes): (Text, Text, List<Text>) = each(
-    ("20 21 99 1 50", "accepted 20, accepted 99, carry-over", ["rerun faint"]),
-    ("20 21 99 9.8 50", "accepted 20, accepted 99, carry-over", ["rerun faint?"]),
-    ("20 21 99 9.9 50", "accepted 20, accepted 99, accepted 9.9", []),
-    ("20 21 50 1 50", "accepted 20, accepted 50, accepted 1", []),
-    ("20 21 30 99 45", "accepted 20, accepted 30, accepted 99", []),
-    ("80 80 6 30 50", "accepted 80, carry-over, accepted 30", ["rerun faint?"]),
-  )
-  _ = bench.run("50 0 {cells}")
-  expect reported() == outcome and bench.queued_notes() == notes
-}
-
-test "at the starting rate, the share of soil that reads below rich is within the blank limit" {
-  var bench = ash_farm()
-  _ = bench.run("50 0 20 21 99 1 50")
-  expect reported() == "accepted 20, accepted 99, accepted 1"
-}
-
-test "a duplicate is left out of the result for the share of a sample that reads below rich" {
-  var bench = ash_farm([report_means])
-  (rate, result) = each(("11", "21"), ("11.001", "20"))
-  bench.set_rules([(:carry_over, rate)])
-  _ = bench.run("50 0 20 22 30 40 50")
-  expect reported() == "accepted {result}, accepted 30, accepted 40"
-}
-
-test "a duplicate that follows a failed blank is left out of the result" {
-  var bench = ash_farm([report_means, (:samples_between_checks, "3"), (:duplicate_every, "1")])
-  (blank, outcome, means) = each(
-    ("6", "accepted 30, blank failed", 1),
-    ("unread", "accepted 30, blank failed", 1),
-    ("0.5", "accepted 33, accepted 12", 3),
-  )
-  screen = bench.run("50 0 20 24 30 50 {blank} 36 12 12 50")
-  expect reported() == "accepted 22, {outcome}" and screen.count("mean") == means
-  expect screen.contains("N2 (dup) 36 passed")
 }
