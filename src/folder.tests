@@ -1,6 +1,6 @@
 import csv
 import system { FakeDisk }
-import ./helpers { copy_to_lab, exact, sketch }
+import ./helpers { copy_to_lab, exact, replace_in, sketch }
 import ./rules { Amount, FolderCode, Reading }
 
 with Fs, Disk, FileInfo, FileControl = FakeDisk.new()
@@ -299,8 +299,7 @@ test "a report that's been edited in any other way is refused" {
     ("results.csv", "accepted,12", "accepted,13"),
     ("rerun.csv", "id,kind,batch,customer,sample,reason,dilution", ""),
   )
-  path: Path = "lab/runs/run-001-{report}"
-  io.save(path, io.read_text(path).replace(from, to))
+  replace_in("lab/runs/run-001-{report}", from, to)
   expect load_lab() fails OtherRun { report: "run-001-{report}", number: 1 }
 }
 

@@ -44,3 +44,7 @@ pub fn copy_to_lab(files: [(Str, [u8])]) {
     io.save(root.inside(name) else panic("it's inside the folder"), contents)
   }
 }
+
+pub fn replace_in(path: Path, from: Str, to: Str) {
+  io.save(path, io.read_text(path).replace(from, to))
+}
