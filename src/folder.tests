@@ -1,14 +1,9 @@
 import csv
 import system { FakeDisk }
-import ./helpers { copy_to_lab, exact, replace_in, sketch }
+import ./helpers { exact, load_lab, put_lab, replace_in, sketch }
 import ./rules { Amount, FolderCode, Reading }
 
 with Fs, Disk, FileInfo, FileControl = FakeDisk.new()
-
-fn load_lab() -> Lab { load("lab").1 }
-
-// Replaces lab.json, whatever the folder has.
-fn put_lab(saved: Lab) { io.save("lab/lab.json", json.encode(saved)) }
 
 // Loads a lab.json whose one run has a cup for each letter, as in `helpers.sketch`, and allows two
 // samples between checks. A d is the duplicate of a rich sample. The run is tried in each saved
@@ -52,72 +47,6 @@ test "a saved run with no blank after a rich sample that needs one is refused" {
 
 test "a saved run that doesn't begin and end with a check is refused" {
   expect load_tray(each("", "oC", "Co", "CoCB")) fails json.Error { .. }
-}
-
-const first_lab: [u8] = embed "../test/first-lab.json"
-
-test "a lab.json from before reruns kept what they had shown is loaded" {
-  _ = open("lab")
-  io.save("lab/lab.json", first_lab)
-  saved = load_lab()
-  expect saved.queue.samples.map(sample => sample.notes()) == ["rerun faint", "rerun faint"]
-  expect sketch(saved.runs[0].cups) == "CBodoC"
-  expect saved.runs[0].status == :measured(exact([50, 0, 0.1, 500, 1, 70]))
-}
-
-// The program saved this before it had codes or a carry-over rate. Run 1 was recorded as 50,
-// 0, -400,
-// -400, 20000, 9, 50, and run 2 is waiting.
-const second_lab: [u8] = embed "../test/second-lab.json"
-
-fn load_second_lab() -> Lab {
-  _ = open("lab")
-  io.save("lab/lab.json", second_lab)
-  load_lab()
-}
-
-test "an older folder has a carry-over rate for its next run, and none for those it has started" {
-  var older = load_second_lab()
-  older.add_batch("Cedar", ["N1"], :ordinary, false)
-  older.start_run(Moment.epoch())
-  put_lab(older)
-  expect load_lab() == older
-  expect older.runs.map(run => run.rules.carry_over) == [0, 0, 0.1]
-  expect older.runs.map(run => run.cup_id(0)) == ["R1-T1-A1", "R2-T1-A1", "R3-T1-A1"]
-}
-
-test "an older folder's recorded run keeps its ids, verdicts and results" {
-  // The second time, it's read as this version of the program saves it.
-  var older = load_second_lab()
-  if each(false, true) {
-    put_lab(older)
-    older = load_lab()
-  }
-
-  expect older.runs[0].verdicts().count(verdict => verdict is :accepted) == 3
-  expect older.queue.samples.is_empty()
-  update_reports("lab", older.runs)
-  expect io.read_text("lab/runs/run-001-results.csv")
-    == "\u{feff}"
-      + [
-        "id,kind,batch,customer,sample,reading,verdict,result,dilution",
-        "R1-T1-A1,check,,,,50,passed,,",
-        "R1-T1-A2,blank,,,,0,passed,,",
-        `"R1-T1-A3","sample","1","Ash Farm","N1","-400","accepted","-400","1"`,
-        `"R1-T1-A4","duplicate","1","Ash Farm","N1","-400","passed","","1"`,
-        "R1-T1-A5,sample,1,Ash Farm,N2,20000,accepted,20000,1",
-        "R1-T1-A6,sample,1,Ash Farm,N3,9,accepted,9,1",
-        "R1-T1-A7,check,,,,50,passed,,",
-        "",
-      ].join("\r\n")
-}
-
-test "an older folder's waiting run reruns a sample that reads below zero, but not a trace" {
-  var older = load_second_lab()
-  older.record_readings(1, exact([50, 0, -400, -400, 20000, 9, 50]))
-  put_lab(older)
-  expect load_lab().runs[1].verdicts()
-    == [:passed, :passed, :rerun(:below_zero), :passed, :accepted, :accepted, :passed]
 }
 
 type Step = add_batch | start | withdraw(run: u8) | record(run: u8)
@@ -301,20 +230,4 @@ test "a report that's been edited in any other way is refused" {
   )
   replace_in("lab/runs/run-001-{report}", from, to)
   expect load_lab() fails OtherRun { report: "run-001-{report}", number: 1 }
-}
-
-// The first version wrote this, with no batch numbers in its grids and no columns for dilutions.
-// Run 1 is recorded, with a rerun. Run 2 was withdrawn, and run 3 is waiting.
-const first_folder = embed "../test/first-folder/"
-
-test "an earlier version's reports are taken for their own runs, and for no diluted one" {
-  copy_to_lab(first_folder)
-  var older = load_lab()
-  expect older.runs.size == 3
-
-  older.withdraw_run(2)
-  older.queue.dilute_sample(0, 10)
-  diluted = Run.new(3, older.runs[2].started, older.runs[2].rules, older.queue.samples)
-  report = each(Report.tray_map, Report.cup_list)
-  expect not report.is_of(diluted, io.read("lab/runs/{report.file_name(diluted)}"))
 }

@@ -1,5 +1,8 @@
-// A shorthand for queues, trays and readings, which the tests share.
+// What the tests share: a shorthand for queues, trays and readings, and the folder lab.
 import io
+import json
+import ./folder
+import ./lab { Lab }
 import ./rules { Amount, Reading }
 import ./samples { Level, Sample }
 import ./sequence { Cup }
@@ -36,15 +39,11 @@ pub fn exact(amounts: [Amount?]) -> List<Reading?> {
   amounts.map(cell => cell.map(amount => Reading.exactly(amount)))
 }
 
-// Fills the folder lab with the files of one that an earlier version wrote.
-pub fn copy_to_lab(files: [(Str, [u8])]) {
-  root: Path = "lab"
-  io.make_folders("lab/runs")
-  for (name, contents) in files {
-    io.save(root.inside(name) else panic("it's inside the folder"), contents)
-  }
-}
-
 pub fn replace_in(path: Path, from: Str, to: Str) {
   io.save(path, io.read_text(path).replace(from, to))
 }
+
+pub fn load_lab() -> Lab { folder.load("lab").1 }
+
+// Replaces lab.json, whatever the folder has.
+pub fn put_lab(saved: Lab) { io.save("lab/lab.json", json.encode(saved)) }
