@@ -1,10 +1,7 @@
-// These tests type into the whole interface, with no terminal.
+// Generated days of work, and generated keys and clicks.
 import system { FakeDisk }
-import ./end_to_end/bench {
-  Bench, Cell, ash_farm, report_means, top_of_500, write_readings, busy_bench, changes, down, end,
-  escape, home, left, listed_reruns, pasted, report_names, reported, right, up,
-}
-import ./sequence
+import ../sequence
+import ./bench { Bench, Cell, escape }
 
 with Fs, Disk, FileInfo, FileControl = FakeDisk.new()
 
