@@ -49,10 +49,10 @@ test "a saved run that doesn't begin and end with a check is refused" {
   expect load_tray(each("", "oC", "Co", "CoCB")) fails json.Error { .. }
 }
 
-type Step = add_batch | start | withdraw(run: u8) | record(run: u8)
+type LabStep = add_batch | start | withdraw(run: u8) | record(run: u8)
 
 // Does what the interface does: saves the change, and then writes the run's reports.
-fn take_step(edit current: Lab, step: Step) {
+fn take_step(edit current: Lab, step: LabStep) {
   var changed_run: Size? = none
   match step {
     :add_batch | :start => {
@@ -81,8 +81,8 @@ fn take_step(edit current: Lab, step: Step) {
 }
 
 test "a backup of lab.json, or none, is loaded only if no run has changed since" (
-  before_backup: List<Step>,
-  since_backup: List<Step>,
+  before_backup: List<LabStep>,
+  since_backup: List<LabStep>,
 ) {
   _ = open("lab")
   io.save("lab/runs/{each("notes.txt", "run-099-results.csv.bak", "run-99-tray.txt")}", "mine")
@@ -97,25 +97,30 @@ test "a backup of lab.json, or none, is loaded only if no run has changed since"
 }
 
 // These are alike in ways that a loose comparison would miss.
-table Name | text: Str {
-  plain    | "N1"
-  longer   | "N10"
-  lower    | "n1"
-  signed   | "+N1"
-  listed   | `N1; "top", left`
-  heading  | "Cup"
+table LookAlike | text: Str {
+  plain         | "N1"
+  longer        | "N10"
+  lower         | "n1"
+  signed        | "+N1"
+  listed        | `N1; "top", left`
+  heading       | "Cup"
 }
 
 type Difference = nothing | code | customer | name | order | dilution | one_more | reading
 
 // Returns a lab whose run 1 has this report. Both its checks fail, so even the rerun list has all
 // of its samples. A difference is made at the sample or the cup that `at` picks.
-fn lab_with(report: Report, names: [Name], difference: Difference = :nothing, at: Size = 0) -> Lab {
+fn lab_with(
+  report: Report,
+  names: [LookAlike],
+  difference: Difference = :nothing,
+  at: Size = 0,
+) -> Lab {
   var made = Lab.new()
   made.rules.folder_code = if difference is :code { ["", "CU", "ZN1"][at % 3] } else { "ZN" }
   picked = at % names.size
   for place, name in names {
-    other = Name.all[(Int(name) + 1 + at % (Name.all.size - 1)) % Name.all.size]
+    other = LookAlike.all[(Int(name) + 1 + at % (LookAlike.all.size - 1)) % LookAlike.all.size]
     customer = if place == picked and difference is :customer { other } else { name }
     sample = if place == picked and difference is :name { other } else { name }
     made.add_batch(customer.text, [sample.text], :ordinary, false)
@@ -143,8 +148,8 @@ fn opens() -> Bool {
 }
 
 test "any one report keeps a folder from opening, if it shows that its run is another" (
-  first: Name,
-  rest: List<Name>,
+  first: LookAlike,
+  rest: List<LookAlike>,
   at: u8,
 ) {
   _ = open("lab")
@@ -161,7 +166,7 @@ test "any one report keeps a folder from opening, if it shows that its run is an
 }
 
 // Returns a lab that has recorded these readings for Ash Farm's N1..N3, or is waiting for some.
-fn ash_farm(readings: [Amount?] = [], code: FolderCode = "") -> Lab {
+fn ash_farm_lab(readings: [Amount?] = [], code: FolderCode = "") -> Lab {
   var made = Lab.new()
   made.rules.folder_code = code
   made.add_batch("Ash Farm", ["N1", "N2", "N3"], :ordinary, false)
@@ -178,9 +183,13 @@ fn write_folder(saved: Lab) {
 
 test "another folder's lab.json is refused if it has other readings or another code" {
   (own, other, report) = each(
-    (ash_farm([50, 0, 20, 24, 30, 12, 50]), ash_farm([50, 0, 40, 41, 42, 43, 50]), "results"),
-    (ash_farm([50, 0, 20, 24, 30, 12, 50]), ash_farm([50, 0, 20, 24, 30, 12, 70]), "rerun"),
-    (ash_farm(code: "ZN"), ash_farm(code: "CU"), "cups"),
+    (
+      ash_farm_lab([50, 0, 20, 24, 30, 12, 50]),
+      ash_farm_lab([50, 0, 40, 41, 42, 43, 50]),
+      "results",
+    ),
+    (ash_farm_lab([50, 0, 20, 24, 30, 12, 50]), ash_farm_lab([50, 0, 20, 24, 30, 12, 70]), "rerun"),
+    (ash_farm_lab(code: "ZN"), ash_farm_lab(code: "CU"), "cups"),
   )
   write_folder(own)
   put_lab(other)
@@ -190,7 +199,7 @@ test "another folder's lab.json is refused if it has other readings or another c
 }
 
 test "a folder opens with any of its reports missing, and writes that one again" {
-  saved = ash_farm([50, 0, 20, 24, 30, 12, 50])
+  saved = ash_farm_lab([50, 0, 20, 24, 30, 12, 50])
   write_folder(saved)
   before = copy Fs.files
   io.remove("lab/runs/{each(io.list_names("lab/runs"))}")
@@ -199,7 +208,7 @@ test "a folder opens with any of its reports missing, and writes that one again"
 }
 
 test "a folder opens with readings in its cup list, however a spreadsheet saved them" (
-  name: Name,
+  name: LookAlike,
   typed: Text,
 ) {
   saved = lab_with(:cup_list, [name], each(:nothing, :dilution))
@@ -220,7 +229,7 @@ test "a folder opens with readings in its cup list, however a spreadsheet saved 
 }
 
 test "a report that's been edited in any other way is refused" {
-  write_folder(ash_farm([50, 0, 20, 24, 30, 12, 50]))
+  write_folder(ash_farm_lab([50, 0, 20, 24, 30, 12, 50]))
   (report, from, to) = each(
     ("tray.txt", "T1-A7  Check", "T1-A7  Check  fresh"),
     ("cups.csv", "N3,,1", "N3,,1,wet"),

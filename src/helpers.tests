@@ -3,9 +3,17 @@ import io
 import json
 import ./folder
 import ./lab { Lab }
+import ./queue { Queue }
 import ./rules { Amount, Reading }
 import ./samples { Level, Sample }
 import ./sequence { Cup }
+
+// A count that a short generated run can reach.
+pub type Small = Int where 1 <= it <= 5
+
+// A generated strength is a digit and some zeros, so that it may be of any order of size.
+pub type Digit = Int where 1 <= it <= 9
+pub type Zeros = Int where 0 <= it <= 5
 
 // Makes the samples S1, S2 and so on, from a letter for each: f is faint, o ordinary and r rich.
 pub fn soils(levels: Str) -> List<Sample> {
@@ -34,6 +42,8 @@ pub fn sketch(cups: [Cup]) -> Text {
     })
     .join("")
 }
+
+pub fn order_of(queue: Queue) -> Text { queue.samples.map(sample => sample.name).join(" ") }
 
 pub fn exact(amounts: [Amount?]) -> List<Reading?> {
   amounts.map(cell => cell.map(amount => Reading.exactly(amount)))

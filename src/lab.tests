@@ -1,11 +1,9 @@
 import csv
-import ./helpers { exact, sketch }
+import ./helpers { Digit, Small, Zeros, exact, order_of, sketch }
 import ./reports { Report }
 import ./rules { Amount, Dilution, DilutionStep, Number }
 
 const now = Moment.epoch()
-
-fn Lab.order(self) -> Text { @queue.samples.map(sample => sample.name).join(" ") }
 
 test "a run keeps the tray and the rules that it started with" {
   var lab = Lab.new()
@@ -13,7 +11,7 @@ test "a run keeps the tray and the rules that it started with" {
   planned = lab.next_run()
   lab.start_run(now)
   lab.rules.samples_between_checks = 1
-  expect lab.order() == "" and lab.runs[0].cups == planned and lab.runs[0].rules == Rules {}
+  expect order_of(lab.queue) == "" and lab.runs[0].cups == planned and lab.runs[0].rules == Rules {}
 }
 
 test "a withdrawn run's samples wait only for rush jobs, and its number isn't used again" {
@@ -23,7 +21,7 @@ test "a withdrawn run's samples wait only for rush jobs, and its number isn't us
   lab.add_batch("Birch", ["B1"], :ordinary, false)
   lab.add_batch("Cedar", ["C1"], :ordinary, true)
   lab.withdraw_run(0)
-  expect lab.order() == "C1 N1 N2 B1"
+  expect order_of(lab.queue) == "C1 N1 N2 B1"
   lab.start_run(now)
   expect lab.runs.map(run => run.number) == [1, 2]
 }
@@ -39,7 +37,7 @@ test "what isn't accepted is queued again, with blanks where the readings call f
   lab.rules.check_tolerance = 50
   lab.add_batch("Birch", ["B1"], :ordinary, false)
   lab.record_readings(0, exact([50, 0, 20, 21, 30, 52, 0, 400, 2, none, 58]))
-  expect lab.order() == "N3 N4 N5 B1"
+  expect order_of(lab.queue) == "N3 N4 N5 B1"
   expect lab.queue.samples.map(sample => sample.notes())
     == ["rerun rich", "rerun faint", "rerun rich?", ""]
   expect sketch(lab.next_run()) == "CBrdBfCBooC"
@@ -143,7 +141,6 @@ table Strength | reading: Amount? {
 }
 
 data Soil { mark: Level, own: Strength, in_duplicate: Strength }
-type Small = Int where 1 <= it <= 5
 
 // Each sample's batch number is its place in `soils`. Blanks are clean.
 fn readings_of(cups: [Cup], soils: [Soil], check: Amount) -> List<Amount?> {
@@ -190,9 +187,6 @@ test "a rerun's dilution changes by its own run's step, even if its duplicate is
   lab.record_readings(0, exact([50, 0, 499, 50, 0, 501, 50]))
   expect lab.queue.samples.map(sample => sample.dilution) == [3]
 }
-
-type Digit = Int where 1 <= it <= 9
-type Zeros = Int where 0 <= it <= 5
 
 // A made-up instrument reads what's in the cup, but flattens out above 600 or says OVER.
 fn read_cup(cup: Cup, strengths: [Int], says_over: Bool) -> Reading? {

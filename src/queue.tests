@@ -1,3 +1,5 @@
+import ./helpers { order_of }
+
 // Makes a sample from each word. Its letter is its batch, and a capital marks a rush job.
 fn parse_samples(words: Str) -> List<Sample> {
   words.words().map(name => Sample {
@@ -14,32 +16,30 @@ fn queue_of(words: Str) -> Queue {
   queue
 }
 
-fn Queue.order(self) -> Text { @samples.map(sample => sample.name).join(" ") }
-
 test "a rush job goes behind other rush jobs, and ahead of the rest" {
   var queue = queue_of("a1 a2 B1")
   queue.add(parse_samples("c1"))
   queue.add(parse_samples("D1 D2"))
-  expect queue.order() == "B1 D1 D2 a1 a2 c1"
+  expect order_of(queue) == "B1 D1 D2 a1 a2 c1"
 }
 
 test "a sample can be moved into another batch, but not past the rush jobs or the ends" {
   var queue = queue_of("C1 a1 a2 b1")
   queue.move_sample(3, :earlier)
-  expect queue.order() == "C1 a1 b1 a2"
+  expect order_of(queue) == "C1 a1 b1 a2"
   expect queue.move_sample(1, :earlier) fails :rush_goes_first
   expect queue.move_sample(0, :later) fails :rush_goes_first
   expect queue.move_sample(0, :earlier) fails :at_end
   expect queue.move_sample(3, :later) fails :at_end
-  expect queue.order() == "C1 a1 b1 a2"
+  expect order_of(queue) == "C1 a1 b1 a2"
 }
 
 test "a batch moves as a whole, past the whole of its neighbor" {
   var queue = queue_of("D1 a1 a2 b1 b2 b3 c1")
   queue.move_group(1, :later)
-  expect queue.order() == "D1 b1 b2 b3 a1 a2 c1"
+  expect order_of(queue) == "D1 b1 b2 b3 a1 a2 c1"
   queue.move_group(6, :earlier)
-  expect queue.order() == "D1 b1 b2 b3 c1 a1 a2"
+  expect order_of(queue) == "D1 b1 b2 b3 c1 a1 a2"
   expect queue.move_group(2, :earlier) fails :rush_goes_first
   expect queue.move_group(5, :later) fails :at_end
 }
@@ -59,19 +59,19 @@ test "a batch of any size changes places with the next, from any of its samples"
   var queue = queue_of(batches.join(" ")), expected = copy batches
   queue.move_group(sizes[..moved].sum(size => size) + choice % sizes[moved], direction)
   expected.swap(first, first + 1)
-  expect queue.order() == expected.join(" ")
+  expect order_of(queue) == expected.join(" ")
 }
 
 test "rushing or removing a batch reaches all of it, even if it has been split" {
   var queue = queue_of("C1 a1 b1 a2 b2")
   queue.set_rush(2, true)
-  expect queue.order() == "C1 b1 b2 a1 a2"
+  expect order_of(queue) == "C1 b1 b2 a1 a2"
   queue.set_rush(3, false)
-  expect queue.order() == "b1 b2 C1 a1 a2"
+  expect order_of(queue) == "b1 b2 C1 a1 a2"
 
   queue = queue_of("a1 b1 a2 b2")
   queue.remove_batch(1)
-  expect queue.order() == "b1 b2"
+  expect order_of(queue) == "b1 b2"
 }
 
 test "marking or removing a sample leaves the others as they were" {
@@ -79,6 +79,6 @@ test "marking or removing a sample leaves the others as they were" {
   queue.set_level(1, :rich)
   expect queue.samples.map(sample => sample.notes()) == ["rush", "rich", "", ""]
   queue.remove_sample(0)
-  expect queue.order() == "a1 b1 a2"
+  expect order_of(queue) == "a1 b1 a2"
   expect queue.samples.map(sample => sample.notes()) == ["rich", "", ""]
 }

@@ -1,4 +1,4 @@
-import ./helpers { exact, soils }
+import ./helpers { Small, exact, soils }
 import ./rules { Amount, DuplicateResult, Mean, Number, Reading, Rules }
 import ./samples { Sample }
 
@@ -82,12 +82,12 @@ test "a result is the reading times the dilution, and the reading is written as 
   ]
 }
 
-table Name | text: Str {
-  plain    | "N1"
-  comma    | "top, left"
-  quoted   | `the "pond"`
-  formula  | "=1+2"
-  accented | "é;\t-"
+table AwkwardName | text: Str {
+  plain           | "N1"
+  comma           | "top, left"
+  quoted          | `the "pond"`
+  formula         | "=1+2"
+  accented        | "é;\t-"
 }
 
 // Returns the rows below the header, as the customer's software would read them.
@@ -96,8 +96,8 @@ fn rows_of(report: Report, run: Run) -> List<List<Text>> {
 }
 
 test "each sample is in the files once, as a result or a rerun, whatever it's called" (
-  first: (Name, Amount?),
-  rest: List<(Name, Amount?)>,
+  first: (AwkwardName, Amount?),
+  rest: List<(AwkwardName, Amount?)>,
 ) {
   entries = [first].list() + rest
   rules = Rules { samples_between_checks: 3, rich_from: 1_000_000_000, faint_up_to: 0.000001 }
@@ -127,27 +127,25 @@ test "each sample is in the files once, as a result or a rerun, whatever it's ca
   expect run.reruns().map(sample => sample.name) == unreported.map(row => row[4])
 }
 
-type Small = Int where 1 <= it <= 4
-
 // The first two agree as a pair, and so do any two of the next four.
-table Soil | reading: Reading? {
-  low      | :exactly(20.000001)
-  high     | :exactly(24)
-  zero     | :exactly(0)
-  slight   | :exactly(0.3)
-  negative | :exactly(-0.1)
-  bounded  | :less_than(0.1)
-  unread   | none
+table PairCell | reading: Reading? {
+  low          | :exactly(20.000001)
+  high         | :exactly(24)
+  zero         | :exactly(0)
+  slight       | :exactly(0.3)
+  negative     | :exactly(-0.1)
+  bounded      | :less_than(0.1)
+  unread       | none
 }
 
 test "mean changes nothing in a run's files but results, each to half of its own pair's sum" (
-  pairs: List<(Soil, Soil, Small)>,
+  pairs: List<(PairCell, PairCell, Small)>,
   limit: Small,
   every_nth: Small,
   bad_check: u8,
 ) {
   bad_blank: Int? = each(none, 1, 2)
-  entries = [(Soil.low, Soil.high, Small(1))].list() + pairs
+  entries = [(PairCell.low, PairCell.high, Small(1))].list() + pairs
   queue = List.filled_by(entries.size, at => {
     Sample { batch: at + 1, customer: "Ash", name: "N1", dilution: entries[at].2 }
   })

@@ -1,4 +1,4 @@
-import ./helpers { sketch, soils }
+import ./helpers { Small, sketch, soils }
 
 fn laid_out(levels: Str, limit: Count, duplicate_every: Count = 100) -> Text {
   sketch(lay_out(soils(levels), Rules { samples_between_checks: limit, duplicate_every }))
@@ -21,8 +21,6 @@ test "a blank parts a rich sample from a faint one or a check, and from nothing 
   expect laid_out("orf", 3) == "CBodrBCBfC"
   expect laid_out("or", 9) == "CBodrBC"
 }
-
-type Small = Int where 1 <= it <= 5
 
 test "stretches are full, and duplicates are as frequent as asked" (
   queue: List<Sample>,

@@ -1,4 +1,4 @@
-import ./helpers { soils }
+import ./helpers { Digit, Zeros, soils }
 import ./rules { Limit, Number }
 
 // Each word is a cup's letter, as in `helpers.sketch`, and then its reading if it has one. A
@@ -239,8 +239,6 @@ fn with_traces(clean: [Measured], top: Amount, rules: Rules) -> List<Measured> {
   run
 }
 
-type Digit = Int where 1 <= it <= 9
-type Zeros = Int where 0 <= it <= 5
 type ClosingCheck = Int where 35 <= it <= 56
 
 test "no result is far from the truth, or vouched for by a drifted check, because of a trace" (

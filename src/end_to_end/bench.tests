@@ -5,6 +5,7 @@ import extra/term_ui as ui
 import extra/tui { Frame }
 import ../app { App }
 import ../folder
+import ../helpers { order_of }
 import ../rule_form { Rule }
 import ../view
 
@@ -131,9 +132,7 @@ pub const changes: List<(Text, Text)> = [
   ("2l\r", "y"),
 ]
 
-pub fn Bench.order(self) -> Text {
-  @state.lab.queue.samples.map(sample => sample.name).join(" ")
-}
+pub fn Bench.order(self) -> Text { order_of(@state.lab.queue) }
 
 pub fn Bench.queued_notes(self) -> List<Text> {
   @state.lab.queue.samples.map(sample => sample.notes())
