@@ -3,7 +3,7 @@ import io
 import system { FakeDisk }
 import extra/term_ui as ui
 import ../helpers { sketch }
-import ./bench { Bench, escape, home, pasted, right, up }
+import ./bench { Bench, ash_farm, escape, home, pasted, right, up }
 
 with Fs, Disk, FileInfo, FileControl = FakeDisk.new()
 
@@ -98,4 +98,21 @@ test "changes are undone one at a time" {
   }
 
   expect bench.press("u").contains("nothing to undo")
+}
+
+test "undo passes over a change of rule, and takes back the queue's last change" {
+  var bench = ash_farm()
+  bench.set_rules([(:samples_between_checks, "5")])
+  expect bench.press("1u").contains("Undone.") and bench.order() == ""
+  expect bench.state.lab.rules.samples_between_checks == 5
+}
+
+test "a move past the end of the queue is refused, and leaves nothing to undo" {
+  var bench = ash_farm()
+  for key in ["K", "]"] {
+    _ = bench.press("1")  // This clears the last notice.
+    expect bench.press(key).contains("It can't go any further.") and bench.order() == "N1 N2 N3"
+  }
+
+  expect bench.press("u").contains("Undone.") and bench.order() == ""
 }

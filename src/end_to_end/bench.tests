@@ -134,6 +134,8 @@ pub const changes: List<(Text, Text)> = [
 
 pub fn Bench.order(self) -> Text { order_of(@state.lab.queue) }
 
+pub fn Bench.next_cups(self) -> Text { @state.lab.next_run().map(cup => cup.title()).join(", ") }
+
 pub fn Bench.queued_notes(self) -> List<Text> {
   @state.lab.queue.samples.map(sample => sample.notes())
 }

@@ -47,8 +47,7 @@ test "a sample after soil that wasn't read is rerun, with a blank between them" 
   var bench = ash_farm()
   _ = bench.run("50 0 21 21 OVER 30 50")
   expect reported() == "accepted 21, no reading, carry-over"
-  expect bench.state.lab.next_run().map(cup => cup.title()).join(", ")
-    == "Check, Blank, N2, N2 (dup), Blank, N3, Check"
+  expect bench.next_cups() == "Check, Blank, N2, N2 (dup), Blank, N3, Check"
 }
 
 test "a check has to pass without its trace too" {
@@ -59,4 +58,11 @@ test "a check has to pass without its trace too" {
   )
   _ = bench.run("50 0 21 21 30 {last} 50")
   expect reported() == outcome
+}
+
+test "if the faint limit is above the rich one, a rerun may count as both" {
+  var bench = ash_farm([(:faint_up_to, "200")])
+  _ = bench.run("60 0 150 150 30 300 50")
+  expect bench.queued_notes() == ["rerun rich faint?", "rerun faint", "rerun rich"]
+  expect bench.next_cups() == "Check, Blank, N1, Blank, N1 (dup), Blank, N2, N3, Blank, Check"
 }

@@ -52,8 +52,7 @@ test "a sample that's over range comes back diluted, and its result is multiplie
   _ = bench.run("50 0 21 21 500.1 30 50")
   expect listed_reruns() == "N2 over range 10, N3 carry-over 1" and bench.dilutions() == [10, 1]
   expect bench.queued_notes() == ["rerun rich x10", "rerun faint?"]
-  expect bench.state.lab.next_run().map(cup => cup.title()).join(", ")
-    == "Check, Blank, N2, N2 (dup), Blank, N3, Check"
+  expect bench.next_cups() == "Check, Blank, N2, N2 (dup), Blank, N3, Check"
   _ = bench.run("50 0 123.4567 125 0 30 50")
   results = io.read_text("lab/runs/run-002-results.csv")
   expect results.contains(",N2,123.4567,accepted,1234.567,10\r")

@@ -1,4 +1,5 @@
 // Loading the instrument's file, and what's then shown and written.
+import csv
 import io
 import system { FakeDisk }
 import ../helpers { exact }
@@ -78,6 +79,16 @@ test "the newest file is offered first, and the one that's chosen is loaded" {
   expect bench.press("{down}\r").contains("from-b")
 }
 
+test "neither a hidden file nor a folder is offered" {
+  var bench = ash_farm()
+  bench.start()
+  bench.measure(["50", "0", "20", "21", "30", "12", "50"])
+  io.rename("lab/readings/out.csv", "lab/readings/.hidden.csv")
+  io.make_folders("lab/readings/old")
+  expect bench.press("l").contains("Put the instrument's file in the lab's readings/ folder.")
+  expect bench.state.dialog is none
+}
+
 test "of two runs that look alike, readings go only to the one that their file names" {
   var bench = Bench.new()
   _ = bench.press("aAsh\rN1\rsy1aBirch\rN1\rsy")
@@ -151,4 +162,25 @@ test "a blank that's only known to be under more than the limit fails" {
   var bench = ash_farm()
   _ = bench.run("50 <0.6 <0.01 0.3 30 12 50")
   expect reported() == "blank failed, blank failed, blank failed"
+}
+
+test "a name that looks like a formula is marked in the CSV files, and the folder opens again" {
+  var bench = Bench.new()
+  _ = bench.press("aAsh Farm\r+N, -N, 007\r")
+  _ = bench.run("50 0 20 21 30 12 50")
+  rows = csv.rows(io.read_text("lab/runs/run-001-{each("cups", "results")}.csv"), ',')
+  expect rows.filter(row => row[1] == "sample").map(row => row[4]) == ["'+N", "'-N", "007"]
+
+  tray_map = io.read_text("lab/runs/run-001-tray.txt").lines()
+  expect tray_map.has("A  Check  Blank  #1 +N  #1 +N (dup)  #1 -N  #1 007  Check")
+  for line in [
+    "T1-A3  +N        #1 Ash Farm",
+    "T1-A5  -N        #1 Ash Farm",
+    "T1-A6  007       #1 Ash Farm",
+  ] {
+    expect tray_map.has(line)
+  }
+
+  bench.restart()
+  expect bench.press("2").contains("Run 1 of 1: 3 accepted")
 }

@@ -2,7 +2,7 @@
 import io
 import system { FakeDisk }
 import extra/term_ui as ui
-import ./bench { ash_farm, down, left, report_means, reported }
+import ./bench { Bench, ash_farm, down, left, report_means, reported }
 
 with Fs, Disk, FileInfo, FileControl = FakeDisk.new()
 
@@ -58,6 +58,15 @@ test "a sample keeps its own reading if either cell is <N or below 0" {
   )
   _ = bench.run("50 0 {pair} 30 12 50")
   expect reported() == "accepted {result}, accepted 30, accepted 12"
+}
+
+test "a diluted duplicate that read faint stays in the mean" {
+  var bench = Bench.new()
+  bench.set_rules([report_means])
+  _ = bench.press("1aAsh Farm\rN1\rd100\r")
+  screen = bench.run("50 0 5.1 4.2 50")
+  expect reported() == "accepted 465"
+  expect screen.lines().has("T1-A3 N1 #1 Ash Farm 5.1 x100 mean 465 accepted")
 }
 
 test "a duplicate in the next stretch is in the mean only if that stretch's controls passed" {
