@@ -1,4 +1,5 @@
 // Puts the outcome of a measured run into words, for the screen and the reports.
+import ./judging_spec
 import ./rules { Dilution, Mean, Reading }
 import ./runs { Run }
 import ./tray
@@ -64,7 +65,7 @@ fn joined(stretches: [Stretch]) -> List<Stretch> {
 
   // No good cup is taken in, and no bad one is left out.
   claim every at: Size {
-    verdicts.covers(result, at) == verdicts.covers(stretches, at)
+    judging_spec.covers(result, at) == judging_spec.covers(stretches, at)
   }
 
   claim every i in 1..result.size { result[i - 1].closing != result[i].opening }
@@ -75,7 +76,7 @@ fn joined(stretches: [Stretch]) -> List<Stretch> {
 
     // The spans cover just what the stretches so far do.
     invariant every at: Size {
-      verdicts.covers(spans, at) == verdicts.covers(stretches[..done], at)
+      judging_spec.covers(spans, at) == judging_spec.covers(stretches[..done], at)
     }
 
     if edit spans.last() is some(last) and last.closing == stretch.opening {

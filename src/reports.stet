@@ -2,6 +2,7 @@
 import csv
 import time
 import unicode
+import ./judging_spec
 import ./outcome
 import ./rule_form
 import ./runs { Run }
@@ -173,7 +174,7 @@ spec fn is_result_row(row: [Text], run: Run, at: Size) -> Bool {
         and row[4] == sample.name
         and row[8] == decimal(sample.dilution)
     })
-    and if verdicts.is_trustworthy(measured, at, run.rules) {
+    and if judging_spec.is_trustworthy(measured, at, run.rules) {
       run.cups[at] is :sample(sample)
         and if verdicts.mean_of_pair(measured, at, run.rules) is some(mean) {
           row[7] == outcome.ten_millionths_text(mean.units * sample.dilution)

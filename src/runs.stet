@@ -1,5 +1,6 @@
 // A run that has been started. Its tray and its rules are fixed.
 import json { Json }
+import ./judging_spec
 import ./rules { Amount, Dilution, DilutionStep, Reading, Rules, max_dilution }
 import ./samples { Level, Sample }
 import ./sequence { Cup }
@@ -191,11 +192,11 @@ pub fn Run.verdicts(self) -> List<Verdict> {
   }
 
   claim every at, verdict in result {
-    if verdict is :accepted { verdicts.is_between_good_checks(@measured(), at, @rules) }
+    if verdict is :accepted { judging_spec.is_between_good_checks(@measured(), at, @rules) }
   }
 
   claim every at, verdict in result {
-    (verdict is :accepted) == verdicts.is_trustworthy(@measured(), at, @rules)
+    (verdict is :accepted) == judging_spec.is_trustworthy(@measured(), at, @rules)
   }
 
   measured = @measured()
@@ -220,10 +221,10 @@ pub fn Run.reruns(self) -> List<Sample> {
         failed_in: @number,
         seemed_rich: verdicts.seems_rich(@measured(), at, @rules),
         seemed_faint: (reading is some(amount) and amount <= @rules.faint_up_to)
-          or verdicts.is_doubted_by_rate(@measured(), at, @rules),
+          or judging_spec.is_doubted_by_rate(@measured(), at, @rules),
         dilution: dilution_for_rerun(
           sample.dilution,
-          verdicts.is_either_over(@measured(), at, @rules),
+          judging_spec.is_pair_over_range(@measured(), at, @rules),
           verdict,
           @rules.dilution_step,
         ),
@@ -242,10 +243,10 @@ pub fn Run.reruns(self) -> List<Sample> {
         failed_in: @number,
         seemed_rich: verdicts.seems_rich(measured, at, @rules),
         seemed_faint: (reading is some(amount) and amount <= @rules.faint_up_to)
-          or verdicts.may_be_swamped(measured, at, @rules),
+          or verdicts.is_doubted_by_rate(measured, at, @rules),
         dilution: dilution_for_rerun(
           sample.dilution,
-          verdicts.needs_more_dilution(measured, at, @rules),
+          verdicts.is_pair_over_range(measured, at, @rules),
           verdict,
           @rules.dilution_step,
         ),
@@ -280,7 +281,7 @@ fn dilution_for_rerun(
 
 // Even a doubtful reading shows where the next run needs blanks. A technician's own mark is kept.
 fn level_for_rerun(expected: Level, measured: Measured, rules: Rules) -> Level {
-  claim if expected is :ordinary and verdicts.is_over(measured, rules) {
+  claim if expected is :ordinary and judging_spec.is_over_range(measured, rules) {
     result is :rich
   } else if expected is :ordinary and measured.amount() is some(amount) {
     (result is :rich) == (amount >= rules.rich_from)

@@ -1,4 +1,5 @@
 // Decides which results of a run can be trusted.
+import ./judging_spec
 import ./rules { Amount, Mean, Reading, Rules, Trace }
 import ./samples { Sample }
 import ./sequence { Cup }
@@ -21,9 +22,20 @@ pub fn Measured.amount(self) -> Amount? {
 }
 
 pub fn Measured.is_over_range(self, rules: Rules) -> Bool {
-  claim result == is_over(self, rules)
+  claim result == judging_spec.is_over_range(self, rules)
 
   @reading is some(:over) or (@amount() is some(amount) and rules.is_above_top(amount))
+}
+
+pub fn Measured.reads_faint(self, rules: Rules) -> Bool {
+  @amount() is some(amount) and amount <= rules.faint_up_to
+}
+
+// Soil with no number was over the instrument's range, or may have been, so it counts as rich.
+pub fn Measured.is_rich_soil(self, rules: Rules) -> Bool {
+  if @cup.soil() is none { return false }
+  reading = @amount() else return true
+  rules.is_rich(reading)
 }
 
 // Why a sample has to be rerun.
@@ -44,144 +56,14 @@ pub type Verdict = passed | failed | accepted | rerun(Doubt)
 // The positions of two checks that have no other between them.
 pub data Stretch { opening: Size, closing: Size }
 
-// The instrument said that the cup was over its range, or gave a number above the lab's top.
-pub spec fn is_over(measured: Measured, rules: Rules) -> Bool {
-  measured.reading is some(:over)
-    or (rules.top_of_range is some(top)
-      and measured.amount() is some(reading)
-      and reading.units > top.units)
-}
-
-spec fn follows_soil(run: [Measured], at: Int) -> Bool {
-  at > 0 and run[at - 1].cup is :sample(_) | :duplicate(_)
-}
-
-// What the lab's rate says was carried into this cup, in hundred-thousandths of a reading's units.
-// For a check, only rich soil counts.
-spec fn carried_into(run: [Measured], at: Int, rules: Rules) -> Int {
-  needs_rich = run[at].cup is :check or rules.traces_only_rich
-  if follows_soil(run, at)
-      and run[at - 1].amount() is some(before)
-      and (not needs_rich or before >= rules.rich_from or is_over(run[at - 1], rules)) {
-    before.units * rules.carry_over.units
-  } else {
-    0
-  }
-}
-
-// The check was read exactly and in range, and is within the tolerance both as read and with its
-// trace taken off.
-spec fn is_good_check(run: [Measured], at: Int, rules: Rules) -> Bool {
-  lowest = rules.check_value.units * (1000 - rules.check_tolerance.units) * 100
-  highest = rules.check_value.units * (1000 + rules.check_tolerance.units) * 100
-  run[at].cup is :check
-    and not is_over(run[at], rules)
-    and run[at].reading is some(:exactly(reading))
-    and lowest <= reading.units * 100_000 <= highest
-    and lowest <= reading.units * 100_000 - carried_into(run, at, rules) <= highest
-}
-
-// The nearest check on each side exists, was read, and is within the tolerance.
-pub spec fn is_between_good_checks(run: [Measured], at: Int, rules: Rules) -> Bool {
-  (any before in 0..at {
-    is_good_check(run, before, rules) and every i in before + 1..at { run[i].cup is not :check }
-  })
-    and (any after in at + 1..run.size {
-      is_good_check(run, after, rules) and every i in at + 1..after { run[i].cup is not :check }
-    })
-}
-
-spec fn is_below_zero(measured: Measured, rules: Rules) -> Bool {
-  not rules.accepts_below_zero
-    and measured.amount() is some(reading)
-    and reading.units + rules.blank_limit.units < 0
-}
-
-// The nearest blank before this cup wasn't read, or is over the limit or the range.
-spec fn follows_bad_blank(run: [Measured], at: Int, rules: Rules) -> Bool {
-  any blank in 0..at {
-    run[blank].cup is :blank
-      and (is_over(run[blank], rules)
-        or not (run[blank].amount() is some(reading) and rules.passes_blank(reading)))
-      and every i in blank + 1..at { run[i].cup is not :blank }
-  }
-}
-
-// The sample was expected to be faint or read faint, and the cup before it holds soil that isn't
-// known to be less than rich.
-spec fn may_hold_trace(run: [Measured], at: Int, rules: Rules) -> Bool {
-  is_faint = (run[at].cup is :sample(sample) and sample.level is :faint)
-    or (run[at].amount() is some(own) and own <= rules.faint_up_to)
-  is_faint and follows_soil(run, at) and not is_below_rich(run[at - 1], rules)
-}
-
-// The lab has a rate, and the soil before this cup wasn't read or was over range, or its trace is
-// more than both the blank limit and the check tolerance's share of this cup's reading.
-pub spec fn is_doubted_by_rate(run: [Measured], at: Int, rules: Rules) -> Bool {
-  carried = carried_into(run, at, rules)
-  rules.carry_over > 0
-    and follows_soil(run, at)
-    and (run[at - 1].reading is none
-      or is_over(run[at - 1], rules)
-      or (run[at].amount() is some(own)
-        and carried > rules.blank_limit.units * 100_000
-        and carried > own.units * rules.check_tolerance.units * 100))
-}
-
-// The next soil is a duplicate, and it's over range, or the two weren't both read or don't agree.
-spec fn has_bad_duplicate(run: [Measured], at: Int, rules: Rules) -> Bool {
-  any twin in at + 1..run.size {
-    run[twin].cup is :duplicate(_)
-      and not (run[at].amount() is some(first)
-        and run[twin].amount() is some(second)
-        and not is_over(run[twin], rules)
-        and rules.passes_duplicate(first, second))
-      and every i in at + 1..twin { run[i].cup is :check | :blank }
-  }
-}
-
-// The sample was diluted, and read faint or <N.
-spec fn is_too_dilute(measured: Measured, rules: Rules) -> Bool {
-  measured.cup is :sample(sample)
-    and sample.dilution > 1
-    and (measured.reading is some(:less_than(_))
-      or (measured.amount() is some(own) and own <= rules.faint_up_to))
-}
-
-pub spec fn is_trustworthy(run: [Measured], at: Int, rules: Rules) -> Bool {
-  run[at].cup is :sample(_)
-    and run[at].reading is not none
-    and not is_over(run[at], rules)
-    and not is_below_zero(run[at], rules)
-    and is_between_good_checks(run, at, rules)
-    and not follows_bad_blank(run, at, rules)
-    and not may_hold_trace(run, at, rules)
-    and not is_doubted_by_rate(run, at, rules)
-    and not has_bad_duplicate(run, at, rules)
-    and not is_too_dilute(run[at], rules)
-}
-
-// Each reason is given only if none of those above it applies.
-spec fn first_doubt(run: [Measured], at: Int, rules: Rules) -> Doubt? {
-  if not is_between_good_checks(run, at, rules) { return :check_failed }
-  if run[at].reading is none { return :no_reading }
-  if is_over(run[at], rules) { return :over_range }
-  if is_below_zero(run[at], rules) { return :below_zero }
-  if follows_bad_blank(run, at, rules) { return :blank_failed }
-  if may_hold_trace(run, at, rules) or is_doubted_by_rate(run, at, rules) { return :carry_over }
-  if has_bad_duplicate(run, at, rules) { return :duplicate_failed }
-  if is_too_dilute(run[at], rules) { return :too_dilute }
-  none
-}
-
 pub fn verdict(run: [Measured], at: Size, rules: Rules) -> Verdict {
   require at < run.size
   claim (result is :accepted | :rerun(_)) == (run[at].cup is :sample(_))
   claim if result is :accepted { run[at].reading is not none }
-  claim (result is :accepted) == is_trustworthy(run, at, rules)
-  claim if result is :rerun(reason) { first_doubt(run, at, rules) == reason }
+  claim (result is :accepted) == judging_spec.is_trustworthy(run, at, rules)
+  claim if result is :rerun(reason) { judging_spec.first_doubt(run, at, rules) == reason }
   claim if run[at].cup is :sample(_) {
-    (result == :rerun(:check_failed)) == not is_between_good_checks(run, at, rules)
+    (result == :rerun(:check_failed)) == not judging_spec.is_between_good_checks(run, at, rules)
   }
 
   // No customer is given a number from beyond the instrument's range, where it flattens out.
@@ -212,7 +94,9 @@ pub fn verdict(run: [Measured], at: Size, rules: Rules) -> Verdict {
   }
 
   // Nor is any result more the last soil's than the lab's own limits allow, however that soil read.
-  claim if result is :accepted and follows_soil(run, at) and not rules.traces_only_rich {
+  claim if result is :accepted
+      and judging_spec.follows_soil(run, at)
+      and not rules.traces_only_rich {
     rules.carry_over == 0
       or (run[at - 1].amount() is some(before)
         and run[at].amount() is some(own)
@@ -228,18 +112,13 @@ pub fn verdict(run: [Measured], at: Size, rules: Rules) -> Verdict {
   if control_passed(run, at, rules) { :passed } else { :failed }
 }
 
-// The cup is in one of the stretches, each of which has its opening check but not its closing one.
-pub spec fn covers(stretches: [Stretch], at: Int) -> Bool {
-  any stretch in stretches { stretch.opening <= at < stretch.closing }
-}
-
 // Returns each stretch that has a failed check at either end.
 pub fn untrusted_stretches(run: [Measured], rules: Rules) -> List<Stretch> {
   claim every stretch in result { stretch.opening < stretch.closing }
   claim if run.first()?.cup == :check and run.last()?.cup == :check {
     every at, one in run {
       if one.cup is not :check {
-        covers(result, at) == not is_between_good_checks(run, at, rules)
+        judging_spec.covers(result, at) == not judging_spec.is_between_good_checks(run, at, rules)
       }
     }
   }
@@ -254,7 +133,8 @@ pub fn untrusted_stretches(run: [Measured], rules: Rules) -> List<Stretch> {
     invariant if run.first()?.cup == :check {
       every i in 0..(last_check else 0) {
         if run[i].cup is not :check {
-          covers(stretches, i) == not is_between_good_checks(run, i, rules)
+          judging_spec.covers(stretches, i)
+            == not judging_spec.is_between_good_checks(run, i, rules)
         }
       }
     }
@@ -274,41 +154,40 @@ pub fn untrusted_stretches(run: [Measured], rules: Rules) -> List<Stretch> {
 fn doubt(run: [Measured], at: Size, sample: Sample, rules: Rules) -> Doubt? {
   require at < run.size
 
-  if not checks_passed(run, at, rules) { return :check_failed }
+  if not is_between_good_checks(run, at, rules) { return :check_failed }
   if run[at].reading is none { return :no_reading }
   if run[at].is_over_range(rules) { return :over_range }
   reading = run[at].amount() else panic("a reading that's in range has a number")
   if reading < -rules.blank_limit and not rules.accepts_below_zero { return :below_zero }
-  if blank_failed(run, at, rules) { return :blank_failed }
-
-  reads_faint = reading <= rules.faint_up_to
-  is_faint = sample.level is :faint or reads_faint
-  if is_faint and at > 0 and may_leave_trace(run[at - 1], rules) { return :carry_over }
-  if may_be_swamped(run, at, rules) { return :carry_over }
+  if follows_bad_blank(run, at, rules) { return :blank_failed }
+  if is_faint_after_rich(run, at, rules) or is_doubted_by_rate(run, at, rules) {
+    return :carry_over
+  }
 
   if duplicate_of(run, at) is some(twin) and not control_passed(run, twin, rules) {
     return :duplicate_failed
   }
 
-  if sample.dilution > 1 and (reads_faint or run[at].reading is some(:less_than(_))) {
+  if sample.dilution > 1
+      and (run[at].reads_faint(rules) or run[at].reading is some(:less_than(_))) {
     return :too_dilute
   }
 
   none
 }
 
-fn checks_passed(run: [Measured], at: Size, rules: Rules) -> Bool {
+fn is_between_good_checks(run: [Measured], at: Size, rules: Rules) -> Bool {
   require at < run.size
-  claim result == is_between_good_checks(run, at, rules)
+  claim result == judging_spec.is_between_good_checks(run, at, rules)
 
   opening = run[..at].find_last_where(other => other.cup is :check) else return false
   distance = run[at + 1..].find_where(other => other.cup is :check) else return false
   control_passed(run, opening, rules) and control_passed(run, at + 1 + distance, rules)
 }
 
-fn blank_failed(run: [Measured], at: Size, rules: Rules) -> Bool {
+fn follows_bad_blank(run: [Measured], at: Size, rules: Rules) -> Bool {
   require at < run.size
-  claim result == follows_bad_blank(run, at, rules)
+  claim result == judging_spec.follows_bad_blank(run, at, rules)
 
   blank = run[..at].find_last_where(other => other.cup is :blank) else return false
   not control_passed(run, blank, rules)
@@ -336,6 +215,7 @@ fn control_passed(run: [Measured], at: Size, rules: Rules) -> Bool {
 // this is 0.
 fn trace_in(run: [Measured], at: Size, rules: Rules) -> Trace {
   require at < run.size
+  claim result == judging_spec.trace_in(run, at, rules)
 
   if at == 0 or run[at - 1].cup.soil() is none { return 0 }
   before = run[at - 1].amount() else return 0
@@ -343,10 +223,19 @@ fn trace_in(run: [Measured], at: Size, rules: Rules) -> Trace {
   rules.trace_after(before)
 }
 
-// By the lab's rate, too much of this cup's reading may have come from the soil before it.
-pub fn may_be_swamped(run: [Measured], at: Size, rules: Rules) -> Bool {
+// This holds at any carry-over rate.
+fn is_faint_after_rich(run: [Measured], at: Size, rules: Rules) -> Bool {
   require at < run.size
-  claim result == is_doubted_by_rate(run, at, rules)
+  claim result == judging_spec.is_faint_after_rich(run, at, rules)
+
+  is_marked = run[at].cup is :sample(sample) and sample.level is :faint
+  (is_marked or run[at].reads_faint(rules)) and at > 0 and run[at - 1].is_rich_soil(rules)
+}
+
+// By the lab's rate, too much of this cup's reading may have come from the soil before it.
+pub fn is_doubted_by_rate(run: [Measured], at: Size, rules: Rules) -> Bool {
+  require at < run.size
+  claim result == judging_spec.is_doubted_by_rate(run, at, rules)
 
   if rules.carry_over == 0 or at == 0 or run[at - 1].cup.soil() is none { return false }
   run[at - 1].reading is none
@@ -354,79 +243,35 @@ pub fn may_be_swamped(run: [Measured], at: Size, rules: Rules) -> Bool {
     or (run[at].amount() is some(own) and rules.is_swamped(own, trace_in(run, at, rules)))
 }
 
-// Soil with no number was over the instrument's range, or may have been, so it counts as rich.
-fn may_leave_trace(measured: Measured, rules: Rules) -> Bool {
-  if measured.cup.soil() is none { return false }
-  reading = measured.amount() else return true
-  rules.is_rich(reading)
-}
-
 // The sample or its duplicate may have left a trace, so it's likely to do that again.
 pub fn seems_rich(run: [Measured], at: Size, rules: Rules) -> Bool {
   require at < run.size and run[at].cup is :sample(_)
   claim result
-    == (not is_below_rich(run[at], rules) or any twin in at + 1..run.size {
+    == (not judging_spec.is_below_rich(run[at], rules) or any twin in at + 1..run.size {
       run[twin].cup is :duplicate(_)
-        and not is_below_rich(run[twin], rules)
+        and not judging_spec.is_below_rich(run[twin], rules)
         and every i in at + 1..twin { run[i].cup is :check | :blank }
     })
 
-  may_leave_trace(run[at], rules)
-    or (duplicate_of(run, at) is some(twin) and may_leave_trace(run[twin], rules))
+  run[at].is_rich_soil(rules)
+    or (duplicate_of(run, at) is some(twin) and run[twin].is_rich_soil(rules))
 }
 
-// The sample was over range, or the next soil is its duplicate and that was.
-pub spec fn is_either_over(run: [Measured], at: Int, rules: Rules) -> Bool {
-  is_over(run[at], rules) or any twin in at + 1..run.size {
-    run[twin].cup is :duplicate(_)
-      and is_over(run[twin], rules)
-      and every i in at + 1..twin { run[i].cup is :check | :blank }
-  }
-}
-
-pub fn needs_more_dilution(run: [Measured], at: Size, rules: Rules) -> Bool {
+pub fn is_pair_over_range(run: [Measured], at: Size, rules: Rules) -> Bool {
   require at < run.size
-  claim result == is_either_over(run, at, rules)
+  claim result == judging_spec.is_pair_over_range(run, at, rules)
 
   run[at].is_over_range(rules)
     or (duplicate_of(run, at) is some(twin) and run[twin].is_over_range(rules))
-}
-
-spec fn is_below_rich(measured: Measured, rules: Rules) -> Bool {
-  measured.amount() is some(reading) and reading < rules.rich_from and not is_over(measured, rules)
-}
-
-// The run reports means, and the next soil after this sample is its own duplicate. Neither cell is
-// <N or below 0, the duplicate is between good checks and after a good blank, and the rate doesn't
-// put it in doubt.
-spec fn is_averaged_with(run: [Measured], at: Int, twin: Int, rules: Rules) -> Bool {
-  rules.duplicate_result is :mean
-    and run[at].cup is :sample(sample)
-    and run[twin].cup == :duplicate(sample)
-    and (every i in at + 1..twin { run[i].cup is :check | :blank })
-    and run[at].reading is some(:exactly(first))
-    and run[twin].reading is some(:exactly(second))
-    and first.units >= 0
-    and second.units >= 0
-    and is_between_good_checks(run, twin, rules)
-    and (rules.averages_after_bad_blank or not follows_bad_blank(run, twin, rules))
-    and not is_doubted_by_rate(run, twin, rules)
-}
-
-// Neither a check, a blank nor the carry-over rate casts doubt on what was read in this cup.
-spec fn is_vouched_for(run: [Measured], at: Int, rules: Rules) -> Bool {
-  is_between_good_checks(run, at, rules)
-    and not follows_bad_blank(run, at, rules)
-    and not is_doubted_by_rate(run, at, rules)
 }
 
 // Returns the mean of an accepted sample and its duplicate, or none if its own reading stands.
 pub fn mean_of_pair(run: [Measured], at: Size, rules: Rules) -> Mean? {
   require at < run.size
   claim (result is not none)
-    == any twin in at + 1..run.size { is_averaged_with(run, at, twin, rules) }
+    == any twin in at + 1..run.size { judging_spec.is_averaged_with(run, at, twin, rules) }
   claim every twin in at + 1..run.size {
-    if is_averaged_with(run, at, twin, rules) {
+    if judging_spec.is_averaged_with(run, at, twin, rules) {
       result is some(mean)
         and run[at].amount() is some(first)
         and run[twin].amount() is some(second)
@@ -438,15 +283,15 @@ pub fn mean_of_pair(run: [Measured], at: Size, rules: Rules) -> Mean? {
   claim if rules.duplicate_result is :first { result is none }
 
   // No customer is given a mean that's less than nothing, or from beyond the instrument's range.
-  claim if result is some(mean) and is_trustworthy(run, at, rules) {
+  claim if result is some(mean) and judging_spec.is_trustworthy(run, at, rules) {
     mean.units >= 0 and if rules.top_of_range is some(top) { mean.units <= 10 * top.units }
   }
 
   // Nor one with another sample's soil in it, or a reading that's over range or that disagrees.
-  claim if result is some(mean) and is_trustworthy(run, at, rules) {
+  claim if result is some(mean) and judging_spec.is_trustworthy(run, at, rules) {
     any twin in at + 1..run.size {
       run[twin].cup.soil() == run[at].cup.soil()
-        and not is_over(run[twin], rules)
+        and not judging_spec.is_over_range(run[twin], rules)
         and run[at].amount() is some(first)
         and run[twin].amount() is some(second)
         and rules.passes_duplicate(first, second)
@@ -456,10 +301,10 @@ pub fn mean_of_pair(run: [Measured], at: Size, rules: Rules) -> Mean? {
 
   // Nor is any new mean worked out from a reading that the controls don't vouch for.
   claim if result is some(mean)
-      and is_trustworthy(run, at, rules)
+      and judging_spec.is_trustworthy(run, at, rules)
       and not rules.averages_after_bad_blank {
-    is_vouched_for(run, at, rules) and any twin in at + 1..run.size {
-      is_vouched_for(run, twin, rules)
+    judging_spec.is_vouched_for(run, at, rules) and any twin in at + 1..run.size {
+      judging_spec.is_vouched_for(run, twin, rules)
         and run[twin].cup.soil() == run[at].cup.soil()
         and run[at].amount() is some(first)
         and run[twin].amount() is some(second)
@@ -479,8 +324,11 @@ pub fn mean_of_pair(run: [Measured], at: Size, rules: Rules) -> Mean? {
   if first < 0 or second < 0 { return none }
 
   // A duplicate can pass though a check or a blank failed, or with too much of a trace in it.
-  if not checks_passed(run, twin, rules) or may_be_swamped(run, twin, rules) { return none }
-  if blank_failed(run, twin, rules) and not rules.averages_after_bad_blank { return none }
+  if not is_between_good_checks(run, twin, rules) or is_doubted_by_rate(run, twin, rules) {
+    return none
+  }
+
+  if follows_bad_blank(run, twin, rules) and not rules.averages_after_bad_blank { return none }
   Mean.units((first.units + second.units) * 5)
 }
 
