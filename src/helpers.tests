@@ -4,9 +4,10 @@ import json
 import ./folder
 import ./lab { Lab }
 import ./queue { Queue }
-import ./rules { Amount, Reading }
+import ./rules { Amount, Limit, Number, Reading }
 import ./samples { Level, Sample }
 import ./sequence { Cup }
+import ./verdicts { Measured }
 
 // A count that a short generated run can reach.
 pub type Small = Int where 1 <= it <= 5
@@ -41,6 +42,27 @@ pub fn sketch(cups: [Cup]) -> Text {
       :duplicate(_) => "d"
     })
     .join("")
+}
+
+// Each word is a cup's letter, as in `sketch`, and then its reading if it has one. A
+// reading of OVER is written as >, and an x is an ordinary sample that's diluted by 2.
+pub fn measured(words: Str) -> List<Measured> {
+  words.words().map(word => {
+    sample = Sample { ..soils(word[..1])[0], dilution: if word[0] == 'x' { 2 } else { 1 } }
+    cup: Cup = match word[0] {
+      'C' => :check
+      'B' => :blank
+      'd' => :duplicate(sample)
+      else => :sample(sample)
+    }
+
+    if word.has('>') { return Measured { cup, reading: :over } }
+    number = Number.read(word[1..].trim_prefix("<")) else return Measured { cup, reading: none }
+    Measured {
+      cup,
+      reading: if word.has('<') { :less_than(Limit(number)) } else { :exactly(Amount(number)) },
+    }
+  })
 }
 
 pub fn order_of(queue: Queue) -> Text { queue.samples.map(sample => sample.name).join(" ") }

@@ -3,12 +3,12 @@ import csv
 import time
 import unicode
 import ./judging_spec
+import ./means
 import ./outcome
 import ./rule_form
 import ./runs { Run }
 import ./sequence { Cup }
 import ./tray
-import ./verdicts
 
 const cup_columns: List<Text> = ["id", "kind", "batch", "customer", "sample"]
 
@@ -176,7 +176,7 @@ spec fn is_result_row(row: [Text], run: Run, at: Size) -> Bool {
     })
     and if judging_spec.is_trustworthy(measured, at, run.rules) {
       run.cups[at] is :sample(sample)
-        and if verdicts.mean_of_pair(measured, at, run.rules) is some(mean) {
+        and if means.mean_of_pair(measured, at, run.rules) is some(mean) {
           row[7] == outcome.ten_millionths_text(mean.units * sample.dilution)
         } else if measured[at].reading is some(:exactly(amount)) {
           row[7] == outcome.ten_millionths_text(amount.units * 10 * sample.dilution)
@@ -206,7 +206,7 @@ fn results(run: Run) -> Text {
   for at, verdict in run.verdicts() {
     (cup, reading) = (run.cups[at], measured[at].reading)
     accepted = if verdict is :accepted and cup is :sample(sample) {
-      outcome.result_text(reading, sample.dilution, verdicts.mean_of_pair(measured, at, run.rules))
+      outcome.result_text(reading, sample.dilution, means.mean_of_pair(measured, at, run.rules))
     } else {
       ""
     }

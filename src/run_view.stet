@@ -3,6 +3,7 @@ import extra/term_ui as ui
 import extra/tui { Style }
 import ./app { App }
 import ./look
+import ./means
 import ./outcome
 import ./queue_view
 import ./rules { Mean }
@@ -91,11 +92,11 @@ fn results(edit state: App, run: Run, title: Str) {
     return ui.spacer()
   }
 
-  means = List.filled_by(judged.size, at => {
-    if judged[at] is :accepted { verdicts.mean_of_pair(measured, at, run.rules) } else { none }
+  pair_means = List.filled_by(judged.size, at => {
+    if judged[at] is :accepted { means.mean_of_pair(measured, at, run.rules) } else { none }
   })
 
-  (shown_columns, extra_width) = if means.any(mean => mean is not none) {
+  (shown_columns, extra_width) = if pair_means.any(mean => mean is not none) {
     (mean_columns[..], mean_width)
   } else if sequence.count_diluted(run.cups) > 0 {
     (diluted_columns[..], dilution_width)
@@ -123,7 +124,7 @@ fn results(edit state: App, run: Run, title: Str) {
             1 => ui.label(contents(run.cups[at]), style: style)
             2 => ui.label(outcome.reading_text(measured[at].reading), style: style, align: :right)
             3 if shown_columns.size > columns.size =>
-              ui.label(notes(measured[at], judged[at], means[at]), style: style)
+              ui.label(notes(measured[at], judged[at], pair_means[at]), style: style)
             else => ui.label(outcome.verdict_text(judged[at]), style: style)
           }
         },

@@ -1,6 +1,6 @@
 // Decides which results of a run can be trusted.
 import ./judging_spec
-import ./rules { Amount, Mean, Reading, Rules, Trace }
+import ./rules { Amount, Reading, Rules, Trace }
 import ./samples { Sample }
 import ./sequence { Cup }
 
@@ -176,7 +176,7 @@ fn doubt(run: [Measured], at: Size, sample: Sample, rules: Rules) -> Doubt? {
   none
 }
 
-fn is_between_good_checks(run: [Measured], at: Size, rules: Rules) -> Bool {
+pub fn is_between_good_checks(run: [Measured], at: Size, rules: Rules) -> Bool {
   require at < run.size
   claim result == judging_spec.is_between_good_checks(run, at, rules)
 
@@ -185,7 +185,7 @@ fn is_between_good_checks(run: [Measured], at: Size, rules: Rules) -> Bool {
   control_passed(run, opening, rules) and control_passed(run, at + 1 + distance, rules)
 }
 
-fn follows_bad_blank(run: [Measured], at: Size, rules: Rules) -> Bool {
+pub fn follows_bad_blank(run: [Measured], at: Size, rules: Rules) -> Bool {
   require at < run.size
   claim result == judging_spec.follows_bad_blank(run, at, rules)
 
@@ -265,75 +265,8 @@ pub fn is_pair_over_range(run: [Measured], at: Size, rules: Rules) -> Bool {
     or (duplicate_of(run, at) is some(twin) and run[twin].is_over_range(rules))
 }
 
-// Returns the mean of an accepted sample and its duplicate, or none if its own reading stands.
-pub fn mean_of_pair(run: [Measured], at: Size, rules: Rules) -> Mean? {
-  require at < run.size
-  claim (result is not none)
-    == any twin in at + 1..run.size { judging_spec.is_averaged_with(run, at, twin, rules) }
-  claim every twin in at + 1..run.size {
-    if judging_spec.is_averaged_with(run, at, twin, rules) {
-      result is some(mean)
-        and run[at].amount() is some(first)
-        and run[twin].amount() is some(second)
-        and 2 * mean.units == 10 * (first.units + second.units)
-    }
-  }
-
-  // A lab that hasn't asked for means gets none.
-  claim if rules.duplicate_result is :first { result is none }
-
-  // No customer is given a mean that's less than nothing, or from beyond the instrument's range.
-  claim if result is some(mean) and judging_spec.is_trustworthy(run, at, rules) {
-    mean.units >= 0 and if rules.top_of_range is some(top) { mean.units <= 10 * top.units }
-  }
-
-  // Nor one with another sample's soil in it, or a reading that's over range or that disagrees.
-  claim if result is some(mean) and judging_spec.is_trustworthy(run, at, rules) {
-    any twin in at + 1..run.size {
-      run[twin].cup.soil() == run[at].cup.soil()
-        and not judging_spec.is_over_range(run[twin], rules)
-        and run[at].amount() is some(first)
-        and run[twin].amount() is some(second)
-        and rules.passes_duplicate(first, second)
-        and 10 * min(first.units, second.units) <= mean.units <= 10 * max(first.units, second.units)
-    }
-  }
-
-  // Nor is any new mean worked out from a reading that the controls don't vouch for.
-  claim if result is some(mean)
-      and judging_spec.is_trustworthy(run, at, rules)
-      and not rules.averages_after_bad_blank {
-    judging_spec.is_vouched_for(run, at, rules) and any twin in at + 1..run.size {
-      judging_spec.is_vouched_for(run, twin, rules)
-        and run[twin].cup.soil() == run[at].cup.soil()
-        and run[at].amount() is some(first)
-        and run[twin].amount() is some(second)
-        and 2 * mean.units == 10 * (first.units + second.units)
-    }
-  }
-
-  if rules.duplicate_result is :first { return none }
-  :sample(sample) = run[at].cup else return none
-  twin = try duplicate_of(run, at)
-
-  // Loading a run doesn't check that each duplicate follows its own sample.
-  if run[twin].cup != :duplicate(sample) { return none }
-
-  some(:exactly(first)) = run[at].reading else return none
-  some(:exactly(second)) = run[twin].reading else return none
-  if first < 0 or second < 0 { return none }
-
-  // A duplicate can pass though a check or a blank failed, or with too much of a trace in it.
-  if not is_between_good_checks(run, twin, rules) or is_doubted_by_rate(run, twin, rules) {
-    return none
-  }
-
-  if follows_bad_blank(run, twin, rules) and not rules.averages_after_bad_blank { return none }
-  Mean.units((first.units + second.units) * 5)
-}
-
 // A check and a blank may stand between a sample and its duplicate.
-fn duplicate_of(run: [Measured], at: Size) -> Size? {
+pub fn duplicate_of(run: [Measured], at: Size) -> Size? {
   require at < run.size
 
   next_soil = at + 1 + try run[at + 1..].find_where(other => other.cup.soil() is not none)

@@ -1,26 +1,5 @@
-import ./helpers { Digit, Zeros, soils }
+import ./helpers { Digit, Zeros, measured }
 import ./rules { Limit, Number }
-
-// Each word is a cup's letter, as in `helpers.sketch`, and then its reading if it has one. A
-// reading of OVER is written as >, and an x is an ordinary sample that's diluted by 2.
-fn measured(words: Str) -> List<Measured> {
-  words.words().map(word => {
-    sample = Sample { ..soils(word[..1])[0], dilution: if word[0] == 'x' { 2 } else { 1 } }
-    cup: Cup = match word[0] {
-      'C' => :check
-      'B' => :blank
-      'd' => :duplicate(sample)
-      else => :sample(sample)
-    }
-
-    if word.has('>') { return Measured { cup, reading: :over } }
-    number = Number.read(word[1..].trim_prefix("<")) else return Measured { cup, reading: none }
-    Measured {
-      cup,
-      reading: if word.has('<') { :less_than(Limit(number)) } else { :exactly(Amount(number)) },
-    }
-  })
-}
 
 // Returns each sample's verdict, under the default rules unless it's given others.
 fn judged(words: Str, rules: Rules = Rules {}) -> Text {
@@ -255,15 +234,4 @@ test "no result is far from the truth, or vouched for by a drifted check, becaus
     expect result - truth <= 0.5 or (result - truth) * 10 <= result
     expect 45 <= closing <= 55 or run[run.size - 2].reading is none
   }
-}
-
-test "a sample has no mean with a duplicate of other soil, or of another dilution" {
-  rules = Rules { duplicate_result: :mean }
-  var run = measured("C50 B0 o20 d24 C50")
-  expect mean_of_pair(run, 2, rules) == 22
-  own = soils("o")[0]
-  run[3].cup = :duplicate(
-    each(Sample { ..own, name: "S2" }, Sample { ..own, batch: 2 }, Sample { ..own, dilution: 2 })
-  )
-  expect mean_of_pair(run, 2, rules) is none
 }
