@@ -1,8 +1,9 @@
 // A run that has been started. Its tray and its rules are fixed.
 import json { Json }
 import ./judging_spec
-import ./rules { Amount, Dilution, DilutionStep, Reading, Rules, max_dilution }
-import ./samples { Level, Sample }
+import ./reruns
+import ./rules { Amount, Reading, Rules }
+import ./samples { Sample }
 import ./sequence { Cup }
 import ./tray
 import ./verdicts { Measured, Verdict }
@@ -210,94 +211,21 @@ pub fn Run.reruns(self) -> List<Sample> {
     if @cups[at] is :sample(sample) { verdict is :accepted or samples.is_among(sample, result) }
   }
 
-  // Each comes back in its turn, changed only by what this run showed.
+  // Each comes back in its turn.
   claim every at, verdict in @verdicts() {
-    if verdict is :rerun(_) and @cups[at] is :sample(sample) {
-      reading = @measured()[at].amount()
+    if verdict is :rerun(_) {
       turn = @verdicts()[..at].count(earlier => earlier is :rerun(_))
-      result.get(turn) == Sample {
-        ..sample,
-        level: level_for_rerun(sample.level, @measured()[at], @rules),
-        failed_in: @number,
-        seemed_rich: verdicts.seems_rich(@measured(), at, @rules),
-        seemed_faint: (reading is some(amount) and amount <= @rules.faint_up_to)
-          or judging_spec.is_doubted_by_rate(@measured(), at, @rules),
-        dilution: dilution_for_rerun(
-          sample.dilution,
-          judging_spec.is_pair_over_range(@measured(), at, @rules),
-          verdict,
-          @rules.dilution_step,
-        ),
-      }
+      result.get(turn) == reruns.comes_back(@measured(), at, verdict, @rules, @number)
     }
   }
 
   measured = @measured()
   var again = List<Sample>()
   for at, verdict in @verdicts() {
-    if verdict is :rerun(_) and @cups[at] is :sample(sample) {
-      reading = measured[at].amount()
-      again.push(Sample {
-        ..sample,
-        level: level_for_rerun(sample.level, measured[at], @rules),
-        failed_in: @number,
-        seemed_rich: verdicts.seems_rich(measured, at, @rules),
-        seemed_faint: (reading is some(amount) and amount <= @rules.faint_up_to)
-          or verdicts.is_doubted_by_rate(measured, at, @rules),
-        dilution: dilution_for_rerun(
-          sample.dilution,
-          verdicts.is_pair_over_range(measured, at, @rules),
-          verdict,
-          @rules.dilution_step,
-        ),
-      })
+    if verdict is :rerun(_) {
+      again.push(reruns.comes_back(measured, at, verdict, @rules, @number))
     }
   }
 
   again
-}
-
-fn dilution_for_rerun(
-  was: Dilution,
-  was_over_range: Bool,
-  verdict: Verdict,
-  step: DilutionStep,
-) -> Dilution {
-  claim if was_over_range {
-    result == min(was * step, 10_000)
-  } else if verdict is :rerun(:too_dilute) {
-    (result - 1) * step < was <= result * step
-  } else {
-    result == was
-  }
-
-  // No sample comes back at a dilution that has just been of no use, unless there's none higher.
-  claim if was_over_range { result > was or was == 10_000 }
-  claim if not was_over_range and verdict is :rerun(:too_dilute) and was > 1 { result < was }
-
-  if was_over_range { return min(was * step, max_dilution) }
-  if verdict is :rerun(:too_dilute) { was.ceil_div(step) } else { was }
-}
-
-// Even a doubtful reading shows where the next run needs blanks. A technician's own mark is kept.
-fn level_for_rerun(expected: Level, measured: Measured, rules: Rules) -> Level {
-  claim if expected is :ordinary and judging_spec.is_over_range(measured, rules) {
-    result is :rich
-  } else if expected is :ordinary and measured.amount() is some(amount) {
-    (result is :rich) == (amount >= rules.rich_from)
-      and (result is :faint) == (amount <= rules.faint_up_to and amount < rules.rich_from)
-  } else {
-    result == expected
-  }
-
-  if expected is not :ordinary { return expected }
-  if measured.is_over_range(rules) { return :rich }
-  amount = measured.amount() else return :ordinary
-  if amount >= rules.rich_from {
-    :rich
-  } else if amount <= rules.faint_up_to {
-    :faint
-  } else {
-    :ordinary
-  }
 }

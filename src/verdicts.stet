@@ -243,28 +243,6 @@ pub fn is_doubted_by_rate(run: [Measured], at: Size, rules: Rules) -> Bool {
     or (run[at].amount() is some(own) and rules.is_swamped(own, trace_in(run, at, rules)))
 }
 
-// The sample or its duplicate may have left a trace, so it's likely to do that again.
-pub fn seems_rich(run: [Measured], at: Size, rules: Rules) -> Bool {
-  require at < run.size and run[at].cup is :sample(_)
-  claim result
-    == (not judging_spec.is_below_rich(run[at], rules) or any twin in at + 1..run.size {
-      run[twin].cup is :duplicate(_)
-        and not judging_spec.is_below_rich(run[twin], rules)
-        and every i in at + 1..twin { run[i].cup is :check | :blank }
-    })
-
-  run[at].is_rich_soil(rules)
-    or (duplicate_of(run, at) is some(twin) and run[twin].is_rich_soil(rules))
-}
-
-pub fn is_pair_over_range(run: [Measured], at: Size, rules: Rules) -> Bool {
-  require at < run.size
-  claim result == judging_spec.is_pair_over_range(run, at, rules)
-
-  run[at].is_over_range(rules)
-    or (duplicate_of(run, at) is some(twin) and run[twin].is_over_range(rules))
-}
-
 // A check and a blank may stand between a sample and its duplicate.
 pub fn duplicate_of(run: [Measured], at: Size) -> Size? {
   require at < run.size
