@@ -25,7 +25,8 @@ pub fn mean_of_pair(run: [Measured], at: Size, rules: Rules) -> Mean? {
     mean.units >= 0 and if rules.top_of_range is some(top) { mean.units <= 10 * top.units }
   }
 
-  // Nor one with another sample's soil in it, or a reading that's over range or that disagrees.
+  // Nor one with another sample's soil in it, or a reading that's over range or that disagrees. And
+  // the controls vouch for both of the readings in any new mean.
   claim if result is some(mean) and judging_spec.is_trustworthy(run, at, rules) {
     any twin in at + 1..run.size {
       run[twin].cup.soil() == run[at].cup.soil()
@@ -33,20 +34,11 @@ pub fn mean_of_pair(run: [Measured], at: Size, rules: Rules) -> Mean? {
         and run[at].amount() is some(first)
         and run[twin].amount() is some(second)
         and rules.passes_duplicate(first, second)
-        and 10 * min(first.units, second.units) <= mean.units <= 10 * max(first.units, second.units)
-    }
-  }
-
-  // Nor is any new mean worked out from a reading that the controls don't vouch for.
-  claim if result is some(mean)
-      and judging_spec.is_trustworthy(run, at, rules)
-      and not rules.averages_after_bad_blank {
-    judging_spec.is_vouched_for(run, at, rules) and any twin in at + 1..run.size {
-      judging_spec.is_vouched_for(run, twin, rules)
-        and run[twin].cup.soil() == run[at].cup.soil()
-        and run[at].amount() is some(first)
-        and run[twin].amount() is some(second)
         and 2 * mean.units == 10 * (first.units + second.units)
+        and if not rules.averages_after_bad_blank {
+          judging_spec.is_vouched_for(run, at, rules)
+            and judging_spec.is_vouched_for(run, twin, rules)
+        }
     }
   }
 

@@ -192,6 +192,7 @@ pub fn Run.verdicts(self) -> List<Verdict> {
     (verdict is :accepted | :rerun(_)) == (@cups[at] is :sample(_))
   }
 
+  // A result is accepted only if the checks on both sides of it passed.
   claim every at, verdict in result {
     if verdict is :accepted { judging_spec.is_between_good_checks(@measured(), at, @rules) }
   }

@@ -135,10 +135,14 @@ pub fn is_within_limit(cups: [Cup], limit: Count) -> Bool {
 // Every change to the queue lays the whole run out again, so no control is ever left out of place.
 pub fn lay_out(queue: [Sample], rules: Rules) -> List<Cup> {
   claim samples_in(result) == queue
-  claim stretches_fit(result, rules.samples_between_checks)
-  claim is_washed(result)
   claim duplicates_follow_samples(result)
   claim if queue.size > 0 { result.first() == :check and result.last() == :check }
+
+  // No stretch holds more samples than the lab allows between checks.
+  claim stretches_fit(result, rules.samples_between_checks)
+
+  // A sample expected to be faint never directly follows a rich one without a blank.
+  claim is_washed(result)
 
   if queue.is_empty() { return [] }
 

@@ -1,4 +1,4 @@
-// Decides which results of a run can be trusted.
+// Judges each cup of a run, to decide which results can be trusted.
 import ./judging_spec
 import ./rules { Amount, Reading, Rules, Trace }
 import ./samples { Sample }
@@ -9,7 +9,7 @@ pub data Measured { cup: Cup, reading: Reading? }
 
 // Returns the number that the cup is judged by.
 pub fn Measured.amount(self) -> Amount? {
-  // The claims below rely on this as well as the code does.
+  // The spec functions use this as well as the code does.
   claim (result is none) == (@reading is none | some(:over))
   claim if @reading is some(:exactly(amount)) { result == amount }
   claim if @reading is some(:less_than(limit)) { result?.units == limit.units }
@@ -59,9 +59,10 @@ pub data Stretch { opening: Size, closing: Size }
 pub fn verdict(run: [Measured], at: Size, rules: Rules) -> Verdict {
   require at < run.size
   claim (result is :accepted | :rerun(_)) == (run[at].cup is :sample(_))
-  claim if result is :accepted { run[at].reading is not none }
   claim (result is :accepted) == judging_spec.is_trustworthy(run, at, rules)
   claim if result is :rerun(reason) { judging_spec.first_doubt(run, at, rules) == reason }
+
+  // A sample is rerun for its checks unless those on both sides of it passed.
   claim if run[at].cup is :sample(_) {
     (result == :rerun(:check_failed)) == not judging_spec.is_between_good_checks(run, at, rules)
   }
@@ -81,16 +82,14 @@ pub fn verdict(run: [Measured], at: Size, rules: Rules) -> Verdict {
     run[at].amount() is some(own) and own.units >= -rules.blank_limit.units
   }
 
-  // No customer is given a faint result that may be the trace of someone else's rich sample.
+  // No customer is given a result that may be the trace of someone else's rich sample, if it read
+  // faint or was expected to be faint, which a trace may have raised.
   claim if result is :accepted and at > 0 and run[at - 1].cup is :sample(_) | :duplicate(_) {
-    (run[at].amount() is some(own) and own > rules.faint_up_to)
-      or (run[at - 1].amount() is some(before) and before < rules.rich_from)
-  }
-
-  // Nor is a result for a sample that was expected to be faint, which a trace may have raised.
-  claim if result is :accepted and at > 0 and run[at - 1].cup is :sample(_) | :duplicate(_) {
-    (run[at].cup is :sample(sample) and sample.level is not :faint)
-      or (run[at - 1].amount() is some(before) and before < rules.rich_from)
+    (run[at - 1].amount() is some(before) and before < rules.rich_from)
+      or (run[at].amount() is some(own)
+        and own > rules.faint_up_to
+        and run[at].cup is :sample(sample)
+        and sample.level is not :faint)
   }
 
   // Nor is any result more the last soil's than the lab's own limits allow, however that soil read.
