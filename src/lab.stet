@@ -5,6 +5,7 @@ import ./rules { Reading, Rules }
 import ./runs { Run }
 import ./samples { Level, Sample }
 import ./sequence { Cup }
+import ./versions { LabV2 }
 
 pub type Lab {
   pub rules: Rules = Rules {},
@@ -17,7 +18,7 @@ pub type Lab {
   claim every method { keeps_history(old @runs, @runs) }
 
 // An earlier program would skip the rules that it doesn't know, and so give other results for a
-// run. The version makes it refuse the file instead.
+// run. The version makes it refuse the file instead. versions.stet says what each one had.
 pub Lab is Json {
   is_saved = true
   version = 3
@@ -25,33 +26,6 @@ pub Lab is Json {
     Lab { rules: old.rules, queue: old.queue, last_batch: old.last_batch, runs: old.runs }
   }
 }
-
-// A lab that was saved before a result could be a mean.
-type LabV2 {
-  rules: Rules = Rules {},
-  queue: Queue = Queue.new(),
-  last_batch: Size = 0,
-  runs: List<Frozen<Run>> = [],
-}
-  claim every at, run in @runs { run.number == at + 1 }
-
-pub LabV2 is Json {
-  version = 2
-  fn upgrade(take old: LabV1) -> LabV2 {
-    LabV2 { rules: old.rules, queue: old.queue, last_batch: old.last_batch, runs: old.runs }
-  }
-}
-
-// A lab that was saved before there were dilutions.
-type LabV1 {
-  rules: Rules = Rules {},
-  queue: Queue = Queue.new(),
-  last_batch: Size = 0,
-  runs: List<Frozen<Run>> = [],
-}
-  claim every at, run in @runs { run.number == at + 1 }
-
-pub LabV1 is Json
 
 // A run that has started is never dropped, and its tray and its rules never change. Once it has
 // been measured or withdrawn, nothing about it does.

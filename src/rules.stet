@@ -54,7 +54,9 @@ pub data Rules {
   top_of_range: Limit? = none,
   dilution_step: DilutionStep = 10,
   duplicate_result: DuplicateResult = :first,
-  // These can't be set. Each is true only in a run that was recorded while the program did that.
+
+  // The rest aren't settings. Each is true only in a run that an earlier version recorded, as
+  // versions.stet sets out. They're here because lab.json has them among a run's rules.
   accepts_below_zero: Bool = false,
   traces_only_rich: Bool = false,
   averages_after_bad_blank: Bool = false,

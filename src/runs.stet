@@ -2,11 +2,12 @@
 import json { Json }
 import ./judging_spec
 import ./reruns
-import ./rules { Amount, Reading, Rules }
+import ./rules { Reading, Rules }
 import ./samples { Sample }
 import ./sequence { Cup }
 import ./tray
 import ./verdicts { Measured, Verdict }
+import ./versions { RunV2 }
 
 pub type Status = waiting | withdrawn | measured(readings: List<Reading?>)
 
@@ -24,7 +25,7 @@ pub type Run {
   claim sequence.is_washed(@cups)
 
 // Verdicts and results aren't saved, so a recorded run needs the rules that will give the same ones
-// again.
+// again. versions.stet says what each version had.
 pub Run is Json {
   version = 3
   fn upgrade(take old: RunV2) -> Run {
@@ -38,52 +39,6 @@ pub Run is Json {
     Run { number: old.number, started: old.started, rules, cups: old.cups, status: old.status }
   }
 }
-
-// A run that was saved while only rich soil left a trace, and a mean took no account of blanks.
-type RunV2 {
-  number: Size,
-  started: Moment,
-  rules: Rules,
-  cups: List<Cup>,
-  status: Status = :waiting,
-}
-  claim if @status is :measured(readings) { readings.size == @cups.size }
-  claim @cups.first() == :check and @cups.last() == :check
-  claim sequence.is_within_limit(@cups, @rules.samples_between_checks)
-  claim sequence.is_washed(@cups)
-
-pub RunV2 is Json {
-  version = 2
-  fn upgrade(take old: RunV1) -> RunV2 {
-    rules = Rules { ..old.rules, carry_over: 0, accepts_below_zero: old.status is :measured(_) }
-    status: Status = match old.status {
-      :waiting => :waiting
-      :withdrawn => :withdrawn
-      :measured(amounts) =>
-        :measured(amounts.map(cell => cell.map(amount => Reading.exactly(amount))))
-    }
-
-    RunV2 { number: old.number, started: old.started, rules, cups: old.cups, status }
-  }
-}
-
-// A run that was saved before the rules had a carry-over rate. It started without one, so it
-// mustn't get the default.
-type RunV1 {
-  number: Size,
-  started: Moment,
-  rules: Rules,
-  cups: List<Cup>,
-  status: StatusV1 = :waiting,
-}
-  claim if @status is :measured(readings) { readings.size == @cups.size }
-  claim @cups.first() == :check and @cups.last() == :check
-  claim sequence.is_within_limit(@cups, @rules.samples_between_checks)
-  claim sequence.is_washed(@cups)
-
-pub RunV1 is Json
-
-type StatusV1 = waiting | withdrawn | measured(readings: List<Amount?>)
 
 pub fn Run.new(number: Size, started: Moment, rules: Rules, queue: [Sample]) -> Run {
   require queue.size > 0
