@@ -1,9 +1,10 @@
-// Puts the outcome of a measured run into words, for the screen and the reports.
+// The outcome of a measured run, and its words, which the screen and the reports share.
 import ./judging_spec
-import ./rules { Dilution, Mean, Reading }
+import ./means
+import ./rules { Dilution, Mean, Reading, Rules }
 import ./runs { Run }
 import ./tray
-import ./verdicts { Stretch, Verdict }
+import ./verdicts { Measured, Stretch, Verdict }
 
 pub fn verdict_text(verdict: Verdict) -> Str {
   match verdict {
@@ -23,19 +24,41 @@ pub fn reading_text(reading: Reading?) -> Text {
   }
 }
 
-// Returns an accepted reading, or the mean that takes its place, multiplied back by its sample's
-// dilution.
-pub fn result_text(reading: Reading?, dilution: Dilution, mean: Mean? = none) -> Text {
-  if mean is some(amount) { return ten_millionths_text(i128(amount.units) * dilution) }
-  if reading is some(:exactly(amount)) {
-    return ten_millionths_text(i128(amount.units) * 10 * dilution)
+// What a customer is told of an accepted sample.
+pub data SampleResult { basis: Basis, dilution: Dilution }
+
+// The sample's own reading, or the mean that takes its place.
+pub type Basis = own(Reading) | mean(Mean)
+
+// Returns the result that a cup with this verdict gives. Only an accepted sample has one.
+pub fn result_of(run: [Measured], at: Size, verdict: Verdict, rules: Rules) -> SampleResult? {
+  require at < run.size
+
+  if verdict is not :accepted { return none }
+  :sample(sample) = run[at].cup else panic("only a sample is accepted")
+  reading = run[at].reading else panic("an accepted sample was read")
+  basis: Basis = if means.mean_of_pair(run, at, rules) is some(mean) {
+    :mean(mean)
+  } else {
+    :own(reading)
   }
 
-  if dilution > 1 {
-    panic("a diluted sample is accepted only with an exact reading")
-  }
+  SampleResult { basis, dilution: sample.dilution }
+}
 
-  reading_text(reading)
+// Returns the result, multiplied back by its dilution.
+pub fn SampleResult.text(self) -> Text {
+  match @basis {
+    :mean(mean) => ten_millionths_text(i128(mean.units) * @dilution)
+    :own(:exactly(amount)) => ten_millionths_text(i128(amount.units) * 10 * @dilution)
+    :own(reading) => {
+      if @dilution > 1 {
+        panic("a diluted sample is accepted only with an exact reading")
+      }
+
+      reading_text(reading)
+    }
+  }
 }
 
 // Writes a number as a reading is written. A result can be too large for a Decimal.

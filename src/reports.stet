@@ -204,19 +204,12 @@ fn results(run: Run) -> Text {
   var sheet = csv.Writer.for_people(',')
   sheet.write_row(cup_columns + ["reading", "verdict", "result", "dilution"])
   for at, verdict in run.verdicts() {
-    (cup, reading) = (run.cups[at], measured[at].reading)
-    accepted = if verdict is :accepted and cup is :sample(sample) {
-      outcome.result_text(reading, sample.dilution, means.mean_of_pair(measured, at, run.rules))
-    } else {
-      ""
-    }
-
     sheet.write_row(
       cup_cells(run, at) + [
-        outcome.reading_text(reading),
+        outcome.reading_text(measured[at].reading),
         outcome.verdict_text(verdict),
-        accepted,
-        dilution_cell(cup),
+        outcome.result_of(measured, at, verdict, run.rules)?.text() else "",
+        dilution_cell(run.cups[at]),
       ]
     )
   }

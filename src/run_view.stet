@@ -3,15 +3,13 @@ import extra/term_ui as ui
 import extra/tui { Style }
 import ./app { App }
 import ./look
-import ./means
-import ./outcome
+import ./outcome { SampleResult }
 import ./queue_view
-import ./rules { Mean }
 import ./runs { Run }
 import ./sequence
 import ./tray
 import ./tray_view
-import ./verdicts { Measured, Verdict }
+import ./verdicts { Verdict }
 
 const columns = [
   ui.TableColumn { title: "Cup", width: :fit },
@@ -57,7 +55,7 @@ pub fn show(edit state: App) {
   match run.status {
     :waiting => unmeasured(edit state, run, "{title}: waiting for readings")
     :withdrawn => unmeasured(edit state, run, "{title}: withdrawn")
-    :measured(_) => results(edit state, run, title)
+    :measured(_) => recorded(edit state, run, title)
   }
 
   if ui.is_pressed(:left) and state.run_at > 0 { state.show_run(state.run_at - 1) }
@@ -76,7 +74,7 @@ fn unmeasured(edit state: App, run: Run, title: Str) {
   state.run_cursor = queue_view.cup_list(run.cups, run.rules, state.run_cursor)
 }
 
-fn results(edit state: App, run: Run, title: Str) {
+fn recorded(edit state: App, run: Run, title: Str) {
   measured = run.measured()
   judged = run.verdicts()
   ui.label("{title}: {outcome.tally(judged)}", style: look.heading)
@@ -92,11 +90,9 @@ fn results(edit state: App, run: Run, title: Str) {
     return ui.spacer()
   }
 
-  pair_means = List.filled_by(judged.size, at => {
-    if judged[at] is :accepted { means.mean_of_pair(measured, at, run.rules) } else { none }
-  })
-
-  (shown_columns, extra_width) = if pair_means.any(mean => mean is not none) {
+  results =
+    List.filled_by(judged.size, at => outcome.result_of(measured, at, judged[at], run.rules))
+  (shown_columns, extra_width) = if results.any(one => one?.basis is some(:mean(_))) {
     (mean_columns[..], mean_width)
   } else if sequence.count_diluted(run.cups) > 0 {
     (diluted_columns[..], dilution_width)
@@ -124,7 +120,7 @@ fn results(edit state: App, run: Run, title: Str) {
             1 => ui.label(contents(run.cups[at]), style: style)
             2 => ui.label(outcome.reading_text(measured[at].reading), style: style, align: :right)
             3 if shown_columns.size > columns.size =>
-              ui.label(notes(measured[at], judged[at], pair_means[at]), style: style)
+              ui.label(notes(run.cups[at], results[at]), style: style)
             else => ui.label(outcome.verdict_text(judged[at]), style: style)
           }
         },
@@ -139,16 +135,14 @@ fn contents(cup: sequence.Cup) -> Text {
 }
 
 // Returns the dilution, and a result that isn't simply the reading, as in "x10 mean 220".
-fn notes(measured: Measured, verdict: Verdict, mean: Mean?) -> Text {
-  sample = measured.cup.soil() else return ""
-  mark = sample.dilution_mark()
-  if verdict is not :accepted { return mark else "" }
-  result = outcome.result_text(measured.reading, sample.dilution, mean)
-  match (mark, mean) {
-    (none, none) => ""
-    (none, some(_)) => "mean {result}"
-    (some(times), none) => "{times} = {result}"
-    (some(times), some(_)) => "{times} mean {result}"
+fn notes(cup: sequence.Cup, given: SampleResult?) -> Text {
+  mark = cup.soil()?.dilution_mark()
+  accepted = given else return mark else ""
+  match (mark, accepted.basis) {
+    (none, :own(_)) => ""
+    (none, :mean(_)) => "mean {accepted.text()}"
+    (some(times), :own(_)) => "{times} = {accepted.text()}"
+    (some(times), :mean(_)) => "{times} mean {accepted.text()}"
   }
 }
 
