@@ -3,43 +3,44 @@ import extra/term_ui as ui
 import extra/tui { Style }
 import ./app { App }
 import ./look
-import ./outcome { SampleResult }
+import ./outcome { Basis, SampleResult }
 import ./queue_view
+import ./rules { max_dilution }
 import ./runs { Run }
-import ./sequence
+import ./samples { Sample }
+import ./sequence { Cup }
 import ./tray
 import ./tray_view
 import ./verdicts { Verdict }
 
-const columns = [
-  ui.TableColumn { title: "Cup", width: :fit },
-  ui.TableColumn { title: "Contents" },
-  ui.TableColumn { title: "Reading", width: :fit, align: :right },
-  ui.TableColumn { title: "Verdict", width: :fixed(16) },
-]
+// The columns that a recorded run's list may have.
+table Column    | title: Str | width: ui.Length | align: ui.Align {
+  cup           | "Cup"      | :fit             | :left
+  contents      | "Contents" | :fill            | :left
+  reading       | "Reading"  | :fit             | :right
+  dilution      | "Dilution" | :fit             | :left
+  notes         | "Notes"    | :fit             | :left
+  verdict       | "Verdict"  | :fixed(16)       | :left
+  tight_verdict | "Verdict"  | :fit             | :left
+}
 
-// A run that has a diluted sample has one more column. At its widest, that holds
-// "x9999 = 9998999999999.990001".
-const diluted_columns = [
-  columns[0],
-  columns[1],
-  columns[2],
-  ui.TableColumn { title: "Dilution", width: :fit },
-  ui.TableColumn { title: "Verdict", width: :fit },
-]
+// A dilution or a mean takes one more column, and the tray's picture has to leave room for it.
+table Layout | columns: [Column]                                      | extra_width: Size {
+  plain      | [:cup, :contents, :reading, :verdict]                  | 0
+  diluted    | [:cup, :contents, :reading, :dilution, :tight_verdict] | room_for(longest_reading)
+  averaged   | [:cup, :contents, :reading, :notes, :tight_verdict]    | room_for(longest_mean)
+}
 
-const dilution_width = 29
+const longest_reading = Basis.own(:exactly(999_999_999.999999))
+const longest_mean = Basis.mean(999_999_999.9999995)
 
-// In a run that has a mean, that column holds up to "x9999 mean 9998999999999.9850015".
-const mean_columns = [
-  columns[0],
-  columns[1],
-  columns[2],
-  ui.TableColumn { title: "Notes", width: :fit },
-  diluted_columns[4],
-]
-
-const mean_width = 33
+// Returns the width of this result's notes at their longest, and of the gap beside them. The very
+// largest dilution gives shorter ones, since it takes away four decimals.
+fn room_for(basis: Basis) -> Size {
+  dilution = max_dilution - 1
+  cup = Cup.sample(Sample { batch: 1, customer: "", name: "", dilution })
+  notes(cup, SampleResult { basis, dilution }).size + 1
+}
 
 pub const key_hints: List<Text> = [
   "←/→ other runs  l load readings  r rerun list/all cups  w withdraw",
@@ -92,13 +93,12 @@ fn recorded(edit state: App, run: Run, title: Str) {
 
   results =
     List.filled_by(judged.size, at => outcome.result_of(measured, at, judged[at], run.rules))
-  (shown_columns, extra_width) = if results.any(one => one?.basis is some(:mean(_))) {
-    (mean_columns[..], mean_width)
-  } else if sequence.count_diluted(run.cups) > 0 {
-    (diluted_columns[..], dilution_width)
-  } else {
-    (columns[..], 0)
-  }
+  layout = layout_for(run.cups, results)
+  headings = layout.columns.map(column => ui.TableColumn {
+    title: column.title,
+    width: column.width,
+    align: column.align,
+  })
 
   tray_view.beside(
     run.cups,
@@ -106,36 +106,42 @@ fn recorded(edit state: App, run: Run, title: Str) {
     selected,
     at => verdict_style(judged[at]),
     () => {
+      // A table keeps its widest columns, so one run's long results would crowd another's names.
+      name = "results {run.number}"
       state.run_cursor = ui.table_list(
-        // A table keeps its widest columns, so one run's long results would crowd another's names.
-        "results {run.number}",
-        shown_columns,
+        name,
+        headings,
         listed.size,
         state.run_cursor,
-        (row, column) => {
-          at = listed[row]
-          style = verdict_style(judged[at])
-          match column {
-            0 => ui.label(tray.label(at, run.rules), style: style)
-            1 => ui.label(contents(run.cups[at]), style: style)
-            2 => ui.label(outcome.reading_text(measured[at].reading), style: style, align: :right)
-            3 if shown_columns.size > columns.size =>
-              ui.label(notes(run.cups[at], results[at]), style: style)
-            else => ui.label(outcome.verdict_text(judged[at]), style: style)
+        (row, place) => {
+          (at, column) = (listed[row], layout.columns[place])
+          text = match column {
+            :cup => tray.label(at, run.rules)
+            :contents => contents(run.cups[at])
+            :reading => outcome.reading_text(measured[at].reading)
+            :dilution | :notes => notes(run.cups[at], results[at])
+            :verdict | :tight_verdict => outcome.verdict_text(judged[at])
           }
+
+          ui.label(text, style: verdict_style(judged[at]), align: column.align)
         },
       )
     },
-    extra_width: extra_width,
+    extra_width: layout.extra_width,
   )
 }
 
-fn contents(cup: sequence.Cup) -> Text {
+fn layout_for(cups: [Cup], results: [SampleResult?]) -> Layout {
+  if results.any(one => one?.basis is some(:mean(_))) { return :averaged }
+  if sequence.count_diluted(cups) > 0 { :diluted } else { :plain }
+}
+
+fn contents(cup: Cup) -> Text {
   if cup is :sample(sample) { "{sample.name} {sample.batch_title()}" } else { cup.title() }
 }
 
 // Returns the dilution, and a result that isn't simply the reading, as in "x10 mean 220".
-fn notes(cup: sequence.Cup, given: SampleResult?) -> Text {
+fn notes(cup: Cup, given: SampleResult?) -> Text {
   mark = cup.soil()?.dilution_mark()
   accepted = given else return mark else ""
   match (mark, accepted.basis) {
