@@ -1,14 +1,11 @@
 // The files that are written for each run.
 import csv
-import time
-import unicode
 import ./judging_spec
 import ./means
 import ./outcome
-import ./rule_form
 import ./runs { Run }
 import ./sequence { Cup }
-import ./tray
+import ./tray_map
 
 const cup_columns: List<Text> = ["id", "kind", "batch", "customer", "sample"]
 
@@ -49,11 +46,11 @@ pub fn Report.has_applied_to(self, run: Run) -> Bool {
 
 pub fn Report.contents(self, run: Run) -> Text {
   match self {
-    :tray_map => tray_map(run)
+    :tray_map => tray_map.page(run)
     :cup_list => cup_list(run)
     :results => results(run)
     :rerun_list => rerun_list(run)
-    :withdrawal => "Run {run.number} was withdrawn. Don't use this tray.\n\n{tray_map(run)}"
+    :withdrawal => "Run {run.number} was withdrawn. Don't use this tray.\n\n{tray_map.page(run)}"
   }
 }
 
@@ -63,7 +60,8 @@ pub fn Report.is_of(self, run: Run, file: [u8]) -> Bool {
   (found, own) = (file.utf8_lossy(), @contents(run))
   if found == own { return true }
   match self {
-    :tray_map | :withdrawal => without_grids(found) == without_grids(own)
+    // The grids only repeat the list below them, and once had no batch numbers.
+    :tray_map | :withdrawal => tray_map.without_grids(found) == tray_map.without_grids(own)
     :cup_list | :results | :rerun_list => {
       own_rows = csv.rows(own, ',') catch _ { panic("a report is written as CSV") }
       separator = csv.guess_separator(found.cut('\n').0)  // Names could mislead it.
@@ -71,18 +69,6 @@ pub fn Report.is_of(self, run: Run, file: [u8]) -> Bool {
       @telling_cells(found_rows, own_rows[0]) == @telling_cells(own_rows, own_rows[0])
     }
   }
-}
-
-// The grids only repeat the list below them, and once had no batch numbers.
-fn without_grids(page: Str) -> List<Text> {
-  var lines = List<Text>(), is_grid = false
-  for line in page.lines() {
-    if line.starts_with("Tray ") { is_grid = true }
-    if line.starts_with("Cup ") { is_grid = false }
-    if not is_grid and not line.is_blank() { lines.push(line) }
-  }
-
-  lines
 }
 
 // Returns the cells that tell one run from another, each with its column, row by row. Readings may
@@ -101,53 +87,6 @@ fn Report.telling_cells(self, rows: [List<Text>], columns: [Text]) -> List<List<
   }
 
   telling
-}
-
-// A page to print: a grid for each tray, and then the cups in the order that they're measured.
-fn tray_map(run: Run) -> Text {
-  code = run.rules.folder_code
-  heading = if code.is_empty() {
-    "Run {run.number}"
-  } else {
-    "Run {run.number}, folder code {code}"
-  }
-
-  var page = """
-    {heading}, started {time.date(run.started)} (UTC)
-    {sequence.summary(run.cups)}
-    {rule_form.check_summary(run.rules)}
-
-    """
-  for number, cups in run.cups.chunks(tray.cups_per_tray(run.rules)).list() {
-    page.add("\nTray {number + 1}\n{grid(cups, run.rules.tray_columns)}")
-  }
-
-  var rows: List<List<Text>> = [["Cup", "Contents", "Batch", "Notes"]]
-  for at, cup in run.cups {
-    batch = if cup is :sample(sample) { sample.batch_title() } else { "" }
-    rows.push([tray.label(at, run.rules), cup.title(), batch, cup.notes()])
-  }
-
-  "{page}\n{unicode.format_table(rows, [])}"
-}
-
-fn grid(cups: [Cup], columns: Size) -> Text {
-  var rows =
-    [List.filled_by(columns + 1, column => if column == 0 { Text() } else { "{column}" })].list()
-  for row, line in cups.chunks(columns).list() {
-    var cells: List<Text> = ["{tray.row_letter(row)}"]
-    cells.append(line.map(cup => grid_cell(cup)))
-    rows.push(cells)
-  }
-
-  unicode.format_table(rows, [])
-}
-
-// The number tells two customers' N1 apart, and a sample called Blank from a blank.
-fn grid_cell(cup: Cup) -> Text {
-  sample = cup.soil() else return cup.title()
-  name = "#{sample.batch} {cup.title()}"
-  if sample.dilution_mark() is some(mark) { "{name} {mark}" } else { name }
 }
 
 // The list for the instrument. With its empty column filled in, it's a file of readings.
