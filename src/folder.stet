@@ -3,6 +3,7 @@
 import io
 import json
 import ./lab { Lab }
+import ./report_match
 import ./reports { Report }
 import ./runs { Run }
 
@@ -56,10 +57,10 @@ fn decode(file: LabFile) -> Lab { json.decode_saved<Lab>(file?.value else return
 fn check_reports(root: Path, saved: Lab, should_read: fn(Run) -> Bool) {
   names = io.list_names("{root}/runs") catch io.Error { reason: :missing | :not_folder, .. } { [] }
   for name in names {
-    (number, report) = reports.identify(name) else continue
+    (number, report) = report_match.identify(name) else continue
     run = saved.runs.get(number - 1) else fail OutOfDate { report: name }
-    if not report.has_applied_to(run) { fail OutOfDate { report: name } }
-    if should_read(run) and not report.is_of(run, io.read("{root}/runs/{name}")) {
+    if not report_match.has_applied_to(report, run) { fail OutOfDate { report: name } }
+    if should_read(run) and not report_match.is_of(report, run, io.read("{root}/runs/{name}")) {
       fail OtherRun { report: name, number }
     }
   }

@@ -1,4 +1,5 @@
-// The files that are written for each run.
+// The files that are written for each run. A folder opens only if its reports say what these would,
+// so report_match.stet has to allow for any change to them.
 import csv
 import ./judging_spec
 import ./means
@@ -22,13 +23,7 @@ pub table Report | suffix: Str {
 
 pub fn Report.file_name(self, run: Run) -> Text { @name_for(run.number) }
 
-fn Report.name_for(self, number: Size) -> Text { "run-{number.zero_pad(3)}-{@suffix}" }
-
-// Returns the run's number and the report that a file is named for, if it is.
-pub fn identify(file_name: Str) -> (Size, Report)? {
-  number = try Size.of(try (try file_name.split('-').get(1)).to_int())
-  (number, try Report.all.first_where(report => report.name_for(number) == file_name))
-}
+pub fn Report.name_for(self, number: Size) -> Text { "run-{number.zero_pad(3)}-{@suffix}" }
 
 // A withdrawn run has no tray map, so that nobody fills a tray from it.
 pub fn Report.applies_to(self, run: Run) -> Bool {
@@ -39,11 +34,6 @@ pub fn Report.applies_to(self, run: Run) -> Bool {
   }
 }
 
-// The run has this report now, or had it while it was waiting.
-pub fn Report.has_applied_to(self, run: Run) -> Bool {
-  self is :tray_map | :cup_list or @applies_to(run)
-}
-
 pub fn Report.contents(self, run: Run) -> Text {
   match self {
     :tray_map => tray_map.page(run)
@@ -52,41 +42,6 @@ pub fn Report.contents(self, run: Run) -> Text {
     :rerun_list => rerun_list(run)
     :withdrawal => "Run {run.number} was withdrawn. Don't use this tray.\n\n{tray_map.page(run)}"
   }
-}
-
-// The file says what this report of the run would. An earlier version may have written it, and a
-// spreadsheet may have saved it since.
-pub fn Report.is_of(self, run: Run, file: [u8]) -> Bool {
-  (found, own) = (file.utf8_lossy(), @contents(run))
-  if found == own { return true }
-  match self {
-    // The grids only repeat the list below them, and once had no batch numbers.
-    :tray_map | :withdrawal => tray_map.without_grids(found) == tray_map.without_grids(own)
-    :cup_list | :results | :rerun_list => {
-      own_rows = csv.rows(own, ',') catch _ { panic("a report is written as CSV") }
-      separator = csv.guess_separator(found.cut('\n').0)  // Names could mislead it.
-      found_rows = csv.rows(found, separator) catch _ { return false }
-      @telling_cells(found_rows, own_rows[0]) == @telling_cells(own_rows, own_rows[0])
-    }
-  }
-}
-
-// Returns the cells that tell one run from another, each with its column, row by row. Readings may
-// be typed into a cup list, and before there was a column for dilutions, they were all 1.
-fn Report.telling_cells(self, rows: [List<Text>], columns: [Text]) -> List<List<(Size, Text)>> {
-  var telling = List<List<(Size, Text)>>()
-  for row in rows {
-    var cells = List<(Size, Text)>()
-    for at, cell in row {
-      if cell.is_empty() or (self is :cup_list and columns.get(at) == "reading") { continue }
-      if columns.get(at) == "dilution" and cell is "dilution" | "1" { continue }
-      cells.push((at, csv.unescape_formula(cell)))
-    }
-
-    if not cells.is_empty() { telling.push(cells) }
-  }
-
-  telling
 }
 
 // The list for the instrument. With its empty column filled in, it's a file of readings.

@@ -189,13 +189,3 @@ test "mean changes nothing in a run's files but results, each to half of its own
 
   expect rows_of(:results, runs[1]) == expected
 }
-
-test "a report is its own run's with a blank line added, whatever the names in it" (
-  customer: Text,
-  drawn: Text,
-) {
-  name = each(drawn, ";\n;\n;")
-  var run = Run.new(7, Moment.epoch(), Rules {}, [Sample { batch: 1, customer, name }])
-  run.record(exact([70, 0, 20, 21, 50]))
-  for report in Report.all { expect report.is_of(run, "{report.contents(run)}\r\n") }
-}

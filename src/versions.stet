@@ -15,7 +15,7 @@
 // Verdicts and results aren't saved, so those three flags in a recorded run's Rules are what keep
 // them as they were. Any other field that a file lacks gets its default.
 //
-// Reports have no version. `Report.is_of` allows for the earlier ones, whose grids had no batch
+// Reports have no version. report_match.stet allows for the earlier ones, whose grids had no batch
 // numbers and whose CSV files had no column for dilutions.
 //
 // test/older-folders/ has a folder from before each of these changes.

@@ -3,6 +3,7 @@ import io
 import system { FakeDisk }
 import ../folder
 import ../helpers { exact, load_lab, put_lab, replace_in, sketch }
+import ../report_match
 import ../reports { Report }
 import ../runs { Run }
 import ./bench { Bench, ash_farm, left, report_means, reported }
@@ -94,7 +95,7 @@ test "an earlier version's reports are taken for their own runs, and for no dilu
   older.queue.dilute_sample(0, 10)
   diluted = Run.new(3, older.runs[2].started, older.runs[2].rules, older.queue.samples)
   report = each(Report.tray_map, Report.cup_list)
-  expect not report.is_of(diluted, io.read("lab/runs/{report.file_name(diluted)}"))
+  expect not report_match.is_of(report, diluted, io.read("lab/runs/{report.file_name(diluted)}"))
 }
 
 // There was no top either. Run 1 was recorded as 50, 0, 21, 21, 20000, 200, 50, and run 2, of a new
