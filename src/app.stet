@@ -206,7 +206,7 @@ pub fn App.withdraw_run(edit self) {
 pub fn App.ask_for_readings(edit self) {
   if not @is_run_waiting() { return @refuse("This run isn't waiting for readings.") }
   if not @check_folder() { return }
-  files = folder.readings_files(@folder.root) catch e { return @refuse("{e}") }
+  files = @folder.readings_files() catch e { return @refuse("{e}") }
   if files.is_empty() {
     return @refuse("Put the instrument's file in the lab's readings/ folder.")
   }
@@ -223,7 +223,7 @@ pub fn App.preview_readings(edit self, file_name: Str) {
       and preview.status == :measured(loaded))
 
   if not @check_folder() { return }
-  file = folder.read_readings(@folder.root, file_name) catch e { return @refuse("{e}") }
+  file = @folder.read_readings(file_name) catch e { return @refuse("{e}") }
   var preview: Run = copy @lab.runs[@run_at].value
   preview.record(readings.parse(file, preview) catch problem { return @refuse(problem.message()) })
   @open(:record_readings(preview))
@@ -260,15 +260,13 @@ pub fn App.toggle_rerun_list(edit self) {
 
 // Catches up after a crash or a full disk.
 pub fn App.restore_reports(edit self) {
-  folder.update_reports(@folder.root, @lab.runs) catch e {
-    @refuse("A run's files couldn't be written: {e}")
-  }
+  @folder.update_reports(@lab.runs) catch e { @refuse("A run's files couldn't be written: {e}") }
 }
 
 // Writes the files of the run that has just changed, and shows the message if that worked.
 fn App.write_reports(edit self, take message: Text) {
   @notice = :done(message)
-  folder.update_reports(@folder.root, [@lab.runs[@run_at]]) catch e {
+  @folder.update_reports([@lab.runs[@run_at]]) catch e {
     @refuse("The run is saved, but not its files. They're tried again at the next start. {e}")
   }
 }

@@ -9,7 +9,7 @@ import ./runs { Run }
 
 // Creates the folder if it's missing. Two copies of the program would overwrite each other's work,
 // so this keeps others out for as long as the result is held.
-pub fn open(root: Path) -> io.Lock {
+pub fn lock(root: Path) -> io.Lock {
   io.make_folders("{root}/runs")
   io.make_folders("{root}/readings")
   io.lock("{root}/", 0s)
@@ -37,30 +37,26 @@ pub type Folder {
   pub readonly has_changed: Bool = false,
 }
 
+// Returns the folder, through which all else is done, and the lab that's saved in it.
 pub fn load(root: Path) -> (Folder, Lab) {
   opened = io.stat(root) else fail io.error(root, :missing)
   file = read_lab_file(root)
   saved = decode(file)
-  check_reports(root, saved, _ => true)
-  (Folder { root, opened, own_files: [file] }, saved)
+  loaded = Folder { root, opened, own_files: [file] }
+  loaded.check_reports(saved, _ => true)
+  (loaded, saved)
 }
-
-fn read_lab_file(root: Path) -> LabFile {
-  Frozen.of(io.read("{root}/lab.json") catch io.Error { reason: :missing, .. } { return none })
-}
-
-fn decode(file: LabFile) -> Lab { json.decode_saved<Lab>(file?.value else return Lab.new()) }
 
 // Carrying on from an old lab.json would remove later results, and use their runs' ids again. With
 // one from elsewhere, a run would take the readings of another's soil. This goes by every report's
 // name, and by the contents of those whose runs `should_read` picks.
-fn check_reports(root: Path, saved: Lab, should_read: fn(Run) -> Bool) {
-  names = io.list_names("{root}/runs") catch io.Error { reason: :missing | :not_folder, .. } { [] }
+fn Folder.check_reports(self, saved: Lab, should_read: fn(Run) -> Bool) {
+  names = io.list_names("{@root}/runs") catch io.Error { reason: :missing | :not_folder, .. } { [] }
   for name in names {
     (number, report) = report_match.identify(name) else continue
     run = saved.runs.get(number - 1) else fail OutOfDate { report: name }
     if not report_match.has_applied_to(report, run) { fail OutOfDate { report: name } }
-    if should_read(run) and not report_match.is_of(report, run, io.read("{root}/runs/{name}")) {
+    if should_read(run) and not report_match.is_of(report, run, io.read("{@root}/runs/{name}")) {
       fail OtherRun { report: name, number }
     }
   }
@@ -98,7 +94,7 @@ pub fn Folder.save(edit self, earlier: Lab, current: Lab) {
   file = Frozen.of(json.encode(current).into_bytes())
 
   // Reading every report would be slow, and only those of a run that changes may be removed.
-  check_reports(@root, earlier, run => current.runs[run.number - 1].status != run.status) catch e {
+  @check_reports(earlier, run => current.runs[run.number - 1].status != run.status) catch e {
     match e {
       io.Error(problem) => fail problem
       OutOfDate(_) | OtherRun(_) => fail @give_up()
@@ -126,24 +122,30 @@ fn Folder.is_on_disk(edit self, expected: Lab) -> Bool {
 }
 
 // Returns the names of the instrument's files, the newest first.
-pub fn readings_files(root: Path) -> List<Text> {
-  files = io.list("{root}/readings")
+pub fn Folder.readings_files(self) -> List<Text> {
+  files = io.list("{@root}/readings")
     .filter(entry => entry.stat.kind is :file and not entry.name.starts_with("."))
   files.sorted_by(entry => entry.stat.modified).reversed().map(entry => entry.name)
 }
 
-pub fn read_readings(root: Path, name: Str) -> List<u8> { io.read("{root}/readings/{name}") }
+pub fn Folder.read_readings(self, name: Str) -> List<u8> { io.read("{@root}/readings/{name}") }
 
 // Writes the reports that these runs lack, and removes those that they should no longer have. One
 // that's there is left alone, since readings may have been typed into it.
-pub fn update_reports(root: Path, changed: [Frozen<Run>]) {
-  present = Set.of(io.list_names("{root}/runs"))
+pub fn Folder.update_reports(self, changed: [Frozen<Run>]) {
+  present = Set.of(io.list_names("{@root}/runs"))
   for run in changed {
     for report in Report.all {
       name = report.file_name(run)
       if report.applies_to(run) == present.has(name) { continue }
-      path: Path = "{root}/runs/{name}"
+      path: Path = "{@root}/runs/{name}"
       if report.applies_to(run) { io.save(path, report.contents(run)) } else { io.remove(path) }
     }
   }
 }
+
+fn read_lab_file(root: Path) -> LabFile {
+  Frozen.of(io.read("{root}/lab.json") catch io.Error { reason: :missing, .. } { return none })
+}
+
+fn decode(file: LabFile) -> Lab { json.decode_saved<Lab>(file?.value else return Lab.new()) }

@@ -1,6 +1,6 @@
 import csv
 import system { FakeDisk }
-import ./helpers { exact, load_lab, put_lab, replace_in, sketch }
+import ./helpers { exact, load_lab, put_lab, replace_in, sketch, write_missing_reports }
 import ./rules { Amount, FolderCode, Reading }
 
 with Fs, Disk, FileInfo, FileControl = FakeDisk.new()
@@ -27,7 +27,7 @@ fn load_tray(letters: Str) -> Text {
 
   version = each("", `"stet_version":2,`, `"stet_version":3,`)
   run = version + `"number":1,"started":"2027-01-09T09:00:00Z","rules":{"samples_between_checks":2}`
-  _ = open("lab")
+  _ = lock("lab")
   io.save("lab/lab.json", `{"runs":[{` + run + `,"cups":[` + cups.join(",") + "]}]}")
   sketch(load_lab().runs[0].cups)
 }
@@ -77,14 +77,14 @@ fn take_step(edit current: Lab, step: LabStep) {
   (opened, earlier) = load("lab")
   var kept = opened
   kept.save(earlier, current)
-  if changed_run is some(at) { update_reports("lab", [current.runs[at]]) }
+  if changed_run is some(at) { kept.update_reports([current.runs[at]]) }
 }
 
 test "a backup of lab.json, or none, is loaded only if no run has changed since" (
   before_backup: List<LabStep>,
   since_backup: List<LabStep>,
 ) {
-  _ = open("lab")
+  _ = lock("lab")
   io.save("lab/runs/{each("notes.txt", "run-099-results.csv.bak", "run-99-tray.txt")}", "mine")
   var current = Lab.new()
   for step in before_backup.first_items(6) { take_step(edit current, step) }
@@ -152,7 +152,7 @@ test "any one report keeps a folder from opening, if it shows that its run is an
   rest: List<LookAlike>,
   at: u8,
 ) {
-  _ = open("lab")
+  _ = lock("lab")
   names = [first].list() + rest.first_items(4)
   report = each(Report.all)
   saved = lab_with(report, names)
@@ -176,9 +176,9 @@ fn ash_farm_lab(readings: [Amount?] = [], code: FolderCode = "") -> Lab {
 }
 
 fn write_folder(saved: Lab) {
-  _ = open("lab")
+  _ = lock("lab")
   put_lab(saved)
-  update_reports("lab", saved.runs)
+  write_missing_reports()
 }
 
 test "another folder's lab.json is refused if it has other readings or another code" {
@@ -203,7 +203,7 @@ test "a folder opens with any of its reports missing, and writes that one again"
   write_folder(saved)
   before = copy Fs.files
   io.remove("lab/runs/{each(io.list_names("lab/runs"))}")
-  update_reports("lab", load_lab().runs)
+  write_missing_reports()
   expect Fs.files == before
 }
 

@@ -77,5 +77,10 @@ pub fn replace_in(path: Path, from: Str, to: Str) {
 
 pub fn load_lab() -> Lab { folder.load("lab").1 }
 
+pub fn write_missing_reports() {
+  (opened, saved) = folder.load("lab")
+  opened.update_reports(saved.runs)
+}
+
 // Replaces lab.json, whatever the folder has.
 pub fn put_lab(saved: Lab) { io.save("lab/lab.json", json.encode(saved)) }

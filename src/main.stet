@@ -40,7 +40,7 @@ fn run_on_screen(edit app: App) -> ui.Ending {
 fn main() -> u8 {
   options = cli.read<Options>("runorder") catch e { return cli.report(e) }
   root = options.folder.path()
-  _lock = folder.open(root) catch e {
+  _lock = folder.lock(root) catch e {
     if e.reason is :busy {
       return io.report(1, "runorder: another copy is using that folder")
     }

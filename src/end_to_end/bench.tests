@@ -22,7 +22,7 @@ pub fn pasted(text: Str) -> Text { "{escape}[200~{text}{escape}[201~" }
 pub data Bench { state: App, session: ui.Session }
 
 pub fn Bench.new() -> Bench {
-  _ = folder.open("lab")
+  _ = folder.lock("lab")
   (opened, saved) = folder.load("lab")
   Bench { state: App.new(opened, saved), session: ui.Session.new((80, 24)) }
 }

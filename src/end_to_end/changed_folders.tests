@@ -16,7 +16,7 @@ fn Bench.expect_folder_changed(edit self, keys: Str) {
 }
 
 fn copy_folder(from: Path, to: Path) {
-  _ = folder.open(to)
+  _ = folder.lock(to)
   io.copy_file("{from}/lab.json", "{to}/lab.json")
   for name in io.list_names("{from}/runs") {
     io.copy_file("{from}/runs/{name}", "{to}/runs/{name}")

@@ -2,7 +2,7 @@
 import io
 import system { FakeDisk }
 import ../folder
-import ../helpers { exact, load_lab, put_lab, replace_in, sketch }
+import ../helpers { exact, load_lab, put_lab, replace_in, sketch, write_missing_reports }
 import ../report_match
 import ../reports { Report }
 import ../runs { Run }
@@ -13,7 +13,7 @@ with Fs, Disk, FileInfo, FileControl = FakeDisk.new()
 // Fills the folder lab with the files of one that an earlier version wrote.
 fn copy_to_lab(files: [(Str, [u8])]) {
   root: Path = "lab"
-  _ = folder.open(root)
+  _ = folder.lock(root)
   for (name, contents) in files {
     io.save(root.inside(name) else panic("it's inside the folder"), contents)
   }
@@ -57,7 +57,7 @@ test "an older folder's recorded run keeps its ids, verdicts and results" {
 
   expect older.runs[0].verdicts().count(verdict => verdict is :accepted) == 3
   expect older.queue.samples.is_empty()
-  folder.update_reports("lab", older.runs)
+  write_missing_reports()
   expect io.read_text("lab/runs/run-001-results.csv")
     == "\u{feff}"
       + [
