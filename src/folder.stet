@@ -24,16 +24,18 @@ pub data OtherRun { report: Text, number: Size }
 // The folder has gone, or has work that this copy of the program hasn't read.
 pub data Changed {}
 
-// What lab.json holds, or none if it's missing. Copies of the interface's state share it.
-type LabFile = Frozen<List<u8>>?
+// What lab.json holds. Copies of the interface's state share its bytes.
+type LabFile = missing | holds(Frozen<List<u8>>)
 
 // The folder as this copy knows it. The lock doesn't stop anyone from moving it or copying into it.
 pub type Folder {
   pub readonly root: Path,
   // This tells it from another that's been given its name, and that the lock isn't on.
   opened: io.Stat,
-  // What lab.json held when it was last read or saved. A save that fails leaves two possibilities.
-  own_files: List<LabFile>,
+  // What lab.json held when this copy last read or saved it.
+  own_file: LabFile,
+  // What a save that failed may have put there instead, until the next check finds out.
+  unconfirmed: LabFile? = none,
   pub readonly has_changed: Bool = false,
 }
 
@@ -42,7 +44,7 @@ pub fn load(root: Path) -> (Folder, Lab) {
   opened = io.stat(root) else fail io.error(root, :missing)
   file = read_lab_file(root)
   saved = decode(file)
-  loaded = Folder { root, opened, own_files: [file] }
+  loaded = Folder { root, opened, own_file: file }
   loaded.check_reports(saved, _ => true)
   (loaded, saved)
 }
@@ -68,13 +70,16 @@ pub fn Folder.check(edit self) {
   claim if succeeds {
     not old @has_changed
       and last read_lab_file(@root) returned found
-      and (old @own_files).has(found)
+      and (found == old @own_file or found == old @unconfirmed)
   }
 
   if @has_changed or io.stat(@root)?.is_same_file(@opened) != true { fail @give_up() }
-  at = @own_files.find(read_lab_file(@root)) else fail @give_up()
-  @own_files = [@own_files[at]]
+  found = read_lab_file(@root)
+  if found != @own_file and found != @unconfirmed { fail @give_up() }
+  if @unconfirmed is not none { @confirm(found) }
 }
+
+fn Folder.confirm(edit self, take file: LabFile) { (@own_file, @unconfirmed) = (file, none) }
 
 fn Folder.give_up(edit self) -> Changed {
   @has_changed = true
@@ -102,9 +107,9 @@ pub fn Folder.save(edit self, earlier: Lab, current: Lab) {
   }
 
   @check()
-  @own_files.push(file)
+  @unconfirmed = :holds(file)
   io.save("{@root}/lab.json", file.value)
-  @own_files = [file]
+  @confirm(:holds(file))
 }
 
 // A save that fails at its last sync has already replaced lab.json, so this puts the earlier lab
@@ -117,7 +122,7 @@ pub fn Folder.roll_back(edit self, earlier: Lab) -> Bool {
 
 fn Folder.is_on_disk(edit self, expected: Lab) -> Bool {
   @check() catch _ { return false }
-  found = decode(@own_files[0]) catch _ { return false }
+  found = decode(@own_file) catch _ { return false }
   found == expected
 }
 
@@ -145,7 +150,11 @@ pub fn Folder.update_reports(self, changed: [Frozen<Run>]) {
 }
 
 fn read_lab_file(root: Path) -> LabFile {
-  Frozen.of(io.read("{root}/lab.json") catch io.Error { reason: :missing, .. } { return none })
+  contents = io.read("{root}/lab.json") catch io.Error { reason: :missing, .. } { return :missing }
+  :holds(Frozen.of(contents))
 }
 
-fn decode(file: LabFile) -> Lab { json.decode_saved<Lab>(file?.value else return Lab.new()) }
+fn decode(file: LabFile) -> Lab {
+  :holds(contents) = file else return Lab.new()
+  json.decode_saved<Lab>(contents.value)
+}
