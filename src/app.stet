@@ -324,22 +324,24 @@ fn App.commit(edit self, take changed: Lab) -> Bool {
   }
 
   @folder.save(@lab, changed) catch e {
-    is_undone = @folder.roll_back(@lab)
-    @refuse(
-      if @folder.has_changed {
-        folder_changed
-      } else if is_undone {
-        "That change wasn't made, because it couldn't be saved: {e}"
-      } else {
-        "The disk is failing. That change is dropped, but may be back at the next start: {e}"
-      }
-    )
+    @refuse(match e {
+      folder.Changed(_) => folder_changed
+      folder.NotSaved(failure) => not_saved_message(failure.cause, failure.is_undone)
+    })
 
     return false
   }
 
   @lab = changed
   true
+}
+
+fn not_saved_message(cause: io.Error, is_undone: Bool) -> Text {
+  if is_undone {
+    return "That change wasn't made, because it couldn't be saved: {cause}"
+  }
+
+  "The disk is failing. That change is dropped, but may be back at the next start: {cause}"
 }
 
 fn App.commit_with_undo(edit self, take changed: Lab) -> Bool {

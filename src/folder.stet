@@ -24,6 +24,9 @@ pub data OtherRun { report: Text, number: Size }
 // The folder has gone, or has work that this copy of the program hasn't read.
 pub data Changed {}
 
+// The disk failed a save. Unless that was undone, lab.json may hold the change all the same.
+pub data NotSaved { cause: io.Error, is_undone: Bool }
+
 // What lab.json holds. Copies of the interface's state share its bytes.
 type LabFile = missing | holds(Frozen<List<u8>>)
 
@@ -36,7 +39,7 @@ pub type Folder {
   own_file: LabFile,
   // What a save that failed may have put there instead, until the next check finds out.
   unconfirmed: LabFile? = none,
-  pub readonly has_changed: Bool = false,
+  has_changed: Bool = false,
 }
 
 // Returns the folder, through which all else is done, and the lab that's saved in it.
@@ -86,7 +89,7 @@ fn Folder.give_up(edit self) -> Changed {
   Changed {}
 }
 
-// Replaces the earlier lab with the current one, unless the folder has changed.
+// Replaces the earlier lab with the current one, or fails with Changed or NotSaved.
 pub fn Folder.save(edit self, earlier: Lab, current: Lab) {
   claim @root == old @root
   claim before io.save(_, _, _) { last Folder.check returned _ }
@@ -96,6 +99,12 @@ pub fn Folder.save(edit self, earlier: Lab, current: Lab) {
       and json.spells(contents, current)
   }
 
+  @write(earlier, current) catch io.Error(cause) {
+    fail NotSaved { cause, is_undone: @roll_back(earlier) }
+  }
+}
+
+fn Folder.write(edit self, earlier: Lab, current: Lab) {
   file = Frozen.of(json.encode(current).into_bytes())
 
   // Reading every report would be slow, and only those of a run that changes may be removed.
@@ -114,14 +123,14 @@ pub fn Folder.save(edit self, earlier: Lab, current: Lab) {
 
 // A save that fails at its last sync has already replaced lab.json, so this puts the earlier lab
 // back. Returns false if the file may still hold the change.
-pub fn Folder.roll_back(edit self, earlier: Lab) -> Bool {
+fn Folder.roll_back(edit self, earlier: Lab) -> Bool {
   if @is_on_disk(earlier) { return true }
-  @save(earlier, earlier) catch _ { return @is_on_disk(earlier) }
+  @write(earlier, earlier) catch io.Error(_) { return @is_on_disk(earlier) }
   true
 }
 
 fn Folder.is_on_disk(edit self, expected: Lab) -> Bool {
-  @check() catch _ { return false }
+  @check() catch io.Error(_) { return false }
   found = decode(@own_file) catch _ { return false }
   found == expected
 }

@@ -13,6 +13,7 @@ import ./view
 
 // App's claims about what's saved would mean little if something else could save a lab.
 claim never uses folder.Folder.save except [App.commit]
+claim never uses folder.Folder.write except [folder.Folder.save]
 
 // Arranges a soil lab's runs, and works out what must be rerun.
 data Options {

@@ -159,3 +159,10 @@ test "a change whose save failed isn't taken for this copy's own, if another cop
   expect other.order() == "Y X"
   bench.expect_folder_changed("x")
 }
+
+test "a folder that has changed is reported as that, whichever call to the disk fails too" {
+  var bench = busy_bench()
+  meddle(:lab_altered)
+  Fs.failing_calls = [each(0..=3)]
+  bench.expect_folder_changed("J")
+}
