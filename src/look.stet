@@ -52,6 +52,20 @@ pub fn field(title: Str, edit value: Text, placeholder: Str = "", max_rows: Size
   is_entered
 }
 
+// Asks for a new value in a dialog. Returns true at Enter, false at Escape, and none until then.
+pub fn ask_for_value(title: Str, explanation: [Text], edit typed: Text, notice: Notice?) -> Bool? {
+  var answer: Bool? = none
+  ui.dialog(title, title, width: :fixed(60), () => {
+    for paragraph in explanation { ui.text(paragraph) }
+    if field("New value", edit typed) { answer = true }
+    notice_line(notice)
+    key_hint("Enter set  Esc cancel")
+    if ui.is_pressed(:escape) { answer = false }
+  })
+
+  answer
+}
+
 // Asks a question in a dialog. Returns none until it has been answered.
 pub fn confirm(title: Str, question: Str, notice: Notice?) -> Bool? {
   var answer: Bool? = none

@@ -107,24 +107,16 @@ pub fn batch_dialog(edit state: App, take form: BatchForm) {
 }
 
 pub fn dilution_dialog(edit state: App, take form: DilutionForm) {
-  var is_submitted = false, is_canceled = false
-  question = if form.is_for_batch {
+  explanation = if form.is_for_batch {
     "For all the queued samples of {form.sample.batch_title()}."
   } else {
     "For {form.sample.name} of {form.sample.batch_title()}. It's now {form.sample.dilution}."
   }
 
-  ui.dialog("dilution", "Dilution", width: :fixed(60), () => {
-    ui.text(question)
-    is_submitted = look.field("New value", edit form.typed)
-    look.notice_line(state.notice)
-    look.key_hint("Enter set  Esc cancel")
-    is_canceled = ui.is_pressed(:escape)
-  })
-
+  answer = look.ask_for_value("Dilution", [explanation], edit form.typed, state.notice)
   state.dialog = :set_dilution(form)
-  if is_submitted { state.set_dilution(form) }
-  if is_canceled { state.close_dialog() }
+  if answer == true { state.set_dilution(form) }
+  if answer == false { state.close_dialog() }
 }
 
 pub fn start_dialog(edit state: App) {

@@ -33,18 +33,16 @@ pub fn show(edit state: App) {
 }
 
 pub fn rule_dialog(edit state: App, rule: Rule, take typed: Text) {
-  var is_submitted = false, is_canceled = false
-  ui.dialog("rule", rule.title, width: :fixed(60), () => {
-    value = rule_form.value(state.lab.rules, rule)
-    ui.text("{rule.meaning}. It's now {if value.is_empty() { "empty" } else { value }}.")
-    if rule.can_be_cleared() { ui.text("Type {rule_form.clearing_entry} to clear it.") }
-    is_submitted = look.field("New value", edit typed)
-    look.notice_line(state.notice)
-    look.key_hint("Enter set  Esc cancel")
-    is_canceled = ui.is_pressed(:escape)
-  })
+  value = rule_form.value(state.lab.rules, rule)
+  var explanation: List<Text> = [
+    "{rule.meaning}. It's now {if value.is_empty() { "empty" } else { value }}.",
+  ]
+  if rule.can_be_cleared() {
+    explanation.push("Type {rule_form.clearing_entry} to clear it.")
+  }
 
+  answer = look.ask_for_value(rule.title, explanation, edit typed, state.notice)
   state.dialog = :set_rule(rule, typed)
-  if is_submitted { state.set_rule(rule, typed) }
-  if is_canceled { state.close_dialog() }
+  if answer == true { state.set_rule(rule, typed) }
+  if answer == false { state.close_dialog() }
 }
