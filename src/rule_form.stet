@@ -1,8 +1,8 @@
 // The lab's rules, and a sample's dilution, as a person reads and types them.
 import unicode
 import ./rules {
-  Count, Dilution, DilutionStep, DuplicateResult, FolderCode, Limit, LowTop, Number, Percent, Rate,
-  Rules, Tenths, Thousandths, TraySide,
+  Dilution, DuplicateResult, FolderCode, Limit, LowTop, Number, Percent, Rate, Rules, Tenths,
+  Thousandths, max_dilution, max_step, max_tray_side, min_step,
 }
 
 pub table Rule           | title: Str               | meaning: Str {
@@ -71,16 +71,16 @@ pub fn set(edit current: Rules, rule: Rule, typed: Str) {
 
   text = unicode.trim(typed)
   match rule {
-    :samples_between_checks => current.samples_between_checks = parse_count(text)
-    :duplicate_every => current.duplicate_every = parse_count(text)
+    :samples_between_checks => current.samples_between_checks = parse_whole(text, 1)
+    :duplicate_every => current.duplicate_every = parse_whole(text, 1)
     :check_value => current.check_value = parse_limit(text)
     :check_tolerance => current.check_tolerance = parse_percent(text)
     :blank_limit => current.blank_limit = parse_limit(text)
     :duplicate_tolerance => current.duplicate_tolerance = parse_percent(text)
     :rich_from => current.rich_from = parse_limit(text)
     :faint_up_to => current.faint_up_to = parse_limit(text)
-    :tray_rows => current.tray_rows = parse_side(text)
-    :tray_columns => current.tray_columns = parse_side(text)
+    :tray_rows => current.tray_rows = parse_whole(text, 1, max_tray_side)
+    :tray_columns => current.tray_columns = parse_whole(text, 1, max_tray_side)
     :folder_code => current.folder_code = parse_code(text)
     :carry_over => current.carry_over = parse_rate(text)
     :top_of_range => current.top_of_range = if text == clearing_entry {
@@ -88,32 +88,24 @@ pub fn set(edit current: Rules, rule: Rule, typed: Str) {
     } else {
       parse_limit(text)
     }
-    :dilution_step => current.dilution_step = parse_step(text)
+    :dilution_step => current.dilution_step = parse_whole(text, min_step, max_step)
     :duplicate_result => current.duplicate_result = parse_duplicate_result(text)
   }
 }
 
-pub fn parse_dilution(typed: Str) -> Dilution {
-  if unicode.trim(typed).to_int() is some(number) and Dilution.of(number) is some(dilution) {
-    return dilution
+pub fn parse_dilution(typed: Str) -> Dilution { parse_whole(unicode.trim(typed), 1, max_dilution) }
+
+fn parse_whole(text: Str, least: Int, most: Int? = none) -> Int {
+  claim if succeeds {
+    least <= result and if most is some(limit) { result <= limit }
   }
 
-  fail Invalid { message: "Type a whole number from 1 to 10000." }
-}
+  if text.to_int() is some(number) and least <= number <= (most else Int.max_value()) {
+    return number
+  }
 
-fn parse_count(text: Str) -> Count {
-  if text.to_int() is some(number) and Count.of(number) is some(count) { return count }
-  fail Invalid { message: "Type a whole number, 1 or more." }
-}
-
-fn parse_side(text: Str) -> TraySide {
-  if text.to_int() is some(number) and TraySide.of(number) is some(side) { return side }
-  fail Invalid { message: "Type a whole number from 1 to 26." }
-}
-
-fn parse_step(text: Str) -> DilutionStep {
-  if text.to_int() is some(number) and DilutionStep.of(number) is some(step) { return step }
-  fail Invalid { message: "Type a whole number from 2 to 100." }
+  range = if most is some(limit) { " from {least} to {limit}" } else { ", {least} or more" }
+  fail Invalid { message: "Type a whole number{range}." }
 }
 
 fn parse_limit(text: Str) -> Limit {
@@ -161,6 +153,17 @@ test "a value that's out of range is refused" {
   expect set(edit changed, :check_tolerance, "100.1") fails Invalid { .. }
   expect set(edit changed, :tray_rows, "27") fails Invalid { .. }
   expect changed == Rules {}
+}
+
+test "a whole number is refused with its range" {
+  var changed = Rules {}
+  (rule, typed, message): (Rule, Text, Text) = each(
+    (:duplicate_every, "0", "Type a whole number, 1 or more."),
+    (:tray_columns, "27", "Type a whole number from 1 to 26."),
+    (:dilution_step, "1", "Type a whole number from 2 to 100."),
+  )
+  expect set(edit changed, rule, typed) fails Invalid { message: refusal } and refusal == message
+  expect parse_dilution("10001") fails Invalid { message: "Type a whole number from 1 to 10000." }
 }
 
 test "whatever is typed, a rule loses its value only to a dash" (other: Text) {

@@ -17,10 +17,13 @@ pub type Percent = Tenths where 0 <= it <= 100
 pub type Thousandths = Decimal(3)
 pub type Rate = Thousandths where 0 <= it <= 100  // This is a percentage too.
 pub type Count = Int where it >= 1
-pub type TraySide = Int where 1 <= it <= 26  // Each row has a letter.
+pub const max_tray_side = 26  // Each row has a letter.
+pub type TraySide = Int where 1 <= it <= max_tray_side
 pub const max_dilution = 10_000
 pub type Dilution = Int where 1 <= it <= max_dilution
-pub type DilutionStep = Int where 2 <= it <= 100
+pub const min_step = 2
+pub const max_step = 100
+pub type DilutionStep = Int where min_step <= it <= max_step
 
 // What's reported for a sample that has a duplicate: its own reading, or the mean of the two.
 pub type DuplicateResult = first | mean
