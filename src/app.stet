@@ -158,10 +158,7 @@ pub fn App.show_run(edit self, at: Size) {
 
 pub fn App.ask_to_start(edit self) {
   if @lab.queue.samples.is_empty() { return @refuse("There are no samples to run.") }
-  if @lab.rules.low_top() is some(problem) {
-    return @refuse(rule_form.low_top_message(@lab.rules, problem))
-  }
-
+  if @lab.rules.low_top() is some(problem) { return @refuse(problem.message(@lab.rules)) }
   @open(:start_run)
 }
 

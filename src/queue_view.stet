@@ -2,7 +2,6 @@
 import extra/term_ui as ui
 import ./app { App, BatchForm, DilutionForm, Edit }
 import ./look
-import ./rule_form
 import ./rules { Rules }
 import ./samples { Level }
 import ./sequence { Cup }
@@ -129,7 +128,7 @@ pub fn start_dialog(edit state: App) {
 
   question = """
     {sequence.summary(cups)}.{diluting}
-    {rule_form.check_summary(state.lab.rules)}{warning}
+    {state.lab.rules.check_summary()}{warning}
     The tray and the rules can't change once it has started.
     """
   match look.confirm("Start run {state.lab.runs.size + 1}?", question, state.notice) {

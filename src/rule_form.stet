@@ -1,8 +1,8 @@
 // The lab's rules, and a sample's dilution, as a person reads and types them.
 import unicode
 import ./rules {
-  Dilution, DuplicateResult, FolderCode, Limit, LowTop, Number, Percent, Rate, Rules, Tenths,
-  Thousandths, max_dilution, max_step, max_tray_side, min_step,
+  Dilution, DuplicateResult, FolderCode, Limit, Number, Percent, Rate, Rules, Tenths, Thousandths,
+  max_dilution, max_step, max_tray_side, min_step,
 }
 
 pub table Rule           | title: Str               | meaning: Str {
@@ -48,20 +48,6 @@ pub fn value(current: Rules, rule: Rule) -> Text {
     :dilution_step => "{current.dilution_step}"
     :duplicate_result => current.duplicate_result.name
   }
-}
-
-pub fn check_summary(current: Rules) -> Text {
-  "Checks must read {value(current, :check_value)} ± {value(current, :check_tolerance)}%."
-}
-
-pub fn low_top_message(current: Rules, problem: LowTop) -> Text {
-  product = "{value(current, :faint_up_to)} x {current.dilution_step}"
-  least = match problem {
-    :not_above_check => "the check value, {value(current, :check_value)}"
-    :not_above_faint_step => "\"Faint up to\" times the dilution step, {product}"
-  }
-
-  "The top of range must be above {least}."
 }
 
 pub fn set(edit current: Rules, rule: Rule, typed: Str) {

@@ -65,8 +65,23 @@ pub data Rules {
   averages_after_bad_blank: Bool = false,
 }
 
+pub fn Rules.check_summary(self) -> Text {
+  tolerance = @check_tolerance.text().without_trailing_zeros()
+  "Checks must read {@check_value.text().without_trailing_zeros()} ± {tolerance}%."
+}
+
 // Why no run can start with these rules.
 pub type LowTop = not_above_check | not_above_faint_step
+
+pub fn LowTop.message(self, rules: Rules) -> Text {
+  product = "{rules.faint_up_to.text().without_trailing_zeros()} x {rules.dilution_step}"
+  least = match self {
+    :not_above_check => "the check value, {rules.check_value.text().without_trailing_zeros()}"
+    :not_above_faint_step => "\"Faint up to\" times the dilution step, {product}"
+  }
+
+  "The top of range must be above {least}."
+}
 
 // With a range of less than a step, a sample could be over it at one dilution and faint at the
 // next, and never get a result.

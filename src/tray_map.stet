@@ -1,7 +1,6 @@
 // A page to print: a grid for each tray, and then the cups in the order that they're measured.
 import time
 import unicode
-import ./rule_form
 import ./runs { Run }
 import ./sequence { Cup }
 import ./tray
@@ -22,7 +21,7 @@ pub fn page(run: Run) -> Text {
   var text = """
     {heading}, started {time.date(run.started)} (UTC)
     {sequence.summary(run.cups)}
-    {rule_form.check_summary(run.rules)}
+    {run.rules.check_summary()}
 
     """
   for number, cups in run.cups.chunks(tray.cups_per_tray(run.rules)).list() {
